@@ -1,0 +1,97 @@
+// The machinery and the cartons as they really are. It obeys its drives, and decides nothing.
+//
+// A zone has a point at each centimeter, from 1 to its length, and its beam is at the last of them.
+// A carton takes up every point from its tail to its front.
+import ./layout { Layout, ZoneId }
+import ./wiring { CartonLength, Drive }
+
+pub data Carton {
+  number: Int,
+  length: CartonLength,
+  zones: List<ZoneId>,        // The zones under it, from its tail to its front.
+  tail: Int,                  // A point of the first zone, or less than 1 while it's being fed in.
+  front: Int,                 // A point of the last zone, or past it while it's leaving by an exit.
+  is_touching: Bool = false,  // Whether its last try to move was blocked by another carton.
+}
+
+fn Carton.front_zone(self) -> ZoneId { @zones[@zones.size - 1] }
+
+// What really happened, which the controller isn't told.
+pub type Truth = left(carton: Int, exit: ZoneId) | contact(carton: Int, ahead: Int)
+
+pub type Plant { line: Frozen<Layout>, pub readonly cartons: List<Carton> = [] }
+
+pub fn Plant.new(line: Frozen<Layout>) -> Plant { Plant { line } }
+
+// Returns whether each zone's beam is blocked.
+pub fn Plant.beams(self) -> List<Bool> {
+  var beams = List.filled(@line.zones.size, false)
+  for carton in @cartons {
+    for id in carton.zones {
+      if id != carton.front_zone() or carton.front >= @line.zones[id].length { beams[id] = true }
+    }
+  }
+
+  beams
+}
+
+// Puts a carton just outside an entry, whose rollers will draw it in. Returns false if another is
+// in the way.
+pub fn Plant.feed(edit self, number: Int, entry: ZoneId, length: CartonLength) -> Bool {
+  if @cartons.any(other => other.zones[0] == entry and other.tail <= 0) { return false }
+  @cartons.push(Carton { number, length, zones: [entry], tail: -length, front: 0 })
+  true
+}
+
+// The first point of a zone that a carton takes up.
+data Rearmost { carton: Int, point: Int }
+
+// Lets one tick pass.
+pub fn Plant.advance(edit self, drives: [Drive]) -> List<Truth> {
+  // Those ahead move first, so that one that follows closely finds the room that they leave.
+  @cartons.sort_by(carton => (-carton.front_zone(), -carton.front))
+
+  var truths = List<Truth>()
+  var rearmost: List<Rearmost?> = List.filled(@line.zones.size, none)
+  for edit carton in @cartons {
+    if carton.try_to_move(@line, drives, rearmost) is some(truth) { truths.push(truth) }
+    for at, id in carton.zones {
+      rearmost[id] = Rearmost {
+        carton: carton.number,
+        point: if at == 0 { carton.tail } else { 1 },
+      }
+    }
+  }
+
+  @cartons.retain(carton => not carton.zones.is_empty())
+  truths
+}
+
+// A carton moves only if every zone that it's on, or about to be on, is running.
+fn Carton.try_to_move(edit self, line: Layout, drives: [Drive], rearmost: [Rearmost?]) -> Truth? {
+  (zone, point) = @point_ahead(line, drives)
+  if not drives[zone].is_running or not @zones.all(id => drives[id].is_running) { return none }
+
+  if rearmost[zone] is some(ahead) and ahead.point <= point {
+    was_touching = replace(edit @is_touching, true)
+    return if was_touching { none } else { :contact(@number, ahead.carton) }
+  }
+
+  @is_touching = false
+  if zone != @front_zone() { @zones.push(zone) }
+  @front = point
+  @tail += 1
+  if @tail > line.zones[@zones[0]].length {
+    _ = @zones.remove(0)
+    @tail = 1
+  }
+
+  if @zones.is_empty() { :left(@number, zone) } else { none }
+}
+
+fn Carton.point_ahead(self, line: Layout, drives: [Drive]) -> (ZoneId, Int) {
+  id = @front_zone()
+  zone = line.zones[id]
+  if @front < zone.length or line.is_exit(id) { return (id, @front + 1) }
+  (drives[id].toward else zone.next[0], 1)
+}
