@@ -15,13 +15,41 @@ pub data Zone {
   next: List<ZoneId>,  // The first is straight on. An exit has none, and a divert has several.
 }
 
-pub type Layout { pub readonly zones: List<Zone> }
+pub type Layout {
+  pub readonly zones: List<Zone>,
+  pub readonly entries: List<ZoneId>,  // The zones that nothing feeds.
+  exits_from: List<Set<ZoneId>>,  // For each zone, the exits that a carton there can still get to.
+}
+
+fn Layout.new(zones: List<Zone>) -> Layout {
+  var exits_from = List.filled(zones.size, Set<ZoneId>())
+  for id, zone in reverse zones {
+    var exits = Set<ZoneId>()
+    if zone.next.is_empty() { exits.add(id) }
+    for fed in zone.next { exits.add_all(exits_from[fed]) }
+    exits_from[id] = exits
+  }
+
+  var entries = List<ZoneId>()
+  for id in 0..zones.size {
+    if not zones.any(zone => zone.next.has(id)) { entries.push(id) }
+  }
+
+  Layout { zones, entries, exits_from }
+}
 
 pub fn Layout.find(self, name: Str) -> ZoneId? { @zones.find_where(zone => zone.name == name) }
 
-pub fn Layout.is_entry(self, id: ZoneId) -> Bool { not @zones.any(zone => zone.next.has(id)) }
+pub fn Layout.is_entry(self, id: ZoneId) -> Bool { @entries.has(id) }
 
 pub fn Layout.is_exit(self, id: ZoneId) -> Bool { @zones[id].next.is_empty() }
+
+pub fn Layout.leads_to(self, id: ZoneId, exit: ZoneId) -> Bool { @exits_from[id].has(exit) }
+
+// Returns the first of the zones that `id` feeds from which a carton can get to `exit`.
+pub fn Layout.next_toward(self, id: ZoneId, exit: ZoneId) -> ZoneId? {
+  @zones[id].next.first_where(fed => @leads_to(fed, exit))
+}
 
 pub table Problem | message: Literal {
   no_zones        | "the layout has no zones"
@@ -60,7 +88,7 @@ pub fn parse(text: Str) -> Layout {
     zones.push(Zone { name: row.name, length: row.length, next: look_up_next(rows, id) })
   }
 
-  Layout { zones }
+  Layout(zones)
 }
 
 // Returns none for a line that has no zone.
