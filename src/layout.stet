@@ -40,6 +40,8 @@ fn Layout.new(zones: List<Zone>) -> Layout {
 
 pub fn Layout.find(self, name: Str) -> ZoneId? { @zones.find_where(zone => zone.name == name) }
 
+pub fn Layout.name(self, id: ZoneId) -> Str { @zones[id].name }
+
 pub fn Layout.is_entry(self, id: ZoneId) -> Bool { @entries.has(id) }
 
 pub fn Layout.is_exit(self, id: ZoneId) -> Bool { @zones[id].next.is_empty() }

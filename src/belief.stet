@@ -1,0 +1,70 @@
+// What the controller believes about one zone.
+//
+// A load holds a zone from the moment that it's released into it until its tail has passed the
+// zone's beam. First it's the zone's approach, and from when its front blocks the beam, its
+// passage.
+import ./layout { ZoneId }
+
+// Something that the controller is following.
+pub type Load = carton(Int)
+
+// A load's front on its way to the beam. `from` is none at an entry.
+pub data Approach { load: Load, from: ZoneId? }
+
+pub type Release = waiting | into(ZoneId) | out
+
+// A load that is blocking the beam.
+pub data Passage {
+  load: Load,
+  from: ZoneId?,
+  since: Int,  // The tick in which it blocked the beam.
+  release: Release = :waiting,
+}
+
+pub type Belief {
+  pub readonly approach: Approach? = none,
+  pub readonly passage: Passage? = none,
+  pub readonly is_held: Bool = false,  // Whether a caller has asked that nothing be released.
+}
+
+pub fn Belief.new() -> Belief { Belief {} }
+
+pub fn Belief.is_clear(self) -> Bool { @approach is none and @passage is none }
+
+pub fn Belief.holds(self, load: Load) -> Bool { @approach?.load == load or @passage?.load == load }
+
+pub fn Belief.set_held(edit self, is_held: Bool) { @is_held = is_held }
+
+// Gives the zone to a load. This is the only way in.
+pub fn Belief.reserve(edit self, approach: Approach) {
+  proved require @is_clear()
+
+  @approach = approach
+}
+
+// The load that was approaching has blocked the beam.
+pub fn Belief.arrive(edit self, now: Int) -> Load {
+  Approach { load, from } = @approach.take() else panic("a load was approaching")
+  @passage = Passage { load, from, since: now }
+  load
+}
+
+// Lets the load on the beam go on into `next`, which it then holds.
+pub fn Belief.release_into(edit self, id: ZoneId, edit next: Belief, next_id: ZoneId) {
+  proved require next.is_clear()
+
+  edit passage = @passage else panic("a load is on the beam")
+  next.reserve(Approach { load: passage.load, from: id })
+  passage.release = :into(next_id)
+}
+
+// Lets the load on an exit's beam leave the line.
+pub fn Belief.release_out(edit self) {
+  edit passage = @passage else panic("a load is on the beam")
+  passage.release = :out
+}
+
+// The beam has cleared.
+pub fn Belief.end_passage(edit self) -> Passage {
+  @passage.take() else panic("a load was on the beam")
+}

@@ -1,0 +1,56 @@
+// The plant and its controller, wired together.
+import ./controller { Controller, Report }
+import ./layout { Layout, ZoneId }
+import ./ledger { Ticket }
+import ./plant { Plant, Truth }
+
+pub type News = report(Report) | truth(Truth)
+pub data Event { tick: Size, news: News }
+
+// Each method that changes either side ends with a scan, so the controller reacts at once.
+pub type Conveyor {
+  pub readonly line: Frozen<Layout>,
+  pub readonly plant: Plant,
+  pub readonly controller: Controller,
+  events: List<Event> = [],
+}
+
+pub fn Conveyor.new(take shape: Layout) -> Conveyor {
+  line = Frozen.of(shape)
+  Conveyor { line, plant: Plant(line), controller: Controller(line) }
+}
+
+// Returns what has happened since the last call, oldest first.
+pub fn Conveyor.take_events(edit self) -> List<Event> { replace(edit @events, []) }
+
+// Returns the new carton's number.
+pub fn Conveyor.add(edit self, entry: ZoneId, ticket: Ticket) -> Int {
+  number = @controller.admit(entry, ticket)
+  if not @plant.feed(number, entry, ticket.length) { panic("an entry that's clear has room") }
+  @scan()
+  number
+}
+
+pub fn Conveyor.assign(edit self, number: Int, exit: ZoneId) {
+  @controller.assign(number, exit)
+  @scan()
+}
+
+pub fn Conveyor.set_held(edit self, id: ZoneId, is_held: Bool) {
+  @controller.set_held(id, is_held)
+  @scan()
+}
+
+pub fn Conveyor.advance(edit self, ticks: Size) {
+  for _ in 0..ticks {
+    @controller.count_tick()
+    for truth in @plant.advance(@controller.drives) { @record(:truth(truth)) }
+    @scan()
+  }
+}
+
+fn Conveyor.scan(edit self) {
+  for report in @controller.scan(@plant.beams()) { @record(:report(report)) }
+}
+
+fn Conveyor.record(edit self, news: News) { @events.push(Event { tick: @controller.now, news }) }

@@ -1,0 +1,136 @@
+// A carton moves 1 cm in a tick of 20 ms, so its front crosses a zone of 60 cm in 1200 ms.
+import ./layout
+import ./report
+import ./wiring { CartonLength }
+
+const straight = "a 60 b\nb 60 c\nc 60 d\nd 60"
+const merge = "a 60 m\nb 60 m\nm 60"
+const fork = "in 60 fork\nfork 60 left right\nleft 60\nright 60"
+
+fn conveyor_of(layout_text: Str) -> Conveyor { Conveyor(layout.parse(layout_text)) }
+
+fn Conveyor.id(self, name: Str) -> ZoneId { @line.find(name) else panic("no such zone") }
+
+fn Conveyor.put(edit self, entry: Str, length: CartonLength, exit: Str? = none) {
+  _ = @add(@id(entry), Ticket { length, exit: exit.map(name => @id(name)) })
+}
+
+// Lets time pass, and returns the text of each event since the last call.
+fn Conveyor.all_events(edit self, ticks: Size) -> List<Text> {
+  @advance(ticks)
+  @take_events().map(event => report.event_text(@line, event))
+}
+
+// The same, without the routine ones.
+fn Conveyor.run(edit self, ticks: Size) -> List<Text> {
+  @all_events(ticks)
+    .filter(text => not [" reached ", " ready ", " left "].any(w => text.contains(w)))
+}
+
+// Returns the names of the zones that a carton holds.
+fn Conveyor.held_by(self, number: Int) -> Text {
+  @line.zones
+    .filter(zone => @controller.zones[@id(zone.name)].holds(:carton(number)))
+    .map(zone => zone.name)
+    .join(" ")
+}
+
+fn Conveyor.is_still(self) -> Bool { @controller.drives.all(drive => not drive.is_running) }
+
+test "a carton is followed from beam to beam, and delivered when its tail has left" {
+  var line = conveyor_of("a 60 b\nb 40")
+  line.put("a", 30)
+  expect line.all_events(500) == [
+    "1200 reached c1 a",
+    "1820 ready a",
+    "2000 reached c1 b",
+    "2620 truth left c1 b",
+    "2620 delivered c1 b",
+  ]
+  expect line.is_still()
+}
+
+test "cartons queue behind a held zone, one to a zone, and leave in order" {
+  var line = conveyor_of(straight)
+  line.set_held(line.id("d"), true)
+  for _ in 0..4 {
+    line.put("a", 59)
+    expect line.run(250) == []
+  }
+
+  expect [1, 2, 3, 4].map(number => line.held_by(number)) == ["d", "c", "b", "a"]
+  expect line.is_still()
+  expect line.put("a", 30) fails :occupied
+
+  line.set_held(line.id("d"), false)
+  expect line.run(500) == [
+    "21200 delivered c1 d",
+    "23600 delivered c2 d",
+    "26000 delivered c3 d",
+    "28400 delivered c4 d",
+  ]
+}
+
+test "a long carton holds every zone it covers" {
+  (length, zones, behind): (CartonLength, Str, Str) =
+    each((59, "d", "c"), (60, "c d", "b"), (150, "b c d", "a"))
+  var line = conveyor_of(straight)
+  line.set_held(line.id("d"), true)
+  line.put("a", length)
+  expect line.run(300) == []
+  line.put("a", 20)
+  expect line.run(300) == []
+  expect line.held_by(1) == zones and line.held_by(2) == behind
+}
+
+test "a carton that is longer than the whole line is delivered" {
+  var line = conveyor_of("a 20 b\nb 20")
+  line.put("a", 300)
+  expect line.run(400) == ["6820 delivered c1 b"]
+}
+
+test "at a merge, the carton that reached its beam first goes first" {
+  var line = conveyor_of(merge)
+  line.set_held(line.id("m"), true)
+  for entry in ["a", "b", "a"] {
+    line.put(entry, 30)
+    expect line.run(200) == []
+  }
+
+  line.set_held(line.id("m"), false)
+  expect line.run(300) == ["12620 delivered c1 m", "14440 delivered c2 m", "16260 delivered c3 m"]
+}
+
+test "of two cartons that reach a merge together, the one whose zone is listed first goes" {
+  var line = conveyor_of(merge)
+  line.put("b", 30)
+  line.put("a", 30)
+  expect line.run(300) == ["3020 delivered c2 m", "4840 delivered c1 m"]
+}
+
+test "a carton with no exit waits at a divert until it's given one" {
+  var line = conveyor_of(fork)
+  line.put("in", 30)
+  expect line.run(500) == [] and line.held_by(1) == "fork"
+  line.assign(1, line.id("right"))
+  expect line.run(100) == ["11820 delivered c1 right"]
+}
+
+test "an exit can be changed until the carton is released from the divert" {
+  var line = conveyor_of(fork)
+  line.put("in", 30, "left")
+  line.advance(119)
+  line.assign(1, line.id("right"))
+  line.advance(1)
+  expect line.assign(1, line.id("left")) fails :unreachable
+  expect line.run(100) == ["4220 delivered c1 right"]
+  expect line.assign(1, line.id("right")) fails :no_such_carton
+}
+
+test "a carton is admitted only at an entry, and for an exit that it can get to" {
+  var line = conveyor_of("{fork}\napart 60")
+  expect line.put("fork", 30) fails :not_an_entry
+  expect line.put("in", 30, "fork") fails :not_an_exit
+  expect line.put("in", 30, "apart") fails :unreachable
+  expect line.controller.ledger.admitted == 0
+}
