@@ -33,6 +33,11 @@ pub fn Belief.is_clear(self) -> Bool { @approach is none and @passage is none }
 
 pub fn Belief.holds(self, load: Load) -> Bool { @approach?.load == load or @passage?.load == load }
 
+// Returns the loads that hold the zone, from the front.
+pub fn Belief.loads(self) -> List<Load> {
+  [@passage?.load, @approach?.load].filter_map(load => load)
+}
+
 pub fn Belief.set_held(edit self, is_held: Bool) { @is_held = is_held }
 
 // Gives the zone to a load. This is the only way in.

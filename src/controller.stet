@@ -10,6 +10,7 @@ pub type Report =
   | delivered(carton: Int, exit: ZoneId)
   | ready(entry: ZoneId)
 
+// A caller is told the case's name.
 pub type Refusal = not_an_entry | not_an_exit | unreachable | occupied | no_such_carton
 
 pub type Controller {
@@ -25,6 +26,16 @@ pub fn Controller.new(line: Frozen<Layout>) -> Controller {
   Controller { line, zones: List.filled(size, Belief()), drives: List.filled(size, Drive {}) }
 }
 
+// Returns a load's zones, from its tail to its front.
+pub fn Controller.zones_held_by(self, load: Load) -> List<ZoneId> {
+  var held = List<ZoneId>()
+  for id, zone in @zones {
+    if zone.holds(load) { held.push(id) }
+  }
+
+  held
+}
+
 // Gives an entry to a new carton, and returns the carton's number.
 pub fn Controller.admit(edit self, entry: ZoneId, ticket: Ticket) -> Int {
   if not @line.is_entry(entry) { fail Refusal.not_an_entry }
@@ -38,8 +49,7 @@ pub fn Controller.admit(edit self, entry: ZoneId, ticket: Ticket) -> Int {
 
 // Sets or changes a carton's exit, which has to be ahead of every zone that it holds.
 pub fn Controller.assign(edit self, number: Int, exit: ZoneId) {
-  front =
-    @zones.find_last_where(zone => zone.holds(:carton(number))) else fail Refusal.no_such_carton
+  front = @zones_held_by(:carton(number)).last() else fail Refusal.no_such_carton
   @check_route(front, exit)
   @ledger.assign(number, exit)
 }

@@ -15,8 +15,7 @@ pub type Conveyor {
   events: List<Event> = [],
 }
 
-pub fn Conveyor.new(take shape: Layout) -> Conveyor {
-  line = Frozen.of(shape)
+pub fn Conveyor.new(line: Frozen<Layout>) -> Conveyor {
   Conveyor { line, plant: Plant(line), controller: Controller(line) }
 }
 

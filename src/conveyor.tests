@@ -7,7 +7,7 @@ const straight = "a 60 b\nb 60 c\nc 60 d\nd 60"
 const merge = "a 60 m\nb 60 m\nm 60"
 const fork = "in 60 fork\nfork 60 left right\nleft 60\nright 60"
 
-fn conveyor_of(layout_text: Str) -> Conveyor { Conveyor(layout.parse(layout_text)) }
+fn conveyor_of(layout_text: Str) -> Conveyor { Conveyor(Frozen.of(layout.parse(layout_text))) }
 
 fn Conveyor.id(self, name: Str) -> ZoneId { @line.find(name) else panic("no such zone") }
 
@@ -29,10 +29,7 @@ fn Conveyor.run(edit self, ticks: Size) -> List<Text> {
 
 // Returns the names of the zones that a carton holds.
 fn Conveyor.held_by(self, number: Int) -> Text {
-  @line.zones
-    .filter(zone => @controller.zones[@id(zone.name)].holds(:carton(number)))
-    .map(zone => zone.name)
-    .join(" ")
+  @controller.zones_held_by(:carton(number)).map(id => @line.name(id)).join(" ")
 }
 
 fn Conveyor.is_still(self) -> Bool { @controller.drives.all(drive => not drive.is_running) }

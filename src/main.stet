@@ -8,6 +8,7 @@ import net
 import tasks
 import server/listener
 import ./layout { Layout }
+import ./state { Shared }
 import ./talk
 
 const demo_layout: Str = embed "../layouts/demo.txt"
@@ -26,14 +27,16 @@ fn read_layout(file: cli.File?) -> Layout {
 // The exit code is 2 for a bad option, and 1 for any other failure.
 fn main() {
   Options { listen: address, layout: file } = cli.read<Options>("conveyor")
-  line = read_layout(file)
-  has_listened = listener.serve(
-    address.host,
-    address.port,
-    talk.options,
-    port => Console.line("listening on {address.line_with_port(port)}"),
-    connection => talk.handle_connection(edit connection, line),
-    talk.send_goodbye,
-  )
-  if not has_listened { tasks.quit(1) }
+  line = Frozen.of(read_layout(file))
+  with Shared = state.new(line) {
+    has_listened = listener.serve(
+      address.host,
+      address.port,
+      talk.options,
+      port => Console.line("listening on {address.line_with_port(port)}"),
+      connection => talk.handle_connection(edit connection, line),
+      talk.send_goodbye,
+    )
+    if not has_listened { tasks.quit(1) }
+  }
 }

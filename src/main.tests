@@ -1,4 +1,5 @@
 // These tests run the real main on a simulated network and clock.
+import tasks
 import server/scenarios { checkpoint, send_sigterm, write_bytes }
 
 const fork = "in 60 mid\nmid 60 left right\nleft 60\nright 60\n"
@@ -36,12 +37,54 @@ test "the demo line is played if no layout is given" with scenarios {
   })
 }
 
+test "callers share one line, and see what the controller believes" with scenarios {
+  with_server(fork, () => {
+    expect send("a", "hold left\nadd in 70 left\nstep 4000\n") == "ok\nok c1\nok 4000\n"
+    expect send("b", "add in 30\nstep 200\nzones\ncartons\n") == """
+      ok c2
+      ok 4200
+      zone in beam=clear motor=on holds=c2
+      zone mid beam=blocked motor=off holds=c1
+      zone left beam=blocked motor=off holds=c1 held
+      zone right beam=clear motor=off
+      ok
+      carton c1 length=70 zones=mid,left exit=left
+      carton c2 length=30 zones=in
+      ok
+
+      """
+    expect send("a", "resume left\nstep 9000\ncounts\n")
+      == "ok\nok 13200\nok admitted=2 traveling=1 delivered=1 lost=0\n"
+    expect send("a", "assign c2 right\nstep 9000\ncounts\n")
+      == "ok\nok 22200\nok admitted=2 traveling=0 delivered=2 lost=0\n"
+  })
+}
+
+test "a mistake or a refusal changes nothing, and leaves the connection open" with scenarios {
+  with_server(fork, () => {
+    expect send("a", "add in 5\nadd mid 30\nassign c1 left\ncounts\n") == """
+      error bad_length
+      error not_an_entry
+      error no_such_carton
+      ok admitted=0 traveling=0 delivered=0 lost=0
+
+      """
+  })
+}
+
+test "of several callers who add at one entry at once, one is admitted" with scenarios {
+  with_server(fork, () => {
+    replies = simulate(only: [], () => tasks.map_index(3, i => send("caller-{i}", "add in 30\n")))
+    expect replies.sorted() == ["error occupied\n", "error occupied\n", "ok c1\n"]
+  })
+}
+
 test "a line that isn't a command, or is too long, closes the connection" with scenarios {
   with_server(fork, () => {
     unknown = write_bytes("a", "dance\nlayout\n", 1s)
-    expect unknown.bytes() == "error unknown-command\n" and unknown.is_closed()
+    expect unknown.bytes() == "error unknown_command\n" and unknown.is_closed()
     long = write_bytes("b", "{"x".repeat(300)}\n", 1s)
-    expect long.bytes() == "error line-too-long\n" and long.is_closed()
+    expect long.bytes() == "error line_too_long\n" and long.is_closed()
   })
 }
 

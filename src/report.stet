@@ -1,22 +1,75 @@
 // The text that callers are sent.
 import ./belief { Load }
-import ./controller { Report }
-import ./conveyor { Event }
-import ./layout { Layout }
+import ./command { Query }
+import ./controller { Controller, Report }
+import ./conveyor { Conveyor, Event }
+import ./layout { Layout, ZoneId }
 import ./plant { Truth }
+import ./state { Outcome }
 import ./wiring { tick_ms }
 
-pub fn layout_rows(line: Layout) -> Text {
+pub fn outcome_line(outcome: Outcome) -> Text {
+  match outcome {
+    :done => "ok\n"
+    :admitted(number) => "ok c{number}\n"
+    :time(ticks) => "ok {ticks * tick_ms}\n"
+  }
+}
+
+pub fn answer(conveyor: Conveyor, query: Query) -> Text {
+  match query {
+    :layout => "{layout_rows(conveyor.line)}ok\n"
+    :zones => "{zone_rows(conveyor.line, conveyor.controller)}ok\n"
+    :cartons => "{carton_rows(conveyor.line, conveyor.controller)}ok\n"
+    :counts => counts_line(conveyor.controller)
+  }
+}
+
+fn layout_rows(line: Layout) -> Text {
   var rows = ""
   for id, zone in line.zones {
     rows.add("zone {zone.name} length={zone.length}")
     if line.is_entry(id) { rows.add(" entry") }
-    next = zone.next.map(fed => line.name(fed)).join(",")
-    rows.add(if line.is_exit(id) { " exit\n" } else { " next={next}\n" })
+    rows.add(if line.is_exit(id) { " exit\n" } else { " next={zone_names(line, zone.next)}\n" })
   }
 
   rows
 }
+
+fn zone_rows(line: Layout, controller: Controller) -> Text {
+  var rows = ""
+  for id, zone in controller.zones {
+    beam = if zone.passage is none { "clear" } else { "blocked" }
+    motor = if controller.drives[id].is_running { "on" } else { "off" }
+    rows.add("zone {line.name(id)} beam={beam} motor={motor}")
+    if not zone.is_clear() { rows.add(" holds={zone.loads().map(load_name).join(",")}") }
+    if zone.is_held { rows.add(" held") }
+    rows.add("\n")
+  }
+
+  rows
+}
+
+fn carton_rows(line: Layout, controller: Controller) -> Text {
+  var rows = ""
+  for number in controller.ledger.traveling.keys().sorted() {
+    ticket = controller.ledger.ticket(number)
+    zones = zone_names(line, controller.zones_held_by(:carton(number)))
+    rows.add("carton c{number} length={ticket.length} zones={zones}")
+    if ticket.exit is some(exit) { rows.add(" exit={line.name(exit)}") }
+    rows.add("\n")
+  }
+
+  rows
+}
+
+fn counts_line(controller: Controller) -> Text {
+  ledger = controller.ledger
+  "ok admitted={ledger.admitted} traveling={ledger.traveling.size} "
+    + "delivered={ledger.delivered} lost={ledger.lost}\n"
+}
+
+fn zone_names(line: Layout, ids: [ZoneId]) -> Text { ids.map(id => line.name(id)).join(",") }
 
 pub fn event_text(line: Layout, event: Event) -> Text {
   text = match event.news {

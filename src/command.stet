@@ -1,0 +1,60 @@
+// Reads a caller's line as a command.
+import ./layout { Layout, ZoneId }
+import ./ledger { Ticket }
+import ./wiring { CartonLength, tick_ms }
+
+const max_step_ms = 60_000  // Other callers wait while a step runs.
+
+pub type Query = layout | zones | cartons | counts
+
+pub type Action =
+  | add(entry: ZoneId, Ticket)
+  | assign(carton: Int, exit: ZoneId)
+  | set_held(ZoneId, Bool)
+  | step(ticks: Size)
+
+pub type Command = query(Query) | act(Action)
+
+// A caller is told the case's name.
+pub type Mistake = unknown_command | bad_arguments | no_such_zone | bad_length | bad_time
+
+const verbs: [Str] = ["add", "assign", "hold", "resume", "step"]
+
+pub fn parse(line: Layout, request: [u8]) -> Command fails Mistake {
+  words = (request.utf8() else fail Mistake.unknown_command).words().list()
+  verb = words.first() else fail Mistake.unknown_command
+  if Query.from_name(verb) is some(query) {
+    if words.size > 1 { fail Mistake.bad_arguments }
+    return :query(query)
+  }
+
+  match words {
+    ["add", entry, length] => :act(:add(zone(line, entry), ticket(length, none)))
+    ["add", entry, length, exit] => :act(:add(zone(line, entry), ticket(length, zone(line, exit))))
+    ["assign", carton, exit] => :act(:assign(carton_number(carton), zone(line, exit)))
+    ["hold", name] => :act(:set_held(zone(line, name), true))
+    ["resume", name] => :act(:set_held(zone(line, name), false))
+    ["step", ms] => :act(:step(ticks(ms)))
+    else => fail if verbs.has(verb) { Mistake.bad_arguments } else { Mistake.unknown_command }
+  }
+}
+
+fn zone(line: Layout, name: Str) -> ZoneId { line.find(name) else fail Mistake.no_such_zone }
+
+fn ticket(length: Str, exit: ZoneId?) -> Ticket { Ticket { length: carton_length(length), exit } }
+
+fn carton_length(word: Str) -> CartonLength {
+  centimeters = word.parse_digits(10) else fail Mistake.bad_length
+  CartonLength.of(centimeters) else fail Mistake.bad_length
+}
+
+// Reads a name such as "c7".
+fn carton_number(word: Str) -> Int {
+  word.strip_prefix("c")?.parse_digits(10) else fail Mistake.bad_arguments
+}
+
+fn ticks(word: Str) -> Size {
+  ms = word.parse_digits(10) else fail Mistake.bad_time
+  if ms > max_step_ms or ms % tick_ms != 0 { fail Mistake.bad_time }
+  ms / tick_ms
+}
