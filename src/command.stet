@@ -13,12 +13,12 @@ pub type Action =
   | set_held(ZoneId, Bool)
   | step(ticks: Size)
 
-pub type Command = query(Query) | act(Action)
+pub type Command = query(Query) | act(Action) | watch(from: Int?)
 
 // A caller is told the case's name.
 pub type Mistake = unknown_command | bad_arguments | no_such_zone | bad_length | bad_time
 
-const verbs: [Str] = ["add", "assign", "hold", "resume", "step"]
+const verbs: [Str] = ["add", "assign", "hold", "resume", "step", "watch"]
 
 pub fn parse(line: Layout, request: [u8]) -> Command fails Mistake {
   words = (request.utf8() else fail Mistake.unknown_command).words().list()
@@ -35,6 +35,8 @@ pub fn parse(line: Layout, request: [u8]) -> Command fails Mistake {
     ["hold", name] => :act(:set_held(zone(line, name), true))
     ["resume", name] => :act(:set_held(zone(line, name), false))
     ["step", ms] => :act(:step(ticks(ms)))
+    ["watch"] => :watch(none)
+    ["watch", from] => :watch(from.parse_digits(10) else fail Mistake.bad_arguments)
     else => fail if verbs.has(verb) { Mistake.bad_arguments } else { Mistake.unknown_command }
   }
 }

@@ -6,6 +6,7 @@ expect read("counts") == :query(:counts)
 expect read(" add  in 10 ") == :act(:add(0, Ticket { length: 10, exit: none }))
 expect read("add in 300 out") == :act(:add(0, Ticket { length: 300, exit: 1 }))
 expect read("assign c12 out") == :act(:assign(12, 1))
+expect read("watch 12") == :watch(12)
 expect read("step 60000") == :act(:step(3000))
 
 expect read(each("", "dance", "ADD in 30")) fails :unknown_command

@@ -1,6 +1,6 @@
 // These tests run the real main on a simulated network and clock.
 import tasks
-import server/scenarios { checkpoint, send_sigterm, write_bytes }
+import server/scenarios { checkpoint, send_sigterm, wait, write_bytes }
 
 const fork = "in 60 mid\nmid 60 left right\nleft 60\nright 60\n"
 
@@ -17,6 +17,8 @@ fn with_server(layout_text: Str, scenario: fn()) {
 fn send(connection: Str, text: Str) -> Text {
   write_bytes(connection, text, 1s).bytes().utf8_lossy()
 }
+
+fn receive(connection: Str) -> Text { send(connection, "") }
 
 test "a caller can read the layout" with scenarios {
   with_server(fork, () => {
@@ -76,6 +78,38 @@ test "of several callers who add at one entry at once, one is admitted" with sce
   with_server(fork, () => {
     replies = simulate(only: [], () => tasks.map_index(3, i => send("caller-{i}", "add in 30\n")))
     expect replies.sorted() == ["error occupied\n", "error occupied\n", "ok c1\n"]
+  })
+}
+
+test "every watcher gets the same events, and its own command's before the reply" with scenarios {
+  with_server(fork, () => {
+    expect send("listener", "watch\n") == "ok\n"
+    wait(10m)  // A watcher isn't dropped for being quiet.
+
+    events = "event 1 1200 reached c1 in\nevent 2 1820 ready in\n"
+    expect send("a", "watch\nadd in 30\nstep 2000\n") == "ok\nok c1\n{events}ok 2000\n"
+    expect receive("listener") == events
+  })
+}
+
+test "a watcher can begin at an earlier event, but not at one still to come" with scenarios {
+  with_server(fork, () => {
+    expect send("a", "add in 30\nstep 2000\n") == "ok c1\nok 2000\n"
+    expect send("b", "watch 0\nwatch 4\n") == "error no_such_event\n".repeat(2)
+    expect send("b", "watch 2\n") == "event 2 1820 ready in\nok\n"
+    expect send("c", "watch\n") == "ok\n"
+  })
+}
+
+test "watchers who step at once each see every event once, in order" with scenarios {
+  with_server(fork, () => {
+    for i in 0..3 { expect send("caller-{i}", "watch\n") == "ok\n" }
+    expect send("a", "add in 30 left\n") == "ok c1\n"
+    replies = simulate(only: [], () => tasks.map_index(3, i => send("caller-{i}", "step 1000\n")))
+    for i, reply in replies {
+      expect "{reply}{receive("caller-{i}")}".lines().filter(line => line.starts_with("event"))
+        == ["event 1 1200 reached c1 in", "event 2 1820 ready in", "event 3 2400 reached c1 mid"]
+    }
   })
 }
 

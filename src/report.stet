@@ -71,6 +71,15 @@ fn counts_line(controller: Controller) -> Text {
 
 fn zone_names(line: Layout, ids: [ZoneId]) -> Text { ids.map(id => line.name(id)).join(",") }
 
+pub fn event_lines(line: Layout, first_number: Int, events: [Event]) -> Text {
+  var lines = ""
+  for at, event in events {
+    lines.add("event {first_number + at} {event_text(line, event)}\n")
+  }
+
+  lines
+}
+
 pub fn event_text(line: Layout, event: Event) -> Text {
   text = match event.news {
     :report(report) => report_text(line, report)

@@ -3,12 +3,13 @@ import net
 import shared_state
 import tasks
 import server/listener
-import ./command { Command }
+import ./command { Action, Command, Mistake }
 import ./layout { Layout }
 import ./report
-import ./state { Shared }
+import ./state { Shared, event_added }
 
 const max_line_size = 256
+const events_per_send = 200
 
 pub const options: listener.Options = listener.Options {
   shutdown_timeout: 4s,
@@ -16,12 +17,25 @@ pub const options: listener.Options = listener.Options {
   files_per_connection: 0,
 }
 
-pub fn handle_connection(edit connection: listener.Connection, line: Layout) {
-  loop {
-    connection.mark_idle()  // A shutdown doesn't wait for a connection that is between requests.
-    request = connection.read_line(max_line_size)
+// A caller's place in the event log. It has none until it asks to watch.
+type Session { next_event: Int? = none }
 
-    parsed = command.parse(line, request) catch mistake {
+// The log has dropped events that a watcher hadn't been sent.
+data FellBehind {}
+
+pub fn handle_connection(edit connection: listener.Connection, line: Layout) {
+  serve_requests(edit connection, line) catch FellBehind(_) {
+    connection.send("error fell_behind\n")
+  }
+}
+
+fn serve_requests(edit connection: listener.Connection, line: Layout) {
+  var session = Session {}
+  loop {
+    parsed = command.parse(
+      line,
+      session.next_request(edit connection, line),
+    ) catch Mistake(mistake) {
       connection.send("error {mistake.name}\n")
 
       // Such a caller may be speaking some other protocol.
@@ -29,22 +43,66 @@ pub fn handle_connection(edit connection: listener.Connection, line: Layout) {
       continue
     }
 
-    connection.send(run(parsed))
+    // A command's events come before its reply, so that a caller knows when it has them all.
+    reply = session.run(parsed)
+    session.send_events(edit connection, line)
+    connection.send(reply)
   }
 }
 
+// Waits for the caller's next line, and meanwhile sends it the events that it's watching for.
+fn Session.next_request(edit self, edit connection: listener.Connection, line: Layout) -> List<u8> {
+  loop {
+    connection.mark_idle()  // A shutdown doesn't wait for a connection that is between requests.
+    next_event = @next_event else return connection.read_line(max_line_size)
+
+    connection.idle_timeout = forever  // A watcher may only listen. TCP keepalive drops a dead one.
+    request = connection.read_line_or(max_line_size, event_added, () => log_end() > next_event)
+    if request is some(bytes) { return bytes }
+    @send_events(edit connection, line)
+  }
+}
+
+// Sends a watcher the events that have happened by now, and not those that happen as it waits.
+fn Session.send_events(edit self, edit connection: listener.Connection, line: Layout) {
+  first = @next_event else return
+  end = log_end()
+  for start in first..end by events_per_send {
+    stop = min(start + events_per_send, end)
+    events = shared_state.read(Shared, state => state.log.between(start, stop))
+      else fail FellBehind {}
+    connection.send(report.event_lines(line, start, events))
+  }
+
+  @next_event = end
+}
+
+fn log_end() -> Int { shared_state.read(Shared, state => state.log.end()) }
+
 // Returns the reply.
-fn run(parsed: Command) -> Text {
+fn Session.run(edit self, parsed: Command) -> Text {
   match parsed {
     :query(query) => shared_state.read(Shared, state => report.answer(state.conveyor, query))
-    :act(action) => {
-      outcome = shared_state.change(Shared, (state, _) => state.act(action)) catch refusal {
-        return "error {refusal.name}\n"
-      }
-
-      report.outcome_line(outcome)
-    }
+    :act(action) => act(action)
+    :watch(from) => @watch(from else @next_event else log_end())
   }
+}
+
+fn Session.watch(edit self, from: Int) -> Text {
+  if not shared_state.read(Shared, state => state.log.can_read_from(from)) {
+    return "error no_such_event\n"
+  }
+
+  @next_event = from
+  "ok\n"
+}
+
+fn act(action: Action) -> Text {
+  outcome = shared_state.change(Shared, (state, tx) => state.act(edit tx, action)) catch refusal {
+    return "error {refusal.name}\n"
+  }
+
+  report.outcome_line(outcome)
 }
 
 // The listener calls this whenever a connection ends, unless handle_connection returned normally.
