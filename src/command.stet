@@ -3,7 +3,7 @@ import ./layout { Layout, ZoneId }
 import ./ledger { Ticket }
 import ./wiring { CartonLength, tick_ms }
 
-const max_step_ms = 60_000  // Other callers wait while a step runs.
+pub const max_step_ms = 60_000  // Other callers wait while a step runs.
 
 pub type Query = layout | zones | cartons | counts
 
@@ -12,13 +12,15 @@ pub type Action =
   | assign(carton: Int, exit: ZoneId)
   | set_held(ZoneId, Bool)
   | step(ticks: Size)
+  | run
+  | pause
 
 pub type Command = query(Query) | act(Action) | watch(from: Int?)
 
 // A caller is told the case's name.
 pub type Mistake = unknown_command | bad_arguments | no_such_zone | bad_length | bad_time
 
-const verbs: [Str] = ["add", "assign", "hold", "resume", "step", "watch"]
+const verbs: [Str] = ["add", "assign", "hold", "resume", "step", "run", "pause", "watch"]
 
 pub fn parse(line: Layout, request: [u8]) -> Command fails Mistake {
   words = (request.utf8() else fail Mistake.unknown_command).words().list()
@@ -35,6 +37,8 @@ pub fn parse(line: Layout, request: [u8]) -> Command fails Mistake {
     ["hold", name] => :act(:set_held(zone(line, name), true))
     ["resume", name] => :act(:set_held(zone(line, name), false))
     ["step", ms] => :act(:step(ticks(ms)))
+    ["run"] => :act(:run)
+    ["pause"] => :act(:pause)
     ["watch"] => :watch(none)
     ["watch", from] => :watch(from.parse_digits(10) else fail Mistake.bad_arguments)
     else => fail if verbs.has(verb) { Mistake.bad_arguments } else { Mistake.unknown_command }

@@ -8,6 +8,7 @@ import net
 import tasks
 import server/listener
 import ./layout { Layout }
+import ./pacer
 import ./state { Shared }
 import ./talk
 
@@ -36,6 +37,7 @@ fn main() {
       port => Console.line("listening on {address.line_with_port(port)}"),
       connection => talk.handle_connection(edit connection, line),
       talk.send_goodbye,
+      background: pacer.keep_time,
     )
     if not has_listened { tasks.quit(1) }
   }

@@ -113,6 +113,24 @@ test "watchers who step at once each see every event once, in order" with scenar
   })
 }
 
+test "the line keeps real time from run to pause, and stands still otherwise" with scenarios {
+  with_server(fork, () => {
+    expect send("a", "watch\nadd in 30 right\n") == "ok\nok c1\n"
+    wait(1m)
+    started = checkpoint().at
+    expect send("a", "run\nstep 20\n") == "ok 0\nerror not_paused\n"
+    wait(5s)
+    expect receive("a").ends_with(" 4220 delivered c1 right\n")
+
+    elapsed_ms = checkpoint().at - started
+    paused = send("a", "pause\n")
+    played_ms = paused.trim().trim_prefix("ok ").to_int() else panic("no time")
+    expect elapsed_ms - 40 <= played_ms <= elapsed_ms
+    wait(1m)
+    expect send("a", "step 0\n") == paused
+  })
+}
+
 test "a line that isn't a command, or is too long, closes the connection" with scenarios {
   with_server(fork, () => {
     unknown = write_bytes("a", "dance\nlayout\n", 1s)
@@ -122,9 +140,10 @@ test "a line that isn't a command, or is too long, closes the connection" with s
   })
 }
 
-test "a shutdown doesn't wait for an idle caller" with scenarios {
+test "a shutdown doesn't wait for an idle caller, a watcher or the clock" with scenarios {
   with_server(fork, () => {
-    expect send("a", "layout\n").ends_with("ok\n")
+    expect send("a", each("run\n", "pause\n")) == "ok 0\n"
+    expect send("b", "watch\n") == "ok\n"
     since = checkpoint()
     send_sigterm()
     expect since.exit_codes() == [0]

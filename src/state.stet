@@ -2,19 +2,25 @@
 // the state stays as it was and the other connections carry on.
 import shared_state { SharedState, Tx, Visitor }
 import tasks
-import ./command { Action }
+import ./command { Action, max_step_ms }
 import ./conveyor { Conveyor }
 import ./event_log { EventLog }
 import ./layout { Layout }
+import ./wiring { tick_ms }
 
 // More than the longest step makes on the largest line, so a watcher sees all of any one step.
 const max_kept_events = 200_000
 
 pub const event_added = tasks.Notify.new()
+pub const clock_started = tasks.Notify.new()
 
 pub shared port Shared = SharedState<State>
 
-pub type State { pub readonly conveyor: Conveyor, pub readonly log: EventLog }
+pub type State {
+  pub readonly conveyor: Conveyor,
+  pub readonly log: EventLog,
+  played_until: MonotonicTime? = none,  // The real time of the last tick, or none while paused.
+}
 
 fn State.visit_tables(edit self, edit visitor: Visitor) { @log.visit_tables(edit visitor) }
 
@@ -25,10 +31,27 @@ pub fn new(line: Frozen<Layout>) -> SharedState<State> {
 
 pub type Outcome = done | admitted(carton: Int) | time(ticks: Size)
 
-pub fn State.act(edit self, edit tx: Tx, action: Action) -> Outcome {
-  outcome = @apply(action)
+// A caller is told the case's name.
+pub type Refusal = not_paused
+
+pub fn State.act(edit self, edit tx: Tx, action: Action, now: MonotonicTime) -> Outcome {
+  outcome = @apply(action, now)
+  if action is :run { tx.wake_all(clock_started) }
   @publish_events(edit tx)
   outcome
+}
+
+pub fn State.is_running(self) -> Bool { @played_until is not none }
+
+pub fn State.pause(edit self) { @played_until = none }
+
+// Plays the ticks that are due by `now`. After a long stall, it leaves some for the next call.
+pub fn State.catch_up(edit self, edit tx: Tx, now: MonotonicTime) {
+  last = @played_until else return
+  ticks = min((now - last).ms(), max_step_ms) / tick_ms
+  @conveyor.advance(ticks)
+  @played_until = last + Duration.from_ms(ticks * tick_ms)
+  @publish_events(edit tx)
 }
 
 fn State.publish_events(edit self, edit tx: Tx) {
@@ -37,16 +60,18 @@ fn State.publish_events(edit self, edit tx: Tx) {
   if not events.is_empty() { tx.wake_all(event_added) }
 }
 
-fn State.apply(edit self, action: Action) -> Outcome {
+fn State.apply(edit self, action: Action, now: MonotonicTime) -> Outcome {
   match action {
     :add(entry, ticket) => return :admitted(@conveyor.add(entry, ticket))
     :assign(carton, exit) => @conveyor.assign(carton, exit)
     :set_held(zone, is_held) => @conveyor.set_held(zone, is_held)
     :step(ticks) => {
+      if @is_running() { fail Refusal.not_paused }
       @conveyor.advance(ticks)
-      return :time(@conveyor.controller.now)
     }
+    :run => if not @is_running() { @played_until = now }
+    :pause => @pause()
   }
 
-  :done
+  if action is :step(_) | :run | :pause { :time(@conveyor.controller.now) } else { :done }
 }

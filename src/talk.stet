@@ -4,6 +4,7 @@ import shared_state
 import tasks
 import server/listener
 import ./command { Action, Command, Mistake }
+import ./controller
 import ./layout { Layout }
 import ./report
 import ./state { Shared, event_added }
@@ -98,8 +99,16 @@ fn Session.watch(edit self, from: Int) -> Text {
 }
 
 fn act(action: Action) -> Text {
-  outcome = shared_state.change(Shared, (state, tx) => state.act(edit tx, action)) catch refusal {
-    return "error {refusal.name}\n"
+  outcome = shared_state.change(
+    Shared,
+    (state, tx) => state.act(edit tx, action, Clock.monotonic()),
+  ) catch e {
+    name = match e {
+      controller.Refusal(refusal) => refusal.name
+      state.Refusal(refusal) => refusal.name
+    }
+
+    return "error {name}\n"
   }
 
   report.outcome_line(outcome)
