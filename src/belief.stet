@@ -4,12 +4,13 @@
 // zone's beam. First it's the zone's approach, and from when its front blocks the beam, its
 // passage.
 import ./layout { ZoneId }
+import ./timing { Timing }
 
 // Something that the controller is following.
 pub type Load = carton(Int)
 
 // A load's front on its way to the beam. `from` is none at an entry.
-pub data Approach { load: Load, from: ZoneId? }
+pub data Approach { load: Load, from: ZoneId?, timing: Timing }
 
 pub type Release = waiting | into(ZoneId) | out
 
@@ -17,6 +18,7 @@ pub type Release = waiting | into(ZoneId) | out
 pub data Passage {
   load: Load,
   from: ZoneId?,
+  timing: Timing,
   since: Int,  // The tick in which it blocked the beam.
   release: Release = :waiting,
 }
@@ -40,6 +42,12 @@ pub fn Belief.loads(self) -> List<Load> {
 
 pub fn Belief.set_held(edit self, is_held: Bool) { @is_held = is_held }
 
+// The zone's rollers have turned one centimeter.
+pub fn Belief.count_drive(edit self) {
+  if edit @approach is some(approach) { approach.timing.count() }
+  if edit @passage is some(passage) { passage.timing.count() }
+}
+
 // Gives the zone to a load. This is the only way in.
 pub fn Belief.reserve(edit self, approach: Approach) {
   proved require @is_clear()
@@ -48,18 +56,23 @@ pub fn Belief.reserve(edit self, approach: Approach) {
 }
 
 // The load that was approaching has blocked the beam.
-pub fn Belief.arrive(edit self, now: Int) -> Load {
-  Approach { load, from } = @approach.take() else panic("a load was approaching")
-  @passage = Passage { load, from, since: now }
-  load
+pub fn Belief.arrive(edit self, timing: Timing, now: Int) {
+  Approach { load, from, .. } = @approach.take() else panic("a load was approaching")
+  @passage = Passage { load, from, timing, since: now }
 }
 
 // Lets the load on the beam go on into `next`, which it then holds.
-pub fn Belief.release_into(edit self, id: ZoneId, edit next: Belief, next_id: ZoneId) {
+pub fn Belief.release_into(
+  edit self,
+  id: ZoneId,
+  edit next: Belief,
+  next_id: ZoneId,
+  timing: Timing,
+) {
   proved require next.is_clear()
 
   edit passage = @passage else panic("a load is on the beam")
-  next.reserve(Approach { load: passage.load, from: id })
+  next.reserve(Approach { load: passage.load, from: id, timing })
   passage.release = :into(next_id)
 }
 
@@ -70,6 +83,7 @@ pub fn Belief.release_out(edit self) {
 }
 
 // The beam has cleared.
-pub fn Belief.end_passage(edit self) -> Passage {
-  @passage.take() else panic("a load was on the beam")
-}
+pub fn Belief.end_passage(edit self) { @passage = none }
+
+// The load that was approaching isn't coming.
+pub fn Belief.end_approach(edit self) { @approach = none }

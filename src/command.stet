@@ -11,6 +11,7 @@ pub type Action =
   | add(entry: ZoneId, Ticket)
   | assign(carton: Int, exit: ZoneId)
   | set_held(ZoneId, Bool)
+  | vanish(carton: Int)
   | step(ticks: Size)
   | run
   | pause
@@ -20,7 +21,7 @@ pub type Command = query(Query) | act(Action) | watch(from: Int?)
 // A caller is told the case's name.
 pub type Mistake = unknown_command | bad_arguments | no_such_zone | bad_length | bad_time
 
-const verbs: [Str] = ["add", "assign", "hold", "resume", "step", "run", "pause", "watch"]
+const verbs: [Str] = ["add", "assign", "hold", "resume", "vanish", "step", "run", "pause", "watch"]
 
 pub fn parse(line: Layout, request: [u8]) -> Command fails Mistake {
   words = (request.utf8() else fail Mistake.unknown_command).words().list()
@@ -36,6 +37,7 @@ pub fn parse(line: Layout, request: [u8]) -> Command fails Mistake {
     ["assign", carton, exit] => :act(:assign(carton_number(carton), zone(line, exit)))
     ["hold", name] => :act(:set_held(zone(line, name), true))
     ["resume", name] => :act(:set_held(zone(line, name), false))
+    ["vanish", carton] => :act(:vanish(carton_number(carton)))
     ["step", ms] => :act(:step(ticks(ms)))
     ["run"] => :act(:run)
     ["pause"] => :act(:pause)

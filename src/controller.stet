@@ -2,12 +2,14 @@
 import ./belief { Approach, Belief, Load, Passage }
 import ./layout { Layout, ZoneId }
 import ./ledger { Ledger, Ticket }
+import ./timing { Timing }
 import ./wiring { Drive }
 
 // What the controller tells its callers.
 pub type Report =
   | reached(Load, ZoneId)
   | delivered(carton: Int, exit: ZoneId)
+  | missing(Load, ZoneId)
   | ready(entry: ZoneId)
 
 // A caller is told the case's name.
@@ -43,7 +45,12 @@ pub fn Controller.admit(edit self, entry: ZoneId, ticket: Ticket) -> Int {
   if not @zones[entry].is_clear() { fail Refusal.occupied }
 
   number = @ledger.admit(ticket)
-  @zones[entry].reserve(Approach { load: :carton(number), from: none })
+  @zones[entry].reserve(Approach {
+    load: :carton(number),
+    from: none,
+    timing: @approach_timing(entry),
+  })
+
   number
 }
 
@@ -63,7 +70,12 @@ fn Controller.check_route(self, from: ZoneId, exit: ZoneId) {
 pub fn Controller.set_held(edit self, id: ZoneId, is_held: Bool) { @zones[id].set_held(is_held) }
 
 // Notes that a tick has passed with the drives as they are.
-pub fn Controller.count_tick(edit self) { @now += 1 }
+pub fn Controller.count_tick(edit self) {
+  @now += 1
+  for id, drive in @drives {
+    if drive.is_running { @zones[id].count_drive() }
+  }
+}
 
 // Reads the beams, and sets the drives. Call it after each tick, and after any other change.
 pub fn Controller.scan(edit self, beams: [Bool]) -> List<Report> {
@@ -73,6 +85,7 @@ pub fn Controller.scan(edit self, beams: [Bool]) -> List<Report> {
   busy_entries = @line.entries.filter(id => not @zones[id].is_clear())
   @end_passages(beams, edit reports)
   @begin_passages(beams, edit reports)
+  @check_deadlines(edit reports)
   @release_waiting_loads()
   @set_drives()
   for id in busy_entries {
@@ -82,24 +95,79 @@ pub fn Controller.scan(edit self, beams: [Bool]) -> List<Report> {
   reports
 }
 
-// Handles each beam that has just cleared.
+// Handles each beam that has just cleared. A long carton that vanishes clears several at once, so
+// they're all judged before anything is changed.
 fn Controller.end_passages(edit self, beams: [Bool], edit reports: List<Report>) {
+  var cleared = List<ZoneId>(), departed = List<(Load, ZoneId)>(), vanished = Map<Load, ZoneId>()
   for id, is_blocked in beams {
-    if is_blocked or @zones[id].passage is none { continue }
-    passage = @zones[id].end_passage()
-    if passage.release is :out {
-      :carton(number) = passage.load
-      @ledger.settle(number, :delivered)
-      reports.push(:delivered(number, id))
+    passage = @zones[id].passage else continue
+    if is_blocked { continue }
+    cleared.push(id)
+    if not @could_have_passed(id, passage) {
+      vanished[passage.load] = id
+    } else if passage.release is :out {
+      departed.push((passage.load, id))
     }
   }
+
+  for id in cleared { @zones[id].end_passage() }
+  for (load, exit) in departed { @deliver(load, exit, edit reports) }
+  for load, id in vanished { @write_off(load, id, edit reports) }
+}
+
+// Returns whether the rollers explain why a beam has cleared.
+fn Controller.could_have_passed(self, id: ZoneId, passage: Passage) -> Bool {
+  @drives[id].is_running
+    and not passage.timing.is_early()
+    and not @is_on_beam(passage.load, passage.from)
+}
+
+fn Controller.is_on_beam(self, load: Load, zone: ZoneId?) -> Bool {
+  zone is some(id) and @zones[id].passage?.load == load
+}
+
+fn Controller.deliver(edit self, load: Load, exit: ZoneId, edit reports: List<Report>) {
+  :carton(number) = load
+  @ledger.settle(number, :delivered)
+  reports.push(:delivered(number, exit))
+}
+
+// Stops following a load that went missing at a zone, and frees the zone that it was heading for.
+fn Controller.write_off(edit self, load: Load, at: ZoneId, edit reports: List<Report>) {
+  :carton(number) = load
+  @ledger.settle(number, :lost)
+  reports.push(:missing(load, at))
+  for id in @zones_held_by(load) { @zones[id].end_approach() }
 }
 
 // Handles each beam that has just been blocked.
 fn Controller.begin_passages(edit self, beams: [Bool], edit reports: List<Report>) {
   for id, is_blocked in beams {
     if not is_blocked or @zones[id].passage is not none { continue }
-    reports.push(:reached(@zones[id].arrive(@now), id))
+    load = @zones[id].approach?.load else panic("a load was approaching")
+    @zones[id].arrive(@passage_timing(load), @now)
+    reports.push(:reached(load, id))
+  }
+}
+
+// A load is released with its front on one beam, a whole zone away from the next.
+fn Controller.approach_timing(self, id: ZoneId) -> Timing {
+  length = @line.zones[id].length
+  Timing(length, length)
+}
+
+// A beam clears when the tail is one centimeter past it.
+fn Controller.passage_timing(self, load: Load) -> Timing {
+  :carton(number) = load
+  length = @ledger.ticket(number).length
+  Timing(length + 1, length + 1)
+}
+
+// A load that doesn't reach its beam in time is missing.
+fn Controller.check_deadlines(edit self, edit reports: List<Report>) {
+  for id in 0..@zones.size {
+    approach = @zones[id].approach else continue
+    if approach.timing.is_overdue() { @write_off(approach.load, id, edit reports) }
   }
 }
 
@@ -118,7 +186,8 @@ fn Controller.release_waiting_loads(edit self) {
 
   for (_, id, next) in wishes.sorted() {
     if not @zones[next].is_clear() { continue }
-    @zones.edit_two(id, next, (zone, next_zone) => zone.release_into(id, edit next_zone, next))
+    timing = @approach_timing(next)
+    @zones.edit_two(id, next, (zone, ahead) => zone.release_into(id, edit ahead, next, timing))
   }
 }
 

@@ -1,5 +1,5 @@
 // The plant and its controller, wired together.
-import ./controller { Controller, Report }
+import ./controller { Controller, Refusal, Report }
 import ./layout { Layout, ZoneId }
 import ./ledger { Ticket }
 import ./plant { Plant, Truth }
@@ -37,6 +37,11 @@ pub fn Conveyor.assign(edit self, number: Int, exit: ZoneId) {
 
 pub fn Conveyor.set_held(edit self, id: ZoneId, is_held: Bool) {
   @controller.set_held(id, is_held)
+  @scan()
+}
+
+pub fn Conveyor.vanish(edit self, number: Int) {
+  if not @plant.remove(number) { fail Refusal.no_such_carton }
   @scan()
 }
 

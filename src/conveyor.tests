@@ -131,3 +131,46 @@ test "a carton is admitted only at an entry, and for an exit that it can get to"
   expect line.put("in", 30, "apart") fails :unreachable
   expect line.controller.ledger.admitted == 0
 }
+
+test "a carton that vanishes between beams is missing once it's 20 cm overdue" {
+  var line = conveyor_of(straight)
+  line.put("a", 30)
+  line.advance(100)
+  line.vanish(1)
+  expect line.run(39) == [] and line.held_by(1) == "b"
+  expect line.run(1) == ["2800 missing c1 b"] and line.held_by(1) == ""
+  expect line.controller.ledger.lost == 1 and line.is_still()
+  expect line.vanish(1) fails :no_such_carton
+}
+
+test "a carton that vanishes from a beam is missing at once, and isn't delivered" {
+  ticks = each(240, 255, 270)
+  var line = conveyor_of(straight)
+  line.put("a", 30)
+  line.advance(ticks)
+  line.vanish(1)
+  expect line.run(500) == ["{ticks * 20} missing c1 d"]
+  expect line.controller.ledger.delivered == 0
+}
+
+test "a long carton that vanishes is lost once, and frees all of its zones" {
+  var line = conveyor_of(straight)
+  line.put("a", 150)
+  line.advance(210)
+  expect line.held_by(1) == "a b c d"
+  line.vanish(1)
+  expect line.run(500) == ["4200 missing c1 c"]
+  expect line.controller.zones.all(zone => zone.is_clear())
+}
+
+test "a queue closes up when a carton is lifted out of it" {
+  var line = conveyor_of(straight)
+  line.set_held(line.id("d"), true)
+  for _ in 0..3 {
+    line.put("a", 30)
+    line.advance(250)
+  }
+
+  line.vanish(2)
+  expect line.run(100) == ["15000 missing c2 c"] and line.held_by(3) == "c"
+}

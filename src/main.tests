@@ -131,6 +131,22 @@ test "the line keeps real time from run to pause, and stands still otherwise" wi
   })
 }
 
+test "a carton that vanishes is reported missing, and counted as lost" with scenarios {
+  with_server(fork, () => {
+    expect send("a", "watch\nadd in 30\nvanish c1\nvanish c1\nstep 2000\ncounts\n") == """
+      ok
+      ok c1
+      ok
+      error no_such_carton
+      event 1 1600 missing c1 in
+      event 2 1600 ready in
+      ok 2000
+      ok admitted=1 traveling=0 delivered=0 lost=1
+
+      """
+  })
+}
+
 test "a line that isn't a command, or is too long, closes the connection" with scenarios {
   with_server(fork, () => {
     unknown = write_bytes("a", "dance\nlayout\n", 1s)

@@ -43,6 +43,13 @@ pub fn Plant.feed(edit self, number: Int, entry: ZoneId, length: CartonLength) -
   true
 }
 
+// Takes a carton off the line. Returns false if it isn't there.
+pub fn Plant.remove(edit self, number: Int) -> Bool {
+  at = @cartons.find_where(carton => carton.number == number) else return false
+  _ = @cartons.remove(at)
+  true
+}
+
 // The first point of a zone that a carton takes up.
 data Rearmost { carton: Int, point: Int }
 

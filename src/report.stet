@@ -93,6 +93,7 @@ fn report_text(line: Layout, report: Report) -> Text {
   match report {
     :reached(load, id) => "reached {load_name(load)} {line.name(id)}"
     :delivered(number, exit) => "delivered c{number} {line.name(exit)}"
+    :missing(load, id) => "missing {load_name(load)} {line.name(id)}"
     :ready(entry) => "ready {line.name(entry)}"
   }
 }

@@ -65,6 +65,7 @@ fn State.apply(edit self, action: Action, now: MonotonicTime) -> Outcome {
     :add(entry, ticket) => return :admitted(@conveyor.add(entry, ticket))
     :assign(carton, exit) => @conveyor.assign(carton, exit)
     :set_held(zone, is_held) => @conveyor.set_held(zone, is_held)
+    :vanish(carton) => @conveyor.vanish(carton)
     :step(ticks) => {
       if @is_running() { fail Refusal.not_paused }
       @conveyor.advance(ticks)

@@ -1,0 +1,20 @@
+// Judges a beam's change by how far the rollers had turned. A load can fall behind its rollers, but
+// it can't get ahead of them.
+
+// How far a load may fall behind before it's overdue, in centimeters.
+pub const tolerance = 20
+
+// All in centimeters, since the timing began.
+pub type Timing { earliest: Size, deadline: Size, driven: Size = 0 }
+
+// For a change that's due after at least `shortest` and at most `longest` centimeters.
+pub fn Timing.new(shortest: Size, longest: Size) -> Timing {
+  Timing { earliest: shortest, deadline: longest + tolerance }
+}
+
+// The rollers have turned one centimeter.
+pub fn Timing.count(edit self) { @driven += 1 }
+
+pub fn Timing.is_early(self) -> Bool { @driven < @earliest }
+
+pub fn Timing.is_overdue(self) -> Bool { @driven >= @deadline }
