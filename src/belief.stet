@@ -6,15 +6,15 @@
 import ./layout { ZoneId }
 import ./timing { Timing }
 
-// Something that the controller is following.
-pub type Load = carton(Int)
+// Something that the controller is following. A stray is whatever blocked a beam unannounced.
+pub type Load = carton(Int) | stray(Int)
 
 // A load's front on its way to the beam. `from` is none at an entry.
 pub data Approach { load: Load, from: ZoneId?, timing: Timing }
 
 pub type Release = waiting | into(ZoneId) | out
 
-// A load that is blocking the beam.
+// A load that is blocking the beam. `from` is none for a stray that was found there.
 pub data Passage {
   load: Load,
   from: ZoneId?,
@@ -59,6 +59,11 @@ pub fn Belief.reserve(edit self, approach: Approach) {
 pub fn Belief.arrive(edit self, timing: Timing, now: Int) {
   Approach { load, from, .. } = @approach.take() else panic("a load was approaching")
   @passage = Passage { load, from, timing, since: now }
+}
+
+// Something else has blocked the beam. Any load that was approaching is still behind it.
+pub fn Belief.find_stray(edit self, stray: Load, timing: Timing, now: Int) {
+  @passage = Passage { load: stray, from: none, timing, since: now }
 }
 
 // Lets the load on the beam go on into `next`, which it then holds.

@@ -1,17 +1,19 @@
 // Reads a caller's line as a command.
 import ./layout { Layout, ZoneId }
 import ./ledger { Ticket }
+import ./plant { Label }
 import ./wiring { CartonLength, tick_ms }
 
 pub const max_step_ms = 60_000  // Other callers wait while a step runs.
 
-pub type Query = layout | zones | cartons | counts
+pub type Query = layout | zones | cartons | counts | truth
 
 pub type Action =
   | add(entry: ZoneId, Ticket)
   | assign(carton: Int, exit: ZoneId)
   | set_held(ZoneId, Bool)
-  | vanish(carton: Int)
+  | vanish(Label)
+  | drop(ZoneId, CartonLength)
   | step(ticks: Size)
   | run
   | pause
@@ -21,7 +23,9 @@ pub type Command = query(Query) | act(Action) | watch(from: Int?)
 // A caller is told the case's name.
 pub type Mistake = unknown_command | bad_arguments | no_such_zone | bad_length | bad_time
 
-const verbs: [Str] = ["add", "assign", "hold", "resume", "vanish", "step", "run", "pause", "watch"]
+const verbs: [Str] = [
+  "add", "assign", "hold", "resume", "vanish", "drop", "step", "run", "pause", "watch",
+]
 
 pub fn parse(line: Layout, request: [u8]) -> Command fails Mistake {
   words = (request.utf8() else fail Mistake.unknown_command).words().list()
@@ -37,7 +41,8 @@ pub fn parse(line: Layout, request: [u8]) -> Command fails Mistake {
     ["assign", carton, exit] => :act(:assign(carton_number(carton), zone(line, exit)))
     ["hold", name] => :act(:set_held(zone(line, name), true))
     ["resume", name] => :act(:set_held(zone(line, name), false))
-    ["vanish", carton] => :act(:vanish(carton_number(carton)))
+    ["vanish", carton] => :act(:vanish(label(carton)))
+    ["drop", name, length] => :act(:drop(zone(line, name), carton_length(length)))
     ["step", ms] => :act(:step(ticks(ms)))
     ["run"] => :act(:run)
     ["pause"] => :act(:pause)
@@ -59,6 +64,12 @@ fn carton_length(word: Str) -> CartonLength {
 // Reads a name such as "c7".
 fn carton_number(word: Str) -> Int {
   word.strip_prefix("c")?.parse_digits(10) else fail Mistake.bad_arguments
+}
+
+// Reads a name such as "c7", or "d7" for a carton that was dropped.
+fn label(word: Str) -> Label {
+  digits = word.strip_prefix("d") else return :admitted(carton_number(word))
+  :dropped(digits.parse_digits(10) else fail Mistake.bad_arguments)
 }
 
 fn ticks(word: Str) -> Size {

@@ -6,6 +6,8 @@ expect read("counts") == :query(:counts)
 expect read(" add  in 10 ") == :act(:add(0, Ticket { length: 10, exit: none }))
 expect read("add in 300 out") == :act(:add(0, Ticket { length: 300, exit: 1 }))
 expect read("assign c12 out") == :act(:assign(12, 1))
+expect read("vanish c3") == :act(:vanish(:admitted(3)))
+expect read("vanish d3") == :act(:vanish(:dropped(3)))
 expect read("watch 12") == :watch(12)
 expect read("step 60000") == :act(:step(3000))
 

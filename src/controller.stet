@@ -3,13 +3,15 @@ import ./belief { Approach, Belief, Load, Passage }
 import ./layout { Layout, ZoneId }
 import ./ledger { Ledger, Ticket }
 import ./timing { Timing }
-import ./wiring { Drive }
+import ./wiring { Drive, max_carton_length, min_carton_length }
 
 // What the controller tells its callers.
 pub type Report =
   | reached(Load, ZoneId)
-  | delivered(carton: Int, exit: ZoneId)
+  | delivered(Load, exit: ZoneId)
   | missing(Load, ZoneId)
+  | stray(Load, ZoneId)
+  | ejected(Load, exit: ZoneId)
   | ready(entry: ZoneId)
 
 // A caller is told the case's name.
@@ -21,6 +23,7 @@ pub type Controller {
   pub readonly zones: List<Belief>,
   pub readonly drives: List<Drive>,
   pub readonly ledger: Ledger = Ledger(),
+  pub readonly strays: Size = 0,  // How many have been found.
 }
 
 pub fn Controller.new(line: Frozen<Layout>) -> Controller {
@@ -38,12 +41,15 @@ pub fn Controller.zones_held_by(self, load: Load) -> List<ZoneId> {
   held
 }
 
-// Gives an entry to a new carton, and returns the carton's number.
-pub fn Controller.admit(edit self, entry: ZoneId, ticket: Ticket) -> Int {
+pub fn Controller.check_admission(self, entry: ZoneId, ticket: Ticket) {
   if not @line.is_entry(entry) { fail Refusal.not_an_entry }
   if ticket.exit is some(exit) { @check_route(entry, exit) }
   if not @zones[entry].is_clear() { fail Refusal.occupied }
+}
 
+// Gives an entry to a new carton, and returns the carton's number.
+pub fn Controller.admit(edit self, entry: ZoneId, ticket: Ticket) -> Int {
+  @check_admission(entry, ticket)
   number = @ledger.admit(ticket)
   @zones[entry].reserve(Approach {
     load: :carton(number),
@@ -111,7 +117,7 @@ fn Controller.end_passages(edit self, beams: [Bool], edit reports: List<Report>)
   }
 
   for id in cleared { @zones[id].end_passage() }
-  for (load, exit) in departed { @deliver(load, exit, edit reports) }
+  for (load, exit) in departed { @see_off(load, exit, edit reports) }
   for load, id in vanished { @write_off(load, id, edit reports) }
 }
 
@@ -126,28 +132,51 @@ fn Controller.is_on_beam(self, load: Load, zone: ZoneId?) -> Bool {
   zone is some(id) and @zones[id].passage?.load == load
 }
 
-fn Controller.deliver(edit self, load: Load, exit: ZoneId, edit reports: List<Report>) {
-  :carton(number) = load
-  @ledger.settle(number, :delivered)
-  reports.push(:delivered(number, exit))
+fn Controller.see_off(edit self, load: Load, exit: ZoneId, edit reports: List<Report>) {
+  match load {
+    :carton(number) => {
+      @ledger.settle(number, :delivered)
+      reports.push(:delivered(load, exit))
+    }
+    :stray(_) => reports.push(:ejected(load, exit))
+  }
 }
 
 // Stops following a load that went missing at a zone, and frees the zone that it was heading for.
+// If it was thought to be on a beam that is still blocked, then what's there is a stray.
 fn Controller.write_off(edit self, load: Load, at: ZoneId, edit reports: List<Report>) {
-  :carton(number) = load
-  @ledger.settle(number, :lost)
+  if load is :carton(number) { @ledger.settle(number, :lost) }
   reports.push(:missing(load, at))
-  for id in @zones_held_by(load) { @zones[id].end_approach() }
+  for id in @zones_held_by(load) {
+    if @zones[id].approach?.load == load { @zones[id].end_approach() }
+    if @zones[id].passage?.load == load { @find_stray(id, edit reports) }
+  }
 }
 
 // Handles each beam that has just been blocked.
 fn Controller.begin_passages(edit self, beams: [Bool], edit reports: List<Report>) {
   for id, is_blocked in beams {
     if not is_blocked or @zones[id].passage is not none { continue }
-    load = @zones[id].approach?.load else panic("a load was approaching")
-    @zones[id].arrive(@passage_timing(load), @now)
-    reports.push(:reached(load, id))
+    if @load_due_at(id) is some(load) {
+      @zones[id].arrive(@passage_timing(load), @now)
+      reports.push(:reached(load, id))
+    } else {
+      @find_stray(id, edit reports)
+    }
   }
+}
+
+// Returns the load that the rollers could have brought to a zone's beam by now.
+fn Controller.load_due_at(self, id: ZoneId) -> Load? {
+  approach = try @zones[id].approach
+  if @drives[id].is_running and not approach.timing.is_early() { approach.load } else { none }
+}
+
+fn Controller.find_stray(edit self, id: ZoneId, edit reports: List<Report>) {
+  @strays += 1
+  stray = Load.stray(@strays)
+  @zones[id].find_stray(stray, @passage_timing(stray), @now)
+  reports.push(:stray(stray, id))
 }
 
 // A load is released with its front on one beam, a whole zone away from the next.
@@ -156,9 +185,9 @@ fn Controller.approach_timing(self, id: ZoneId) -> Timing {
   Timing(length, length)
 }
 
-// A beam clears when the tail is one centimeter past it.
+// A beam clears when the tail is one centimeter past it. A stray may be of any length.
 fn Controller.passage_timing(self, load: Load) -> Timing {
-  :carton(number) = load
+  :carton(number) = load else return Timing(min_carton_length + 1, max_carton_length + 1)
   length = @ledger.ticket(number).length
   Timing(length + 1, length + 1)
 }
@@ -192,10 +221,11 @@ fn Controller.release_waiting_loads(edit self) {
 }
 
 // Returns the zone that a load should take next, or none if it's at a divert and has no exit yet.
+// A stray goes straight on.
 fn Controller.way_on(self, load: Load, id: ZoneId) -> ZoneId? {
   next = @line.zones[id].next
   if next.size == 1 { return next[0] }
-  :carton(number) = load
+  :carton(number) = load else return next[0]
   exit = try @ledger.ticket(number).exit
   @line.next_toward(id, exit) else panic("a carton's exit is ahead of it")
 }

@@ -1,8 +1,9 @@
 // The plant and its controller, wired together.
-import ./controller { Controller, Refusal, Report }
+import ./controller { Controller, Report }
 import ./layout { Layout, ZoneId }
 import ./ledger { Ticket }
-import ./plant { Plant, Truth }
+import ./plant { Label, Plant, Truth }
+import ./wiring { CartonLength }
 
 pub type News = report(Report) | truth(Truth)
 pub data Event { tick: Size, news: News }
@@ -24,8 +25,10 @@ pub fn Conveyor.take_events(edit self) -> List<Event> { replace(edit @events, []
 
 // Returns the new carton's number.
 pub fn Conveyor.add(edit self, entry: ZoneId, ticket: Ticket) -> Int {
+  @controller.check_admission(entry, ticket)
+  @plant.check_room_to_feed(entry)
   number = @controller.admit(entry, ticket)
-  if not @plant.feed(number, entry, ticket.length) { panic("an entry that's clear has room") }
+  @plant.feed(number, entry, ticket.length)
   @scan()
   number
 }
@@ -40,9 +43,15 @@ pub fn Conveyor.set_held(edit self, id: ZoneId, is_held: Bool) {
   @scan()
 }
 
-pub fn Conveyor.vanish(edit self, number: Int) {
-  if not @plant.remove(number) { fail Refusal.no_such_carton }
+pub fn Conveyor.vanish(edit self, label: Label) {
+  @plant.remove(label)
   @scan()
+}
+
+pub fn Conveyor.drop(edit self, id: ZoneId, length: CartonLength) -> Label {
+  label = @plant.drop(id, length)
+  @scan()
+  label
 }
 
 pub fn Conveyor.advance(edit self, ticks: Size) {

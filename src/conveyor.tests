@@ -136,11 +136,11 @@ test "a carton that vanishes between beams is missing once it's 20 cm overdue" {
   var line = conveyor_of(straight)
   line.put("a", 30)
   line.advance(100)
-  line.vanish(1)
+  line.vanish(:admitted(1))
   expect line.run(39) == [] and line.held_by(1) == "b"
   expect line.run(1) == ["2800 missing c1 b"] and line.held_by(1) == ""
   expect line.controller.ledger.lost == 1 and line.is_still()
-  expect line.vanish(1) fails :no_such_carton
+  expect line.vanish(:admitted(1)) fails :no_such_carton
 }
 
 test "a carton that vanishes from a beam is missing at once, and isn't delivered" {
@@ -148,7 +148,7 @@ test "a carton that vanishes from a beam is missing at once, and isn't delivered
   var line = conveyor_of(straight)
   line.put("a", 30)
   line.advance(ticks)
-  line.vanish(1)
+  line.vanish(:admitted(1))
   expect line.run(500) == ["{ticks * 20} missing c1 d"]
   expect line.controller.ledger.delivered == 0
 }
@@ -158,7 +158,7 @@ test "a long carton that vanishes is lost once, and frees all of its zones" {
   line.put("a", 150)
   line.advance(210)
   expect line.held_by(1) == "a b c d"
-  line.vanish(1)
+  line.vanish(:admitted(1))
   expect line.run(500) == ["4200 missing c1 c"]
   expect line.controller.zones.all(zone => zone.is_clear())
 }
@@ -171,6 +171,43 @@ test "a queue closes up when a carton is lifted out of it" {
     line.advance(250)
   }
 
-  line.vanish(2)
+  line.vanish(:admitted(2))
   expect line.run(100) == ["15000 missing c2 c"] and line.held_by(3) == "c"
+}
+
+test "a stray is carried straight on and ejected, and isn't counted as a carton" {
+  var line = conveyor_of(fork)
+  _ = line.drop(line.id("in"), 25)
+  expect line.run(500) == ["0 stray s1 in", "2920 ejected s1 left"]
+  expect line.controller.ledger.admitted == 0 and line.controller.strays == 1
+}
+
+test "a stray ahead of a carton isn't taken for it" {
+  var line = conveyor_of(fork)
+  line.put("in", 30, "right")
+  line.advance(80)
+  _ = line.drop(line.id("fork"), 25)
+  expect line.run(500) == ["1600 stray s1 fork", "3320 ejected s1 left", "4220 delivered c1 right"]
+}
+
+test "a stray that has to wait stops the carton behind it in its zone" {
+  var line = conveyor_of(straight)
+  line.set_held(line.id("b"), true)
+  line.put("a", 30)
+  line.advance(80)
+  _ = line.drop(line.id("b"), 25)
+  expect line.run(500) == ["1600 stray s1 b"] and line.is_still()
+  line.set_held(line.id("b"), false)
+  expect line.run(500) == ["14520 ejected s1 d", "16340 delivered c1 d"]
+}
+
+test "a stray keeps cartons out of its zone until it's lifted off" {
+  var line = conveyor_of(straight)
+  line.set_held(line.id("b"), true)
+  stray = line.drop(line.id("b"), 25)
+  line.put("a", 30)
+  expect line.run(200) == ["0 stray s1 b"] and line.held_by(1) == "a"
+  line.vanish(stray)
+  expect line.run(200) == ["4000 missing s1 b"] and line.held_by(1) == "b"
+  expect line.controller.ledger.lost == 0
 }

@@ -56,9 +56,9 @@ test "callers share one line, and see what the controller believes" with scenari
 
       """
     expect send("a", "resume left\nstep 9000\ncounts\n")
-      == "ok\nok 13200\nok admitted=2 traveling=1 delivered=1 lost=0\n"
+      == "ok\nok 13200\nok admitted=2 traveling=1 delivered=1 lost=0 strays=0\n"
     expect send("a", "assign c2 right\nstep 9000\ncounts\n")
-      == "ok\nok 22200\nok admitted=2 traveling=0 delivered=2 lost=0\n"
+      == "ok\nok 22200\nok admitted=2 traveling=0 delivered=2 lost=0 strays=0\n"
   })
 }
 
@@ -68,7 +68,7 @@ test "a mistake or a refusal changes nothing, and leaves the connection open" wi
       error bad_length
       error not_an_entry
       error no_such_carton
-      ok admitted=0 traveling=0 delivered=0 lost=0
+      ok admitted=0 traveling=0 delivered=0 lost=0 strays=0
 
       """
   })
@@ -141,7 +141,23 @@ test "a carton that vanishes is reported missing, and counted as lost" with scen
       event 1 1600 missing c1 in
       event 2 1600 ready in
       ok 2000
-      ok admitted=1 traveling=0 delivered=0 lost=1
+      ok admitted=1 traveling=0 delivered=0 lost=1 strays=0
+
+      """
+  })
+}
+
+test "the controller calls a dropped carton a stray, and the truth has its own name"
+    with scenarios {
+  with_server(fork, () => {
+    expect send("a", "watch\ndrop mid 60\ndrop mid 20\nstep 100\ntruth\n") == """
+      ok
+      error no_room
+      event 1 0 stray s1 mid
+      ok d1
+      ok 100
+      carton d1 length=20 zones=mid,left front=5
+      ok
 
       """
   })

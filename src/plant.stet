@@ -5,8 +5,14 @@
 import ./layout { Layout, ZoneId }
 import ./wiring { CartonLength, Drive }
 
+const max_cartons = 5000  // This keeps a step short, however many cartons a caller piles up.
+
+// Whether a carton came in by an entry, or was dropped on the line without the controller being
+// told.
+pub type Label = admitted(Int) | dropped(Int)
+
 pub data Carton {
-  number: Int,
+  label: Label,
   length: CartonLength,
   zones: List<ZoneId>,        // The zones under it, from its tail to its front.
   tail: Int,                  // A point of the first zone, or less than 1 while it's being fed in.
@@ -17,9 +23,12 @@ pub data Carton {
 fn Carton.front_zone(self) -> ZoneId { @zones[@zones.size - 1] }
 
 // What really happened, which the controller isn't told.
-pub type Truth = left(carton: Int, exit: ZoneId) | contact(carton: Int, ahead: Int)
+pub type Truth = left(Label, exit: ZoneId) | contact(Label, ahead: Label)
 
-pub type Plant { line: Frozen<Layout>, pub readonly cartons: List<Carton> = [] }
+// A caller is told the case's name.
+pub type Refusal = no_room | too_many_cartons | no_such_carton
+
+pub type Plant { line: Frozen<Layout>, pub readonly cartons: List<Carton> = [], drops: Size = 0 }
 
 pub fn Plant.new(line: Frozen<Layout>) -> Plant { Plant { line } }
 
@@ -28,30 +37,56 @@ pub fn Plant.beams(self) -> List<Bool> {
   var beams = List.filled(@line.zones.size, false)
   for carton in @cartons {
     for id in carton.zones {
-      if id != carton.front_zone() or carton.front >= @line.zones[id].length { beams[id] = true }
+      if carton.extends_to(id, @line.zones[id].length) { beams[id] = true }
     }
   }
 
   beams
 }
 
-// Puts a carton just outside an entry, whose rollers will draw it in. Returns false if another is
-// in the way.
-pub fn Plant.feed(edit self, number: Int, entry: ZoneId, length: CartonLength) -> Bool {
-  if @cartons.any(other => other.zones[0] == entry and other.tail <= 0) { return false }
-  @cartons.push(Carton { number, length, zones: [entry], tail: -length, front: 0 })
-  true
+pub fn Plant.check_room_to_feed(self, entry: ZoneId) {
+  if @cartons.size >= max_cartons { fail Refusal.too_many_cartons }
+  if @cartons.any(other => other.zones[0] == entry and other.tail <= 0) { fail Refusal.no_room }
 }
 
-// Takes a carton off the line. Returns false if it isn't there.
-pub fn Plant.remove(edit self, number: Int) -> Bool {
-  at = @cartons.find_where(carton => carton.number == number) else return false
-  _ = @cartons.remove(at)
-  true
+// Puts a carton just outside an entry, whose rollers will draw it in.
+pub fn Plant.feed(edit self, number: Int, entry: ZoneId, length: CartonLength) {
+  @check_room_to_feed(entry)
+  @cartons.push(Carton {
+    label: :admitted(number),
+    length,
+    zones: [entry],
+    tail: -length,
+    front: 0,
+  })
+}
+
+// Sets a carton down inside one zone, with its front on the beam.
+pub fn Plant.drop(edit self, id: ZoneId, length: CartonLength) -> Label {
+  if @cartons.size >= max_cartons { fail Refusal.too_many_cartons }
+  front = @line.zones[id].length
+  tail = front - length
+  if tail < 1 or @cartons.any(other => other.extends_to(id, tail)) { fail Refusal.no_room }
+
+  @drops += 1
+  @cartons.push(Carton { label: :dropped(@drops), length, zones: [id], tail, front })
+  :dropped(@drops)
+}
+
+// Returns whether any of the carton is in a zone, at this point of it or beyond.
+fn Carton.extends_to(self, id: ZoneId, point: Int) -> Bool {
+  @zones.has(id) and (id != @front_zone() or @front >= point)
+}
+
+// Takes a carton off the line.
+pub fn Plant.remove(edit self, label: Label) { _ = @cartons.remove(@find(label)) }
+
+fn Plant.find(self, label: Label) -> Size {
+  @cartons.find_where(carton => carton.label == label) else fail Refusal.no_such_carton
 }
 
 // The first point of a zone that a carton takes up.
-data Rearmost { carton: Int, point: Int }
+data Rearmost { label: Label, point: Int }
 
 // Lets one tick pass.
 pub fn Plant.advance(edit self, drives: [Drive]) -> List<Truth> {
@@ -63,10 +98,7 @@ pub fn Plant.advance(edit self, drives: [Drive]) -> List<Truth> {
   for edit carton in @cartons {
     if carton.try_to_move(@line, drives, rearmost) is some(truth) { truths.push(truth) }
     for at, id in carton.zones {
-      rearmost[id] = Rearmost {
-        carton: carton.number,
-        point: if at == 0 { carton.tail } else { 1 },
-      }
+      rearmost[id] = Rearmost { label: carton.label, point: if at == 0 { carton.tail } else { 1 } }
     }
   }
 
@@ -81,7 +113,7 @@ fn Carton.try_to_move(edit self, line: Layout, drives: [Drive], rearmost: [Rearm
 
   if rearmost[zone] is some(ahead) and ahead.point <= point {
     was_touching = replace(edit @is_touching, true)
-    return if was_touching { none } else { :contact(@number, ahead.carton) }
+    return if was_touching { none } else { :contact(@label, ahead.label) }
   }
 
   @is_touching = false
@@ -93,7 +125,7 @@ fn Carton.try_to_move(edit self, line: Layout, drives: [Drive], rearmost: [Rearm
     @tail = 1
   }
 
-  if @zones.is_empty() { :left(@number, zone) } else { none }
+  if @zones.is_empty() { :left(@label, zone) } else { none }
 }
 
 fn Carton.point_ahead(self, line: Layout, drives: [Drive]) -> (ZoneId, Int) {

@@ -4,14 +4,14 @@ import ./command { Query }
 import ./controller { Controller, Report }
 import ./conveyor { Conveyor, Event }
 import ./layout { Layout, ZoneId }
-import ./plant { Truth }
+import ./plant { Label, Plant, Truth }
 import ./state { Outcome }
 import ./wiring { tick_ms }
 
 pub fn outcome_line(outcome: Outcome) -> Text {
   match outcome {
     :done => "ok\n"
-    :admitted(number) => "ok c{number}\n"
+    :placed(label) => "ok {label_name(label)}\n"
     :time(ticks) => "ok {ticks * tick_ms}\n"
   }
 }
@@ -22,6 +22,7 @@ pub fn answer(conveyor: Conveyor, query: Query) -> Text {
     :zones => "{zone_rows(conveyor.line, conveyor.controller)}ok\n"
     :cartons => "{carton_rows(conveyor.line, conveyor.controller)}ok\n"
     :counts => counts_line(conveyor.controller)
+    :truth => "{truth_rows(conveyor.line, conveyor.plant)}ok\n"
   }
 }
 
@@ -66,7 +67,17 @@ fn carton_rows(line: Layout, controller: Controller) -> Text {
 fn counts_line(controller: Controller) -> Text {
   ledger = controller.ledger
   "ok admitted={ledger.admitted} traveling={ledger.traveling.size} "
-    + "delivered={ledger.delivered} lost={ledger.lost}\n"
+    + "delivered={ledger.delivered} lost={ledger.lost} strays={controller.strays}\n"
+}
+
+fn truth_rows(line: Layout, plant: Plant) -> Text {
+  var rows = ""
+  for carton in plant.cartons {
+    rows.add("carton {label_name(carton.label)} length={carton.length} ")
+    rows.add("zones={zone_names(line, carton.zones)} front={carton.front}\n")
+  }
+
+  rows
 }
 
 fn zone_names(line: Layout, ids: [ZoneId]) -> Text { ids.map(id => line.name(id)).join(",") }
@@ -92,21 +103,31 @@ pub fn event_text(line: Layout, event: Event) -> Text {
 fn report_text(line: Layout, report: Report) -> Text {
   match report {
     :reached(load, id) => "reached {load_name(load)} {line.name(id)}"
-    :delivered(number, exit) => "delivered c{number} {line.name(exit)}"
+    :delivered(load, exit) => "delivered {load_name(load)} {line.name(exit)}"
     :missing(load, id) => "missing {load_name(load)} {line.name(id)}"
+    :stray(load, id) => "stray {load_name(load)} {line.name(id)}"
+    :ejected(load, exit) => "ejected {load_name(load)} {line.name(exit)}"
     :ready(entry) => "ready {line.name(entry)}"
   }
 }
 
 fn truth_text(line: Layout, truth: Truth) -> Text {
   match truth {
-    :left(number, exit) => "left c{number} {line.name(exit)}"
-    :contact(number, ahead) => "contact c{number} c{ahead}"
+    :left(label, exit) => "left {label_name(label)} {line.name(exit)}"
+    :contact(label, ahead) => "contact {label_name(label)} {label_name(ahead)}"
   }
 }
 
 fn load_name(load: Load) -> Text {
   match load {
     :carton(number) => "c{number}"
+    :stray(number) => "s{number}"
+  }
+}
+
+fn label_name(label: Label) -> Text {
+  match label {
+    :admitted(number) => "c{number}"
+    :dropped(number) => "d{number}"
   }
 }

@@ -6,6 +6,7 @@ import ./command { Action, max_step_ms }
 import ./conveyor { Conveyor }
 import ./event_log { EventLog }
 import ./layout { Layout }
+import ./plant { Label }
 import ./wiring { tick_ms }
 
 // More than the longest step makes on the largest line, so a watcher sees all of any one step.
@@ -29,7 +30,7 @@ pub fn new(line: Frozen<Layout>) -> SharedState<State> {
   shared_state.new(start, State.visit_tables)
 }
 
-pub type Outcome = done | admitted(carton: Int) | time(ticks: Size)
+pub type Outcome = done | placed(Label) | time(ticks: Size)
 
 // A caller is told the case's name.
 pub type Refusal = not_paused
@@ -62,10 +63,11 @@ fn State.publish_events(edit self, edit tx: Tx) {
 
 fn State.apply(edit self, action: Action, now: MonotonicTime) -> Outcome {
   match action {
-    :add(entry, ticket) => return :admitted(@conveyor.add(entry, ticket))
+    :add(entry, ticket) => return :placed(:admitted(@conveyor.add(entry, ticket)))
     :assign(carton, exit) => @conveyor.assign(carton, exit)
     :set_held(zone, is_held) => @conveyor.set_held(zone, is_held)
     :vanish(carton) => @conveyor.vanish(carton)
+    :drop(zone, length) => return :placed(@conveyor.drop(zone, length))
     :step(ticks) => {
       if @is_running() { fail Refusal.not_paused }
       @conveyor.advance(ticks)

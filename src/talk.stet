@@ -6,6 +6,7 @@ import server/listener
 import ./command { Action, Command, Mistake }
 import ./controller
 import ./layout { Layout }
+import ./plant
 import ./report
 import ./state { Shared, event_added }
 
@@ -105,6 +106,7 @@ fn act(action: Action) -> Text {
   ) catch e {
     name = match e {
       controller.Refusal(refusal) => refusal.name
+      plant.Refusal(refusal) => refusal.name
       state.Refusal(refusal) => refusal.name
     }
 
