@@ -14,6 +14,9 @@ pub data Approach { load: Load, from: ZoneId?, timing: Timing }
 
 pub type Release = waiting | into(ZoneId) | out
 
+// A jam stops its load's motors. A caller may start them again, but that doesn't unlatch it.
+pub type Jam = stopped | retrying
+
 // A load that is blocking the beam. `from` is none for a stray that was found there.
 pub data Passage {
   load: Load,
@@ -21,6 +24,7 @@ pub data Passage {
   timing: Timing,
   since: Int,  // The tick in which it blocked the beam.
   release: Release = :waiting,
+  jam: Jam? = none,
 }
 
 pub type Belief {
@@ -39,6 +43,8 @@ pub fn Belief.holds(self, load: Load) -> Bool { @approach?.load == load or @pass
 pub fn Belief.loads(self) -> List<Load> {
   [@passage?.load, @approach?.load].filter_map(load => load)
 }
+
+pub fn Belief.jam(self) -> Jam? { @passage?.jam }
 
 pub fn Belief.set_held(edit self, is_held: Bool) { @is_held = is_held }
 
@@ -62,8 +68,9 @@ pub fn Belief.arrive(edit self, timing: Timing, now: Int) {
 }
 
 // Something else has blocked the beam. Any load that was approaching is still behind it.
+// If the stray takes the place of a load that was jammed, the jam stays.
 pub fn Belief.find_stray(edit self, stray: Load, timing: Timing, now: Int) {
-  @passage = Passage { load: stray, from: none, timing, since: now }
+  @passage = Passage { load: stray, from: none, timing, since: now, jam: @jam() }
 }
 
 // Lets the load on the beam go on into `next`, which it then holds.
@@ -85,6 +92,20 @@ pub fn Belief.release_into(
 pub fn Belief.release_out(edit self) {
   edit passage = @passage else panic("a load is on the beam")
   passage.release = :out
+}
+
+pub fn Belief.stop_for_jam(edit self) {
+  edit passage = @passage else panic("a load is on the beam")
+  passage.jam = :stopped
+}
+
+// Lets a jammed load be driven again, with new deadlines.
+pub fn Belief.retry(edit self, load: Load) {
+  if edit @approach is some(approach) and approach.load == load { approach.timing.extend() }
+  if edit @passage is some(passage) and passage.load == load {
+    passage.timing.extend()
+    if passage.jam is not none { passage.jam = :retrying }
+  }
 }
 
 // The beam has cleared.

@@ -12,6 +12,8 @@ pub type Action =
   | add(entry: ZoneId, Ticket)
   | assign(carton: Int, exit: ZoneId)
   | set_held(ZoneId, Bool)
+  | retry(ZoneId)
+  | slip(Label, distance: Size)
   | vanish(Label)
   | drop(ZoneId, CartonLength)
   | step(ticks: Size)
@@ -24,7 +26,8 @@ pub type Command = query(Query) | act(Action) | watch(from: Int?)
 pub type Mistake = unknown_command | bad_arguments | no_such_zone | bad_length | bad_time
 
 const verbs: [Str] = [
-  "add", "assign", "hold", "resume", "vanish", "drop", "step", "run", "pause", "watch",
+  "add", "assign", "hold", "resume", "retry", "slip", "vanish", "drop", "step", "run", "pause",
+  "watch",
 ]
 
 pub fn parse(line: Layout, request: [u8]) -> Command fails Mistake {
@@ -41,6 +44,8 @@ pub fn parse(line: Layout, request: [u8]) -> Command fails Mistake {
     ["assign", carton, exit] => :act(:assign(carton_number(carton), zone(line, exit)))
     ["hold", name] => :act(:set_held(zone(line, name), true))
     ["resume", name] => :act(:set_held(zone(line, name), false))
+    ["retry", name] => :act(:retry(zone(line, name)))
+    ["slip", carton, length] => :act(:slip(label(carton), distance(length)))
     ["vanish", carton] => :act(:vanish(label(carton)))
     ["drop", name, length] => :act(:drop(zone(line, name), carton_length(length)))
     ["step", ms] => :act(:step(ticks(ms)))
@@ -57,8 +62,12 @@ fn zone(line: Layout, name: Str) -> ZoneId { line.find(name) else fail Mistake.n
 fn ticket(length: Str, exit: ZoneId?) -> Ticket { Ticket { length: carton_length(length), exit } }
 
 fn carton_length(word: Str) -> CartonLength {
+  CartonLength.of(distance(word)) else fail Mistake.bad_length
+}
+
+fn distance(word: Str) -> Size {
   centimeters = word.parse_digits(10) else fail Mistake.bad_length
-  CartonLength.of(centimeters) else fail Mistake.bad_length
+  Size.of(centimeters) else fail Mistake.bad_length
 }
 
 // Reads a name such as "c7".

@@ -12,10 +12,12 @@ pub type Report =
   | missing(Load, ZoneId)
   | stray(Load, ZoneId)
   | ejected(Load, exit: ZoneId)
+  | jam(Load, ZoneId)
+  | jam_cleared(ZoneId)
   | ready(entry: ZoneId)
 
 // A caller is told the case's name.
-pub type Refusal = not_an_entry | not_an_exit | unreachable | occupied | no_such_carton
+pub type Refusal = not_an_entry | not_an_exit | unreachable | occupied | no_such_carton | not_jammed
 
 pub type Controller {
   line: Frozen<Layout>,
@@ -75,6 +77,13 @@ fn Controller.check_route(self, from: ZoneId, exit: ZoneId) {
 // A held zone releases nothing, but a load that it has already released goes on.
 pub fn Controller.set_held(edit self, id: ZoneId, is_held: Bool) { @zones[id].set_held(is_held) }
 
+// Starts the motors under the load that is jammed at a zone.
+pub fn Controller.retry(edit self, id: ZoneId) {
+  passage = @zones[id].passage else fail Refusal.not_jammed
+  if passage.jam is none { fail Refusal.not_jammed }
+  for held in @zones_held_by(passage.load) { @zones[held].retry(passage.load) }
+}
+
 // Notes that a tick has passed with the drives as they are.
 pub fn Controller.count_tick(edit self) {
   @now += 1
@@ -92,8 +101,9 @@ pub fn Controller.scan(edit self, beams: [Bool]) -> List<Report> {
   @end_passages(beams, edit reports)
   @begin_passages(beams, edit reports)
   @check_deadlines(edit reports)
-  @release_waiting_loads()
-  @set_drives()
+  stopped = @stopped_loads()
+  @release_waiting_loads(stopped)
+  @set_drives(stopped)
   for id in busy_entries {
     if @zones[id].is_clear() { reports.push(:ready(id)) }
   }
@@ -116,21 +126,23 @@ fn Controller.end_passages(edit self, beams: [Bool], edit reports: List<Report>)
     }
   }
 
-  for id in cleared { @zones[id].end_passage() }
+  for id in cleared {
+    if @zones[id].jam() is not none { reports.push(:jam_cleared(id)) }
+    @zones[id].end_passage()
+  }
+
   for (load, exit) in departed { @see_off(load, exit, edit reports) }
   for load, id in vanished { @write_off(load, id, edit reports) }
 }
 
-// Returns whether the rollers explain why a beam has cleared.
+// Returns whether the rollers explain why a beam has cleared. A tail passes beams in order, so they
+// don't if the load is still on the beam behind.
 fn Controller.could_have_passed(self, id: ZoneId, passage: Passage) -> Bool {
-  @drives[id].is_running
-    and not passage.timing.is_early()
-    and not @is_on_beam(passage.load, passage.from)
+  if passage.from is some(behind) and @is_on_beam(passage.load, behind) { return false }
+  @drives[id].is_running and not passage.timing.is_early()
 }
 
-fn Controller.is_on_beam(self, load: Load, zone: ZoneId?) -> Bool {
-  zone is some(id) and @zones[id].passage?.load == load
-}
+fn Controller.is_on_beam(self, load: Load, id: ZoneId) -> Bool { @zones[id].passage?.load == load }
 
 fn Controller.see_off(edit self, load: Load, exit: ZoneId, edit reports: List<Report>) {
   match load {
@@ -192,20 +204,46 @@ fn Controller.passage_timing(self, load: Load) -> Timing {
   Timing(length + 1, length + 1)
 }
 
-// A load that doesn't reach its beam in time is missing.
+// An overdue load is jammed if a beam shows that it's still there, and missing if none does.
 fn Controller.check_deadlines(edit self, edit reports: List<Report>) {
   for id in 0..@zones.size {
+    if @zones[id].passage is some(passage) and passage.timing.is_overdue() {
+      @stop_for_jam(id, passage.load, edit reports)
+    }
+
     approach = @zones[id].approach else continue
-    if approach.timing.is_overdue() { @write_off(approach.load, id, edit reports) }
+    if not approach.timing.is_overdue() { continue }
+    if approach.from is some(behind) and @is_on_beam(approach.load, behind) {
+      @stop_for_jam(behind, approach.load, edit reports)
+    } else {
+      @write_off(approach.load, id, edit reports)
+    }
   }
 }
 
+fn Controller.stop_for_jam(edit self, id: ZoneId, load: Load, edit reports: List<Report>) {
+  if @zones[id].jam() != :stopped { reports.push(:jam(load, id)) }
+  @zones[id].stop_for_jam()
+}
+
+fn Controller.stopped_loads(self) -> Set<Load> {
+  var stopped = Set<Load>()
+  for zone in @zones {
+    if zone.passage is some(passage) and passage.jam == :stopped { stopped.add(passage.load) }
+  }
+
+  stopped
+}
+
 // Where two loads want the same zone, the one that reached its beam first goes first.
-fn Controller.release_waiting_loads(edit self) {
+fn Controller.release_waiting_loads(edit self, stopped: Set<Load>) {
   var wishes = List<(Int, ZoneId, ZoneId)>()
   for id in 0..@zones.size {
     passage = @zones[id].passage else continue
-    if passage.release is not :waiting or @zones[id].is_held { continue }
+    if passage.release is not :waiting or @zones[id].is_held or stopped.has(passage.load) {
+      continue
+    }
+
     if @line.is_exit(id) {
       @zones[id].release_out()
     } else if @way_on(passage.load, id) is some(next) and @zones[next].is_clear() {
@@ -232,14 +270,20 @@ fn Controller.way_on(self, load: Load, id: ZoneId) -> ZoneId? {
 
 // A zone that is passing a load on runs in step with the next, so all the zones under a long carton
 // start and stop together. That's why this works upstream.
-fn Controller.set_drives(edit self) {
-  for id in reverse 0..@zones.size {
-    zone = @zones[id]
-    @drives[id] = match zone.passage?.release {
-      some(:waiting) => Drive {}
-      some(:into(next)) => Drive { is_running: @drives[next].is_running, toward: next }
-      some(:out) => Drive { is_running: true }
-      none => Drive { is_running: zone.approach is not none }
-    }
+fn Controller.set_drives(edit self, stopped: Set<Load>) {
+  for id in reverse 0..@zones.size { @drives[id] = drive_for(@zones[id], stopped, @drives) }
+}
+
+// The load in front decides, if there are two.
+fn drive_for(zone: Belief, stopped: Set<Load>, drives: [Drive]) -> Drive {
+  passage = zone.passage else return Drive {
+    is_running: zone.approach is some(approach) and not stopped.has(approach.load),
+  }
+
+  if stopped.has(passage.load) { return Drive {} }
+  match passage.release {
+    :waiting => Drive {}
+    :into(next) => Drive { is_running: drives[next].is_running, toward: next }
+    :out => Drive { is_running: true }
   }
 }

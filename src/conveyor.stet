@@ -43,6 +43,14 @@ pub fn Conveyor.set_held(edit self, id: ZoneId, is_held: Bool) {
   @scan()
 }
 
+pub fn Conveyor.retry(edit self, id: ZoneId) {
+  @controller.retry(id)
+  @scan()
+}
+
+// No beam changes until the rollers turn, so this needs no scan.
+pub fn Conveyor.slip(edit self, label: Label, distance: Size) { @plant.set_slip(label, distance) }
+
 pub fn Conveyor.vanish(edit self, label: Label) {
   @plant.remove(label)
   @scan()

@@ -211,3 +211,90 @@ test "a stray keeps cartons out of its zone until it's lifted off" {
   expect line.run(200) == ["4000 missing s1 b"] and line.held_by(1) == "b"
   expect line.controller.ledger.lost == 0
 }
+
+test "a slip of up to 20 cm only makes a carton late, wherever it happens" {
+  length: CartonLength = each(10, 59, 60, 130)
+  for ticks in 0..240 by 7 {
+    var line = conveyor_of(straight)
+    line.put("a", length)
+    line.advance(ticks)
+    line.slip(:admitted(1), 20)
+    expect line.run(400) == ["{(240 + length + 1 + 20) * 20} delivered c1 d"]
+  }
+}
+
+test "a slip of 21 cm on a beam is a jam, which holds back the cartons behind" {
+  var line = conveyor_of(straight)
+  line.put("a", 30)
+  line.advance(125)
+  line.slip(:admitted(1), 21)
+  line.put("a", 30)
+  expect line.run(3000) == ["3420 jam c1 b"] and line.is_still()
+  expect line.held_by(1) == "b c" and line.held_by(2) == "a"
+
+  line.retry(line.id("b"))
+  expect line.run(500) == ["62520 jam_cleared b", "64920 delivered c1 d", "66740 delivered c2 d"]
+}
+
+test "a jam outlasts a retry that fails, and clears when the carton is lifted off" {
+  var line = conveyor_of(straight)
+  line.put("a", 30)
+  line.advance(65)
+  line.slip(:admitted(1), 1000)
+  expect line.run(100) == ["2220 jam c1 a"]
+
+  line.retry(line.id("a"))
+  expect line.run(100) == ["4320 jam c1 a"]
+  line.set_held(line.id("a"), false)
+  expect line.controller.zones[0].jam() == :stopped
+
+  line.vanish(:admitted(1))
+  expect line.run(100) == ["5300 jam_cleared a", "5300 missing c1 a"]
+}
+
+test "a long carton whose front is overdue is jammed and not missing, and all its motors stop" {
+  var line = conveyor_of(straight)
+  line.put("a", 200)
+  line.advance(130)
+  line.slip(:admitted(1), 1000)
+  expect line.run(500) == ["4000 jam c1 b"] and line.is_still()
+  expect line.held_by(1) == "a b c"
+
+  line.slip(:admitted(1), 0)
+  line.retry(line.id("b"))
+  expect line.run(500) == ["16420 jam_cleared b", "18820 delivered c1 d"]
+}
+
+test "a carton that is lifted out of a jam at an exit isn't delivered" {
+  var line = conveyor_of("only 60")
+  line.put("only", 30)
+  line.advance(60)
+  line.slip(:admitted(1), 1000)
+  expect line.run(100) == ["2220 jam c1 only"]
+  line.vanish(:admitted(1))
+  expect line.run(0) == ["3200 jam_cleared only", "3200 missing c1 only"]
+}
+
+test "a carton that slips between beams is lost, and turns up as a stray ahead of the next" {
+  var line = conveyor_of(fork)
+  line.put("in", 30, "right")
+  line.advance(100)
+  line.slip(:admitted(1), 21)
+  expect line.run(100) == ["2800 missing c1 fork"]
+
+  line.put("in", 30, "right")
+  expect line.run(500) == ["5220 stray s1 fork", "7040 ejected s1 left", "8220 delivered c2 right"]
+  expect line.controller.ledger.lost == 1
+}
+
+test "a carton that is lost before it has come in has to be lifted off" {
+  var line = conveyor_of(straight)
+  line.put("a", 30)
+  line.slip(:admitted(1), 1000)
+  expect line.run(100) == ["1600 missing c1 a"]
+  expect line.put("a", 30) fails :no_room
+  expect line.controller.ledger.admitted == 1
+
+  line.vanish(:admitted(1))
+  line.put("a", 30)
+}

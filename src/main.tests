@@ -156,8 +156,30 @@ test "the controller calls a dropped carton a stray, and the truth has its own n
       event 1 0 stray s1 mid
       ok d1
       ok 100
-      carton d1 length=20 zones=mid,left front=5
+      carton d1 length=20 zones=mid,left front=5 slip=0
       ok
+
+      """
+  })
+}
+
+test "a jam shows in its zone until a retry gets the carton off the beam" with scenarios {
+  with_server("only 60", () => {
+    expect send("a", "add only 30\nstep 1300\nretry only\nslip c1 50\nwatch\n")
+      == "ok c1\nok 1300\nerror not_jammed\nok\nok\n"
+    expect send("a", "step 5000\nzones\nretry only\nzones\nstep 5000\n") == """
+      event 2 2220 jam c1 only
+      ok 6300
+      zone only beam=blocked motor=off holds=c1 jam=stopped
+      ok
+      ok
+      zone only beam=blocked motor=on holds=c1 jam=retrying
+      ok
+      event 3 6900 truth left c1 only
+      event 4 6900 jam_cleared only
+      event 5 6900 delivered c1 only
+      event 6 6900 ready only
+      ok 11300
 
       """
   })

@@ -14,9 +14,10 @@ pub type Label = admitted(Int) | dropped(Int)
 pub data Carton {
   label: Label,
   length: CartonLength,
-  zones: List<ZoneId>,        // The zones under it, from its tail to its front.
-  tail: Int,                  // A point of the first zone, or less than 1 while it's being fed in.
-  front: Int,                 // A point of the last zone, or past it while it's leaving by an exit.
+  zones: List<ZoneId>,  // The zones under it, from its tail to its front.
+  tail: Int,  // A point of the first zone, or less than 1 while it's being fed in.
+  front: Int,  // A point of the last zone, or past it while it's leaving by an exit.
+  slip: Size = 0,  // How much further the rollers will turn under it before it moves again.
   is_touching: Bool = false,  // Whether its last try to move was blocked by another carton.
 }
 
@@ -81,6 +82,8 @@ fn Carton.extends_to(self, id: ZoneId, point: Int) -> Bool {
 // Takes a carton off the line.
 pub fn Plant.remove(edit self, label: Label) { _ = @cartons.remove(@find(label)) }
 
+pub fn Plant.set_slip(edit self, label: Label, slip: Size) { @cartons[@find(label)].slip = slip }
+
 fn Plant.find(self, label: Label) -> Size {
   @cartons.find_where(carton => carton.label == label) else fail Refusal.no_such_carton
 }
@@ -110,6 +113,10 @@ pub fn Plant.advance(edit self, drives: [Drive]) -> List<Truth> {
 fn Carton.try_to_move(edit self, line: Layout, drives: [Drive], rearmost: [Rearmost?]) -> Truth? {
   (zone, point) = @point_ahead(line, drives)
   if not drives[zone].is_running or not @zones.all(id => drives[id].is_running) { return none }
+  if @slip > 0 {
+    @slip -= 1
+    return none
+  }
 
   if rearmost[zone] is some(ahead) and ahead.point <= point {
     was_touching = replace(edit @is_touching, true)

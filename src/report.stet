@@ -44,6 +44,7 @@ fn zone_rows(line: Layout, controller: Controller) -> Text {
     motor = if controller.drives[id].is_running { "on" } else { "off" }
     rows.add("zone {line.name(id)} beam={beam} motor={motor}")
     if not zone.is_clear() { rows.add(" holds={zone.loads().map(load_name).join(",")}") }
+    if zone.jam() is some(jam) { rows.add(" jam={jam.name}") }
     if zone.is_held { rows.add(" held") }
     rows.add("\n")
   }
@@ -74,7 +75,7 @@ fn truth_rows(line: Layout, plant: Plant) -> Text {
   var rows = ""
   for carton in plant.cartons {
     rows.add("carton {label_name(carton.label)} length={carton.length} ")
-    rows.add("zones={zone_names(line, carton.zones)} front={carton.front}\n")
+    rows.add("zones={zone_names(line, carton.zones)} front={carton.front} slip={carton.slip}\n")
   }
 
   rows
@@ -107,6 +108,8 @@ fn report_text(line: Layout, report: Report) -> Text {
     :missing(load, id) => "missing {load_name(load)} {line.name(id)}"
     :stray(load, id) => "stray {load_name(load)} {line.name(id)}"
     :ejected(load, exit) => "ejected {load_name(load)} {line.name(exit)}"
+    :jam(load, id) => "jam {load_name(load)} {line.name(id)}"
+    :jam_cleared(id) => "jam_cleared {line.name(id)}"
     :ready(entry) => "ready {line.name(entry)}"
   }
 }

@@ -66,6 +66,8 @@ fn State.apply(edit self, action: Action, now: MonotonicTime) -> Outcome {
     :add(entry, ticket) => return :placed(:admitted(@conveyor.add(entry, ticket)))
     :assign(carton, exit) => @conveyor.assign(carton, exit)
     :set_held(zone, is_held) => @conveyor.set_held(zone, is_held)
+    :retry(zone) => @conveyor.retry(zone)
+    :slip(carton, distance) => @conveyor.slip(carton, distance)
     :vanish(carton) => @conveyor.vanish(carton)
     :drop(zone, length) => return :placed(@conveyor.drop(zone, length))
     :step(ticks) => {

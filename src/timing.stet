@@ -5,15 +5,19 @@
 pub const tolerance = 20
 
 // All in centimeters, since the timing began.
-pub type Timing { earliest: Size, deadline: Size, driven: Size = 0 }
+pub type Timing { earliest: Size, allowance: Size, deadline: Size, driven: Size = 0 }
 
 // For a change that's due after at least `shortest` and at most `longest` centimeters.
 pub fn Timing.new(shortest: Size, longest: Size) -> Timing {
-  Timing { earliest: shortest, deadline: longest + tolerance }
+  allowance = longest + tolerance
+  Timing { earliest: shortest, allowance, deadline: allowance }
 }
 
 // The rollers have turned one centimeter.
 pub fn Timing.count(edit self) { @driven += 1 }
+
+// Gives the load its whole allowance again.
+pub fn Timing.extend(edit self) { @deadline = @driven + @allowance }
 
 pub fn Timing.is_early(self) -> Bool { @driven < @earliest }
 
