@@ -1,0 +1,216 @@
+// Plays long random shifts on random lines, and after each action and tick compares what the
+// controller believes and reports with what the plant really did.
+import random { Rng }
+import ./belief { Belief, Load }
+import ./conveyor { Conveyor }
+import ./layout { Layout, ZoneId }
+import ./ledger { Ticket }
+import ./plant { Label }
+
+// Few lengths, and close to each other, so that fronts and tails often meet beams in the same tick.
+const zone_lengths = [20, 21, 30, 60, 100]
+const carton_lengths = [10, 19, 20, 21, 29, 30, 40, 59, 60, 130, 300]
+
+fn pick<T: Copy>(edit rng: Rng, choices: [T]) -> T { choices[rng.below(choices.size)] }
+
+fn random_layout(edit rng: Rng) -> Layout {
+  size = 1 + rng.below(10)
+  var text = ""
+  for id in 0..size {
+    text.add("z{id} {pick(edit rng, zone_lengths)}")
+    for fed in id + 1..min(id + 4, size) {
+      if rng.below(10) < if fed == id + 1 { 7 } else { 3 } { text.add(" z{fed}") }
+    }
+
+    text.add("\n")
+  }
+
+  layout.parse(text)
+}
+
+fn exits_from(line: Layout, id: ZoneId) -> List<ZoneId> {
+  next = line.zones[id].next
+  if next.is_empty() { [id] } else { next.flat_map(fed => exits_from(line, fed)) }
+}
+
+// `harmless` has only slips that are within the tolerance.
+type Faults = harmless | any
+
+type Shift {
+  rng: Rng,
+  faults: Faults,
+  conveyor: Conveyor,
+  zones_before: List<Belief>,       // as they were at the last check
+  exits: Map<Int, ZoneId> = Map(),  // what callers were told that each carton's exit is
+  slipped: Set<Label> = Set(),
+  open: Set<Int> = Set(),     // the cartons that were admitted, and haven't been reported on yet
+  jams: Set<ZoneId> = Set(),  // those that were reported, and not reported cleared
+  delivered: Int = 0,
+  lost: Int = 0,
+}
+
+fn Shift.new(seed: u64, faults: Faults) -> Shift {
+  var rng = random.new(seed)
+  conveyor = Conveyor(Frozen.of(random_layout(edit rng)))
+  Shift { rng, faults, zones_before: conveyor.controller.zones, conveyor }
+}
+
+fn Shift.add(edit self) {
+  entry = pick(edit @rng, @conveyor.line.entries)
+  exit = if @rng.below(4) == 0 { none } else { pick(edit @rng, exits_from(@conveyor.line, entry)) }
+  ticket = Ticket { length: pick(edit @rng, carton_lengths), exit }
+  number = @conveyor.add(entry, ticket) catch _ { return }
+  expect @open.add(number)
+  if exit is some(id) { @exits[number] = id }
+}
+
+fn Shift.assign(edit self, number: Int, from: ZoneId) {
+  exit = pick(edit @rng, exits_from(@conveyor.line, from))
+  @conveyor.assign(number, exit) catch _ { return }
+  @exits[number] = exit
+}
+
+fn Shift.cause_fault(edit self, zone: ZoneId) {
+  if @faults is :any and @rng.below(4) == 0 {
+    _ = @conveyor.drop(zone, pick(edit @rng, carton_lengths[..6])) catch _ { return }
+    return
+  }
+
+  label = @rng.choice(@conveyor.plant.cartons)?.label else return
+  match @faults {
+    :harmless => if @slipped.add(label) { @conveyor.slip(label, @rng.below(21)) }
+    :any if @rng.below(3) == 0 => @conveyor.vanish(label)
+    :any => @conveyor.slip(label, @rng.below(120))
+  }
+}
+
+fn Shift.act(edit self) {
+  zone = @rng.below(@conveyor.line.zones.size)
+  match @rng.below(12) {
+    0..=2 => @add()
+    3 | 4 => if @rng.choice(@open.keys()) is some(number) { @assign(number, zone) }
+    5 => @conveyor.set_held(zone, true)
+    6..=8 => @conveyor.set_held(zone, false)
+    9 | 10 => if @jams.has(zone) { @conveyor.retry(zone) }
+    else => @cause_fault(zone)
+  }
+
+  @check()
+}
+
+fn Shift.run(edit self, ticks: Int) {
+  for _ in 0..ticks {
+    @conveyor.advance(1)
+    @check()
+  }
+}
+
+fn Shift.check(edit self) {
+  @check_events()
+  @check_zones()
+  if @faults is :harmless { @check_against_plant() }
+
+  ledger = @conveyor.controller.ledger
+  expect Set.of(ledger.traveling.keys()) == @open
+  expect (ledger.delivered, ledger.lost) == (@delivered, @lost)
+  expect @open.all(number => @conveyor.controller.zones.any(zone => zone.holds(:carton(number))))
+}
+
+fn Shift.check_events(edit self) {
+  news = @conveyor.take_events().map(event => event.news)
+  for item in news {
+    match item {
+      :report(:delivered(:carton(number), exit)) => {
+        expect @open.swap_remove(number)
+        expect (@exits.get(number) else exit) == exit
+        if @faults is :harmless { expect news.has(:truth(:left(:admitted(number), exit))) }
+        @delivered += 1
+      }
+      :report(:reached(_, _) | :ready(_)) | :truth(:left(_, _)) => {}
+      _ if @faults is :harmless => panic("a fault was reported: {item}")
+      :report(:missing(:carton(number), _)) => {
+        expect @open.swap_remove(number)
+        @lost += 1
+      }
+      :report(:jam(_, id)) => _ = @jams.add(id)
+      :report(:jam_cleared(id)) => expect @jams.swap_remove(id) and not @conveyor.plant.beams()[id]
+      else => {}
+    }
+  }
+}
+
+fn Shift.check_zones(edit self) {
+  beams = @conveyor.plant.beams()
+  controller = @conveyor.controller
+  for id, zone in controller.zones {
+    expect (zone.passage is not none) == beams[id]
+    expect (zone.jam() is not none) == @jams.has(id)
+    if zone.jam() == :stopped { expect not controller.drives[id].is_running }
+
+    passage = zone.passage else continue
+    :into(next) = passage.release else continue
+    expect controller.zones[next].holds(passage.load)
+    if @zones_before[id].passage?.release != passage.release {
+      expect controller.zones[next].loads() == [passage.load] and not beams[next]
+      expect not zone.is_held
+    }
+  }
+
+  @zones_before = controller.zones
+}
+
+// Each carton holds the zones that it's really on, and has them to itself.
+fn Shift.check_against_plant(self) {
+  expect @conveyor.plant.cartons.size == @open.size
+  for carton in @conveyor.plant.cartons {
+    :admitted(number) = carton.label else panic("nothing was dropped")
+    for id in carton.zones {
+      expect @conveyor.controller.zones[id].loads() == [Load.carton(number)]
+    }
+  }
+}
+
+// Does what an operator would to empty the line, which has to be enough whatever went before.
+fn Shift.finish(edit self) {
+  for id in 0..@conveyor.line.zones.size { @conveyor.set_held(id, false) }
+  @check()
+  for number in @open.keys() {
+    front = @conveyor.controller.zones_held_by(:carton(number)).last() else panic("it has no zone")
+    if not @exits.has(number) { @assign(number, front) }
+  }
+
+  for _ in 0..100 {
+    @run(100)
+    if @conveyor.controller.zones.all(zone => zone.is_clear()) { return }
+    for id in @jams.keys() {
+      stuck = @conveyor.plant.cartons.first_where(carton => carton.zones.has(id)) else continue
+      @conveyor.vanish(stuck.label)
+      @check()
+    }
+  }
+
+  panic("the line never emptied")
+}
+
+fn play_shift(seed: u64, faults: Faults) {
+  var shift = Shift(seed, faults)
+  for _ in 0..200 {
+    shift.act()
+    shift.run(shift.rng.below(15))
+  }
+
+  shift.finish()
+  expect shift.open.is_empty()
+}
+
+test "without a fault, every carton gets to its exit untouched and nothing is reported" (
+  seed: u64,
+) {
+  set_time_limit(120s)
+  play_shift(seed, :harmless)
+}
+
+test "whatever the faults, the rules hold and the line can be emptied" (seed: u64) {
+  set_time_limit(120s)
+  play_shift(seed, :any)
+}
