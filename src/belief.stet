@@ -32,6 +32,10 @@ pub type Belief {
   pub readonly passage: Passage? = none,
   pub readonly is_held: Bool = false,  // Whether a caller has asked that nothing be released.
 }
+  // Nothing unlatches a jam but its beam clearing.
+  claim every method except [end_passage] {
+    if (old self).jam() is not none { @jam() is not none }
+  }
 
 pub fn Belief.new() -> Belief { Belief {} }
 
@@ -63,6 +67,8 @@ pub fn Belief.reserve(edit self, approach: Approach) {
 
 // The load that was approaching has blocked the beam.
 pub fn Belief.arrive(edit self, timing: Timing, now: Int) {
+  proved require @passage is none
+
   Approach { load, from, .. } = @approach.take() else panic("a load was approaching")
   @passage = Passage { load, from, timing, since: now }
 }
@@ -73,7 +79,7 @@ pub fn Belief.find_stray(edit self, stray: Load, timing: Timing, now: Int) {
   @passage = Passage { load: stray, from: none, timing, since: now, jam: @jam() }
 }
 
-// Lets the load on the beam go on into `next`, which it then holds.
+// Lets the load on the beam go on into `next`, which it then holds. This is the only way onward.
 pub fn Belief.release_into(
   edit self,
   id: ZoneId,
@@ -81,7 +87,8 @@ pub fn Belief.release_into(
   next_id: ZoneId,
   timing: Timing,
 ) {
-  proved require next.is_clear()
+  proved require next.is_clear() and not @is_held
+  claim @passage is some(passage) and next.holds(passage.load)
 
   edit passage = @passage else panic("a load is on the beam")
   next.reserve(Approach { load: passage.load, from: id, timing })
@@ -90,6 +97,8 @@ pub fn Belief.release_into(
 
 // Lets the load on an exit's beam leave the line.
 pub fn Belief.release_out(edit self) {
+  proved require not @is_held
+
   edit passage = @passage else panic("a load is on the beam")
   passage.release = :out
 }

@@ -27,6 +27,37 @@ pub type Controller {
   pub readonly ledger: Ledger = Ledger(),
   pub readonly strays: Size = 0,  // How many have been found.
 }
+  claim @drives.size == @zones.size
+
+  claim every method { @zones.size == old @zones.size }
+
+  // Only a beam that clears ends a load's stay on it, or unlatches a jam.
+  claim every method except [scan, end_passages] {
+    every id in 0..@zones.size { stays_on_beam(old self, self, id) }
+  }
+
+  // Only a beam that is blocked begins one.
+  claim every method except [scan, begin_passages, find_stray] {
+    every id, zone in @zones { zone.passage is none or (old @zones)[id].passage is not none }
+  }
+
+  // A carton begins to travel only when it's admitted.
+  claim every method except [admit] {
+    every number, _ in @ledger.traveling { (old @ledger).traveling.has(number) }
+  }
+
+// Whatever was on a zone's beam is still there, and is still jammed if it was. If it's a carton
+// that is still traveling, the zone is still that carton's.
+spec fn stays_on_beam(before: Controller, after: Controller, id: Int) -> Bool {
+  was = before.zones[id].passage else return true
+  now = after.zones[id].passage else return false
+  if was.jam is not none and now.jam is none { return false }
+  now.load == was.load or not (is_traveling(before, was.load) and is_traveling(after, was.load))
+}
+
+spec fn is_traveling(controller: Controller, load: Load) -> Bool {
+  load is :carton(number) and controller.ledger.traveling.has(number)
+}
 
 pub fn Controller.new(line: Frozen<Layout>) -> Controller {
   size = line.zones.size
@@ -96,6 +127,16 @@ pub fn Controller.count_tick(edit self) {
 pub fn Controller.scan(edit self, beams: [Bool]) -> List<Report> {
   require beams.size == @zones.size
 
+  // A zone whose beam is blocked is never believed clear, and a clear beam has no jam.
+  claim every id, is_blocked in beams { (@zones[id].passage is not none) == is_blocked }
+
+  // A carton keeps each zone, and a jam stays latched, for as long as the beam is blocked.
+  claim every id, is_blocked in beams {
+    if is_blocked { stays_on_beam(old self, self, id) }
+  }
+
+  claim every id in 0..@zones.size { is_driven_safely(self, id) }
+
   var reports = List<Report>()
   busy_entries = @line.entries.filter(id => not @zones[id].is_clear())
   @end_passages(beams, edit reports)
@@ -111,14 +152,30 @@ pub fn Controller.scan(edit self, beams: [Bool]) -> List<Report> {
   reports
 }
 
+// Nothing is driven off a beam unless it has been released and no jam has stopped it.
+spec fn is_driven_safely(controller: Controller, id: Int) -> Bool {
+  passage = controller.zones[id].passage else return true
+  drive = controller.drives[id]
+  if not drive.is_running { return true }
+  passage.jam != :stopped and match passage.release {
+    :waiting => false
+    :into(next) => drive.toward == next
+    :out => true
+  }
+}
+
 // Handles each beam that has just cleared. A long carton that vanishes clears several at once, so
 // they're all judged before anything is changed.
 fn Controller.end_passages(edit self, beams: [Bool], edit reports: List<Report>) {
-  var cleared = List<ZoneId>(), departed = List<(Load, ZoneId)>(), vanished = Map<Load, ZoneId>()
+  proved require beams.size == @zones.size
+  claim every id, is_blocked in beams {
+    if is_blocked { stays_on_beam(old self, self, id) } else { @zones[id].passage is none }
+  }
+
+  var departed = List<(Load, ZoneId)>(), vanished = Map<Load, ZoneId>()
   for id, is_blocked in beams {
     passage = @zones[id].passage else continue
     if is_blocked { continue }
-    cleared.push(id)
     if not @could_have_passed(id, passage) {
       vanished[passage.load] = id
     } else if passage.release is :out {
@@ -126,13 +183,23 @@ fn Controller.end_passages(edit self, beams: [Bool], edit reports: List<Report>)
     }
   }
 
-  for id in cleared {
+  for id, is_blocked in beams {
+    if is_blocked or @zones[id].passage is none { continue }
     if @zones[id].jam() is not none { reports.push(:jam_cleared(id)) }
     @zones[id].end_passage()
   }
 
+  spec ended = self
+  prove every id, is_blocked in beams {
+    if is_blocked { ended.zones[id] == (old @zones)[id] }
+  }
+
   for (load, exit) in departed { @see_off(load, exit, edit reports) }
-  for load, id in vanished { @write_off(load, id, edit reports) }
+  for load, at in vanished {
+    invariant every id in 0..@zones.size { stays_on_beam(ended, self, id) }
+
+    @write_off(load, at, edit reports)
+  }
 }
 
 // Returns whether the rollers explain why a beam has cleared. A tail passes beams in order, so they
@@ -167,6 +234,11 @@ fn Controller.write_off(edit self, load: Load, at: ZoneId, edit reports: List<Re
 
 // Handles each beam that has just been blocked.
 fn Controller.begin_passages(edit self, beams: [Bool], edit reports: List<Report>) {
+  proved require beams.size == @zones.size
+  claim every id, is_blocked in beams {
+    (@zones[id].passage is not none) == (is_blocked or (old @zones)[id].passage is not none)
+  }
+
   for id, is_blocked in beams {
     if not is_blocked or @zones[id].passage is not none { continue }
     if @load_due_at(id) is some(load) {
@@ -185,6 +257,9 @@ fn Controller.load_due_at(self, id: ZoneId) -> Load? {
 }
 
 fn Controller.find_stray(edit self, id: ZoneId, edit reports: List<Report>) {
+  proved require id < @zones.size
+  proved require if @zones[id].passage is some(passage) { not is_traveling(self, passage.load) }
+
   @strays += 1
   stray = Load.stray(@strays)
   @zones[id].find_stray(stray, @passage_timing(stray), @now)
@@ -226,7 +301,15 @@ fn Controller.stop_for_jam(edit self, id: ZoneId, load: Load, edit reports: List
   @zones[id].stop_for_jam()
 }
 
+spec fn has_every_stopped_load(loads: Set<Load>, zones: [Belief]) -> Bool {
+  every zone in zones {
+    if zone.passage is some(passage) and passage.jam == :stopped { loads.has(passage.load) }
+  }
+}
+
 fn Controller.stopped_loads(self) -> Set<Load> {
+  claim has_every_stopped_load(result, @zones)
+
   var stopped = Set<Load>()
   for zone in @zones {
     if zone.passage is some(passage) and passage.jam == :stopped { stopped.add(passage.load) }
@@ -235,10 +318,18 @@ fn Controller.stopped_loads(self) -> Set<Load> {
   stopped
 }
 
+// A load at `from` that wants to go on into `next`, and has waited since a tick.
+data Wish { from: ZoneId, next: ZoneId, since: Int }
+
 // Where two loads want the same zone, the one that reached its beam first goes first.
 fn Controller.release_waiting_loads(edit self, stopped: Set<Load>) {
-  var wishes = List<(Int, ZoneId, ZoneId)>()
+  proved require has_every_stopped_load(stopped, @zones)
+  claim has_every_stopped_load(stopped, @zones)
+
+  var wishes = List<Wish>()
   for id in 0..@zones.size {
+    invariant every wish in wishes { wish.from < @zones.size and not @zones[wish.from].is_held }
+
     passage = @zones[id].passage else continue
     if passage.release is not :waiting or @zones[id].is_held or stopped.has(passage.load) {
       continue
@@ -247,14 +338,18 @@ fn Controller.release_waiting_loads(edit self, stopped: Set<Load>) {
     if @line.is_exit(id) {
       @zones[id].release_out()
     } else if @way_on(passage.load, id) is some(next) and @zones[next].is_clear() {
-      wishes.push((passage.since, id, next))
+      wishes.push(Wish { from: id, next, since: passage.since })
     }
   }
 
-  for (_, id, next) in wishes.sorted() {
+  wishes.sort_by(wish => wish.since)
+  for first in wishes {
+    invariant every wish in wishes { wish.from < @zones.size and not @zones[wish.from].is_held }
+
+    Wish { from, next, .. } = first
     if not @zones[next].is_clear() { continue }
     timing = @approach_timing(next)
-    @zones.edit_two(id, next, (zone, ahead) => zone.release_into(id, edit ahead, next, timing))
+    @zones.edit_two(from, next, (zone, ahead) => zone.release_into(from, edit ahead, next, timing))
   }
 }
 
@@ -271,6 +366,9 @@ fn Controller.way_on(self, load: Load, id: ZoneId) -> ZoneId? {
 // A zone that is passing a load on runs in step with the next, so all the zones under a long carton
 // start and stop together. That's why this works upstream.
 fn Controller.set_drives(edit self, stopped: Set<Load>) {
+  proved require has_every_stopped_load(stopped, @zones)
+  claim every id in 0..@zones.size { is_driven_safely(self, id) }
+
   for id in reverse 0..@zones.size { @drives[id] = drive_for(@zones[id], stopped, @drives) }
 }
 
