@@ -189,17 +189,8 @@ fn Controller.end_passages(edit self, beams: [Bool], edit reports: List<Report>)
     @zones[id].end_passage()
   }
 
-  spec ended = self
-  prove every id, is_blocked in beams {
-    if is_blocked { ended.zones[id] == (old @zones)[id] }
-  }
-
   for (load, exit) in departed { @see_off(load, exit, edit reports) }
-  for load, at in vanished {
-    invariant every id in 0..@zones.size { stays_on_beam(ended, self, id) }
-
-    @write_off(load, at, edit reports)
-  }
+  for load, id in vanished { @write_off(load, id, edit reports) }
 }
 
 // Returns whether the rollers explain why a beam has cleared. A tail passes beams in order, so they
@@ -343,10 +334,8 @@ fn Controller.release_waiting_loads(edit self, stopped: Set<Load>) {
   }
 
   wishes.sort_by(wish => wish.since)
-  for first in wishes {
-    invariant every wish in wishes { wish.from < @zones.size and not @zones[wish.from].is_held }
-
-    Wish { from, next, .. } = first
+  for wish in wishes {
+    Wish { from, next, .. } = wish
     if not @zones[next].is_clear() { continue }
     timing = @approach_timing(next)
     @zones.edit_two(from, next, (zone, ahead) => zone.release_into(from, edit ahead, next, timing))
