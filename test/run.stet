@@ -1,19 +1,114 @@
-// Tries the built server on real sockets. It's run in an empty folder, with the program's path in
-// PROGRAM and a free port in PORT.
+// Tries the built server on real sockets, at the largest sizes that it allows. It's run in an empty
+// folder, with the program's path in PROGRAM and a free port in PORT.
 import exec
+import io
 import net
 import settings
+import tasks
 
-fn main() {
+const zone_count = 1000
+
+type Caller { socket: net.Conn, unread: Text = "" }
+
+fn Caller.new(port: net.Port) -> Caller { Caller { socket: net.connect("127.0.0.1", port) } }
+
+// Sends a command, and returns the lines that come back, up to and including its reply.
+fn Caller.ask(edit self, request: Str) -> List<Text> {
+  @socket.add("{request}\n".bytes)
+  var lines = List<Text>()
+  loop {
+    (line, rest) = @unread.cut('\n')
+    remaining = rest else {
+      @unread.add((@socket.next() else panic("no reply to {request}")).utf8_lossy())
+      continue
+    }
+
+    lines.push(line)
+    is_reply = line.starts_with("ok") or line.starts_with("error")
+    @unread = remaining
+    if is_reply { return lines }
+  }
+}
+
+fn Caller.check(edit self, request: Str, wanted: Str) {
+  reply = @ask(request).last() else panic("no reply")
+  if not reply.starts_with(wanted) { panic("{request}: wanted {wanted}, and got {reply}") }
+}
+
+fn name(id: Int) -> Text { "z{id.zero_pad(31)}" }
+
+fn with_server<E>(port: net.Port, layout: Str, work: fn() fails E) {
   program = Env.get("PROGRAM") else panic("PROGRAM isn't set")
-  port = settings.port("PORT") else panic("PORT isn't set")
-  command = exec.any_program(program, ["--listen", "127.0.0.1:{port}"])
+  io.save("line.txt", layout)
+  command = exec.any_program(program, ["--listen", "127.0.0.1:{port}", "--layout", "line.txt"])
   :started(server) = exec.start(command, exec.Start { output: :pipe, error: :inherit })
     else panic("the server didn't start")
   if Exec.stream(server, :output)?.next() is none { panic("the server didn't start") }
-
-  caller = net.connect("127.0.0.1", port)
-  caller.add("layout\n".bytes)
-  if not (caller.next() else []).starts_with("zone in-a ") { panic("no layout") }
+  work()
   if exec.stop(server, :term, 10s) is not :exited(0) { panic("the server didn't stop cleanly") }
+}
+
+// A chain of the shortest zones, full of the shortest cartons, makes the most events.
+fn try_busiest_line(port: net.Port) {
+  rows = List.filled_by(zone_count - 1, id => "{name(id)} 20 {name(id + 1)}\n").join("")
+  with_server(port, "{rows}{name(zone_count - 1)} 20\n", () => {
+    var watcher = Caller(port), deaf = Caller(port)
+    watcher.check("watch", "ok")
+    deaf.check("watch", "ok")
+
+    for _ in 0..8 {
+      for id in 0..zone_count by 2 { _ = watcher.ask("drop {name(id)} 10") }
+      lines = watcher.ask("step 60000")
+      if lines.size < 50_000 { panic("the step made only {lines.size} lines") }
+      first = event_number(lines[0])
+      for at, line in lines[..lines.size - 1] {
+        if event_number(line) != first + at { panic("event {first + at} was skipped") }
+      }
+    }
+
+    watcher.check("watch 1", "error no_such_event")
+    deaf.check("counts", "error fell_behind")
+    if watcher.ask("zones").size != zone_count + 1 { panic("some zones weren't listed") }
+  })
+}
+
+fn event_number(line: Str) -> Int { line.words().get(1)?.to_int() else panic("no event: {line}") }
+
+// Cartons that slip for good pile up unseen, until the line has as many as it may.
+fn try_fullest_line(port: net.Port) {
+  with_server(port, List.filled_by(zone_count, id => "{name(id)} 1000\n").join(""), () => {
+    var caller = Caller(port)
+    for round in 0..5 {
+      for id in 0..zone_count { caller.check("add {name(id)} 10", "ok") }
+      caller.check("step {(900 - 100 * round) * 20}", "ok")
+      for id in 1..=zone_count {
+        caller.check("slip c{round * zone_count + id} 1000000", "ok")
+      }
+
+      caller.check("step 60000", "ok")
+    }
+
+    caller.check("add {name(0)} 10", "error too_many_cartons")
+    caller.check("drop {name(0)} 10", "error too_many_cartons")
+    caller.check("counts", "ok admitted=5000 traveling=0 delivered=0 lost=5000")
+    if caller.ask("truth").size != 5001 { panic("some cartons weren't listed") }
+  })
+}
+
+fn try_many_callers_in_real_time(port: net.Port) {
+  with_server(port, List.filled_by(100, id => "{name(id)} 20\n").join(""), () => {
+    var callers = List<Caller>()
+    for _ in 0..100 { callers.push(Caller(port)) }
+    callers[0].check("run", "ok 0")
+    for id, edit caller in callers { caller.check("add {name(id)} 10", "ok c{id + 1}") }
+    _ = tasks.sleep(3s)  // The cartons need 620 ms.
+    callers[0].check("counts", "ok admitted=100 traveling=0 delivered=100 lost=0")
+  })
+}
+
+fn main() {
+  port = settings.port("PORT") else panic("PORT isn't set")
+  try_busiest_line(port)
+  try_fullest_line(port)
+  try_many_callers_in_real_time(port)
 }
