@@ -60,7 +60,7 @@ pub fn Belief.count_drive(edit self) {
 
 // Gives the zone to a load. This is the only way in.
 pub fn Belief.reserve(edit self, approach: Approach) {
-  proved require @is_clear()
+  proved require @approach is none and @passage is none
 
   @approach = approach
 }
@@ -87,8 +87,8 @@ pub fn Belief.release_into(
   next_id: ZoneId,
   timing: Timing,
 ) {
-  proved require next.is_clear() and not @is_held
-  claim @passage is some(passage) and next.holds(passage.load)
+  proved require next.approach is none and next.passage is none and not @is_held
+  claim @passage is some(passage) and next.approach?.load == passage.load
 
   edit passage = @passage else panic("a load is on the beam")
   next.reserve(Approach { load: passage.load, from: id, timing })
