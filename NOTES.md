@@ -21,3 +21,25 @@ SPEC.md is a short brief. These are the decisions that its owner is likeliest to
 6. A carton is never steered away from its exit.
 7. The controller knows only its beams, its motors and what callers told it, never where the cartons
    really are.
+
+## Other rules
+
+- At a merge, the load that reached its beam first goes first. In a tie, the zone listed first wins.
+- If several branches lead to a carton's exit, it takes the first that is listed, even if it's busy.
+- A new exit has to be reachable from the furthest zone that the carton holds.
+- A hold doesn't stop a carton that the zone has already released.
+- A carton that is exactly as long as its zone still blocks the beam behind, so it holds two zones.
+- A carton moves only while every zone under it runs, and a slip is used up only then. A new `slip`
+  replaces what is left of the last.
+- Motors run only for a load that the controller knows of. So a lost carton stays where it is until
+  the next one comes, and one that is lost before its tail is in the entry has to be lifted off.
+- A retry gives the load its full time again. If that runs out too, `jam` is reported again.
+- A long carton may be jammed at more than one beam. One retry restarts it, and each jam clears with
+  its own beam.
+- A stray's length isn't known, so it may block a beam for as long as the longest carton could.
+- A stray is reported as `reached`, `jam` or `missing` as a carton is, but isn't counted as lost.
+  `slip` and `vanish` take the name that `truth` lists, and not the stray's.
+- A dropped carton has to be shorter than its zone.
+- A command may have 256 bytes, and a layout file 1 MiB. A blank line is an unknown command.
+- A caller that is silent for a minute is disconnected, unless it's watching.
+- A watcher that is told `fell_behind` gets no reply to its last command, which may have run.
