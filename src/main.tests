@@ -194,6 +194,45 @@ test "a line that isn't a command, or is too long, closes the connection" with s
   })
 }
 
+test "a caller is dropped once it has been silent for a minute, and a watcher isn't"
+    with scenarios {
+  with_server(fork, () => {
+    expect send("watcher", "watch\n") == "ok\n"
+    for _ in 0..3 {
+      expect send("a", "step 0\n") == "ok 0\n"
+      wait(59s)
+    }
+
+    wait(1s)
+    dropped = write_bytes("a", "", 1s)
+    expect dropped.bytes().is_empty() and dropped.is_closed()
+    wait(1h)
+    expect send("b", "drop in 20\n") == "ok d1\n"
+    expect receive("watcher") == "event 1 0 stray s1 in\n"
+  })
+}
+
+// Returns a layout of this many bytes, most of which are a comment.
+fn padded_layout(size: Size) -> Text { "only 60 #".pad_end(size, '-') }
+
+test "a layout file may have 1 MiB" with scenarios {
+  with_server(padded_layout(1_048_576), () => {
+    expect send("a", "layout\n") == "zone only length=60 entry exit\nok\n"
+  })
+}
+
+test "the server doesn't start on a layout file that is too large or invalid" with scenarios {
+  (text, message): (Text, Str) = each(
+    (padded_layout(1_048_577), "too large"),
+    ("in 60\nout 5", "layout, line 2: a zone's length is from 20 to 1000 cm"),
+  )
+  scenarios.run(main, autostart: false, files: [("line.txt", text.bytes)], () => {
+    refused = scenarios.run_command("--listen 127.0.0.1:8090 --layout line.txt")
+    expect refused.exit_code == 1 and refused.stdout == ""
+    expect refused.stderr.contains(message)
+  })
+}
+
 test "a shutdown doesn't wait for an idle caller, a watcher or the clock" with scenarios {
   with_server(fork, () => {
     expect send("a", each("run\n", "pause\n")) == "ok 0\n"

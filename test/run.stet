@@ -37,11 +37,16 @@ fn Caller.check(edit self, request: Str, wanted: Str) {
 
 fn name(id: Int) -> Text { "z{id.zero_pad(31)}" }
 
-fn with_server<E>(port: net.Port, layout: Str, work: fn() fails E) {
+fn with_server<E>(
+  port: net.Port,
+  layout: Str,
+  limits: [exec.ResourceLimit] = [],
+  work: fn() fails E,
+) {
   program = Env.get("PROGRAM") else panic("PROGRAM isn't set")
   io.save("line.txt", layout)
   command = exec.any_program(program, ["--listen", "127.0.0.1:{port}", "--layout", "line.txt"])
-  :started(server) = exec.start(command, exec.Start { output: :pipe, error: :inherit })
+  :started(server) = exec.start(command, exec.Start { output: :pipe, error: :inherit, limits })
     else panic("the server didn't start")
   if Exec.stream(server, :output)?.next() is none { panic("the server didn't start") }
   work()
@@ -106,9 +111,37 @@ fn try_many_callers_in_real_time(port: net.Port) {
   })
 }
 
+// The server takes as many callers as it has file descriptors for, so this gives it few.
+fn try_too_many_callers(port: net.Port) {
+  limits = [exec.ResourceLimit { resource: :files, soft: 128, hard: 128 }]
+  with_server(port, "only 60", limits, () => {
+    var callers = List<Caller>()
+    loop {
+      var caller = Caller(port)
+      reply = caller.ask("watch")
+      if reply == ["error server_full"] {
+        if caller.socket.next() is not none { panic("a refused caller wasn't disconnected") }
+        break
+      }
+
+      if reply != ["ok"] or callers.size == 128 { panic("caller {callers.size} got {reply}") }
+      callers.push(caller)
+    }
+
+    if callers.size < 64 { panic("the server was full with {callers.size} callers") }
+    for edit caller in callers { caller.check("step 0", "ok 0") }
+
+    callers.clear()
+    _ = tasks.sleep(1s)  // This lets the server notice that they've gone.
+    var latecomer = Caller(port)
+    latecomer.check("step 0", "ok 0")
+  })
+}
+
 fn main() {
   port = settings.port("PORT") else panic("PORT isn't set")
   try_busiest_line(port)
   try_fullest_line(port)
   try_many_callers_in_real_time(port)
+  try_too_many_callers(port)
 }
