@@ -298,3 +298,8 @@ test "a carton that is lost before it has come in has to be lifted off" {
   line.vanish(:admitted(1))
   line.put("a", 30)
 }
+
+// Returns a conveyor whose every tick panics partway through, as its plant has a beam too many.
+pub fn miswired() -> Conveyor {
+  Conveyor { ..conveyor_of("a 60"), plant: conveyor_of("a 60\nb 60").plant }
+}
