@@ -20,13 +20,52 @@ pub type Layout {
   pub readonly entries: List<ZoneId>,  // The zones that nothing feeds.
   exits_from: List<Set<ZoneId>>,  // For each zone, the exits that a carton there can still get to.
 }
+  claim flows_forward(@zones)
+  claim @exits_from.size == @zones.size
+  claim every id in 0..@zones.size { has_right_exits(@zones, @exits_from, id) }
+
+pub spec fn flows_forward(zones: [Zone]) -> Bool {
+  every id, zone in zones {
+    every fed in zone.next { id < fed < zones.size }
+  }
+}
+
+// An exit leads only to itself, and any other zone leads wherever those that it feeds do.
+spec fn has_right_exits(zones: [Zone], exits_from: [Set<ZoneId>], id: Int) -> Bool {
+  next = zones[id].next
+  every exit: ZoneId {
+    exits_from[id].has(exit)
+      == if next.is_empty() {
+        exit == id
+      } else {
+        any fed in next { exits_from[fed].has(exit) }
+      }
+  }
+}
 
 fn Layout.new(zones: List<Zone>) -> Layout {
+  proved require flows_forward(zones)
+
   var exits_from = List.filled(zones.size, Set<ZoneId>())
   for id, zone in reverse zones {
+    invariant exits_from.size == zones.size
+    invariant every done in id..zones.size { has_right_exits(zones, exits_from, done) }
+
     var exits = Set<ZoneId>()
     if zone.next.is_empty() { exits.add(id) }
-    for fed in zone.next { exits.add_all(exits_from[fed]) }
+    for at, fed in zone.next {
+      invariant every exit: ZoneId {
+        exits.has(exit)
+          == if zone.next.is_empty() {
+            exit == id
+          } else {
+            any done in zone.next[..at] { exits_from[done].has(exit) }
+          }
+      }
+
+      exits.add_all(exits_from[fed])
+    }
+
     exits_from[id] = exits
   }
 
@@ -50,6 +89,9 @@ pub fn Layout.leads_to(self, id: ZoneId, exit: ZoneId) -> Bool { @exits_from[id]
 
 // Returns the first of the zones that `id` feeds from which a carton can get to `exit`.
 pub fn Layout.next_toward(self, id: ZoneId, exit: ZoneId) -> ZoneId? {
+  claim if result is some(fed) { @zones[id].next.has(fed) and @leads_to(fed, exit) }
+  claim (result is not none) == (@leads_to(id, exit) and not @is_exit(id))
+
   @zones[id].next.first_where(fed => @leads_to(fed, exit))
 }
 
@@ -110,6 +152,10 @@ fn is_name(word: Str) -> Bool {
 fn parse_length(word: Str?) -> ZoneLength? { ZoneLength.of(try (try word).parse_digits(10)) }
 
 fn look_up_next(rows: [Row], id: ZoneId) -> List<ZoneId> {
+  claim if succeeds {
+    every fed in result { id < fed < rows.size }
+  }
+
   row = rows[id]
   var next = List<ZoneId>()
   for name in row.next {
