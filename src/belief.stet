@@ -32,6 +32,9 @@ pub type Belief {
   pub readonly passage: Passage? = none,
   pub readonly is_held: Bool = false,  // Whether a caller has asked that nothing be released.
 }
+  // Two cartons never hold one zone. Only a stray can be found in front of another load.
+  claim if @approach is not none and @passage is some(passage) { passage.load is :stray(_) }
+
   // Nothing unlatches a jam but its beam clearing.
   claim every method except [end_passage] {
     if (old self).jam() is not none { @jam() is not none }
@@ -76,6 +79,8 @@ pub fn Belief.arrive(edit self, timing: Timing, now: Int) {
 // Something else has blocked the beam. Any load that was approaching is still behind it.
 // If the stray takes the place of a load that was jammed, the jam stays.
 pub fn Belief.find_stray(edit self, stray: Load, timing: Timing, now: Int) {
+  proved require stray is :stray(_)
+
   @passage = Passage { load: stray, from: none, timing, since: now, jam: @jam() }
 }
 

@@ -1,4 +1,6 @@
 // Follows cartons by their beams, and decides which motors run. It never sees the plant.
+part rules, lemmas
+
 import ./belief { Approach, Belief, Load, Passage }
 import ./layout { Layout, ZoneId }
 import ./ledger { Ledger, Ticket }
@@ -27,9 +29,18 @@ pub type Controller {
   pub readonly ledger: Ledger = Ledger(),
   pub readonly strays: Size = 0,  // How many have been found.
 }
-  claim @drives.size == @zones.size
+  claim @drives.size == @zones.size == @line.zones.size
 
-  claim every method { @zones.size == old @zones.size }
+  claim every method { identical(@line, old @line) }
+
+  claim every method except [see_off, write_off, find_stray] {
+    if tracks_every_carton(old self) { tracks_every_carton(self) }
+  }
+
+  // Only a beam that clears takes a zone from a traveling carton.
+  claim every method except [scan, end_passages] {
+    every id in 0..@zones.size { keeps_zone(old self, self, id) }
+  }
 
   // Only a beam that clears ends a load's stay on it, or unlatches a jam.
   claim every method except [scan, end_passages] {
@@ -46,26 +57,19 @@ pub type Controller {
     every number, _ in @ledger.traveling { (old @ledger).traveling.has(number) }
   }
 
-// Whatever was on a zone's beam is still there, and is still jammed if it was. If it's a carton
-// that is still traveling, the zone is still that carton's.
-spec fn stays_on_beam(before: Controller, after: Controller, id: Int) -> Bool {
-  was = before.zones[id].passage else return true
-  now = after.zones[id].passage else return false
-  if was.jam is not none and now.jam is none { return false }
-  now.load == was.load or not (is_traveling(before, was.load) and is_traveling(after, was.load))
-}
-
-spec fn is_traveling(controller: Controller, load: Load) -> Bool {
-  load is :carton(number) and controller.ledger.traveling.has(number)
-}
-
 pub fn Controller.new(line: Frozen<Layout>) -> Controller {
+  claim tracks_every_carton(result)
+
   size = line.zones.size
   Controller { line, zones: List.filled(size, Belief()), drives: List.filled(size, Drive {}) }
 }
 
 // Returns a load's zones, from its tail to its front.
 pub fn Controller.zones_held_by(self, load: Load) -> List<ZoneId> {
+  claim every id: ZoneId {
+    result.has(id) == (id < @zones.size and link_of(@zones[id], load) is not none)
+  }
+
   var held = List<ZoneId>()
   for id, zone in @zones {
     if zone.holds(load) { held.push(id) }
@@ -82,6 +86,8 @@ pub fn Controller.check_admission(self, entry: ZoneId, ticket: Ticket) {
 
 // Gives an entry to a new carton, and returns the carton's number.
 pub fn Controller.admit(edit self, entry: ZoneId, ticket: Ticket) -> Int {
+  claim if succeeds { @zones[entry].approach?.load == :carton(result) }
+
   @check_admission(entry, ticket)
   number = @ledger.admit(ticket)
   @zones[entry].reserve(Approach {
@@ -135,6 +141,11 @@ pub fn Controller.scan(edit self, beams: [Bool]) -> List<Report> {
     if is_blocked { stays_on_beam(old self, self, id) }
   }
 
+  // It also keeps the zone that it was admitted or released into, whose beam it has yet to reach.
+  claim every id, zone in old @zones {
+    if zone.approach is not none or beams[id] { keeps_zone(old self, self, id) }
+  }
+
   claim every id in 0..@zones.size { is_driven_safely(self, id) }
 
   var reports = List<Report>()
@@ -152,24 +163,88 @@ pub fn Controller.scan(edit self, beams: [Bool]) -> List<Report> {
   reports
 }
 
-// Nothing is driven off a beam unless it has been released and no jam has stopped it.
-spec fn is_driven_safely(controller: Controller, id: Int) -> Bool {
-  passage = controller.zones[id].passage else return true
-  drive = controller.drives[id]
-  if not drive.is_running { return true }
-  passage.jam != :stopped and match passage.release {
-    :waiting => false
-    :into(next) => drive.toward == next
-    :out => true
-  }
-}
-
 // Handles each beam that has just cleared. A long carton that vanishes clears several at once, so
 // they're all judged before anything is changed.
 fn Controller.end_passages(edit self, beams: [Bool], edit reports: List<Report>) {
   proved require beams.size == @zones.size
   claim every id, is_blocked in beams {
     if is_blocked { stays_on_beam(old self, self, id) } else { @zones[id].passage is none }
+  }
+
+  claim every id, zone in old @zones {
+    if zone.approach is not none or beams[id] { keeps_zone(old self, self, id) }
+  }
+
+  Clearings { departed, vanished } = @judge_clearings(beams)
+  for id, is_blocked in beams {
+    invariant every other, zone in @zones {
+      was = (old @zones)[other]
+      zone.approach == was.approach
+        and zone.is_held == was.is_held
+        and zone.passage == if other < id and not beams[other] { none } else { was.passage }
+    }
+
+    if is_blocked or @zones[id].passage is none { continue }
+    if @zones[id].jam() is not none { reports.push(:jam_cleared(id)) }
+    @zones[id].end_passage()
+  }
+
+  spec cleared = self
+  prove every number: Int {
+    if is_tracked(old self, number) and not vanished.has(:carton(number)) {
+      if departed.any(gone => gone.0 == :carton(number)) {
+        is_nowhere(trail_of(@zones, number))
+      } else {
+        is_tracked(self, number)
+      }
+    }
+  } by {
+    only_tail_is_freed(old self, self, beams, number)
+  }
+
+  for done, (load, exit) in departed {
+    invariant every number: Int {
+      @ledger.traveling.has(number)
+        == ((old @ledger).traveling.has(number)
+          and not departed[..done].any(gone => gone.0 == :carton(number)))
+    }
+
+    @see_off(load, exit, edit reports)
+  }
+
+  for load, id in vanished {
+    invariant every number: Int {
+      if is_tracked(old self, number) and not _rest.has(:carton(number)) {
+        is_tracked(self, number)
+      }
+    }
+
+    @write_off(load, id, edit reports)
+  }
+}
+
+// The loads that have just left by an exit, and those that have vanished from a beam.
+data Clearings { departed: List<(Load, ZoneId)>, vanished: Map<Load, ZoneId> }
+
+fn Controller.judge_clearings(self, beams: [Bool]) -> Clearings {
+  proved require beams.size == @zones.size
+  claim every id, zone in @zones {
+    if not beams[id] and zone.passage is some(passage) {
+      if not is_due_to_clear(self, id) {
+        result.vanished.has(passage.load)
+      } else if passage.release is :out {
+        result.departed.has((passage.load, id))
+      }
+    }
+  }
+
+  claim every (load, id) in result.departed {
+    id < beams.size
+      and not beams[id]
+      and is_due_to_clear(self, id)
+      and @zones[id].passage is some(passage)
+      and passage.load == load
+      and passage.release is :out
   }
 
   var departed = List<(Load, ZoneId)>(), vanished = Map<Load, ZoneId>()
@@ -183,21 +258,14 @@ fn Controller.end_passages(edit self, beams: [Bool], edit reports: List<Report>)
     }
   }
 
-  for id, is_blocked in beams {
-    if is_blocked or @zones[id].passage is none { continue }
-    if @zones[id].jam() is not none { reports.push(:jam_cleared(id)) }
-    @zones[id].end_passage()
-  }
-
-  for (load, exit) in departed { @see_off(load, exit, edit reports) }
-  for load, id in vanished { @write_off(load, id, edit reports) }
+  Clearings { departed, vanished }
 }
 
 // Returns whether the rollers explain why a beam has cleared. A tail passes beams in order, so they
-// don't if the load is still on the beam behind.
+// don't if the load is still on the beam behind, or hasn't been released.
 fn Controller.could_have_passed(self, id: ZoneId, passage: Passage) -> Bool {
   if passage.from is some(behind) and @is_on_beam(passage.load, behind) { return false }
-  @drives[id].is_running and not passage.timing.is_early()
+  passage.release is not :waiting and @drives[id].is_running and not passage.timing.is_early()
 }
 
 fn Controller.is_on_beam(self, load: Load, id: ZoneId) -> Bool { @zones[id].passage?.load == load }
@@ -215,11 +283,31 @@ fn Controller.see_off(edit self, load: Load, exit: ZoneId, edit reports: List<Re
 // Stops following a load that went missing at a zone, and frees the zone that it was heading for.
 // If it was thought to be on a beam that is still blocked, then what's there is a stray.
 fn Controller.write_off(edit self, load: Load, at: ZoneId, edit reports: List<Report>) {
+  claim every number: Int {
+    if load == :carton(number) or is_tracked(old self, number) { is_tracked(self, number) }
+  }
+
   if load is :carton(number) { @ledger.settle(number, :lost) }
   reports.push(:missing(load, at))
-  for id in @zones_held_by(load) {
+  held = @zones_held_by(load)
+  for done, id in held {
+    invariant every other, zone in @zones {
+      every number: Int {
+        link_of(zone, :carton(number))
+          == if load == :carton(number) and held[..done].has(other) {
+            none
+          } else {
+            link_of((old @zones)[other], :carton(number))
+          }
+      }
+    }
+
     if @zones[id].approach?.load == load { @zones[id].end_approach() }
     if @zones[id].passage?.load == load { @find_stray(id, edit reports) }
+  }
+
+  prove every number: Int {
+    if load != :carton(number) { trail_of(@zones, number) == trail_of(old @zones, number) }
   }
 }
 
@@ -312,6 +400,18 @@ fn Controller.stopped_loads(self) -> Set<Load> {
 // A load at `from` that wants to go on into `next`, and has waited since a tick.
 data Wish { from: ZoneId, next: ZoneId, since: Int }
 
+spec fn is_open(controller: Controller, wish: Wish) -> Bool {
+  wish.from < wish.next < controller.zones.size
+    and controller.zones[wish.from].passage?.release == :waiting
+    and not controller.zones[wish.from].is_held
+}
+
+spec fn are_apart(wishes: [Wish]) -> Bool {
+  every i, one in wishes {
+    every j, other in wishes { i == j or one.from != other.from }
+  }
+}
+
 // Where two loads want the same zone, the one that reached its beam first goes first.
 fn Controller.release_waiting_loads(edit self, stopped: Set<Load>) {
   proved require has_every_stopped_load(stopped, @zones)
@@ -319,7 +419,9 @@ fn Controller.release_waiting_loads(edit self, stopped: Set<Load>) {
 
   var wishes = List<Wish>()
   for id in 0..@zones.size {
-    invariant every wish in wishes { wish.from < @zones.size and not @zones[wish.from].is_held }
+    invariant every wish in wishes { wish.from < id and is_open(self, wish) }
+    invariant are_apart(wishes)
+    invariant every number: Int { trail_of(@zones, number) == trail_of(old @zones, number) }
 
     passage = @zones[id].passage else continue
     if passage.release is not :waiting or @zones[id].is_held or stopped.has(passage.load) {
@@ -334,11 +436,30 @@ fn Controller.release_waiting_loads(edit self, stopped: Set<Load>) {
   }
 
   wishes.sort_by(wish => wish.since)
-  for wish in wishes {
-    Wish { from, next, .. } = wish
-    if not @zones[next].is_clear() { continue }
-    timing = @approach_timing(next)
-    @zones.edit_two(from, next, (zone, ahead) => zone.release_into(from, edit ahead, next, timing))
+  for done, wish in wishes {
+    invariant every at in done..wishes.size { is_open(self, wishes[at]) }
+
+    if @zones[wish.next].is_clear() { @release(wish.from, wish.next) }
+  }
+}
+
+fn Controller.release(edit self, from: ZoneId, next: ZoneId) {
+  proved require from < next < @zones.size
+  proved require @zones[from].passage?.release == :waiting and not @zones[from].is_held
+  proved require @zones[next].approach is none and @zones[next].passage is none
+
+  timing = @approach_timing(next)
+  @zones.edit_two(from, next, (zone, ahead) => zone.release_into(from, edit ahead, next, timing))
+  prove every number: Int {
+    if is_tracked(old self, number) { is_tracked(self, number) }
+  } by {
+    before = trail_of(old @zones, number)
+    after = trail_of(@zones, number)
+    if @zones[from].passage?.load == :carton(number) {
+      front_is_extended(before, after, from, next)
+    } else {
+      prove after == before
+    }
   }
 }
 

@@ -15,6 +15,7 @@ pub type Conveyor {
   pub readonly controller: Controller,
   events: List<Event> = [],
 }
+  claim controller.tracks_every_carton(@controller)
 
 pub fn Conveyor.new(line: Frozen<Layout>) -> Conveyor {
   Conveyor { line, plant: Plant(line), controller: Controller(line) }

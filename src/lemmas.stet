@@ -1,0 +1,52 @@
+// Steps of the controller's proofs. The rules don't depend on what these say.
+part of controller
+
+// Releasing a carton adds a zone at the front of its trail.
+proof fn front_is_extended(before: [Link?], after: [Link?], from: ZoneId, next: ZoneId) {
+  require from < next < before.size == after.size
+  require is_unbroken(before)
+  require before[from] is some(link)
+    and link.into is none
+    and after[from] == Link { from: link.from, into: next }
+  require after[next] == Link { from, into: none }
+  require every id in 0..after.size { id == from or id == next or after[id] == before[id] }
+  claim is_unbroken(after)
+}
+
+// If the rollers explain each beam that a carton has cleared, it can only have cleared its last.
+proof fn only_tail_is_freed(before: Controller, after: Controller, beams: [Bool], number: Int) {
+  spec load = Load.carton(number)
+
+  require before.zones.size == after.zones.size == beams.size
+  require identical(after.ledger, before.ledger) and is_tracked(before, number)
+  require every id, zone in before.zones {
+    after.zones[id].approach == zone.approach
+      and after.zones[id].passage == if beams[id] { zone.passage } else { none }
+  }
+
+  require every id, zone in before.zones {
+    if not beams[id] and zone.passage?.load == load { is_due_to_clear(before, id) }
+  }
+
+  claim if any id, zone in before.zones {
+    not beams[id] and zone.passage?.load == load and zone.passage?.release == :out
+  } {
+    is_nowhere(trail_of(after.zones, number))
+  } else {
+    is_tracked(after, number)
+  }
+
+  was = trail_of(before.zones, number)
+  now = trail_of(after.zones, number)
+  if range_list(0, beams.size)
+        .first_where(id => not beams[id] and before.zones[id].passage?.load == load)
+      is some(tail) {
+    prove was[tail] is not none and now[tail] is none and is_joined(was, tail)
+    prove every id in 0..tail { was[id] is none }
+    prove every id in 0..now.size { id == tail or now[id] == was[id] } by {
+      prove is_joined(was, id)
+    }
+  } else {
+    prove now == was
+  }
+}
