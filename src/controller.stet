@@ -146,6 +146,7 @@ pub fn Controller.scan(edit self, beams: [Bool]) -> List<Report> {
     if zone.approach is not none or beams[id] { keeps_zone(old self, self, id) }
   }
 
+  claim accounts_for(old @ledger, @ledger, [], result)
   claim every id in 0..@zones.size { is_driven_safely(self, id) }
 
   var reports = List<Report>()
@@ -167,6 +168,7 @@ pub fn Controller.scan(edit self, beams: [Bool]) -> List<Report> {
 // they're all judged before anything is changed.
 fn Controller.end_passages(edit self, beams: [Bool], edit reports: List<Report>) {
   proved require beams.size == @zones.size
+  claim accounts_for(old @ledger, @ledger, old reports, reports)
   claim every id, is_blocked in beams {
     if is_blocked { stays_on_beam(old self, self, id) } else { @zones[id].passage is none }
   }
@@ -271,6 +273,8 @@ fn Controller.could_have_passed(self, id: ZoneId, passage: Passage) -> Bool {
 fn Controller.is_on_beam(self, load: Load, id: ZoneId) -> Bool { @zones[id].passage?.load == load }
 
 fn Controller.see_off(edit self, load: Load, exit: ZoneId, edit reports: List<Report>) {
+  claim accounts_for(old @ledger, @ledger, old reports, reports)
+
   match load {
     :carton(number) => {
       @ledger.settle(number, :delivered)
@@ -283,6 +287,7 @@ fn Controller.see_off(edit self, load: Load, exit: ZoneId, edit reports: List<Re
 // Stops following a load that went missing at a zone, and frees the zone that it was heading for.
 // If it was thought to be on a beam that is still blocked, then what's there is a stray.
 fn Controller.write_off(edit self, load: Load, at: ZoneId, edit reports: List<Report>) {
+  claim accounts_for(old @ledger, @ledger, old reports, reports)
   claim every number: Int {
     if load == :carton(number) or is_tracked(old self, number) { is_tracked(self, number) }
   }
@@ -314,6 +319,7 @@ fn Controller.write_off(edit self, load: Load, at: ZoneId, edit reports: List<Re
 // Handles each beam that has just been blocked.
 fn Controller.begin_passages(edit self, beams: [Bool], edit reports: List<Report>) {
   proved require beams.size == @zones.size
+  claim accounts_for(old @ledger, @ledger, old reports, reports)
   claim every id, is_blocked in beams {
     (@zones[id].passage is not none) == (is_blocked or (old @zones)[id].passage is not none)
   }
@@ -360,7 +366,11 @@ fn Controller.passage_timing(self, load: Load) -> Timing {
 
 // An overdue load is jammed if a beam shows that it's still there, and missing if none does.
 fn Controller.check_deadlines(edit self, edit reports: List<Report>) {
+  claim accounts_for(old @ledger, @ledger, old reports, reports)
+
   for id in 0..@zones.size {
+    invariant accounts_for(old @ledger, @ledger, old reports, reports)
+
     if @zones[id].passage is some(passage) and passage.timing.is_overdue() {
       @stop_for_jam(id, passage.load, edit reports)
     }

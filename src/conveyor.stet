@@ -17,6 +17,22 @@ pub type Conveyor {
 }
   claim controller.tracks_every_carton(@controller)
 
+  // Each carton that stops traveling gets one event, which matches how it's counted.
+  claim every method except [take_events, record] { events_match_counts(old self, self) }
+
+spec fn events_match_counts(before: Conveyor, after: Conveyor) -> Bool {
+  controller.accounts_for(
+    before.controller.ledger,
+    after.controller.ledger,
+    reports_in(before.events),
+    reports_in(after.events),
+  )
+}
+
+spec fn reports_in(events: [Event]) -> [Report] {
+  events.flat_map(event => if event.news is :report(report) { [report] } else { [] })
+}
+
 pub fn Conveyor.new(line: Frozen<Layout>) -> Conveyor {
   Conveyor { line, plant: Plant(line), controller: Controller(line) }
 }
@@ -65,14 +81,26 @@ pub fn Conveyor.drop(edit self, id: ZoneId, length: CartonLength) -> Label {
 
 pub fn Conveyor.advance(edit self, ticks: Size) {
   for _ in 0..ticks {
+    invariant events_match_counts(old self, self)
+
     @controller.count_tick()
-    for truth in @plant.advance(@controller.drives) { @record(:truth(truth)) }
+    for truth in @plant.advance(@controller.drives) {
+      invariant events_match_counts(old self, self)
+
+      @record(:truth(truth))
+    }
+
     @scan()
   }
 }
 
 fn Conveyor.scan(edit self) {
-  for report in @controller.scan(@plant.beams()) { @record(:report(report)) }
+  reports = @controller.scan(@plant.beams())
+  for done, report in reports {
+    invariant reports_in(@events) == reports_in(old @events) + reports[..done]
+
+    @record(:report(report))
+  }
 }
 
 fn Conveyor.record(edit self, news: News) { @events.push(Event { tick: @controller.now, news }) }
