@@ -31,6 +31,25 @@ pub type Controller {
 }
   claim @drives.size == @zones.size == @line.zones.size
 
+  // A load is released only into a zone that its own feeds, and off the line only from an exit.
+  claim every id in 0..@zones.size { follows_layout(@line.zones[id], @zones[id]) }
+
+  // A carton is never steered away from its exit: every zone that it holds leads there.
+  claim every number, ticket in @ledger.traveling {
+    if ticket.exit is some(exit) {
+      every id, zone in @zones {
+        if link_of(zone, :carton(number)) is not none { @line.leads_to(id, exit) }
+      }
+    }
+  }
+
+  // Only a caller changes a carton's exit.
+  claim every method except [assign] {
+    every number, ticket in @ledger.traveling {
+      ((old @ledger).traveling.get(number) else ticket) == ticket
+    }
+  }
+
   claim every method { identical(@line, old @line) }
 
   claim every method except [see_off, write_off, find_stray] {
@@ -70,6 +89,8 @@ pub fn Controller.zones_held_by(self, load: Load) -> List<ZoneId> {
     result.has(id) == (id < @zones.size and link_of(@zones[id], load) is not none)
   }
 
+  claim result.is_sorted()
+
   var held = List<ZoneId>()
   for id, zone in @zones {
     if zone.holds(load) { held.push(id) }
@@ -86,9 +107,13 @@ pub fn Controller.check_admission(self, entry: ZoneId, ticket: Ticket) {
 
 // Gives an entry to a new carton, and returns the carton's number.
 pub fn Controller.admit(edit self, entry: ZoneId, ticket: Ticket) -> Int {
-  claim if succeeds { @zones[entry].approach?.load == :carton(result) }
+  proved require tracks_every_carton(self)
+  claim if succeeds {
+    @zones[entry].approach?.load == :carton(result) and @ledger.traveling.get(result) == ticket
+  }
 
   @check_admission(entry, ticket)
+  prove is_tracked(self, @ledger.admitted + 1)
   number = @ledger.admit(ticket)
   @zones[entry].reserve(Approach {
     load: :carton(number),
@@ -101,8 +126,20 @@ pub fn Controller.admit(edit self, entry: ZoneId, ticket: Ticket) -> Int {
 
 // Sets or changes a carton's exit, which has to be ahead of every zone that it holds.
 pub fn Controller.assign(edit self, number: Int, exit: ZoneId) {
+  proved require tracks_every_carton(self)
+  claim every other, ticket in (old @ledger).traveling {
+    @ledger.traveling.get(other)
+      == if succeeds and other == number { Ticket { ..ticket, exit } } else { ticket }
+  }
+
   front = @zones_held_by(:carton(number)).last() else fail Refusal.no_such_carton
   @check_route(front, exit)
+  prove every id, zone in @zones {
+    if link_of(zone, :carton(number)) is not none { @line.leads_to(id, exit) }
+  } by {
+    leads_where_front_does(self, number, id, front, exit)
+  }
+
   @ledger.assign(number, exit)
 }
 
@@ -147,6 +184,7 @@ pub fn Controller.scan(edit self, beams: [Bool]) -> List<Report> {
   }
 
   claim accounts_for(old @ledger, @ledger, [], result)
+  claim every report in result { is_delivered_rightly(old self, report) }
   claim every id in 0..@zones.size { is_driven_safely(self, id) }
 
   var reports = List<Report>()
@@ -168,6 +206,10 @@ pub fn Controller.scan(edit self, beams: [Bool]) -> List<Report> {
 // they're all judged before anything is changed.
 fn Controller.end_passages(edit self, beams: [Bool], edit reports: List<Report>) {
   proved require beams.size == @zones.size
+  claim every report in reports {
+    (old reports).has(report) or is_delivered_rightly(old self, report)
+  }
+
   claim accounts_for(old @ledger, @ledger, old reports, reports)
   claim every id, is_blocked in beams {
     if is_blocked { stays_on_beam(old self, self, id) } else { @zones[id].passage is none }
@@ -287,6 +329,7 @@ fn Controller.see_off(edit self, load: Load, exit: ZoneId, edit reports: List<Re
 // Stops following a load that went missing at a zone, and frees the zone that it was heading for.
 // If it was thought to be on a beam that is still blocked, then what's there is a stray.
 fn Controller.write_off(edit self, load: Load, at: ZoneId, edit reports: List<Report>) {
+  claim adds_no_delivery(old reports, reports)
   claim accounts_for(old @ledger, @ledger, old reports, reports)
   claim every number: Int {
     if load == :carton(number) or is_tracked(old self, number) { is_tracked(self, number) }
@@ -319,6 +362,7 @@ fn Controller.write_off(edit self, load: Load, at: ZoneId, edit reports: List<Re
 // Handles each beam that has just been blocked.
 fn Controller.begin_passages(edit self, beams: [Bool], edit reports: List<Report>) {
   proved require beams.size == @zones.size
+  claim adds_no_delivery(old reports, reports)
   claim accounts_for(old @ledger, @ledger, old reports, reports)
   claim every id, is_blocked in beams {
     (@zones[id].passage is not none) == (is_blocked or (old @zones)[id].passage is not none)
@@ -366,6 +410,7 @@ fn Controller.passage_timing(self, load: Load) -> Timing {
 
 // An overdue load is jammed if a beam shows that it's still there, and missing if none does.
 fn Controller.check_deadlines(edit self, edit reports: List<Report>) {
+  claim adds_no_delivery(old reports, reports)
   claim accounts_for(old @ledger, @ledger, old reports, reports)
 
   for id in 0..@zones.size {
@@ -410,10 +455,13 @@ fn Controller.stopped_loads(self) -> Set<Load> {
 // A load at `from` that wants to go on into `next`, and has waited since a tick.
 data Wish { from: ZoneId, next: ZoneId, since: Int }
 
+// The wish's load is waiting at a zone that isn't held, and wants to go the way that it should.
 spec fn is_open(controller: Controller, wish: Wish) -> Bool {
   wish.from < wish.next < controller.zones.size
-    and controller.zones[wish.from].passage?.release == :waiting
+    and controller.zones[wish.from].passage is some(passage)
+    and passage.release is :waiting
     and not controller.zones[wish.from].is_held
+    and route_of(controller.line, controller.ledger, passage.load, wish.from) == wish.next
 }
 
 spec fn are_apart(wishes: [Wish]) -> Bool {
@@ -449,15 +497,15 @@ fn Controller.release_waiting_loads(edit self, stopped: Set<Load>) {
   for done, wish in wishes {
     invariant every at in done..wishes.size { is_open(self, wishes[at]) }
 
-    if @zones[wish.next].is_clear() { @release(wish.from, wish.next) }
+    if @zones[wish.next].is_clear() { @release(wish) }
   }
 }
 
-fn Controller.release(edit self, from: ZoneId, next: ZoneId) {
-  proved require from < next < @zones.size
-  proved require @zones[from].passage?.release == :waiting and not @zones[from].is_held
-  proved require @zones[next].approach is none and @zones[next].passage is none
+fn Controller.release(edit self, wish: Wish) {
+  proved require is_open(self, wish)
+  proved require @zones[wish.next].approach is none and @zones[wish.next].passage is none
 
+  Wish { from, next, .. } = wish
   timing = @approach_timing(next)
   @zones.edit_two(from, next, (zone, ahead) => zone.release_into(from, edit ahead, next, timing))
   prove every number: Int {
@@ -476,6 +524,8 @@ fn Controller.release(edit self, from: ZoneId, next: ZoneId) {
 // Returns the zone that a load should take next, or none if it's at a divert and has no exit yet.
 // A stray goes straight on.
 fn Controller.way_on(self, load: Load, id: ZoneId) -> ZoneId? {
+  claim result == route_of(@line, @ledger, load, id)
+
   next = @line.zones[id].next
   if next.size == 1 { return next[0] }
   :carton(number) = load else return next[0]

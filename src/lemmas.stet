@@ -50,3 +50,31 @@ proof fn only_tail_is_freed(before: Controller, after: Controller, beams: [Bool]
     prove now == was
   }
 }
+
+// Each zone of a carton feeds the next, so they all lead wherever the one under its front does.
+proof fn leads_where_front_does(
+  controller: Controller,
+  number: Int,
+  id: ZoneId,
+  front: ZoneId,
+  exit: ZoneId,
+) {
+  spec trail = trail_of(controller.zones, number)
+
+  require is_tracked(controller, number)
+  require id <= front < trail.size and trail[id] is not none
+  require every ahead in front + 1..trail.size { trail[ahead] is none }
+  require trail[front] is not none and controller.line.leads_to(front, exit)
+  decreases front - id
+
+  claim controller.line.leads_to(id, exit)
+
+  prove is_joined(trail, id)
+  if trail[id]?.into is some(next) {
+    leads_where_front_does(controller, number, next, front, exit)
+  }
+}
+
+spec fn adds_no_delivery(earlier: [Report], later: [Report]) -> Bool {
+  every report in later { report is not :delivered(_, _) or earlier.has(report) }
+}
