@@ -36,6 +36,7 @@ SPEC.md is a short brief. These are the decisions that its owner is likeliest to
 - A retry gives the load its full time again. If that runs out too, `jam` is reported again.
 - A long carton may be jammed at more than one beam. One retry restarts it, and each jam clears with
   its own beam.
+- A jam stops every motor under its load, so a stray that shares one of those zones waits with it.
 - A stray's length isn't known, so it may block a beam for as long as the longest carton could.
 - A stray is reported as `reached`, `jam` or `missing` as a carton is, but isn't counted as lost.
   `slip` and `vanish` take the name that `truth` lists, and not the stray's.

@@ -441,15 +441,22 @@ spec fn has_every_stopped_load(loads: Set<Load>, zones: [Belief]) -> Bool {
   }
 }
 
+// A jam stops every motor under its load, and so also a stray that's in front of it in one of its
+// zones. One pass finds them all, since a load's jam is upstream of the zone under its front.
 fn Controller.stopped_loads(self) -> Set<Load> {
   claim has_every_stopped_load(result, @zones)
 
   var stopped = Set<Load>()
   for zone in @zones {
-    if zone.passage is some(passage) and passage.jam == :stopped { stopped.add(passage.load) }
+    passage = zone.passage else continue
+    if passage.jam == :stopped or has_stopped_approach(zone, stopped) { stopped.add(passage.load) }
   }
 
   stopped
+}
+
+fn has_stopped_approach(zone: Belief, stopped: Set<Load>) -> Bool {
+  zone.approach is some(approach) and stopped.has(approach.load)
 }
 
 // A load at `from` that wants to go on into `next`, and has waited since a tick.
@@ -542,12 +549,10 @@ fn Controller.set_drives(edit self, stopped: Set<Load>) {
   for id in reverse 0..@zones.size { @drives[id] = drive_for(@zones[id], stopped, @drives) }
 }
 
-// The load in front decides, if there are two.
+// If there are two loads, the one in front decides, unless the one behind is stopped.
 fn drive_for(zone: Belief, stopped: Set<Load>, drives: [Drive]) -> Drive {
-  passage = zone.passage else return Drive {
-    is_running: zone.approach is some(approach) and not stopped.has(approach.load),
-  }
-
+  if has_stopped_approach(zone, stopped) { return Drive {} }
+  passage = zone.passage else return Drive { is_running: zone.approach is not none }
   if stopped.has(passage.load) { return Drive {} }
   match passage.release {
     :waiting => Drive {}

@@ -265,6 +265,35 @@ test "a long carton whose front is overdue is jammed and not missing, and all it
   expect line.run(500) == ["16420 jam_cleared b", "18820 delivered c1 d"]
 }
 
+test "a stray in the zone under a jammed carton's front waits for the retry" {
+  var line = conveyor_of(straight)
+  line.put("a", 200)
+  line.advance(130)
+  line.slip(:admitted(1), 1000)
+  expect line.run(500) == ["4000 jam c1 b"] and line.held_by(1) == "a b c"
+
+  _ = line.drop(line.id("c"), 25)
+  expect line.is_still()
+  expect line.run(500) == ["12600 stray s1 c"] and line.is_still()
+
+  line.slip(:admitted(1), 0)
+  line.retry(line.id("b"))
+  expect line.run(500) == ["24320 ejected s1 d", "27140 jam_cleared b", "29540 delivered c1 d"]
+}
+
+test "a jam stops a stray that is leaving the carton's zone, which isn't then called overdue" {
+  var line = conveyor_of(straight)
+  line.put("a", 200)
+  line.advance(130)
+  line.slip(:admitted(1), 1000)
+  line.advance(49)
+  _ = line.drop(line.id("c"), 25)
+  expect line.run(500) == ["3580 stray s1 c", "4000 jam c1 b"] and line.is_still()
+
+  line.vanish(:admitted(1))
+  expect line.run(500) == ["13580 jam_cleared b", "13580 missing c1 b", "14880 ejected s1 d"]
+}
+
 test "a carton that is lifted out of a jam at an exit isn't delivered" {
   var line = conveyor_of("only 60")
   line.put("only", 30)

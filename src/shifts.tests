@@ -145,11 +145,16 @@ fn Shift.check_zones(edit self) {
   for id, zone in controller.zones {
     expect (zone.passage is not none) == beams[id]
     expect (zone.jam() is not none) == @jams.has(id)
-    if zone.jam() == :stopped { expect not controller.drives[id].is_running }
 
     passage = zone.passage else continue
+    if passage.jam == :stopped {
+      expect controller.zones_held_by(passage.load)
+        .all(held => not controller.drives[held].is_running)
+    }
+
     :into(next) = passage.release else continue
     expect controller.zones[next].holds(passage.load)
+    expect controller.drives[id].is_running == controller.drives[next].is_running
     if @zones_before[id].passage?.release != passage.release {
       expect controller.zones[next].loads() == [passage.load] and not beams[next]
       expect not zone.is_held
