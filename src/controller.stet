@@ -185,7 +185,7 @@ pub fn Controller.scan(edit self, beams: [Bool]) -> List<Report> {
 
   claim accounts_for(old @ledger, @ledger, [], result)
   claim every report in result { is_delivered_rightly(old self, report) }
-  claim every id in 0..@zones.size { is_driven_safely(self, id) }
+  claim every id in 0..@zones.size { is_driven_safely(self, id) and is_still_if_jammed(self, id) }
 
   var reports = List<Report>()
   busy_entries = @line.entries.filter(id => not @zones[id].is_clear())
@@ -544,7 +544,7 @@ fn Controller.way_on(self, load: Load, id: ZoneId) -> ZoneId? {
 // start and stop together. That's why this works upstream.
 fn Controller.set_drives(edit self, stopped: Set<Load>) {
   proved require has_every_stopped_load(stopped, @zones)
-  claim every id in 0..@zones.size { is_driven_safely(self, id) }
+  claim every id in 0..@zones.size { is_driven_safely(self, id) and is_still_if_jammed(self, id) }
 
   for id in reverse 0..@zones.size { @drives[id] = drive_for(@zones[id], stopped, @drives) }
 }

@@ -85,7 +85,12 @@ pub fn Layout.is_entry(self, id: ZoneId) -> Bool { @entries.has(id) }
 
 pub fn Layout.is_exit(self, id: ZoneId) -> Bool { @zones[id].next.is_empty() }
 
-pub fn Layout.leads_to(self, id: ZoneId, exit: ZoneId) -> Bool { @exits_from[id].has(exit) }
+pub fn Layout.leads_to(self, id: ZoneId, exit: ZoneId) -> Bool {
+  require id < @zones.size
+  claim never panics
+
+  @exits_from[id].has(exit)
+}
 
 // Returns the first of the zones that `id` feeds from which a carton can get to `exit`.
 pub fn Layout.next_toward(self, id: ZoneId, exit: ZoneId) -> ZoneId? {

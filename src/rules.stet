@@ -81,15 +81,24 @@ spec fn is_traveling(controller: Controller, load: Load) -> Bool {
   load is :carton(number) and controller.ledger.traveling.has(number)
 }
 
-// Nothing is driven off a beam unless it has been released and no jam has stopped it.
+// Nothing is driven off a beam unless it has been released, no jam has stopped it, and the zone
+// that it's going into is running too.
 spec fn is_driven_safely(controller: Controller, id: Int) -> Bool {
   passage = controller.zones[id].passage else return true
   drive = controller.drives[id]
   if not drive.is_running { return true }
   passage.jam != :stopped and match passage.release {
     :waiting => false
-    :into(next) => drive.toward == next
+    :into(next) => drive.toward == next and controller.drives.get(next)?.is_running == true
     :out => true
+  }
+}
+
+// If a jam has stopped the load on this beam, no motor runs in any zone that the load holds.
+spec fn is_still_if_jammed(controller: Controller, id: Int) -> Bool {
+  passage = controller.zones[id].passage else return true
+  passage.jam != :stopped or every other, zone in controller.zones {
+    link_of(zone, passage.load) is none or not controller.drives[other].is_running
   }
 }
 
