@@ -43,6 +43,11 @@ pub type Controller {
     }
   }
 
+  // Only a caller holds a zone, or lets it go.
+  claim every method except [set_held] {
+    every id, zone in @zones { zone.is_held == (old @zones)[id].is_held }
+  }
+
   // Only a caller changes a carton's exit.
   claim every method except [assign] {
     every number, ticket in @ledger.traveling {
@@ -108,6 +113,11 @@ pub fn Controller.check_admission(self, entry: ZoneId, ticket: Ticket) {
 // Gives an entry to a new carton, and returns the carton's number.
 pub fn Controller.admit(edit self, entry: ZoneId, ticket: Ticket) -> Int {
   proved require tracks_every_carton(self)
+  claim succeeds
+    == (@line.entries.has(entry)
+      and (old @zones).get(entry) is some(zone)
+      and is_vacant(zone)
+      and (ticket.exit is not some(exit) or (@line.is_exit(exit) and @line.leads_to(entry, exit))))
   claim if succeeds {
     @zones[entry].approach?.load == :carton(result) and @ledger.traveling.get(result) == ticket
   }
@@ -186,6 +196,8 @@ pub fn Controller.scan(edit self, beams: [Bool]) -> List<Report> {
   claim accounts_for(old @ledger, @ledger, [], result)
   claim every report in result { is_delivered_rightly(old self, report) }
   claim every id in 0..@zones.size { is_driven_safely(self, id) and is_still_if_jammed(self, id) }
+  claim every id in 0..@zones.size { runs_when_needed(self, id) }
+  claim every id in 0..@zones.size { waits_for_a_reason(self, id) }
 
   var reports = List<Report>()
   busy_entries = @line.entries.filter(id => not @zones[id].is_clear())
@@ -435,8 +447,8 @@ fn Controller.stop_for_jam(edit self, id: ZoneId, load: Load, edit reports: List
   @zones[id].stop_for_jam()
 }
 
-spec fn has_every_stopped_load(loads: Set<Load>, zones: [Belief]) -> Bool {
-  every zone in zones {
+spec fn are_the_stopped_loads(loads: Set<Load>, zones: [Belief]) -> Bool {
+  (every load in loads { not is_free(zones, load) }) and every zone in zones {
     if zone.passage is some(passage) and passage.jam == :stopped { loads.has(passage.load) }
   }
 }
@@ -444,7 +456,7 @@ spec fn has_every_stopped_load(loads: Set<Load>, zones: [Belief]) -> Bool {
 // A jam stops every motor under its load, and so also a stray that's in front of it in one of its
 // zones. One pass finds them all, since a load's jam is upstream of the zone under its front.
 fn Controller.stopped_loads(self) -> Set<Load> {
-  claim has_every_stopped_load(result, @zones)
+  claim are_the_stopped_loads(result, @zones)
 
   var stopped = Set<Load>()
   for zone in @zones {
@@ -479,13 +491,19 @@ spec fn are_apart(wishes: [Wish]) -> Bool {
 
 // Where two loads want the same zone, the one that reached its beam first goes first.
 fn Controller.release_waiting_loads(edit self, stopped: Set<Load>) {
-  proved require has_every_stopped_load(stopped, @zones)
-  claim has_every_stopped_load(stopped, @zones)
+  proved require are_the_stopped_loads(stopped, @zones)
+  claim are_the_stopped_loads(stopped, @zones)
+  claim every id in 0..@zones.size { waits_for_a_reason(self, id) }
 
   var wishes = List<Wish>()
   for id in 0..@zones.size {
     invariant every wish in wishes { wish.from < id and is_open(self, wish) }
     invariant are_apart(wishes)
+    invariant has_only_released(old self, self)
+    invariant every other in 0..id {
+      waits_for_a_reason(self, other) or wishes.any(wish => wish.from == other)
+    }
+
     invariant every number: Int { trail_of(@zones, number) == trail_of(old @zones, number) }
 
     passage = @zones[id].passage else continue
@@ -503,6 +521,10 @@ fn Controller.release_waiting_loads(edit self, stopped: Set<Load>) {
   wishes.sort_by(wish => wish.since)
   for done, wish in wishes {
     invariant every at in done..wishes.size { is_open(self, wishes[at]) }
+    invariant has_only_released(old self, self)
+    invariant every id in 0..@zones.size {
+      waits_for_a_reason(self, id) or any at in done..wishes.size { wishes[at].from == id }
+    }
 
     if @zones[wish.next].is_clear() { @release(wish) }
   }
@@ -510,7 +532,19 @@ fn Controller.release_waiting_loads(edit self, stopped: Set<Load>) {
 
 fn Controller.release(edit self, wish: Wish) {
   proved require is_open(self, wish)
-  proved require @zones[wish.next].approach is none and @zones[wish.next].passage is none
+  proved require is_vacant(@zones[wish.next])
+  claim has_only_released(old self, self)
+  claim every id, zone in @zones {
+    if id == wish.from {
+      zone.passage?.release == :into(wish.next)
+    } else {
+      zone.passage == (old @zones)[id].passage
+    }
+  }
+
+  claim every id in 0..@zones.size {
+    if waits_for_a_reason(old self, id) { waits_for_a_reason(self, id) }
+  }
 
   Wish { from, next, .. } = wish
   timing = @approach_timing(next)
@@ -543,8 +577,9 @@ fn Controller.way_on(self, load: Load, id: ZoneId) -> ZoneId? {
 // A zone that is passing a load on runs in step with the next, so all the zones under a long carton
 // start and stop together. That's why this works upstream.
 fn Controller.set_drives(edit self, stopped: Set<Load>) {
-  proved require has_every_stopped_load(stopped, @zones)
+  proved require are_the_stopped_loads(stopped, @zones)
   claim every id in 0..@zones.size { is_driven_safely(self, id) and is_still_if_jammed(self, id) }
+  claim every id in 0..@zones.size { runs_when_needed(self, id) }
 
   for id in reverse 0..@zones.size { @drives[id] = drive_for(@zones[id], stopped, @drives) }
 }

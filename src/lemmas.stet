@@ -78,3 +78,10 @@ proof fn leads_where_front_does(
 spec fn adds_no_delivery(earlier: [Report], later: [Report]) -> Bool {
   every report in later { report is not :delivered(_, _) or earlier.has(report) }
 }
+
+spec fn has_only_released(before: Controller, after: Controller) -> Bool {
+  after.zones.size == before.zones.size and every id, was in before.zones {
+    now = after.zones[id]
+    now.passage?.load == was.passage?.load and now.passage?.jam == was.passage?.jam
+  }
+}

@@ -102,6 +102,46 @@ spec fn is_still_if_jammed(controller: Controller, id: Int) -> Bool {
   }
 }
 
+// No jam is stopping the load. A stray may have to wait for another load's, so it counts as free
+// only while no jam on the line is stopped.
+spec fn is_free(zones: [Belief], load: Load) -> Bool {
+  every zone in zones {
+    if zone.passage is some(passage) and passage.jam == :stopped {
+      load is :carton(_) and passage.load != load
+    }
+  }
+}
+
+spec fn is_vacant(zone: Belief) -> Bool { zone.approach is none and zone.passage is none }
+
+// A load waits on this beam only for a hold, a jam, an exit to be assigned or the next zone to
+// clear.
+spec fn waits_for_a_reason(controller: Controller, id: Int) -> Bool {
+  zones = controller.zones
+  passage = zones[id].passage else return true
+  if passage.release is not :waiting or zones[id].is_held or not is_free(zones, passage.load) {
+    return true
+  }
+
+  if controller.line.zones[id].next.is_empty() { return false }
+  next = route_of(controller.line, controller.ledger, passage.load, id) else return true
+  zones.get(next) is some(ahead) and not is_vacant(ahead)
+}
+
+// Unless a jam stops it, this motor runs just when it has a load to bring in or to pass on.
+spec fn runs_when_needed(controller: Controller, id: Int) -> Bool {
+  zones = controller.zones
+  if zones[id].approach is some(approach) and not is_free(zones, approach.load) { return true }
+  is_running = controller.drives[id].is_running
+  passage = zones[id].passage else return is_running == (zones[id].approach is not none)
+  not is_free(zones, passage.load)
+    or is_running == match passage.release {
+      :waiting => false
+      :into(next) => controller.drives.get(next)?.is_running == true
+      :out => true
+    }
+}
+
 // The load on this beam was released, and has been driven far enough for its tail to pass.
 spec fn is_due_to_clear(controller: Controller, id: Int) -> Bool {
   passage = controller.zones[id].passage else return false
