@@ -48,6 +48,13 @@ pub type Controller {
     every id, zone in @zones { zone.is_held == (old @zones)[id].is_held }
   }
 
+  // Only running rollers use up a carton's time, and only a retry gives it more.
+  claim every method except [count_tick, retry] {
+    every id in 0..@zones.size {
+      times_passage(old self, self, id) and times_approach(old self, self, id)
+    }
+  }
+
   // Only a caller changes a carton's exit.
   claim every method except [assign] {
     every number, ticket in @ledger.traveling {
@@ -74,6 +81,13 @@ pub type Controller {
   // Only a beam that is blocked begins one.
   claim every method except [scan, begin_passages, find_stray] {
     every id, zone in @zones { zone.passage is none or (old @zones)[id].passage is not none }
+  }
+
+  // A zone is given to a load only when that's admitted or released.
+  claim every method except [admit, scan, release_waiting_loads, release] {
+    every id, zone in @zones {
+      zone.approach is none or zone.approach?.load == (old @zones)[id].approach?.load
+    }
   }
 
   // A carton begins to travel only when it's admitted.
@@ -170,6 +184,12 @@ pub fn Controller.retry(edit self, id: ZoneId) {
 
 // Notes that a tick has passed with the drives as they are.
 pub fn Controller.count_tick(edit self) {
+  claim every id, was in old @zones {
+    distance = if @drives[id].is_running { 1 } else { 0 }
+    has_run(was.approach?.timing, @zones[id].approach?.timing, distance)
+      and has_run(was.passage?.timing, @zones[id].passage?.timing, distance)
+  }
+
   @now += 1
   for id, drive in @drives {
     if drive.is_running { @zones[id].count_drive() }
@@ -179,6 +199,7 @@ pub fn Controller.count_tick(edit self) {
 // Reads the beams, and sets the drives. Call it after each tick, and after any other change.
 pub fn Controller.scan(edit self, beams: [Bool]) -> List<Report> {
   require beams.size == @zones.size
+  proved require tracks_every_carton(self)
 
   // A zone whose beam is blocked is never believed clear, and a clear beam has no jam.
   claim every id, is_blocked in beams { (@zones[id].passage is not none) == is_blocked }
@@ -198,16 +219,33 @@ pub fn Controller.scan(edit self, beams: [Bool]) -> List<Report> {
   claim every id in 0..@zones.size { is_driven_safely(self, id) and is_still_if_jammed(self, id) }
   claim every id in 0..@zones.size { runs_when_needed(self, id) }
   claim every id in 0..@zones.size { waits_for_a_reason(self, id) }
+  claim every id in 0..@zones.size { is_jammed_if_overdue(@zones, id) }
+  claim every id in 0..@zones.size { reports_jam(old @zones, @zones, result, id) }
 
   var reports = List<Report>()
   busy_entries = @line.entries.filter(id => not @zones[id].is_clear())
   @end_passages(beams, edit reports)
   @begin_passages(beams, edit reports)
+  prove every id, zone in @zones {
+    if zone.passage is some(passage) and passage.load is :carton(_) and passage.jam == :stopped {
+      is_stopped_at(old @zones, passage.load, id)
+    }
+  }
+
   @check_deadlines(edit reports)
+  prove every id in 0..@zones.size { reports_jam(old @zones, @zones, reports, id) }
+  spec checked = self
   stopped = @stopped_loads()
   @release_waiting_loads(stopped)
+  prove every id in 0..@zones.size { times_approach(old self, self, id) } by {
+    is_not_released_twice(old self, checked, self, id)
+  }
+
+  prove every id in 0..@zones.size { reports_jam(old @zones, @zones, reports, id) }
   @set_drives(stopped)
   for id in busy_entries {
+    invariant every other in 0..@zones.size { reports_jam(old @zones, @zones, reports, other) }
+
     if @zones[id].is_clear() { reports.push(:ready(id)) }
   }
 
@@ -218,6 +256,7 @@ pub fn Controller.scan(edit self, beams: [Bool]) -> List<Report> {
 // they're all judged before anything is changed.
 fn Controller.end_passages(edit self, beams: [Bool], edit reports: List<Report>) {
   proved require beams.size == @zones.size
+  claim every id in 0..@zones.size { reports_jam(old @zones, @zones, [], id) }
   claim every report in reports {
     (old reports).has(report) or is_delivered_rightly(old self, report)
   }
@@ -341,6 +380,8 @@ fn Controller.see_off(edit self, load: Load, exit: ZoneId, edit reports: List<Re
 // Stops following a load that went missing at a zone, and frees the zone that it was heading for.
 // If it was thought to be on a beam that is still blocked, then what's there is a stray.
 fn Controller.write_off(edit self, load: Load, at: ZoneId, edit reports: List<Report>) {
+  claim every report in old reports { reports.has(report) }
+  claim every id, was in old @zones { is_rid_of(was, @zones[id], load) }
   claim adds_no_delivery(old reports, reports)
   claim accounts_for(old @ledger, @ledger, old reports, reports)
   claim every number: Int {
@@ -351,14 +392,11 @@ fn Controller.write_off(edit self, load: Load, at: ZoneId, edit reports: List<Re
   reports.push(:missing(load, at))
   held = @zones_held_by(load)
   for done, id in held {
-    invariant every other, zone in @zones {
-      every number: Int {
-        link_of(zone, :carton(number))
-          == if load == :carton(number) and held[..done].has(other) {
-            none
-          } else {
-            link_of((old @zones)[other], :carton(number))
-          }
+    invariant every other, was in old @zones {
+      if held[..done].has(other) {
+        is_rid_of(was, @zones[other], load)
+      } else {
+        @zones[other] == was
       }
     }
 
@@ -374,6 +412,7 @@ fn Controller.write_off(edit self, load: Load, at: ZoneId, edit reports: List<Re
 // Handles each beam that has just been blocked.
 fn Controller.begin_passages(edit self, beams: [Bool], edit reports: List<Report>) {
   proved require beams.size == @zones.size
+  claim every id in 0..@zones.size { reports_jam(old @zones, @zones, [], id) }
   claim adds_no_delivery(old reports, reports)
   claim accounts_for(old @ledger, @ledger, old reports, reports)
   claim every id, is_blocked in beams {
@@ -422,11 +461,15 @@ fn Controller.passage_timing(self, load: Load) -> Timing {
 
 // An overdue load is jammed if a beam shows that it's still there, and missing if none does.
 fn Controller.check_deadlines(edit self, edit reports: List<Report>) {
+  claim every id in 0..@zones.size { is_jammed_if_overdue(@zones, id) }
+  claim every id in 0..@zones.size { reports_jam(old @zones, @zones, reports, id) }
   claim adds_no_delivery(old reports, reports)
   claim accounts_for(old @ledger, @ledger, old reports, reports)
 
   for id in 0..@zones.size {
     invariant accounts_for(old @ledger, @ledger, old reports, reports)
+    invariant every done in 0..id { is_jammed_if_overdue(@zones, done) }
+    invariant every other in 0..@zones.size { reports_jam(old @zones, @zones, reports, other) }
 
     if @zones[id].passage is some(passage) and passage.timing.is_overdue() {
       @stop_for_jam(id, passage.load, edit reports)
@@ -493,6 +536,7 @@ spec fn are_apart(wishes: [Wish]) -> Bool {
 fn Controller.release_waiting_loads(edit self, stopped: Set<Load>) {
   proved require are_the_stopped_loads(stopped, @zones)
   claim are_the_stopped_loads(stopped, @zones)
+  claim has_only_released(old self, self)
   claim every id in 0..@zones.size { waits_for_a_reason(self, id) }
 
   var wishes = List<Wish>()

@@ -82,6 +82,43 @@ spec fn adds_no_delivery(earlier: [Report], later: [Report]) -> Bool {
 spec fn has_only_released(before: Controller, after: Controller) -> Bool {
   after.zones.size == before.zones.size and every id, was in before.zones {
     now = after.zones[id]
-    now.passage?.load == was.passage?.load and now.passage?.jam == was.passage?.jam
+    now.passage?.load == was.passage?.load
+      and now.passage?.jam == was.passage?.jam
+      and now.passage?.timing == was.passage?.timing
+      and (now.approach == was.approach
+        or (is_vacant(was)
+          and now.approach is some(approach)
+          and approach.timing.until_overdue() > 0))
+  }
+}
+
+// What writing a load off does to a zone.
+spec fn is_rid_of(before: Belief, after: Belief, load: Load) -> Bool {
+  if after.approach != (if before.approach?.load == load { none } else { before.approach }) {
+    return false
+  }
+
+  if before.passage?.load != load { return after.passage == before.passage }
+  after.passage is some(passage)
+    and passage.load is :stray(_)
+    and passage.timing.until_overdue() > 0
+}
+
+// A carton can't get new time by being released into a zone that it was already heading for.
+proof fn is_not_released_twice(
+  before: Controller,
+  between: Controller,
+  after: Controller,
+  id: Int,
+) {
+  require 0 <= id < before.zones.size == between.zones.size and identical(between.line, before.line)
+  require keeps_zone(before, between, id) and has_only_released(between, after)
+  require tracks_every_carton(after) and identical(after.ledger, between.ledger)
+  require times_approach(before, between, id) and times_approach(between, after, id)
+  claim times_approach(before, after, id)
+
+  if after.zones[id].approach?.load is some(:carton(number)) {
+    prove is_tracked(after, number) and trail_of(after.zones, number)[id] is not none
+    prove between.ledger.traveling.has(number)
   }
 }

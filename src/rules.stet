@@ -142,6 +142,70 @@ spec fn runs_when_needed(controller: Controller, id: Int) -> Bool {
     }
 }
 
+// Whatever is overdue in this zone has been stopped by a jam: here if it's on the beam, and else at
+// the beam behind.
+spec fn is_jammed_if_overdue(zones: [Belief], id: Int) -> Bool {
+  if zones[id].passage is some(passage)
+      and passage.timing.until_overdue() <= 0
+      and passage.jam != :stopped {
+    return false
+  }
+
+  approach = zones[id].approach else return true
+  approach.timing.until_overdue() > 0
+    or (approach.from is some(behind) and is_stopped_at(zones, approach.load, behind))
+}
+
+spec fn is_stopped_at(zones: [Belief], load: Load, id: Int) -> Bool {
+  zones.get(id)?.passage is some(passage) and passage.load == load and passage.jam == :stopped
+}
+
+// A timing has come this many centimeters nearer to being due, and to being overdue.
+spec fn has_run(before: Timing?, after: Timing?, distance: Int) -> Bool {
+  was = before else return after is none
+  after is some(now)
+    and now.until_due() == was.until_due() - distance
+    and now.until_overdue() == was.until_overdue() - distance
+}
+
+// It's due after this distance, and overdue 20 cm later.
+spec fn is_set_for(timing: Timing, distance: Int) -> Bool {
+  timing.until_due() == distance and timing.until_overdue() == distance + 20
+}
+
+// A carton that is new on this beam is due to clear it when its tail is 1 cm past. One that was
+// there before has been given no more time.
+spec fn times_passage(before: Controller, after: Controller, id: Int) -> Bool {
+  now = after.zones[id].passage else return true
+  :carton(number) = now.load else return true
+  if before.zones[id].passage is some(was) {
+    return was.load == now.load and now.timing == was.timing
+  }
+
+  before.ledger.traveling.get(number) is some(ticket) and is_set_for(now.timing, ticket.length + 1)
+}
+
+// A carton that is new in this zone is due at the beam after the zone's length. One that was on its
+// way before has been given no more time.
+spec fn times_approach(before: Controller, after: Controller, id: Int) -> Bool {
+  now = after.zones[id].approach else return true
+  if now.load is :stray(_) { return true }
+  if before.zones[id].approach is some(was) and was.load == now.load {
+    return now.timing == was.timing
+  }
+
+  is_set_for(now.timing, before.line.zones[id].length)
+}
+
+// If a jam has just stopped a carton on this beam, it's in the reports.
+spec fn reports_jam(before: [Belief], after: [Belief], reports: [Report], id: ZoneId) -> Bool {
+  now = after[id].passage else return true
+  now.load is :stray(_)
+    or now.jam != :stopped
+    or is_stopped_at(before, now.load, id)
+    or reports.has(:jam(now.load, id))
+}
+
 // The load on this beam was released, and has been driven far enough for its tail to pass.
 spec fn is_due_to_clear(controller: Controller, id: Int) -> Bool {
   passage = controller.zones[id].passage else return false
@@ -151,7 +215,7 @@ spec fn is_due_to_clear(controller: Controller, id: Int) -> Bool {
 
   passage.release is not :waiting
     and controller.drives[id].is_running
-    and not passage.timing.is_early()
+    and passage.timing.until_due() <= 0
 }
 
 // While the ledger went from `before` to `after`, the reports grew from `earlier` to `later`. The

@@ -7,8 +7,15 @@ pub const tolerance = 20
 // All in centimeters, since the timing began.
 pub type Timing { earliest: Size, allowance: Size, deadline: Size, driven: Size = 0 }
 
+// How much further the rollers have to turn until the change is due, and until it's overdue.
+pub spec fn Timing.until_due(self) -> Int { @earliest - @driven }
+
+pub spec fn Timing.until_overdue(self) -> Int { @deadline - @driven }
+
 // For a change that's due after at least `shortest` and at most `longest` centimeters.
 pub fn Timing.new(shortest: Size, longest: Size) -> Timing {
+  claim result.until_due() == shortest and result.until_overdue() == longest + 20
+
   allowance = longest + tolerance
   Timing { earliest: shortest, allowance, deadline: allowance }
 }
