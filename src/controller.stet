@@ -221,6 +221,15 @@ pub fn Controller.scan(edit self, beams: [Bool]) -> List<Report> {
   claim every id in 0..@zones.size { waits_for_a_reason(self, id) }
   claim every id in 0..@zones.size { is_jammed_if_overdue(@zones, id) }
   claim every id in 0..@zones.size { reports_jam(old @zones, @zones, result, id) }
+  claim every id in 0..@zones.size { is_recognized(old self, self, id) }
+
+  // A carton that is neither late nor early is never jammed or lost.
+  claim every number: Int {
+    if is_untroubled(old @zones, [], number)
+        and clears_only_when_due(old self, beams, :carton(number)) {
+      is_untroubled(@zones, result, number)
+    }
+  }
 
   var reports = List<Report>()
   busy_entries = @line.entries.filter(id => not @zones[id].is_clear())
@@ -270,6 +279,13 @@ fn Controller.end_passages(edit self, beams: [Bool], edit reports: List<Report>)
     if zone.approach is not none or beams[id] { keeps_zone(old self, self, id) }
   }
 
+  claim every number: Int {
+    if is_untroubled(old @zones, old reports, number)
+        and clears_only_when_due(old self, beams, :carton(number)) {
+      is_untroubled(@zones, reports, number)
+    }
+  }
+
   Clearings { departed, vanished } = @judge_clearings(beams)
   for id, is_blocked in beams {
     invariant every other, zone in @zones {
@@ -314,6 +330,12 @@ fn Controller.end_passages(edit self, beams: [Bool], edit reports: List<Report>)
       }
     }
 
+    invariant every number: Int {
+      if is_untroubled(old @zones, old reports, number) and not vanished.has(:carton(number)) {
+        is_untroubled(@zones, reports, number)
+      }
+    }
+
     @write_off(load, id, edit reports)
   }
 }
@@ -341,6 +363,8 @@ fn Controller.judge_clearings(self, beams: [Bool]) -> Clearings {
       and passage.load == load
       and passage.release is :out
   }
+
+  claim every load, _ in result.vanished { not clears_only_when_due(self, beams, load) }
 
   var departed = List<(Load, ZoneId)>(), vanished = Map<Load, ZoneId>()
   for id, is_blocked in beams {
@@ -380,6 +404,10 @@ fn Controller.see_off(edit self, load: Load, exit: ZoneId, edit reports: List<Re
 // Stops following a load that went missing at a zone, and frees the zone that it was heading for.
 // If it was thought to be on a beam that is still blocked, then what's there is a stray.
 fn Controller.write_off(edit self, load: Load, at: ZoneId, edit reports: List<Report>) {
+  claim every report in reports {
+    (old reports).has(report) or report == :missing(load, at) or report is :stray(_, _)
+  }
+
   claim every report in old reports { reports.has(report) }
   claim every id, was in old @zones { is_rid_of(was, @zones[id], load) }
   claim adds_no_delivery(old reports, reports)
@@ -412,6 +440,8 @@ fn Controller.write_off(edit self, load: Load, at: ZoneId, edit reports: List<Re
 // Handles each beam that has just been blocked.
 fn Controller.begin_passages(edit self, beams: [Bool], edit reports: List<Report>) {
   proved require beams.size == @zones.size
+  claim every id in 0..@zones.size { is_recognized(old self, self, id) }
+  claim troubles_nobody(old @zones, @zones, old reports, reports)
   claim every id in 0..@zones.size { reports_jam(old @zones, @zones, [], id) }
   claim adds_no_delivery(old reports, reports)
   claim accounts_for(old @ledger, @ledger, old reports, reports)
@@ -461,6 +491,7 @@ fn Controller.passage_timing(self, load: Load) -> Timing {
 
 // An overdue load is jammed if a beam shows that it's still there, and missing if none does.
 fn Controller.check_deadlines(edit self, edit reports: List<Report>) {
+  claim troubles_nobody(old @zones, @zones, old reports, reports)
   claim every id in 0..@zones.size { is_jammed_if_overdue(@zones, id) }
   claim every id in 0..@zones.size { reports_jam(old @zones, @zones, reports, id) }
   claim adds_no_delivery(old reports, reports)
@@ -468,6 +499,7 @@ fn Controller.check_deadlines(edit self, edit reports: List<Report>) {
 
   for id in 0..@zones.size {
     invariant accounts_for(old @ledger, @ledger, old reports, reports)
+    invariant troubles_nobody(old @zones, @zones, old reports, reports)
     invariant every done in 0..id { is_jammed_if_overdue(@zones, done) }
     invariant every other in 0..@zones.size { reports_jam(old @zones, @zones, reports, other) }
 

@@ -122,3 +122,14 @@ proof fn is_not_released_twice(
     prove between.ledger.traveling.has(number)
   }
 }
+
+spec fn troubles_nobody(
+  before: [Belief],
+  after: [Belief],
+  earlier: [Report],
+  later: [Report],
+) -> Bool {
+  every number: Int {
+    if is_untroubled(before, earlier, number) { is_untroubled(after, later, number) }
+  }
+}

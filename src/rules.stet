@@ -206,6 +206,41 @@ spec fn reports_jam(before: [Belief], after: [Belief], reports: [Report], id: Zo
     or reports.has(:jam(now.load, id))
 }
 
+// The carton isn't overdue or stopped by a jam in any zone, and hasn't been reported missing.
+spec fn is_untroubled(zones: [Belief], reports: [Report], number: Int) -> Bool {
+  load = Load.carton(number)
+  (every report in reports { not (report is :missing(lost, _) and lost == load) })
+    and every zone in zones { is_on_time(zone, load) }
+}
+
+spec fn is_on_time(zone: Belief, load: Load) -> Bool {
+  if zone.approach is some(approach)
+      and approach.load == load
+      and approach.timing.until_overdue() <= 0 {
+    return false
+  }
+
+  passage = zone.passage else return true
+  passage.load != load or (passage.timing.until_overdue() > 0 and passage.jam != :stopped)
+}
+
+// The carton was due to clear each beam that it just has.
+spec fn clears_only_when_due(before: Controller, beams: [Bool], load: Load) -> Bool {
+  every id, zone in before.zones {
+    if beams.get(id) == false and zone.passage?.load == load { is_due_to_clear(before, id) }
+  }
+}
+
+// If this beam has just been blocked with a carton on its way, it's taken for that carton if and
+// only if the rollers could have brought it there.
+spec fn is_recognized(before: Controller, after: Controller, id: Int) -> Bool {
+  approach = before.zones[id].approach else return true
+  passage = after.zones[id].passage else return true
+  if before.zones[id].passage is not none or not is_traveling(after, approach.load) { return true }
+  (passage.load == approach.load)
+    == (before.drives[id].is_running and approach.timing.until_due() <= 0)
+}
+
 // The load on this beam was released, and has been driven far enough for its tail to pass.
 spec fn is_due_to_clear(controller: Controller, id: Int) -> Bool {
   passage = controller.zones[id].passage else return false
