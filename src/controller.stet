@@ -63,6 +63,7 @@ pub type Controller {
   }
 
   claim every method { identical(@line, old @line) }
+  claim every method { succeeds or identical(self, old self) }
 
   claim every method except [see_off, write_off, find_stray] {
     if tracks_every_carton(old self) { tracks_every_carton(self) }
@@ -96,7 +97,7 @@ pub type Controller {
   }
 
 pub fn Controller.new(line: Frozen<Layout>) -> Controller {
-  claim tracks_every_carton(result)
+  claim tracks_every_carton(result) and has_reacted(result)
 
   size = line.zones.size
   Controller { line, zones: List.filled(size, Belief()), drives: List.filled(size, Drive {}) }
@@ -127,6 +128,7 @@ pub fn Controller.check_admission(self, entry: ZoneId, ticket: Ticket) {
 // Gives an entry to a new carton, and returns the carton's number.
 pub fn Controller.admit(edit self, entry: ZoneId, ticket: Ticket) -> Int {
   proved require tracks_every_carton(self)
+  claim accounts_for(old @ledger, @ledger, [], [])
   claim succeeds
     == (@line.entries.has(entry)
       and (old @zones).get(entry) is some(zone)
@@ -216,10 +218,7 @@ pub fn Controller.scan(edit self, beams: [Bool]) -> List<Report> {
 
   claim accounts_for(old @ledger, @ledger, [], result)
   claim every report in result { is_delivered_rightly(old self, report) }
-  claim every id in 0..@zones.size { is_driven_safely(self, id) and is_still_if_jammed(self, id) }
-  claim every id in 0..@zones.size { runs_when_needed(self, id) }
-  claim every id in 0..@zones.size { waits_for_a_reason(self, id) }
-  claim every id in 0..@zones.size { is_jammed_if_overdue(@zones, id) }
+  claim has_reacted(self)
   claim every id in 0..@zones.size { reports_jam(old @zones, @zones, result, id) }
   claim every id in 0..@zones.size { is_recognized(old self, self, id) }
 

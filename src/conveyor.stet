@@ -17,6 +17,11 @@ pub type Conveyor {
 }
   claim controller.tracks_every_carton(@controller)
 
+  // No caller can leave the motors, the releases or the jams out of date.
+  claim every pub method {
+    if controller.has_reacted(old @controller) { controller.has_reacted(@controller) }
+  }
+
   // Each carton that stops traveling gets one event, which matches how it's counted.
   claim every method except [take_events, record] { events_match_counts(old self, self) }
 
@@ -34,6 +39,8 @@ spec fn reports_in(events: [Event]) -> [Report] {
 }
 
 pub fn Conveyor.new(line: Frozen<Layout>) -> Conveyor {
+  claim controller.has_reacted(result.controller)
+
   Conveyor { line, plant: Plant(line), controller: Controller(line) }
 }
 

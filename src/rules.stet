@@ -316,3 +316,14 @@ spec fn is_delivered_rightly(before: Controller, report: Report) -> Bool {
     and before.line.zones[exit].next.is_empty()
     and before.zones[exit].passage?.load == load
 }
+
+// The motors, the releases and the jams are all as they should be.
+pub spec fn has_reacted(controller: Controller) -> Bool {
+  every id in 0..controller.zones.size {
+    is_driven_safely(controller, id)
+      and is_still_if_jammed(controller, id)
+      and runs_when_needed(controller, id)
+      and waits_for_a_reason(controller, id)
+      and is_jammed_if_overdue(controller.zones, id)
+  }
+}
