@@ -1,5 +1,8 @@
 // Follows cartons by their beams, and decides which motors run. It never sees the plant.
-part rules, lemmas
+//
+// Its claims are stated in the terms that rules/ defines. Those don't call this file's helpers, so
+// a slip in one of the helpers can't change a rule too.
+part rules/holding, rules/counting, rules/routing, rules/driving, rules/deadlines, lemmas
 
 import ./belief { Approach, Belief, Load, Passage }
 import ./layout { Layout, ZoneId }
@@ -63,8 +66,11 @@ pub type Controller {
   }
 
   claim every method { identical(@line, old @line) }
+
+  // A refusal changes nothing.
   claim every method { succeeds or identical(self, old self) }
 
+  // The exceptions are steps of a scan, which has made this true again by the time that it ends.
   claim every method except [see_off, write_off, find_stray] {
     if tracks_every_carton(old self) { tracks_every_carton(self) }
   }
@@ -129,6 +135,8 @@ pub fn Controller.check_admission(self, entry: ZoneId, ticket: Ticket) {
 pub fn Controller.admit(edit self, entry: ZoneId, ticket: Ticket) -> Int {
   proved require tracks_every_carton(self)
   claim accounts_for(old @ledger, @ledger, [], [])
+
+  // A carton is admitted just when its entry is believed clear, and leads to any exit that it has.
   claim succeeds
     == (@line.entries.has(entry)
       and (old @zones).get(entry) is some(zone)
@@ -216,8 +224,10 @@ pub fn Controller.scan(edit self, beams: [Bool]) -> List<Report> {
     if zone.approach is not none or beams[id] { keeps_zone(old self, self, id) }
   }
 
+  // Each carton that stops traveling is reported once, and as delivered only at its exit.
   claim accounts_for(old @ledger, @ledger, [], result)
   claim every report in result { is_delivered_rightly(old self, report) }
+
   claim has_reacted(self)
   claim every id in 0..@zones.size { reports_jam(old @zones, @zones, result, id) }
   claim every id in 0..@zones.size { is_recognized(old self, self, id) }
@@ -299,7 +309,6 @@ fn Controller.end_passages(edit self, beams: [Bool], edit reports: List<Report>)
     @zones[id].end_passage()
   }
 
-  spec cleared = self
   prove every number: Int {
     if is_tracked(old self, number) and not vanished.has(:carton(number)) {
       if departed.any(gone => gone.0 == :carton(number)) {
@@ -521,12 +530,6 @@ fn Controller.stop_for_jam(edit self, id: ZoneId, load: Load, edit reports: List
   @zones[id].stop_for_jam()
 }
 
-spec fn are_the_stopped_loads(loads: Set<Load>, zones: [Belief]) -> Bool {
-  (every load in loads { not is_free(zones, load) }) and every zone in zones {
-    if zone.passage is some(passage) and passage.jam == :stopped { loads.has(passage.load) }
-  }
-}
-
 // A jam stops every motor under its load, and so also a stray that's in front of it in one of its
 // zones. One pass finds them all, since a load's jam is upstream of the zone under its front.
 fn Controller.stopped_loads(self) -> Set<Load> {
@@ -547,21 +550,6 @@ fn has_stopped_approach(zone: Belief, stopped: Set<Load>) -> Bool {
 
 // A load at `from` that wants to go on into `next`, and has waited since a tick.
 data Wish { from: ZoneId, next: ZoneId, since: Int }
-
-// The wish's load is waiting at a zone that isn't held, and wants to go the way that it should.
-spec fn is_open(controller: Controller, wish: Wish) -> Bool {
-  wish.from < wish.next < controller.zones.size
-    and controller.zones[wish.from].passage is some(passage)
-    and passage.release is :waiting
-    and not controller.zones[wish.from].is_held
-    and route_of(controller.line, controller.ledger, passage.load, wish.from) == wish.next
-}
-
-spec fn are_apart(wishes: [Wish]) -> Bool {
-  every i, one in wishes {
-    every j, other in wishes { i == j or one.from != other.from }
-  }
-}
 
 // Where two loads want the same zone, the one that reached its beam first goes first.
 fn Controller.release_waiting_loads(edit self, stopped: Set<Load>) {

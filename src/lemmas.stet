@@ -13,7 +13,7 @@ proof fn front_is_extended(before: [Link?], after: [Link?], from: ZoneId, next: 
   claim is_unbroken(after)
 }
 
-// If the rollers explain each beam that a carton has cleared, it can only have cleared its last.
+// If the rollers explain each beam that a carton has cleared, it has cleared only its rearmost.
 proof fn only_tail_is_freed(before: Controller, after: Controller, beams: [Bool], number: Int) {
   spec load = Load.carton(number)
 
@@ -131,5 +131,26 @@ spec fn troubles_nobody(
 ) -> Bool {
   every number: Int {
     if is_untroubled(before, earlier, number) { is_untroubled(after, later, number) }
+  }
+}
+
+spec fn are_the_stopped_loads(loads: Set<Load>, zones: [Belief]) -> Bool {
+  (every load in loads { not is_free(zones, load) }) and every zone in zones {
+    if zone.passage is some(passage) and passage.jam == :stopped { loads.has(passage.load) }
+  }
+}
+
+// The wish's load is waiting at a zone that isn't held, and wants to go the way that it should.
+spec fn is_open(controller: Controller, wish: Wish) -> Bool {
+  wish.from < wish.next < controller.zones.size
+    and controller.zones[wish.from].passage is some(passage)
+    and passage.release is :waiting
+    and not controller.zones[wish.from].is_held
+    and route_of(controller.line, controller.ledger, passage.load, wish.from) == wish.next
+}
+
+spec fn are_apart(wishes: [Wish]) -> Bool {
+  every i, one in wishes {
+    every j, other in wishes { i == j or one.from != other.from }
   }
 }

@@ -1,0 +1,72 @@
+// When a load has to move, and when it has to stand still.
+part of controller
+
+// The motors, the releases and the jams are all as they should be.
+pub spec fn has_reacted(controller: Controller) -> Bool {
+  every id in 0..controller.zones.size {
+    is_driven_safely(controller, id)
+      and is_still_if_jammed(controller, id)
+      and runs_when_needed(controller, id)
+      and waits_for_a_reason(controller, id)
+      and is_jammed_if_overdue(controller.zones, id)
+  }
+}
+
+// Nothing is driven off a beam unless it has been released, no jam has stopped it, and the zone
+// that it's going into is running too.
+spec fn is_driven_safely(controller: Controller, id: Int) -> Bool {
+  passage = controller.zones[id].passage else return true
+  drive = controller.drives[id]
+  if not drive.is_running { return true }
+  passage.jam != :stopped and match passage.release {
+    :waiting => false
+    :into(next) => drive.toward == next and controller.drives.get(next)?.is_running == true
+    :out => true
+  }
+}
+
+// If a jam has stopped the load on this beam, no motor runs in any zone that the load holds.
+spec fn is_still_if_jammed(controller: Controller, id: Int) -> Bool {
+  passage = controller.zones[id].passage else return true
+  passage.jam != :stopped or every other, zone in controller.zones {
+    link_of(zone, passage.load) is none or not controller.drives[other].is_running
+  }
+}
+
+// Unless a jam stops it, this motor runs just when it has a load to bring in or to pass on.
+spec fn runs_when_needed(controller: Controller, id: Int) -> Bool {
+  zones = controller.zones
+  if zones[id].approach is some(approach) and not is_free(zones, approach.load) { return true }
+  is_running = controller.drives[id].is_running
+  passage = zones[id].passage else return is_running == (zones[id].approach is not none)
+  not is_free(zones, passage.load)
+    or is_running == match passage.release {
+      :waiting => false
+      :into(next) => controller.drives.get(next)?.is_running == true
+      :out => true
+    }
+}
+
+// A load waits on this beam only for a hold, a jam, an exit to be assigned or the next zone to
+// clear.
+spec fn waits_for_a_reason(controller: Controller, id: Int) -> Bool {
+  zones = controller.zones
+  passage = zones[id].passage else return true
+  if passage.release is not :waiting or zones[id].is_held or not is_free(zones, passage.load) {
+    return true
+  }
+
+  if controller.line.zones[id].next.is_empty() { return false }
+  next = route_of(controller.line, controller.ledger, passage.load, id) else return true
+  zones.get(next) is some(ahead) and not is_vacant(ahead)
+}
+
+// No jam is stopping the load. A stray may have to wait for another load's, so it counts as free
+// only while no jam on the line is stopped.
+spec fn is_free(zones: [Belief], load: Load) -> Bool {
+  every zone in zones {
+    if zone.passage is some(passage) and passage.jam == :stopped {
+      load is :carton(_) and passage.load != load
+    }
+  }
+}

@@ -1,0 +1,33 @@
+// Where a load may go.
+part of controller
+
+spec fn follows_layout(place: layout.Zone, zone: Belief) -> Bool {
+  match zone.passage?.release else :waiting {
+    :waiting => true
+    :into(next) => place.next.has(next)
+    :out => place.next.is_empty()
+  }
+}
+
+// Where a load goes from a zone. At a divert, a carton takes the first branch that leads to its
+// exit, and none until it has one. Anything else goes straight on.
+spec fn route_of(line: Layout, book: Ledger, load: Load, id: Int) -> ZoneId? {
+  next = (try line.zones.get(id)).next
+  if next.size > 1 and load is :carton(number) {
+    exit = try book.traveling.get(number)?.exit
+    next.first_where(fed => line.leads_to(fed, exit))
+  } else {
+    next.first()
+  }
+}
+
+// A carton is delivered only from an exit's beam, and if it was given an exit, only from that one.
+spec fn is_delivered_rightly(before: Controller, report: Report) -> Bool {
+  :delivered(load, exit) = report else return true
+  load is :carton(number)
+    and before.ledger.traveling.get(number) is some(ticket)
+    and (ticket.exit else exit) == exit
+    and exit < before.zones.size
+    and before.line.zones[exit].next.is_empty()
+    and before.zones[exit].passage?.load == load
+}
