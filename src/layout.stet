@@ -48,7 +48,6 @@ fn Layout.new(zones: List<Zone>) -> Layout {
 
   var exits_from = List.filled(zones.size, Set<ZoneId>())
   for id, zone in reverse zones {
-    invariant exits_from.size == zones.size
     invariant every done in id..zones.size { has_right_exits(zones, exits_from, done) }
 
     var exits = Set<ZoneId>()

@@ -69,7 +69,6 @@ proof fn leads_where_front_does(
 
   claim controller.line.leads_to(id, exit)
 
-  prove is_joined(trail, id)
   if trail[id]?.into is some(next) {
     leads_where_front_does(controller, number, next, front, exit)
   }
@@ -119,7 +118,6 @@ proof fn is_not_released_twice(
 
   if after.zones[id].approach?.load is some(:carton(number)) {
     prove is_tracked(after, number) and trail_of(after.zones, number)[id] is not none
-    prove between.ledger.traveling.has(number)
   }
 }
 
