@@ -68,6 +68,14 @@ test "cartons queue behind a held zone, one to a zone, and leave in order" {
   ]
 }
 
+test "a hold doesn't stop a carton that the zone has released" {
+  var line = conveyor_of(straight)
+  line.put("a", 30)
+  line.advance(60)
+  line.set_held(line.id("a"), true)
+  expect line.run(500) == ["5420 delivered c1 d"]
+}
+
 test "a long carton holds every zone it covers" {
   (length, zones, behind): (CartonLength, Str, Str) =
     each((59, "d", "c"), (60, "c d", "b"), (150, "b c d", "a"))
@@ -263,6 +271,37 @@ test "a long carton whose front is overdue is jammed and not missing, and all it
   line.slip(:admitted(1), 0)
   line.retry(line.id("b"))
   expect line.run(500) == ["16420 jam_cleared b", "18820 delivered c1 d"]
+}
+
+test "one retry restarts a carton that is jammed at two beams, and each clears by itself" {
+  var line = conveyor_of(straight)
+  line.put("a", 100)
+  line.advance(250)
+  line.slip(:admitted(1), 1000)
+  expect line.run(100) == ["6020 jam c1 c"]
+  line.retry(line.id("c"))
+  expect line.run(200) == ["9420 jam c1 c", "9420 jam c1 d"]
+  expect line.retry(line.id("a")) fails :not_jammed
+
+  line.slip(:admitted(1), 0)
+  line.retry(line.id(each("c", "d")))
+  expect line.run(200) == ["11620 jam_cleared c", "12820 jam_cleared d", "12820 delivered c1 d"]
+}
+
+test "a stray may block a beam for as long as the longest carton could" {
+  var line = conveyor_of("only 60")
+  line.slip(line.drop(line.id("only"), 10), 1000)
+  expect line.run(500) == ["0 stray s1 only", "{(301 + 20) * 20} jam s1 only"]
+}
+
+test "a carton that runs into a lost one is jammed, and the truth says why" {
+  var line = conveyor_of(straight)
+  line.put("a", 30)
+  line.advance(100)
+  line.slip(:admitted(1), 1000)
+  expect line.run(100) == ["2800 missing c1 b"]
+  line.put("a", 30)
+  expect line.run(200) == ["5400 truth contact c2 c1", "6220 jam c2 a"]
 }
 
 test "a stray in the zone under a jammed carton's front waits for the retry" {
