@@ -8,6 +8,8 @@ SPEC.md is a short brief. These are the decisions that its owner is likeliest to
   only merges and diverts.
 - **Is a lost carton ever found again?** No. A beam can't read a label, so if the carton turns up it
   is a stray, and it stays counted as lost.
+- **Should a stray be driven off the zone under a jammed carton's front?** It isn't, since that would
+  run a motor under the jam. Meanwhile it keeps any zone that it was released into, even a merge.
 - **Who may call?** Anyone who can reach the port. All callers share one line, which is kept in
   memory, so that a test can inject faults beside the software that it is testing.
 
@@ -21,6 +23,8 @@ SPEC.md is a short brief. These are the decisions that its owner is likeliest to
 6. A carton is never steered away from its exit.
 7. The controller knows only its beams, its motors and what callers told it, never where the cartons
    really are.
+8. No load is driven into a zone that is stopped, and a jam stops every motor under its load.
+9. A carton goes on as soon as it may, and one that is overdue is reported as jammed or missing.
 
 ## Other rules
 
@@ -36,7 +40,7 @@ SPEC.md is a short brief. These are the decisions that its owner is likeliest to
 - A retry gives the load its full time again. If that runs out too, `jam` is reported again.
 - A long carton may be jammed at more than one beam. One retry restarts it, and each jam clears with
   its own beam.
-- A jam stops every motor under its load, so a stray that shares one of those zones waits with it.
+- A stray that is in front of a jammed load, in one of its zones, waits until that is retried or gone.
 - A stray's length isn't known, so it may block a beam for as long as the longest carton could.
 - A stray is reported as `reached`, `jam` or `missing` as a carton is, but isn't counted as lost.
   `slip` and `vanish` take the name that `truth` lists, and not the stray's.

@@ -102,22 +102,63 @@ is due is taken for it. `truth` shows the difference.
 
 ## What's proved and what's tested
 
-These are proved of the controller, for any layout and any readings of the beams:
+These are proved of the controller, for any layout and any readings of the beams. They're about what
+it believes, and that its beliefs match the real cartons is only tested. A *load* is a carton or a
+stray.
+
+**Zones**
 
 - A carton is admitted or released only into a zone that is believed clear, and is never released
   from a held zone. A zone whose beam is blocked is never believed clear.
-- A carton that has reached a zone's beam holds that zone until the beam clears or the carton is
-  no longer counted as traveling. That it also holds the zone under its front is only tested.
-- The cartons admitted always equal those traveling, delivered and lost, and one that was delivered
-  or lost never travels again. That the events agree with those counts is only tested.
-- A jam stays latched for as long as its beam is blocked, and no longer.
-- After each reading, a zone's motor is off if what's on its beam hasn't been released, or is
-  stopped by a jam at that zone.
+- A traveling carton keeps each zone from when it's admitted or released into it until it has
+  reached that zone's beam and the beam has cleared.
+- A traveling carton holds at least one zone, with no gap from its tail to its front, and no two
+  cartons hold the same zone. One that is delivered or lost holds none.
 
-The rest is tested: the movement of cartons, the timing that infers faults, routes, turns at merges
-and the protocol. Long random shifts on random lines compare the controller with what really
-happened. With no fault, or a slip of up to 20 cm, no cartons touch, no fault is reported and each
-reaches its exit. With any faults, the rules above hold and an operator can empty the line.
+**Counts**
+
+- The cartons admitted always equal those traveling, delivered and lost, and one that was delivered
+  or lost never travels again.
+- Each carton that stops traveling gets one `delivered` or `missing` event, no other carton gets
+  either, and the two counts grow by the number of each. Keeping and sending events is only tested.
+
+**Routes**
+
+- A load is released only into a zone that its own feeds, and is only driven toward that zone.
+- If a carton has an exit, every zone that it holds leads there, it's delivered nowhere else, and
+  only `assign` changes it. Waiting at a divert for an exit, and taking the first of several
+  branches that lead to it, are tested.
+
+**Motors,** after every command and tick
+
+- A zone doesn't drive the load on its beam unless that has been released, and any zone that it's
+  going into is running too.
+- No motor runs in any zone that a load holds while a jam has stopped it.
+
+**Jams and losses**
+
+- A carton is overdue when its zone's rollers have turned 20 cm more than it needed to reach the
+  beam, or to clear it, and only `retry` gives it more time. It's then stopped by a jam, which is
+  reported, or is lost.
+- A carton that isn't overdue, and clears a beam only when the rollers could have carried it past,
+  never becomes jammed or lost. A beam that is blocked when a carton is due is taken for that carton.
+- A jam stays latched for as long as its beam is blocked, and no longer.
+
+**Progress**
+
+- The controller admits a carton whenever the entry is believed clear and leads to its exit, though
+  `add` is still refused if there's really no room.
+- A carton stays unreleased on a beam only for a hold, its own jam, an exit to be assigned, or the
+  next zone to clear. A motor runs whenever it has a load to bring to a clear beam, or to pass out
+  of an exit or into a running zone, unless a jam has stopped a load in its zone. For a stray, and
+  the motors under one, that's proved only while no jam on the line has stopped anything.
+- That every carton gets its turn at a merge, and arrives in the end, is only tested.
+
+The rest is tested: the movement of cartons, what `hold`, `resume` and `retry` change, a stray's
+deadlines, the other events, real time and the protocol with its limits. Long random shifts on random
+lines compare the controller with what really happened. With no fault, or a slip of up to 20 cm, no
+cartons touch, no fault is reported and each reaches its exit. With any faults, an operator can empty
+the line. That the controller never imports the plant is left to review.
 
 That nothing panics isn't proved. Indexes, sums and the controller's assumptions are checked at run
 time, and a failed check undoes the command and ends its connection, or pauses a running line.
