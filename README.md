@@ -140,8 +140,9 @@ stray.
 - A carton is overdue when its zone's rollers have turned 20 cm more than it needed to reach the
   beam, or to clear it, and only `retry` gives it more time. It's then stopped by a jam, which is
   reported, or is lost.
-- A carton that isn't overdue, and clears a beam only when the rollers could have carried it past,
-  never becomes jammed or lost. A beam that is blocked when a carton is due is taken for that carton.
+- A carton that isn't overdue or already jammed, and clears a beam only when the rollers could have
+  carried it past, doesn't become jammed or lost. A beam that becomes blocked when a carton is due
+  is taken for that carton.
 - A jam stays latched for as long as its beam is blocked, and no longer.
 
 **Progress**
