@@ -343,6 +343,38 @@ test "a carton that is lifted out of a jam at an exit isn't delivered" {
   expect line.run(0) == ["3200 jam_cleared only", "3200 missing c1 only"]
 }
 
+test "a carton that is lifted off an exit's beam after a retry isn't delivered" {
+  ticks = each(0, 10)
+  var line = conveyor_of("only 60")
+  line.put("only", 30)
+  line.advance(60)
+  line.slip(:admitted(1), 1000)
+  expect line.run(100) == ["2220 jam c1 only"]
+  line.retry(line.id("only"))
+  line.advance(ticks)
+  line.vanish(:admitted(1))
+  ms = 3200 + ticks * 20
+  expect line.run(0) == ["{ms} jam_cleared only", "{ms} missing c1 only"]
+}
+
+test "a stray that is lifted off an exit's beam is missing, and isn't ejected" {
+  var line = conveyor_of("only 60")
+  stray = line.drop(line.id("only"), 40)
+  line.advance(20)
+  line.vanish(stray)
+  expect line.run(0) == ["0 stray s1 only", "400 missing s1 only"]
+}
+
+test "a stray that is set down where a carton is due isn't taken for it" {
+  var line = conveyor_of(fork)
+  line.put("in", 30, "right")
+  line.advance(100)
+  line.slip(:admitted(1), 20)
+  line.advance(20)
+  _ = line.drop(line.id("fork"), 10)
+  expect line.run(500) == ["2400 stray s1 fork", "3820 ejected s1 left", "4620 delivered c1 right"]
+}
+
 test "a carton that slips between beams is lost, and turns up as a stray ahead of the next" {
   var line = conveyor_of(fork)
   line.put("in", 30, "right")
