@@ -25,6 +25,11 @@ pub type Conveyor {
   // Each carton that stops traveling gets one event, which matches how it's counted.
   claim every method except [take_events, record] { events_match_counts(old self, self) }
 
+  // Only the rollers deliver a carton. Nothing that a caller does by hand can pass for that.
+  claim every pub method except [advance] {
+    @controller.ledger.delivered == (old @controller).ledger.delivered
+  }
+
 spec fn events_match_counts(before: Conveyor, after: Conveyor) -> Bool {
   controller.accounts_for(
     before.controller.ledger,

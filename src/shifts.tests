@@ -2,10 +2,10 @@
 // controller believes and reports with what the plant really did.
 import random { Rng }
 import ./belief { Belief, Load }
-import ./conveyor { Conveyor }
+import ./conveyor { Conveyor, News }
 import ./layout { Layout, ZoneId }
 import ./ledger { Ticket }
-import ./plant { Label }
+import ./plant { Carton, Label }
 
 // Few lengths, and close to each other, so that fronts and tails often meet beams in the same tick.
 const zone_lengths = [20, 21, 30, 60, 100]
@@ -40,8 +40,9 @@ type Shift {
   rng: Rng,
   faults: Faults,
   conveyor: Conveyor,
-  zones_before: List<Belief>,       // as they were at the last check
-  exits: Map<Int, ZoneId> = Map(),  // what callers were told that each carton's exit is
+  zones_before: List<Belief>,         // as they were at the last check
+  cartons_before: List<Carton> = [],  // likewise
+  exits: Map<Int, ZoneId> = Map(),    // what callers were told that each carton's exit is
   slipped: Set<Label> = Set(),
   open: Set<Int> = Set(),     // the cartons that were admitted, and haven't been reported on yet
   jams: Set<ZoneId> = Set(),  // those that were reported, and not reported cleared
@@ -118,6 +119,7 @@ fn Shift.check(edit self) {
 
 fn Shift.check_events(edit self) {
   news = @conveyor.take_events().map(event => event.news)
+  @check_movements(news)
   for item in news {
     match item {
       :report(:delivered(:carton(number), exit)) => {
@@ -137,6 +139,25 @@ fn Shift.check_events(edit self) {
       else => {}
     }
   }
+}
+
+// Whatever the faults, a load is said to have reached a beam, or left by an exit, only when the
+// rollers have just carried something there.
+fn Shift.check_movements(edit self, news: [News]) {
+  for item in news {
+    match item {
+      :report(:reached(_, id)) => {
+        beam = @conveyor.line.zones[id].length
+        expect @cartons_before.any(carton => carton.zones.last() == id and carton.front == beam - 1)
+      }
+      :report(:delivered(_, exit) | :ejected(_, exit)) => {
+        expect news.any(other => other is :truth(:left(_, id)) and id == exit)
+      }
+      else => {}
+    }
+  }
+
+  @cartons_before = @conveyor.plant.cartons
 }
 
 fn Shift.check_zones(edit self) {
