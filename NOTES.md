@@ -25,6 +25,7 @@ SPEC.md is a short brief. These are the decisions that its owner is likeliest to
    really are.
 8. No load is driven into a zone that is stopped, and a jam stops every motor under its load.
 9. A carton goes on as soon as it may, and one that is overdue is reported as jammed or missing.
+10. Only the rollers bring a load to a beam or past it. One that is lifted off is never delivered.
 
 ## Other rules
 

@@ -88,17 +88,16 @@ An event is `event NUMBER MS WHAT`. A watcher gets the events of its own command
 | `reached c1 ZONE` | Its front has reached the zone's beam |
 | `delivered c1 EXIT` | Its tail has passed the exit's beam |
 | `ready ENTRY` | The entry is believed clear again |
-| `missing c1 ZONE` | It left a beam too soon, or is over 20 cm late and on no beam. It's counted as lost |
+| `missing c1 ZONE` | It left a beam too soon or between ticks, or is over 20 cm late and on no beam. It's counted as lost |
 | `jam c1 ZONE` | It's over 20 cm late and still on this beam. Its motors stop |
 | `jam_cleared ZONE` | The jammed zone's beam has cleared |
-| `stray s1 ZONE` | A beam was blocked when nothing was due. The stray is followed, and goes straight on |
+| `stray s1 ZONE` | A beam was blocked between ticks, or with nothing due. The stray goes straight on |
 | `ejected s1 EXIT` | A stray has left the line |
 | `truth left c1 EXIT`, `truth contact c2 c1` | What really happened, which the controller isn't told |
 
 Beams can be fooled, as on a real line. A carton that slips between beams until it's missing stays
-there unseen, so the next may run into it, or it turns up as a stray. A late carton that is lifted
-off an exit's beam while the rollers run looks delivered, and a stray that arrives just when a carton
-is due is taken for it. `truth` shows the difference.
+there unseen, so the next may run into it, or it turns up as a stray. If the rollers bring it to a
+beam when another carton is due there, it's taken for that one. `truth` shows the difference.
 
 ## What's proved and what's tested
 
@@ -121,6 +120,8 @@ stray.
   or lost never travels again.
 - Each carton that stops traveling gets one `delivered` or `missing` event, no other carton gets
   either, and the two counts grow by the number of each. Keeping and sending events is only tested.
+- A carton is delivered only in a tick in which an exit's beam clears, once the rollers have turned
+  far enough to carry it past. So `vanish` never delivers one.
 
 **Routes**
 
@@ -141,8 +142,8 @@ stray.
   beam, or to clear it, and only `retry` gives it more time. It's then stopped by a jam, which is
   reported, or is lost.
 - A carton that isn't overdue or already jammed, and clears a beam only when the rollers could have
-  carried it past, doesn't become jammed or lost. A beam that becomes blocked when a carton is due
-  is taken for that carton.
+  carried it past, doesn't become jammed or lost. A beam that becomes blocked is taken for a carton
+  if, and only if, the carton is due there and the zone's rollers have just turned.
 - A jam stays latched for as long as its beam is blocked, and no longer.
 
 **Progress**

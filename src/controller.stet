@@ -26,7 +26,8 @@ pub type Refusal = not_an_entry | not_an_exit | unreachable | occupied | no_such
 
 pub type Controller {
   line: Frozen<Layout>,
-  pub readonly now: Size = 0,  // in ticks
+  pub readonly now: Size = 0,             // in ticks
+  pub readonly has_ticked: Bool = false,  // Whether a tick has passed since the last scan.
   pub readonly zones: List<Belief>,
   pub readonly drives: List<Drive>,
   pub readonly ledger: Ledger = Ledger(),
@@ -194,6 +195,7 @@ pub fn Controller.retry(edit self, id: ZoneId) {
 
 // Notes that a tick has passed with the drives as they are.
 pub fn Controller.count_tick(edit self) {
+  claim @has_ticked
   claim every id, was in old @zones {
     distance = if @drives[id].is_running { 1 } else { 0 }
     has_run(was.approach?.timing, @zones[id].approach?.timing, distance)
@@ -201,6 +203,7 @@ pub fn Controller.count_tick(edit self) {
   }
 
   @now += 1
+  @has_ticked = true
   for id, drive in @drives {
     if drive.is_running { @zones[id].count_drive() }
   }
@@ -226,9 +229,9 @@ pub fn Controller.scan(edit self, beams: [Bool]) -> List<Report> {
 
   // Each carton that stops traveling is reported once, and as delivered only at its exit.
   claim accounts_for(old @ledger, @ledger, [], result)
-  claim every report in result { is_delivered_rightly(old self, report) }
+  claim every report in result { is_delivered_rightly(old self, beams, report) }
 
-  claim has_reacted(self)
+  claim has_reacted(self) and not @has_ticked
   claim every id in 0..@zones.size { reports_jam(old @zones, @zones, result, id) }
   claim every id in 0..@zones.size { is_recognized(old self, self, id) }
 
@@ -267,6 +270,7 @@ pub fn Controller.scan(edit self, beams: [Bool]) -> List<Report> {
     if @zones[id].is_clear() { reports.push(:ready(id)) }
   }
 
+  @has_ticked = false
   reports
 }
 
@@ -276,7 +280,7 @@ fn Controller.end_passages(edit self, beams: [Bool], edit reports: List<Report>)
   proved require beams.size == @zones.size
   claim every id in 0..@zones.size { reports_jam(old @zones, @zones, [], id) }
   claim every report in reports {
-    (old reports).has(report) or is_delivered_rightly(old self, report)
+    (old reports).has(report) or is_delivered_rightly(old self, beams, report)
   }
 
   claim accounts_for(old @ledger, @ledger, old reports, reports)
@@ -392,8 +396,11 @@ fn Controller.judge_clearings(self, beams: [Bool]) -> Clearings {
 // don't if the load is still on the beam behind, or hasn't been released.
 fn Controller.could_have_passed(self, id: ZoneId, passage: Passage) -> Bool {
   if passage.from is some(behind) and @is_on_beam(passage.load, behind) { return false }
-  passage.release is not :waiting and @drives[id].is_running and not passage.timing.is_early()
+  passage.release is not :waiting and @has_turned(id) and not passage.timing.is_early()
 }
+
+// Returns whether a zone's rollers have turned since its beam was last read.
+fn Controller.has_turned(self, id: ZoneId) -> Bool { @has_ticked and @drives[id].is_running }
 
 fn Controller.is_on_beam(self, load: Load, id: ZoneId) -> Bool { @zones[id].passage?.load == load }
 
@@ -471,7 +478,7 @@ fn Controller.begin_passages(edit self, beams: [Bool], edit reports: List<Report
 // Returns the load that the rollers could have brought to a zone's beam by now.
 fn Controller.load_due_at(self, id: ZoneId) -> Load? {
   approach = try @zones[id].approach
-  if @drives[id].is_running and not approach.timing.is_early() { approach.load } else { none }
+  if @has_turned(id) and not approach.timing.is_early() { approach.load } else { none }
 }
 
 fn Controller.find_stray(edit self, id: ZoneId, edit reports: List<Report>) {

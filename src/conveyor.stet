@@ -17,6 +17,9 @@ pub type Conveyor {
 }
   claim controller.tracks_every_carton(@controller)
 
+  // Each tick is scanned before a caller can act.
+  claim not @controller.has_ticked
+
   // No caller can leave the motors, the releases or the jams out of date.
   claim every pub method {
     if controller.has_reacted(old @controller) { controller.has_reacted(@controller) }
@@ -96,23 +99,28 @@ pub fn Conveyor.advance(edit self, ticks: Size) {
     invariant events_match_counts(old self, self)
 
     @controller.count_tick()
-    for truth in @plant.advance(@controller.drives) {
-      invariant events_match_counts(old self, self)
-
-      @record(:truth(truth))
-    }
-
-    @scan()
+    truths = @plant.advance(@controller.drives)
+    reports = @controller.scan(@plant.beams())
+    @record(truths, reports)
   }
 }
 
 fn Conveyor.scan(edit self) {
   reports = @controller.scan(@plant.beams())
+  @record([], reports)
+}
+
+fn Conveyor.record(edit self, truths: [Truth], reports: [Report]) {
+  tick = @controller.now
+  for truth in truths {
+    invariant reports_in(@events) == reports_in(old @events)
+
+    @events.push(Event { tick, news: :truth(truth) })
+  }
+
   for done, report in reports {
     invariant reports_in(@events) == reports_in(old @events) + reports[..done]
 
-    @record(:report(report))
+    @events.push(Event { tick, news: :report(report) })
   }
 }
-
-fn Conveyor.record(edit self, news: News) { @events.push(Event { tick: @controller.now, news }) }

@@ -72,7 +72,7 @@ spec fn is_recognized(before: Controller, after: Controller, id: Int) -> Bool {
   passage = after.zones[id].passage else return true
   if before.zones[id].passage is not none or not is_traveling(after, approach.load) { return true }
   (passage.load == approach.load)
-    == (before.drives[id].is_running and approach.timing.until_due() <= 0)
+    == (before.has_ticked and before.drives[id].is_running and approach.timing.until_due() <= 0)
 }
 
 // The carton isn't overdue or stopped by a jam in any zone, and hasn't been reported missing.
@@ -100,7 +100,8 @@ spec fn clears_only_when_due(before: Controller, beams: [Bool], load: Load) -> B
   }
 }
 
-// The load on this beam was released, and has been driven far enough for its tail to pass.
+// The load on this beam was released, and has been driven far enough for its tail to pass, some of
+// that since the last scan.
 spec fn is_due_to_clear(controller: Controller, id: Int) -> Bool {
   passage = controller.zones[id].passage else return false
   if passage.from is some(behind) and controller.zones.get(behind)?.passage?.load == passage.load {
@@ -108,6 +109,7 @@ spec fn is_due_to_clear(controller: Controller, id: Int) -> Bool {
   }
 
   passage.release is not :waiting
+    and controller.has_ticked
     and controller.drives[id].is_running
     and passage.timing.until_due() <= 0
 }

@@ -21,8 +21,9 @@ spec fn route_of(line: Layout, book: Ledger, load: Load, id: Int) -> ZoneId? {
   }
 }
 
-// A carton is delivered only from an exit's beam, and if it was given an exit, only from that one.
-spec fn is_delivered_rightly(before: Controller, report: Report) -> Bool {
+// A carton is delivered only as it clears an exit's beam, when the rollers could have carried it
+// past. If it was given an exit, this is that one.
+spec fn is_delivered_rightly(before: Controller, beams: [Bool], report: Report) -> Bool {
   :delivered(load, exit) = report else return true
   load is :carton(number)
     and before.ledger.traveling.get(number) is some(ticket)
@@ -30,4 +31,6 @@ spec fn is_delivered_rightly(before: Controller, report: Report) -> Bool {
     and exit < before.zones.size
     and before.line.zones[exit].next.is_empty()
     and before.zones[exit].passage?.load == load
+    and beams.get(exit) == false
+    and is_due_to_clear(before, exit)
 }
