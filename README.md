@@ -109,6 +109,7 @@ stray.
 
 - A carton is admitted or released only into a zone that is believed clear, and is never released
   from a held zone. A zone whose beam is blocked is never believed clear.
+- `hold` and `resume` set whether their zone is held, and no other.
 - A traveling carton keeps each zone from when it's admitted or released into it until it has
   reached that zone's beam and the beam has cleared.
 - A traveling carton holds at least one zone, with no gap from its tail to its front, and no two
@@ -145,6 +146,8 @@ stray.
   carried it past, doesn't become jammed or lost. A beam that becomes blocked is taken for a carton
   if, and only if, the carton is due there and the zone's rollers have just turned.
 - A jam stays latched for as long as its beam is blocked, and no longer.
+- `retry` is accepted just where a jam is latched. It restarts that load, and leaves every other
+  load's jam and deadline as they were.
 
 **Progress**
 
@@ -156,7 +159,7 @@ stray.
   the motors under one, that's proved only while no jam on the line has stopped anything.
 - That every carton gets its turn at a merge, and arrives in the end, is only tested.
 
-The rest is tested: the movement of cartons, what `hold`, `resume` and `retry` change, a stray's
+The rest is tested: the movement of cartons, how much time a `retry` gives, a stray's
 deadlines, the other events, real time and the protocol with its limits. Long random shifts on random
 lines compare the controller with what really happened. With no fault, or a slip of up to 20 cm, no
 cartons touch, no fault is reported and each reaches its exit. With any faults, an operator can empty

@@ -184,13 +184,25 @@ fn Controller.check_route(self, from: ZoneId, exit: ZoneId) {
 }
 
 // A held zone releases nothing, but a load that it has already released goes on.
-pub fn Controller.set_held(edit self, id: ZoneId, is_held: Bool) { @zones[id].set_held(is_held) }
+pub fn Controller.set_held(edit self, id: ZoneId, is_held: Bool) {
+  claim every other, zone in @zones {
+    zone.is_held == if other == id { is_held } else { (old @zones)[other].is_held }
+  }
+
+  @zones[id].set_held(is_held)
+}
 
 // Starts the motors under the load that is jammed at a zone.
 pub fn Controller.retry(edit self, id: ZoneId) {
+  require id < @zones.size
+  claim succeeds == ((old @zones)[id].passage?.jam is not none)
+  claim if succeeds and (old @zones)[id].passage is some(jammed) {
+    every other, was in old @zones { restarts_only(was, @zones[other], jammed.load) }
+  }
+
   passage = @zones[id].passage else fail Refusal.not_jammed
   if passage.jam is none { fail Refusal.not_jammed }
-  for held in @zones_held_by(passage.load) { @zones[held].retry(passage.load) }
+  for edit zone in @zones { zone.retry(passage.load) }
 }
 
 // Notes that a tick has passed with the drives as they are.

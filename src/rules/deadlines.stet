@@ -56,6 +56,13 @@ spec fn is_stopped_at(zones: [Belief], load: Load, id: Int) -> Bool {
   zones.get(id)?.passage is some(passage) and passage.load == load and passage.jam == :stopped
 }
 
+// No jam in this zone stops the load any more. Any other load here keeps its jam and its deadline.
+spec fn restarts_only(before: Belief, after: Belief, load: Load) -> Bool {
+  if before.approach?.load != load and after.approach != before.approach { return false }
+  if before.passage?.load != load { return after.passage == before.passage }
+  after.passage?.jam != :stopped
+}
+
 // If a jam has just stopped a carton on this beam, it's in the reports.
 spec fn reports_jam(before: [Belief], after: [Belief], reports: [Report], id: ZoneId) -> Bool {
   now = after[id].passage else return true
