@@ -106,6 +106,20 @@ test "at a merge, the carton that reached its beam first goes first" {
   expect line.run(300) == ["12620 delivered c1 m", "14440 delivered c2 m", "16260 delivered c3 m"]
 }
 
+test "a stray waits its turn at a merge" {
+  var line = conveyor_of(merge)
+  line.set_held(line.id("m"), true)
+  for _ in 0..2 {
+    line.put("b", 30)
+    line.advance(200)
+  }
+
+  _ = line.drop(line.id("a"), 30)
+  line.set_held(line.id("m"), false)
+  expect line.run(300)
+    == ["8000 stray s1 a", "8620 delivered c1 m", "10440 delivered c2 m", "12260 ejected s1 m"]
+}
+
 test "of two cartons that reach a merge together, the one whose zone is listed first goes" {
   var line = conveyor_of(merge)
   line.put("b", 30)

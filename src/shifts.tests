@@ -44,8 +44,9 @@ type Shift {
   cartons_before: List<Carton> = [],  // likewise
   exits: Map<Int, ZoneId> = Map(),    // what callers were told that each carton's exit is
   slipped: Set<Label> = Set(),
-  open: Set<Int> = Set(),     // the cartons that were admitted, and haven't been reported on yet
+  open: Set<Int> = Set(),  // the cartons that were admitted, and haven't been reported on yet
   jams: Set<ZoneId> = Set(),  // those that were reported, and not reported cleared
+  blocked_at: Map<ZoneId, Int> = Map(),  // the tick in which a load was last reported on each beam
   delivered: Int = 0,
   lost: Int = 0,
 }
@@ -121,6 +122,10 @@ fn Shift.check_events(edit self) {
   news = @conveyor.take_events().map(event => event.news)
   @check_movements(news)
   for item in news {
+    if item is :report(:reached(_, id) | :stray(_, id)) {
+      @blocked_at[id] = @conveyor.controller.now
+    }
+
     match item {
       :report(:delivered(:carton(number), exit)) => {
         expect @open.swap_remove(number)
@@ -179,10 +184,25 @@ fn Shift.check_zones(edit self) {
     if @zones_before[id].passage?.release != passage.release {
       expect controller.zones[next].loads() == [passage.load] and not beams[next]
       expect not zone.is_held
+      @check_turn(id, next)
     }
   }
 
   @zones_before = controller.zones
+}
+
+// A load that has just been released into a merge passed none that came first and was free to go.
+// This leaves out a rival at a divert, and any that a jam might be stopping.
+fn Shift.check_turn(self, from: ZoneId, merge: ZoneId) {
+  for id, zone in @conveyor.controller.zones {
+    if @conveyor.line.zones[id].next != [merge] or zone.passage?.release != :waiting { continue }
+    if zone.is_held or @jams.any(jam => jam <= id) { continue }
+    expect @turn_of(from) < @turn_of(id)
+  }
+}
+
+fn Shift.turn_of(self, id: ZoneId) -> (Int, ZoneId) {
+  (@blocked_at.get(id) else panic("no load was reported on this beam"), id)
 }
 
 // Each carton holds the zones that it's really on, and has them to itself.
@@ -198,8 +218,11 @@ fn Shift.check_against_plant(self) {
 
 // Does what an operator would to empty the line, which has to be enough whatever went before.
 fn Shift.finish(edit self) {
-  for id in 0..@conveyor.line.zones.size { @conveyor.set_held(id, false) }
-  @check()
+  for id in 0..@conveyor.line.zones.size {
+    @conveyor.set_held(id, false)
+    @check()
+  }
+
   for number in @open.keys() {
     front = @conveyor.controller.zones_held_by(:carton(number)).last() else panic("it has no zone")
     if not @exits.has(number) { @assign(number, front) }
