@@ -10,6 +10,16 @@ SPEC.md is a short brief. These are the decisions that its owner is likeliest to
   is a stray, and it stays counted as lost.
 - **Should a stray be driven off the zone under a jammed carton's front?** It isn't, since that would
   run a motor under the jam. Meanwhile it keeps any zone that it was released into, even a merge.
+- **Should a carton wait for a stray that hides its beam?** It doesn't. If the stray sticks, or is
+  dropped within 1 cm of the carton, the carton runs out of time and is lost unless it's on the beam
+  behind. It's then left unseen, or goes straight on with the stray. Stopping its time would save it
+  from a stuck stray, but would be slower to report one that has really gone.
+- **Should a carton that is known to be late be expected later?** It isn't, even after a jam. So a
+  lost carton ahead of it can be taken for it, and steered to its exit. Timing it again from where
+  its tail was last seen would catch some of those, and call them strays.
+- **Should lifting or dropping a carton ever fool a beam?** It never passes for the rollers' work,
+  since the beams are also read between ticks. A real line, whose rollers don't move in ticks, would
+  take a late carton that is lifted off an exit for delivered.
 - **Who may call?** Anyone who can reach the port. All callers share one line, which is kept in
   memory, so that a test can inject faults beside the software that it is testing.
 
@@ -48,4 +58,6 @@ SPEC.md is a short brief. These are the decisions that its owner is likeliest to
 - A dropped carton has to be shorter than its zone.
 - A command may have 256 bytes, and a layout file 1 MiB. A blank line is an unknown command.
 - A caller that is silent for a minute is disconnected, unless it's watching.
+- One that reads nothing for a minute while output is waiting is reset, even if it's watching.
+- If commands are sent without waiting, their replies and events may be held until the batch has run.
 - A watcher that is told `fell_behind` gets no reply to its last command, which may have run.

@@ -97,7 +97,8 @@ An event is `event NUMBER MS WHAT`. A watcher gets the events of its own command
 
 Beams can be fooled, as on a real line. A carton that slips between beams until it's missing stays
 there unseen, so the next may run into it, or it turns up as a stray. If the rollers bring it to a
-beam when another carton is due there, it's taken for that one. `truth` shows the difference.
+beam when another carton is due there, it's taken for that one. Two loads that touch, or are 1 cm
+apart, look like one. `truth` shows the difference.
 
 ## What's proved and what's tested
 
