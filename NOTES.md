@@ -59,5 +59,5 @@ SPEC.md is a short brief. These are the decisions that its owner is likeliest to
 - A command may have 256 bytes, and a layout file 1 MiB. A blank line is an unknown command.
 - A caller that is silent for a minute is disconnected, unless it's watching.
 - One that reads nothing for a minute while output is waiting is reset, even if it's watching.
-- If commands are sent without waiting, their replies and events may be held until the batch has run.
+- If commands are sent without waiting, their replies and events may be held until they've all run.
 - A watcher that is told `fell_behind` gets no reply to its last command, which may have run.

@@ -142,7 +142,7 @@ stray.
 
 - A carton is overdue when its zone's rollers have turned 20 cm more than it needed to reach the
   beam, or to clear it, and only `retry` gives it more time. It's then stopped by a jam, which is
-  reported, or is lost.
+  reported, or is lost. That it's a jam whenever the carton is still on a beam is only tested.
 - A carton that isn't overdue or already jammed, and clears a beam only when the rollers could have
   carried it past, doesn't become jammed or lost. A beam that becomes blocked is taken for a carton
   if, and only if, the carton is due there and the zone's rollers have just turned.
@@ -160,7 +160,7 @@ stray.
   the motors under one, that's proved only while no jam on the line has stopped anything.
 - That every carton gets its turn at a merge, and arrives in the end, is only tested.
 
-The rest is tested: the movement of cartons, how much time a `retry` gives, a stray's
+The rest is tested: the movement of cartons, how much time a `retry` gives, a stray's zones and
 deadlines, the other events, real time and the protocol with its limits. Long random shifts on random
 lines compare the controller with what really happened. With no fault, or a slip of up to 20 cm, no
 cartons touch, no fault is reported and each reaches its exit. With any faults, an operator can empty
