@@ -145,10 +145,10 @@ stray.
   reported, or is lost. That it's a jam whenever the carton is still on a beam is only tested.
 - A carton that isn't overdue or already jammed, and clears a beam only when the rollers could have
   carried it past, doesn't become jammed or lost. A beam that becomes blocked is taken for a carton
-  if, and only if, the carton is due there and the zone's rollers have just turned.
+  that's still traveling if, and only if, it's due there and the zone's rollers have just turned.
 - A jam stays latched for as long as its beam is blocked, and no longer.
-- `retry` is accepted just where a jam is latched. It restarts that load, and leaves every other
-  load's jam and deadline as they were.
+- `retry` is accepted just where a jam is latched. That load's own jams then no longer stop it, and
+  every other load's jam and deadline are left as they were.
 
 **Progress**
 
