@@ -13,6 +13,10 @@ fn with_server(layout_text: Str, scenario: fn()) {
   )
 }
 
+fn with_demo_line(scenario: fn()) {
+  scenarios.run(main, settings: ["--listen", "127.0.0.1:8090"], scenario)
+}
+
 // Sends text on the named connection, which stays open, and returns what arrives within a second.
 fn send(connection: Str, text: Str) -> Text {
   write_bytes(connection, text, 1s).bytes().utf8_lossy()
@@ -34,7 +38,7 @@ test "a caller can read the layout" with scenarios {
 }
 
 test "the demo line is played if no layout is given" with scenarios {
-  scenarios.run(main, settings: ["--listen", "127.0.0.1:8090"], () => {
+  with_demo_line(() => {
     expect send("a", "layout\n").contains("zone divert length=60 next=reject,east1,west1\n")
   })
 }
@@ -182,6 +186,88 @@ test "a jam shows in its zone until a retry gets the carton off the beam" with s
       ok 11300
 
       """
+  })
+}
+
+// Sends commands as a watcher, and returns their events, each without its number.
+fn events_of(commands: [Str]) -> List<Text> {
+  send("a", "watch\n{commands.join("\n")}\n")
+    .lines()
+    .filter(line => line.starts_with("event "))
+    .map(line => line.words().list()[2..].join(" "))
+}
+
+test "a carton waits behind a stuck stray, and is delivered once that's lifted off" with scenarios {
+  with_demo_line(() => {
+    _ = events_of(["add in-a 20 east", "step 2100", "drop a1 10", "slip d1 1000"])
+    expect events_of(["step 5000"]) == ["2600 truth contact c1 d1", "3700 jam s1 a1"]
+    expect send("a", "cartons\n") == "carton c1 length=20 zones=a1 exit=east\nok\n"
+
+    events = events_of(["vanish d1", "step 10000"])
+    expect events[..3] == ["7100 jam_cleared a1", "7100 missing s1 a1", "7320 reached c1 a1"]
+    expect events.last() == "13740 delivered c1 east"
+    expect send("a", "counts\n") == "ok admitted=1 traveling=0 delivered=1 lost=0 strays=1\n"
+  })
+}
+
+test "a carton that has gone from behind a stuck stray is missing after its whole time again"
+    with scenarios {
+  with_demo_line(() => {
+    _ = events_of(["add in-a 20 east", "step 2100", "drop a1 10", "slip d1 1000"])
+    expect events_of(["vanish c1", "step 5000", "vanish d1"])
+      == ["3700 jam s1 a1", "7100 jam_cleared a1", "7100 missing s1 a1"]
+    expect send("a", "cartons\n") == "carton c1 length=20 zones=a1 exit=east\nok\n"
+    expect events_of(["step 10000"]) == ["8700 missing c1 a1"]
+  })
+}
+
+test "a stray that rolls off a beam gives new time to a carton that wasn't late" with scenarios {
+  with_demo_line(() => {
+    events = events_of(["add in-a 20 east", "step 2100", "drop a1 10", "vanish c1", "step 10000"])
+    expect events.filter(event => event.contains("missing")) == ["3920 missing c1 a1"]
+  })
+}
+
+test "a carton that passes a beam as one with a stray is lost" with scenarios {
+  with_demo_line(() => {
+    _ = events_of(["add in-a 20 east", "step 2580", "drop a1 10"])
+    expect events_of(["step 10000"]).filter(event => not event.contains("reached s1")) == [
+      "4820 missing c1 a1",
+      "7600 truth left d1 reject",
+      "8020 truth left c1 reject",
+      "8020 ejected s1 reject",
+    ]
+  })
+}
+
+test "a carton that a stray holds up on the beam behind is jammed until it's retried"
+    with scenarios {
+  with_demo_line(() => {
+    expect events_of(["add in-a 100 east", "step 2100", "drop a1 10", "slip d1 1000", "step 5000"])
+      == [
+        "1600 reached c1 in-a",
+        "2100 stray s1 a1",
+        "2600 truth contact c1 d1",
+        "3200 jam c1 in-a",
+      ]
+    expect events_of(["vanish d1"]) == ["7100 missing s1 a1"]
+    expect events_of(["step 1000"]) == []
+
+    events = events_of(["retry in-a", "step 12000"])
+    expect events[..2] == ["8320 reached c1 a1", "9140 jam_cleared in-a"]
+    expect events.last() == "16340 delivered c1 east"
+  })
+}
+
+test "a stray waits behind a stuck stray, as a carton does" with scenarios {
+  with_demo_line(() => {
+    _ = events_of(["drop in-a 20", "step 500", "drop a1 10", "slip d2 1000"])
+    expect events_of(["step 5000", "vanish d2"])
+      == ["1000 truth contact d1 d2", "2100 jam s2 a1", "5500 jam_cleared a1", "5500 missing s2 a1"]
+
+    events = events_of(["step 10000"])
+    expect events.first() == "5720 reached s1 a1" and events.last() == "10940 ejected s1 reject"
+    expect not events.any(event => event.contains("missing"))
   })
 }
 
