@@ -243,6 +243,9 @@ pub fn Controller.scan(edit self, beams: [Bool]) -> List<Report> {
   claim accounts_for(old @ledger, @ledger, [], result)
   claim every report in result { is_delivered_rightly(old self, beams, report) }
 
+  // No load is given up for being late while a stray hides its beam, or as the stray goes.
+  claim every report in result { is_missed_rightly(old self, beams, report) }
+
   claim has_reacted(self) and not @has_ticked
   claim every id in 0..@zones.size { reports_jam(old @zones, @zones, result, id) }
   claim every id in 0..@zones.size { is_recognized(old self, self, id) }

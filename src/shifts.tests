@@ -1,7 +1,7 @@
 // Plays long random shifts on random lines, and after each action and tick compares what the
 // controller believes and reports with what the plant really did.
 import random { Rng }
-import ./belief { Belief, Load }
+import ./belief { Approach, Belief, Load }
 import ./conveyor { Conveyor, News }
 import ./layout { Layout, ZoneId }
 import ./ledger { Ticket }
@@ -33,8 +33,13 @@ fn exits_from(line: Layout, id: ZoneId) -> List<ZoneId> {
   if next.is_empty() { [id] } else { next.flat_map(fed => exits_from(line, fed)) }
 }
 
-// `harmless` has only slips that are within the tolerance.
-type Faults = harmless | any
+// `harmless` has only slips that are within the tolerance, and `stuck_strays` only strays that stay
+// where they're dropped until they're lifted off.
+table Faults   | drops_in_four: Int {
+  harmless     | 0
+  stuck_strays | 2
+  any          | 1
+}
 
 type Shift {
   rng: Rng,
@@ -47,6 +52,7 @@ type Shift {
   open: Set<Int> = Set(),  // the cartons that were admitted, and haven't been reported on yet
   jams: Set<ZoneId> = Set(),  // those that were reported, and not reported cleared
   blocked_at: Map<ZoneId, Int> = Map(),  // the tick in which a load was last reported on each beam
+  turned: List<Int>,  // how far each zone has run since the load on its way was last given time
   delivered: Int = 0,
   lost: Int = 0,
 }
@@ -54,7 +60,8 @@ type Shift {
 fn Shift.new(seed: u64, faults: Faults) -> Shift {
   var rng = random.new(seed)
   conveyor = Conveyor(Frozen.of(random_layout(edit rng)))
-  Shift { rng, faults, zones_before: conveyor.controller.zones, conveyor }
+  turned = List.filled(conveyor.line.zones.size, 0)
+  Shift { rng, faults, zones_before: conveyor.controller.zones, turned, conveyor }
 }
 
 fn Shift.add(edit self) {
@@ -72,15 +79,25 @@ fn Shift.assign(edit self, number: Int, from: ZoneId) {
   @exits[number] = exit
 }
 
+fn Shift.retry(edit self, jam: ZoneId) {
+  for id, zone in @conveyor.controller.zones {
+    if zone.approach?.load == @conveyor.controller.zones[jam].passage?.load { @turned[id] = 0 }
+  }
+
+  @conveyor.retry(jam)
+}
+
 fn Shift.cause_fault(edit self, zone: ZoneId) {
-  if @faults is :any and @rng.below(4) == 0 {
-    _ = @conveyor.drop(zone, pick(edit @rng, carton_lengths[..6])) catch _ { return }
+  if @rng.below(4) < @faults.drops_in_four {
+    stray = @conveyor.drop(zone, pick(edit @rng, carton_lengths[..6])) catch _ { return }
+    if @faults is :stuck_strays { @conveyor.slip(stray, 1_000_000) }
     return
   }
 
   label = @rng.choice(@conveyor.plant.cartons)?.label else return
   match @faults {
     :harmless => if @slipped.add(label) { @conveyor.slip(label, @rng.below(21)) }
+    :stuck_strays => if label is :dropped(_) { @conveyor.vanish(label) }
     :any if @rng.below(3) == 0 => @conveyor.vanish(label)
     :any => @conveyor.slip(label, @rng.below(120))
   }
@@ -93,7 +110,7 @@ fn Shift.act(edit self) {
     3 | 4 => if @rng.choice(@open.keys()) is some(number) { @assign(number, zone) }
     5 => @conveyor.set_held(zone, true)
     6..=8 => @conveyor.set_held(zone, false)
-    9 | 10 => if @jams.has(zone) { @conveyor.retry(zone) }
+    9 | 10 => if @jams.has(zone) { @retry(zone) }
     else => @cause_fault(zone)
   }
 
@@ -102,6 +119,10 @@ fn Shift.act(edit self) {
 
 fn Shift.run(edit self, ticks: Int) {
   for _ in 0..ticks {
+    for id, drive in @conveyor.controller.drives {
+      if drive.is_running { @turned[id] += 1 }
+    }
+
     @conveyor.advance(1)
     @check()
   }
@@ -121,6 +142,7 @@ fn Shift.check(edit self) {
 fn Shift.check_events(edit self) {
   news = @conveyor.take_events().map(event => event.news)
   @check_movements(news)
+  @check_deadlines(news)
   for item in news {
     if item is :report(:reached(_, id) | :stray(_, id)) {
       @blocked_at[id] = @conveyor.controller.now
@@ -130,7 +152,7 @@ fn Shift.check_events(edit self) {
       :report(:delivered(:carton(number), exit)) => {
         expect @open.swap_remove(number)
         expect (@exits.get(number) else exit) == exit
-        if @faults is :harmless { expect news.has(:truth(:left(:admitted(number), exit))) }
+        if @faults is not :any { expect news.has(:truth(:left(:admitted(number), exit))) }
         @delivered += 1
       }
       :report(:reached(_, _) | :ready(_)) | :truth(:left(_, _)) => {}
@@ -163,6 +185,32 @@ fn Shift.check_movements(edit self, news: [News]) {
   }
 
   @cartons_before = @conveyor.plant.cartons
+}
+
+// A load has a zone's length and 20 cm to reach its beam, and has that again whenever the beam
+// clears. After that it's jammed if it's on the beam behind, and else missing if its beam is clear.
+fn Shift.check_deadlines(edit self, news: [News]) {
+  beams = @conveyor.plant.beams()
+  for id, was in @zones_before {
+    if was.approach is none or (was.passage is not none and not beams[id]) { @turned[id] = 0 }
+    Approach { load, from, .. } = was.approach else continue
+    is_overdue = @turned[id] >= @conveyor.line.zones[id].length + 20
+    if @conveyor.controller.zones[id].approach?.load != load { @turned[id] = 0 }
+    if news.has(:report(:reached(load, id))) { continue }
+
+    // One that left a beam too soon is missing there instead.
+    if news.any(item => item is :report(:missing(lost, at)) and lost == load and at != id) {
+      continue
+    }
+
+    is_missing = news.has(:report(:missing(load, id)))
+    if from is some(behind) and @zones_before[behind].passage?.load == load and beams[behind] {
+      expect not is_missing
+      if is_overdue { expect @conveyor.controller.zones[behind].jam() == :stopped }
+    } else {
+      expect is_missing == (is_overdue and not beams[id])
+    }
+  }
 }
 
 fn Shift.check_zones(edit self) {
@@ -226,6 +274,7 @@ fn Shift.finish(edit self) {
   for number in @open.keys() {
     front = @conveyor.controller.zones_held_by(:carton(number)).last() else panic("it has no zone")
     if not @exits.has(number) { @assign(number, front) }
+    @check()
   }
 
   for _ in 0..100 {
@@ -233,7 +282,8 @@ fn Shift.finish(edit self) {
     if @conveyor.controller.zones.all(zone => zone.is_clear()) { return }
     for id in @jams.keys() {
       stuck = @conveyor.plant.cartons.first_where(carton => carton.zones.has(id)) else continue
-      @conveyor.vanish(stuck.label)
+      is_sound = @faults is :stuck_strays and stuck.label is :admitted(_)
+      if is_sound { @retry(id) } else { @conveyor.vanish(stuck.label) }
       @check()
     }
   }
@@ -250,6 +300,9 @@ fn play_shift(seed: u64, faults: Faults) {
 
   shift.finish()
   expect shift.open.is_empty()
+  if faults is not :any {
+    expect shift.lost == 0 and shift.conveyor.plant.cartons.is_empty()
+  }
 }
 
 test "without a fault, every carton gets to its exit untouched and nothing is reported" (
@@ -257,6 +310,11 @@ test "without a fault, every carton gets to its exit untouched and nothing is re
 ) {
   set_time_limit(120s)
   play_shift(seed, :harmless)
+}
+
+test "if strays stick and are lifted off, every carton still gets to its exit" (seed: u64) {
+  set_time_limit(120s)
+  play_shift(seed, :stuck_strays)
 }
 
 test "whatever the faults, the rules hold and the line can be emptied" (seed: u64) {

@@ -82,6 +82,22 @@ spec fn is_recognized(before: Controller, after: Controller, id: Int) -> Bool {
     == (before.has_ticked and before.drives[id].is_running and approach.timing.until_due() <= 0)
 }
 
+// A load is missing only if it has left a beam when it wasn't due to, or if it's overdue at a beam
+// that could have shown it: one that is clear, and was at the last scan too.
+spec fn is_missed_rightly(before: Controller, beams: [Bool], report: Report) -> Bool {
+  :missing(load, id) = report else return true
+  if not clears_only_when_due(before, beams, load) { return true }
+  beams.get(id) == false and is_overdue_at_clear_beam(before.zones, load, id)
+}
+
+spec fn is_overdue_at_clear_beam(zones: [Belief], load: Load, id: Int) -> Bool {
+  zones.get(id) is some(zone)
+    and zone.passage is none
+    and zone.approach is some(approach)
+    and approach.load == load
+    and approach.timing.until_overdue() <= 0
+}
+
 // The carton isn't overdue or stopped by a jam in any zone, and hasn't been reported missing.
 spec fn is_untroubled(zones: [Belief], reports: [Report], number: Int) -> Bool {
   load = Load.carton(number)
