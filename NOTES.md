@@ -10,10 +10,6 @@ SPEC.md is a short brief. These are the decisions that its owner is likeliest to
   is a stray, and it stays counted as lost.
 - **Should a stray be driven off the zone under a jammed carton's front?** It isn't, since that would
   run a motor under the jam. Meanwhile it keeps any zone that it was released into, even a merge.
-- **Should a carton wait for a stray that hides its beam?** It doesn't. If the stray sticks, or is
-  dropped within 1 cm of the carton, the carton runs out of time and is lost unless it's on the beam
-  behind. It's then left unseen, or goes straight on with the stray. Stopping its time would save it
-  from a stuck stray, but would be slower to report one that has really gone.
 - **Should a carton that is known to be late be expected later?** It isn't, even after a jam. So a
   lost carton ahead of it can be taken for it, and steered to its exit. Timing it again from where
   its tail was last seen would catch some of those, and call them strays.
@@ -34,8 +30,12 @@ SPEC.md is a short brief. These are the decisions that its owner is likeliest to
 7. The controller knows only its beams, its motors and what callers told it, never where the cartons
    really are.
 8. No load is driven into a zone that is stopped, and a jam stops every motor under its load.
-9. A carton goes on as soon as it may, and one that is overdue is reported as jammed or missing.
+9. A carton goes on as soon as it may, and one that is overdue is reported as jammed or missing,
+   except as rule 11 says.
 10. Only the rollers bring a load to a beam or past it. One that is lifted off is never delivered.
+11. A carton is never counted lost for being late at a beam while a stray blocks that beam.
+12. A carton that has really gone is still reported missing, once its beam is clear and its time has
+    run out. Only a retry, or a stray's clearing that beam, gives it more time.
 
 ## Other rules
 
@@ -49,7 +49,9 @@ SPEC.md is a short brief. These are the decisions that its owner is likeliest to
 - Motors run only for a load that the controller knows of. So a lost carton stays where it is until
   the next one comes, and one that is lost before its tail is in the entry has to be lifted off.
 - A retry gives the load its full time again. If that runs out too, `jam` is reported again.
-- A long carton may be jammed at more than one beam. One retry restarts it, and each jam clears with
+- If a stray clears a beam in the very tick when the load behind it would be overdue there, the load
+  gets its new time, and isn't jammed for that.
+ at more than one beam. One retry restarts it, and each jam clears with
   its own beam.
 - A stray that is in front of a jammed load, in one of its zones, waits until that is retried or gone.
 - A stray's length isn't known, so it may block a beam for as long as the longest carton could.

@@ -88,12 +88,23 @@ An event is `event NUMBER MS WHAT`. A watcher gets the events of its own command
 | `reached c1 ZONE` | Its front has reached the zone's beam |
 | `delivered c1 EXIT` | Its tail has passed the exit's beam |
 | `ready ENTRY` | The entry is believed clear again |
-| `missing c1 ZONE` | It left a beam too soon or between ticks, or is over 20 cm late and on no beam. It's counted as lost |
+| `missing c1 ZONE` | It left a beam too soon or between ticks, or is on no beam and over 20 cm late at a clear one. It's counted as lost |
 | `jam c1 ZONE` | It's over 20 cm late and still on this beam. Its motors stop |
 | `jam_cleared ZONE` | The jammed zone's beam has cleared |
 | `stray s1 ZONE` | A beam was blocked between ticks, or with nothing due. The stray goes straight on |
 | `ejected s1 EXIT` | A stray has left the line |
 | `truth left c1 EXIT`, `truth contact c2 c1` | What really happened, which the controller isn't told |
+
+A stray hides its beam from any *load*, a carton or another stray, that is on its way there:
+
+- While the stray blocks the beam, the load isn't reported missing for being late, and keeps the zone.
+- Each time that beam clears, however the stray went, the load has its whole time again. It's overdue
+  once the zone's rollers have turned a further zone's length and 20 cm, so one that has really gone
+  is reported later. The earliest that it can be recognized at the beam stays as it was.
+- A load that is overdue while still on the beam behind is jammed there, and the stray's going doesn't
+  restart it. One that leaves a beam too soon, or is lifted off one, is still missing at once.
+- A carton that passes the beam within 1 cm of the stray can't be seen, so it's still lost. That
+  happens if it has run up against a stuck stray that then moves on, so lift such a stray off.
 
 Beams can be fooled, as on a real line. A carton that slips between beams until it's missing stays
 there unseen, so the next may run into it, or it turns up as a stray. If the rollers bring it to a
@@ -103,8 +114,7 @@ apart, look like one. `truth` shows the difference.
 ## What's proved and what's tested
 
 These are proved of the controller, for any layout and any readings of the beams. They're about what
-it believes, and that its beliefs match the real cartons is only tested. A *load* is a carton or a
-stray.
+it believes, and that its beliefs match the real cartons is only tested.
 
 **Zones**
 
@@ -141,12 +151,19 @@ stray.
 **Jams and losses**
 
 - A carton is overdue when its zone's rollers have turned 20 cm more than it needed to reach the
-  beam, or to clear it, and only `retry` gives it more time. It's then stopped by a jam, which is
-  reported, or is lost. That it's a jam whenever the carton is still on a beam is only tested.
+  beam, or to clear it. It's then stopped by a jam, which is reported, or is lost, unless it has left
+  the beam behind and a stray blocks the one ahead. That it's a jam whenever the carton is still on a
+  beam is only tested.
+- A load is reported missing only if it left a beam when the rollers couldn't have carried it past,
+  or is overdue at a clear beam. So it's never lost for being late while a stray blocks that beam, or
+  as the stray goes.
+- A carton gets more time only from `retry`, or when the beam that it's heading for clears. That
+  gives it the zone's length and 20 cm, and doesn't change when it's due.
 - A carton that isn't overdue or already jammed, and clears a beam only when the rollers could have
   carried it past, doesn't become jammed or lost. A beam that becomes blocked is taken for a carton
   that's still traveling if, and only if, it's due there and the zone's rollers have just turned.
-- A jam stays latched for as long as its beam is blocked, and no longer.
+- A jam stays latched for as long as its beam is blocked, and no longer. Until then, only `retry`
+  restarts the load on that beam.
 - `retry` is accepted just where a jam is latched. That load's own jams then no longer stop it, and
   every other load's jam and deadline are left as they were.
 
@@ -163,8 +180,9 @@ stray.
 The rest is tested: the movement of cartons, how much time a `retry` gives, a stray's zones and
 deadlines, the other events, real time and the protocol with its limits. Long random shifts on random
 lines compare the controller with what really happened. With no fault, or a slip of up to 20 cm, no
-cartons touch, no fault is reported and each reaches its exit. With any faults, an operator can empty
-the line. That the controller never imports the plant is left to review.
+cartons touch, no fault is reported and each reaches its exit. Each also does if strays stick and are
+lifted off. With any faults, an operator can empty the line.
+That the controller never imports the plant is left to review.
 
 That nothing panics isn't proved. Indexes, sums and the controller's assumptions are checked at run
 time, and a failed check undoes the command and ends its connection, or pauses a running line.

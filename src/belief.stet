@@ -122,8 +122,11 @@ pub fn Belief.retry(edit self, load: Load) {
   }
 }
 
-// The beam has cleared.
-pub fn Belief.end_passage(edit self) { @passage = none }
+// The beam has cleared. A load that it was hiding has its whole time again.
+pub fn Belief.end_passage(edit self) {
+  @passage = none
+  if edit @approach is some(approach) { approach.timing.extend() }
+}
 
 // The load that was approaching isn't coming.
 pub fn Belief.end_approach(edit self) { @approach = none }

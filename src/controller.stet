@@ -52,10 +52,25 @@ pub type Controller {
     every id, zone in @zones { zone.is_held == (old @zones)[id].is_held }
   }
 
-  // Only running rollers use up a carton's time, and only a retry gives it more.
+  // A load's whole time to reach a beam is the zone's length and 20 cm.
+  claim every id, zone in @zones {
+    if zone.approach is some(approach) { approach.timing.whole() == @line.zones[id].length + 20 }
+  }
+
+  // Only running rollers use up a carton's time. It gets more only from a retry, or when a stray
+  // clears the beam ahead of it.
   claim every method except [count_tick, retry] {
     every id in 0..@zones.size {
       times_passage(old self, self, id) and times_approach(old self, self, id)
+    }
+  }
+
+  // Only a retry restarts a load that a jam has stopped.
+  claim every method except [retry] {
+    every id, zone in @zones {
+      if (old @zones)[id].passage?.jam == :stopped and zone.passage is some(passage) {
+        passage.jam == :stopped
+      }
     }
   }
 
@@ -298,6 +313,12 @@ fn Controller.end_passages(edit self, beams: [Bool], edit reports: List<Report>)
     (old reports).has(report) or is_delivered_rightly(old self, beams, report)
   }
 
+  claim every report in reports {
+    (old reports).has(report) or is_missed_rightly(old self, beams, report)
+  }
+
+  claim every id, was in old @zones { has_no_new_overdue(was, @zones[id]) }
+
   claim accounts_for(old @ledger, @ledger, old reports, reports)
   claim every id, is_blocked in beams {
     if is_blocked { stays_on_beam(old self, self, id) } else { @zones[id].passage is none }
@@ -318,9 +339,7 @@ fn Controller.end_passages(edit self, beams: [Bool], edit reports: List<Report>)
   for id, is_blocked in beams {
     invariant every other, zone in @zones {
       was = (old @zones)[other]
-      zone.approach == was.approach
-        and zone.is_held == was.is_held
-        and zone.passage == if other < id and not beams[other] { none } else { was.passage }
+      if other < id and not beams[other] { is_cleared(was, zone) } else { zone == was }
     }
 
     if is_blocked or @zones[id].passage is none { continue }
@@ -471,6 +490,8 @@ fn Controller.write_off(edit self, load: Load, at: ZoneId, edit reports: List<Re
 fn Controller.begin_passages(edit self, beams: [Bool], edit reports: List<Report>) {
   proved require beams.size == @zones.size
   claim every id in 0..@zones.size { is_recognized(old self, self, id) }
+  claim every id, was in old @zones { has_no_new_overdue(was, @zones[id]) }
+  claim every report in reports { (old reports).has(report) or report is not :missing(_, _) }
   claim troubles_nobody(old @zones, @zones, old reports, reports)
   claim every id in 0..@zones.size { reports_jam(old @zones, @zones, [], id) }
   claim adds_no_delivery(old reports, reports)
@@ -519,10 +540,12 @@ fn Controller.passage_timing(self, load: Load) -> Timing {
   Timing(length + 1, length + 1)
 }
 
-// An overdue load is jammed if a beam shows that it's still there, and missing if none does.
+// An overdue load is jammed if a beam shows that it's still there, and missing if none does. But
+// a beam that a stray blocks can't show it, so there it's waited for.
 fn Controller.check_deadlines(edit self, edit reports: List<Report>) {
   claim troubles_nobody(old @zones, @zones, old reports, reports)
   claim every id in 0..@zones.size { is_jammed_if_overdue(@zones, id) }
+  claim misses_only_overdue(old @zones, old reports, reports)
   claim every id in 0..@zones.size { reports_jam(old @zones, @zones, reports, id) }
   claim adds_no_delivery(old reports, reports)
   claim accounts_for(old @ledger, @ledger, old reports, reports)
@@ -530,6 +553,9 @@ fn Controller.check_deadlines(edit self, edit reports: List<Report>) {
   for id in 0..@zones.size {
     invariant accounts_for(old @ledger, @ledger, old reports, reports)
     invariant troubles_nobody(old @zones, @zones, old reports, reports)
+    invariant every other, was in old @zones { has_no_new_overdue(was, @zones[other]) }
+    invariant misses_only_overdue(old @zones, old reports, reports)
+    invariant every other in 0..@zones.size { stays_on_beam(old self, self, other) }
     invariant every done in 0..id { is_jammed_if_overdue(@zones, done) }
     invariant every other in 0..@zones.size { reports_jam(old @zones, @zones, reports, other) }
 
@@ -541,7 +567,7 @@ fn Controller.check_deadlines(edit self, edit reports: List<Report>) {
     if not approach.timing.is_overdue() { continue }
     if approach.from is some(behind) and @is_on_beam(approach.load, behind) {
       @stop_for_jam(behind, approach.load, edit reports)
-    } else {
+    } else if @zones[id].passage is none {
       @write_off(approach.load, id, edit reports)
     }
   }

@@ -223,6 +223,38 @@ test "a stray that has to wait stops the carton behind it in its zone" {
   expect line.run(500) == ["14520 ejected s1 d", "16340 delivered c1 d"]
 }
 
+test "a carton has its whole time again each time that a stray clears its beam" {
+  var line = conveyor_of("only 60")
+  line.put("only", 30)
+  line.vanish(:admitted(1))
+  for _ in 0..3 {
+    line.advance(79)
+    line.vanish(line.drop(line.id("only"), 10))
+  }
+
+  expect line.run(79).all(text => not text.contains("c1"))
+  expect line.put("only", 30) fails :occupied
+  expect line.run(1) == ["{(3 * 79 + 80) * 20} missing c1 only"]
+}
+
+test "a stray's going doesn't change when a carton is due" {
+  var line = conveyor_of("only 60")
+  line.put("only", 30)
+  line.advance(40)
+  line.vanish(line.drop(line.id("only"), 10))
+  expect line.all_events(20) == ["800 stray s1 only", "800 missing s1 only", "1200 reached c1 only"]
+}
+
+test "a beam that clears in the tick when a carton's time runs out gives it more" {
+  length: CartonLength = each(30, 200)
+  var line = conveyor_of("a 60 b\nb 60")
+  line.put("a", length)
+  line.advance(100)
+  line.slip(:admitted(1), 40)
+  line.slip(line.drop(line.id("b"), 10), 29)
+  expect line.run(40) == ["2000 stray s1 b", "2800 ejected s1 b"]
+}
+
 test "a stray keeps cartons out of its zone until it's lifted off" {
   var line = conveyor_of(straight)
   line.set_held(line.id("b"), true)

@@ -13,6 +13,19 @@ proof fn front_is_extended(before: [Link?], after: [Link?], from: ZoneId, next: 
   claim is_unbroken(after)
 }
 
+// What finding its beam clear does to a zone.
+spec fn is_cleared(before: Belief, after: Belief) -> Bool {
+  if before.passage is none { return after == before }
+  if after.passage is not none or after.is_held != before.is_held { return false }
+  was = before.approach else return after.approach is none
+  after.approach is some(now)
+    and now.load == was.load
+    and now.from == was.from
+    and now.timing.whole() == was.timing.whole()
+    and now.timing.until_due() == was.timing.until_due()
+    and now.timing.until_overdue() == was.timing.whole()
+}
+
 // If the rollers explain each beam that a carton has cleared, it has cleared only its rearmost.
 proof fn only_tail_is_freed(before: Controller, after: Controller, beams: [Bool], number: Int) {
   spec load = Load.carton(number)
@@ -20,8 +33,7 @@ proof fn only_tail_is_freed(before: Controller, after: Controller, beams: [Bool]
   require before.zones.size == after.zones.size == beams.size
   require identical(after.ledger, before.ledger) and is_tracked(before, number)
   require every id, zone in before.zones {
-    after.zones[id].approach == zone.approach
-      and after.zones[id].passage == if beams[id] { zone.passage } else { none }
+    if beams[id] { after.zones[id] == zone } else { is_cleared(zone, after.zones[id]) }
   }
 
   require every id, zone in before.zones {
@@ -76,6 +88,22 @@ proof fn leads_where_front_does(
 
 spec fn adds_no_delivery(earlier: [Report], later: [Report]) -> Bool {
   every report in later { report is not :delivered(_, _) or earlier.has(report) }
+}
+
+spec fn misses_only_overdue(zones: [Belief], earlier: [Report], later: [Report]) -> Bool {
+  every report in later {
+    if report is :missing(load, id) {
+      earlier.has(report) or is_overdue_at_clear_beam(zones, load, id)
+    }
+  }
+}
+
+// If a load is overdue at this beam and the beam is clear, both were so before.
+spec fn has_no_new_overdue(before: Belief, after: Belief) -> Bool {
+  approach = after.approach else return true
+  after.passage is not none
+    or approach.timing.until_overdue() > 0
+    or (before.passage is none and before.approach == approach)
 }
 
 spec fn has_only_released(before: Controller, after: Controller) -> Bool {

@@ -12,9 +12,13 @@ pub spec fn Timing.until_due(self) -> Int { @earliest - @driven }
 
 pub spec fn Timing.until_overdue(self) -> Int { @deadline - @driven }
 
+// How far they may turn until it's overdue, from when it begins or is extended.
+pub spec fn Timing.whole(self) -> Int { @allowance }
+
 // For a change that's due after at least `shortest` and at most `longest` centimeters.
 pub fn Timing.new(shortest: Size, longest: Size) -> Timing {
   claim result.until_due() == shortest and result.until_overdue() == longest + 20
+  claim result.whole() == longest + 20
 
   allowance = longest + tolerance
   Timing { earliest: shortest, allowance, deadline: allowance }

@@ -27,19 +27,26 @@ spec fn times_passage(before: Controller, after: Controller, id: Int) -> Bool {
 }
 
 // A carton that is new in this zone is due at the beam after the zone's length. One that was on its
-// way before has been given no more time.
+// way before is due when it was, and has been given no more time unless the beam has just cleared.
 spec fn times_approach(before: Controller, after: Controller, id: Int) -> Bool {
   now = after.zones[id].approach else return true
   if now.load is :stray(_) { return true }
+  length = before.line.zones[id].length
   if before.zones[id].approach is some(was) and was.load == now.load {
-    return now.timing == was.timing
+    if before.zones[id].passage is none or after.zones[id].passage is not none {
+      return now.timing == was.timing
+    }
+
+    return now.timing.until_due() == was.timing.until_due()
+      and now.timing.until_overdue() == length + 20
   }
 
-  is_set_for(now.timing, before.line.zones[id].length)
+  is_set_for(now.timing, length)
 }
 
 // Whatever is overdue in this zone has been stopped by a jam: here if it's on the beam, and else at
-// the beam behind.
+// the beam behind. But while a stray blocks this beam, that's only asked of a carton that is still
+// on the one behind.
 spec fn is_jammed_if_overdue(zones: [Belief], id: Int) -> Bool {
   if zones[id].passage is some(passage)
       and passage.timing.until_overdue() <= 0
@@ -48,8 +55,13 @@ spec fn is_jammed_if_overdue(zones: [Belief], id: Int) -> Bool {
   }
 
   approach = zones[id].approach else return true
-  approach.timing.until_overdue() > 0
-    or (approach.from is some(behind) and is_stopped_at(zones, approach.load, behind))
+  if approach.timing.until_overdue() > 0 { return true }
+  if approach.from is some(behind) and zones.get(behind)?.passage?.load == approach.load {
+    if is_stopped_at(zones, approach.load, behind) { return true }
+    if approach.load is :carton(_) { return false }
+  }
+
+  zones[id].passage?.load is some(:stray(_))
 }
 
 spec fn is_stopped_at(zones: [Belief], load: Load, id: Int) -> Bool {
