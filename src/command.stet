@@ -1,8 +1,8 @@
 // Reads a caller's line as a command.
-import ./layout { Layout, ZoneId }
-import ./ledger { Ticket }
+import ./control/ledger { Ticket }
+import ./line/layout { Layout, ZoneId }
+import ./line/wiring { CartonLength, tick_ms }
 import ./plant { Label }
-import ./wiring { CartonLength, tick_ms }
 
 pub const max_step_ms = 60_000  // Other callers wait while a step runs.
 

@@ -1,4 +1,4 @@
-import ./layout
+import ./line/layout
 
 fn read(request: Str) -> Command { parse(layout.parse("in 60 out\nout 60"), request.bytes) }
 

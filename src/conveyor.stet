@@ -1,9 +1,9 @@
 // The plant and its controller, wired together.
-import ./controller { Controller, Report }
-import ./layout { Layout, ZoneId }
-import ./ledger { Ticket }
+import ./control/controller { Controller, Report }
+import ./control/ledger { Ticket }
+import ./line/layout { Layout, ZoneId }
+import ./line/wiring { CartonLength }
 import ./plant { Label, Plant, Truth }
-import ./wiring { CartonLength }
 
 pub type News = report(Report) | truth(Truth)
 pub data Event { tick: Size, news: News }

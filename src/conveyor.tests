@@ -1,7 +1,7 @@
 // A carton moves 1 cm in a tick of 20 ms, so its front crosses a zone of 60 cm in 1200 ms.
-import ./layout
+import ./line/layout
+import ./line/wiring { CartonLength }
 import ./report
-import ./wiring { CartonLength }
 
 const straight = "a 60 b\nb 60 c\nc 60 d\nd 60"
 const merge = "a 60 m\nb 60 m\nm 60"

@@ -7,7 +7,7 @@ import io
 import net
 import tasks
 import server/listener
-import ./layout { Layout }
+import ./line/layout { Layout }
 import ./pacer
 import ./state { Shared }
 import ./talk

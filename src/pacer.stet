@@ -1,8 +1,8 @@
 // Keeps the line up with real time while it's running.
 import shared_state
 import tasks
+import ./line/wiring { tick_ms }
 import ./state { Shared, clock_started }
-import ./wiring { tick_ms }
 
 // Runs until it's canceled.
 pub fn keep_time() {

@@ -2,8 +2,8 @@
 //
 // A zone has a point at each centimeter, from 1 to its length, and its beam is at the last of them.
 // A carton takes up every point from its tail to its front.
-import ./layout { Layout, ZoneId }
-import ./wiring { CartonLength, Drive }
+import ./line/layout { Layout, ZoneId }
+import ./line/wiring { CartonLength, Drive }
 
 const max_cartons = 5000  // This keeps a step short, however many cartons a caller piles up.
 

@@ -1,4 +1,4 @@
-import ./layout
+import ./line/layout
 
 const running = Drive { is_running: true }
 const stopped = Drive {}

@@ -1,12 +1,12 @@
 // The text that callers are sent.
-import ./belief { Load }
 import ./command { Query }
-import ./controller { Controller, Report }
+import ./control/belief { Load }
+import ./control/controller { Controller, Report }
 import ./conveyor { Conveyor, Event }
-import ./layout { Layout, ZoneId }
+import ./line/layout { Layout, ZoneId }
+import ./line/wiring { tick_ms }
 import ./plant { Label, Plant, Truth }
 import ./state { Outcome }
-import ./wiring { tick_ms }
 
 pub fn outcome_line(outcome: Outcome) -> Text {
   match outcome {

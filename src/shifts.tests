@@ -1,10 +1,10 @@
 // Plays long random shifts on random lines, and after each action and tick compares what the
 // controller believes and reports with what the plant really did.
 import random { Rng }
-import ./belief { Approach, Belief, Load }
+import ./control/belief { Approach, Belief, Load }
+import ./control/ledger { Ticket }
 import ./conveyor { Conveyor, News }
-import ./layout { Layout, ZoneId }
-import ./ledger { Ticket }
+import ./line/layout { Layout, ZoneId }
 import ./plant { Carton, Label }
 
 // Few lengths, and close to each other, so that fronts and tails often meet beams in the same tick.

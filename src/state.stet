@@ -5,9 +5,9 @@ import tasks
 import ./command { Action, max_step_ms }
 import ./conveyor { Conveyor }
 import ./event_log { EventLog }
-import ./layout { Layout }
+import ./line/layout { Layout }
+import ./line/wiring { tick_ms }
 import ./plant { Label }
-import ./wiring { tick_ms }
 
 // More than the longest step makes on the largest line, so a watcher sees all of any one step.
 const max_kept_events = 200_000

@@ -1,4 +1,4 @@
-import ./layout
+import ./line/layout
 
 // Like `new`, but for a conveyor that the test has made.
 pub fn around(conveyor: Conveyor) -> SharedState<State> {

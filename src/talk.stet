@@ -4,8 +4,8 @@ import shared_state
 import tasks
 import server/listener
 import ./command { Action, Command, Mistake }
-import ./controller
-import ./layout { Layout }
+import ./control/controller
+import ./line/layout { Layout }
 import ./plant
 import ./report
 import ./state { Shared, event_added }

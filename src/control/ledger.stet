@@ -1,6 +1,8 @@
 // The controller's account of the cartons that it has admitted.
-import ./layout { ZoneId }
-import ./wiring { CartonLength }
+pub module
+
+import ../line/layout { ZoneId }
+import ../line/wiring { CartonLength }
 
 // What the caller said about a carton.
 pub data Ticket { length: CartonLength, exit: ZoneId? }

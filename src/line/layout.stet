@@ -1,4 +1,5 @@
 // The shape of the line: its zones, and which feed which.
+pub module
 
 pub const max_zones = 1000
 pub const max_name_size = 32

@@ -2,13 +2,15 @@
 //
 // Its claims are stated in the terms that rules/ defines. Those don't call this file's helpers, so
 // a slip in one of the helpers can't change a rule too.
+pub module
+
 part rules/holding, rules/counting, rules/routing, rules/driving, rules/deadlines, lemmas
 
+import ../line/layout { Layout, ZoneId }
+import ../line/wiring { Drive, max_carton_length, min_carton_length }
 import ./belief { Approach, Belief, Load, Passage }
-import ./layout { Layout, ZoneId }
 import ./ledger { Ledger, Ticket }
 import ./timing { Timing }
-import ./wiring { Drive, max_carton_length, min_carton_length }
 
 // What the controller tells its callers.
 pub type Report =

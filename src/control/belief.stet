@@ -3,7 +3,9 @@
 // A load holds a zone from the moment that it's released into it until its tail has passed the
 // zone's beam. First it's the zone's approach, and from when its front blocks the beam, its
 // passage.
-import ./layout { ZoneId }
+pub module
+
+import ../line/layout { ZoneId }
 import ./timing { Timing }
 
 // Something that the controller is following. A stray is whatever blocked a beam unannounced.

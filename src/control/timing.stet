@@ -1,5 +1,6 @@
 // Judges a beam's change by how far the rollers had turned. A load can fall behind its rollers, but
 // it can't get ahead of them.
+pub module
 
 // How far a load may fall behind before it's overdue, in centimeters.
 pub const tolerance = 20

@@ -1,5 +1,5 @@
 // These give the controller beams directly, in patterns that the plant seldom makes.
-import ./layout
+import ../line/layout
 
 // Returns a controller whose carton of 100 cm has just blocked the second of three beams.
 fn with_long_carton() -> Controller {

@@ -1,5 +1,7 @@
 // All that the controller and the machinery have in common. The controller reads one Bool for each
 // beam, and sets one Drive for each zone.
+pub module
+
 import ./layout { ZoneId }
 
 // Time passes in ticks. Running rollers move a carton one centimeter in each, or 0.5 m/s.
