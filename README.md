@@ -182,7 +182,7 @@ deadlines, the other events, real time and the protocol with its limits. Long ra
 lines compare the controller with what really happened. With no fault, or a slip of up to 20 cm, no
 cartons touch, no fault is reported and each reaches its exit. Each also does if strays stick and are
 lifted off. With any faults, an operator can empty the line.
-The compiler refuses an import of the plant in the controller.
+The compiler refuses an import of the plant in the controller, or in the code that words its answers.
 
 That nothing panics isn't proved. Indexes, sums and the controller's assumptions are checked at run
 time, and a failed check undoes the command and ends its connection, or pauses a running line.

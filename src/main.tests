@@ -271,6 +271,23 @@ test "a stray waits behind a stuck stray, as a carton does" with scenarios {
   })
 }
 
+test "a carton that has vanished between beams is answered for just as one that is stuck there"
+    with scenarios {
+  with_demo_line(() => {
+    _ = events_of(["add in-a 20 east", "step 2100"])
+    expect events_of([each("vanish c1", "slip c1 1000")]) == []
+    expect send("a", "assign c1 west\ncartons\ncounts\n") == """
+      ok
+      carton c1 length=20 zones=a1 exit=west
+      ok
+      ok admitted=1 traveling=1 delivered=0 lost=0 strays=0
+
+      """
+    expect send("a", "zones\n").lines().has("zone a1 beam=clear motor=on holds=c1")
+    expect events_of(["step 2000"]) == ["3200 missing c1 a1"]
+  })
+}
+
 test "a line that isn't a command, or is too long, closes the connection" with scenarios {
   with_server(fork, () => {
     unknown = write_bytes("a", "dance\nlayout\n", 1s)

@@ -81,6 +81,8 @@ pub fn Layout.find(self, name: Str) -> ZoneId? { @zones.find_where(zone => zone.
 
 pub fn Layout.name(self, id: ZoneId) -> Str { @zones[id].name }
 
+pub fn Layout.names(self, ids: [ZoneId]) -> Text { ids.map(id => @name(id)).join(",") }
+
 pub fn Layout.is_entry(self, id: ZoneId) -> Bool { @entries.has(id) }
 
 pub fn Layout.is_exit(self, id: ZoneId) -> Bool { @zones[id].next.is_empty() }
