@@ -28,7 +28,8 @@ SPEC.md is a short brief. These are the decisions that its owner is likeliest to
 5. Unless a caller causes a fault, cartons never touch and no fault is reported.
 6. A carton is never steered away from its exit.
 7. The controller knows only its beams, its motors and what callers told it, never where the cartons
-   really are.
+   really are. `zones`, `cartons`, `counts`, its events and the replies to `assign`, `hold`, `resume`
+   and `retry` depend on nothing else.
 8. No load is driven into a zone that is stopped, and a jam stops every motor under its load.
 9. A carton goes on as soon as it may, and one that is overdue is reported as jammed or missing,
    except as rule 11 says.

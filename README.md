@@ -182,7 +182,13 @@ deadlines, the other events, real time and the protocol with its limits. Long ra
 lines compare the controller with what really happened. With no fault, or a slip of up to 20 cm, no
 cartons touch, no fault is reported and each reaches its exit. Each also does if strays stick and are
 lifted off. With any faults, an operator can empty the line.
-The compiler refuses an import of the plant in the controller, or in the code that words its answers.
+
+What the controller reports depends only on its beams, its motors and what callers told it. The
+compiler refuses an import of the plant in src/control, which has the controller and the wording of
+its answers. That nothing leaks into its readings, its events or its replies on their way is tested:
+in random sessions with faults, the server has to say just what a controller does that is given only
+the beams and the commands. `truth` and its events, `slip`, `vanish`, `drop`, `no_room` and
+`too_many_cartons` speak of the real line, and the events' numbers count the truth's events too.
 
 That nothing panics isn't proved. Indexes, sums and the controller's assumptions are checked at run
 time, and a failed check undoes the command and ends its connection, or pauses a running line.

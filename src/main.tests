@@ -1,6 +1,7 @@
 // These tests run the real main on a simulated network and clock.
 import tasks
 import server/scenarios { checkpoint, send_sigterm, wait, write_bytes }
+import ./bench
 
 const fork = "in 60 mid\nmid 60 left right\nleft 60\nright 60\n"
 
@@ -285,6 +286,18 @@ test "a carton that has vanished between beams is answered for just as one that 
       """
     expect send("a", "zones\n").lines().has("zone a1 beam=clear motor=on holds=c1")
     expect events_of(["step 2000"]) == ["3200 missing c1 a1"]
+  })
+}
+
+test "whatever is really on the line, callers are told just what a controller alone would say" (
+  seed: u64,
+) with scenarios {
+  set_time_limit(120s)
+  session = bench.random_session(seed)
+  with_server(session.layout_text, () => {
+    expect send("a", "watch\n") == "ok\n"
+    expect bench.without_truth(send("a", session.commands))
+      == session.answers.lines().map(line => copy line)
   })
 }
 

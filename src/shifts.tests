@@ -9,11 +9,11 @@ import ./plant { Carton, Label }
 
 // Few lengths, and close to each other, so that fronts and tails often meet beams in the same tick.
 const zone_lengths = [20, 21, 30, 60, 100]
-const carton_lengths = [10, 19, 20, 21, 29, 30, 40, 59, 60, 130, 300]
+pub const carton_lengths = [10, 19, 20, 21, 29, 30, 40, 59, 60, 130, 300]
 
-fn pick<T: Copy>(edit rng: Rng, choices: [T]) -> T { choices[rng.below(choices.size)] }
+pub fn pick<T: Copy>(edit rng: Rng, choices: [T]) -> T { choices[rng.below(choices.size)] }
 
-fn random_layout(edit rng: Rng) -> Layout {
+pub fn random_layout(edit rng: Rng) -> Text {
   size = 1 + rng.below(10)
   var text = ""
   for id in 0..size {
@@ -25,10 +25,10 @@ fn random_layout(edit rng: Rng) -> Layout {
     text.add("\n")
   }
 
-  layout.parse(text)
+  text
 }
 
-fn exits_from(line: Layout, id: ZoneId) -> List<ZoneId> {
+pub fn exits_from(line: Layout, id: ZoneId) -> List<ZoneId> {
   next = line.zones[id].next
   if next.is_empty() { [id] } else { next.flat_map(fed => exits_from(line, fed)) }
 }
@@ -59,7 +59,7 @@ type Shift {
 
 fn Shift.new(seed: u64, faults: Faults) -> Shift {
   var rng = random.new(seed)
-  conveyor = Conveyor(Frozen.of(random_layout(edit rng)))
+  conveyor = Conveyor(Frozen.of(layout.parse(random_layout(edit rng))))
   turned = List.filled(conveyor.line.zones.size, 0)
   Shift { rng, faults, zones_before: conveyor.controller.zones, turned, conveyor }
 }
