@@ -183,12 +183,19 @@ lines compare the controller with what really happened. With no fault, or a slip
 cartons touch, no fault is reported and each reaches its exit. Each also does if strays stick and are
 lifted off. With any faults, an operator can empty the line.
 
-What the controller reports depends only on its beams, its motors and what callers told it. The
-compiler refuses an import of the plant in src/control, which has the controller and the wording of
-its answers. That nothing leaks into its readings, its events or its replies on their way is tested:
-in random sessions with faults, the server has to say just what a controller does that is given only
-the beams and the commands. `truth` and its events, `slip`, `vanish`, `drop`, `no_room` and
-`too_many_cartons` speak of the real line, and the events' numbers count the truth's events too.
-
 That nothing panics isn't proved. Indexes, sums and the controller's assumptions are checked at run
 time, and a failed check undoes the command and ends its connection, or pauses a running line.
+
+**What the controller knows**
+
+What it reports depends only on its beams, its motors and what callers told it. `truth` and its
+events, `slip`, `vanish`, `drop`, `no_room` and `too_many_cartons` speak of the real line, and the
+events' numbers count the truth's events too.
+
+- The compiler refuses an import of the plant in src/control, which has the controller and the
+  wording of its answers.
+- It's proved that the rows of `zones`, `cartons` and `counts`, and whether and why `assign`, `hold`,
+  `resume` and `retry` are refused, depend on the controller and not on what's really on the line.
+- That nothing leaks into what the controller is given, into its events, or into a reply as it's
+  sent, is only tested. In random sessions with faults, the server has to say just what a controller
+  does that is given only the beams and the commands.

@@ -25,6 +25,13 @@ pub fn answer(conveyor: Conveyor, query: Query) -> Text {
   }
 }
 
+// Only `truth` tells apart two conveyors that differ just in what's really on them.
+pub proof fn answers_ignore_the_plant(one: Conveyor, other: Conveyor, query: Query) {
+  require identical(one.line, other.line) and identical(one.controller, other.controller)
+  require query is not :truth
+  claim answer(one, query) == answer(other, query)
+}
+
 fn layout_rows(line: Layout) -> Text {
   var rows = ""
   for id, zone in line.zones {

@@ -3,6 +3,7 @@
 import shared_state { SharedState, Tx, Visitor }
 import tasks
 import ./command { Action, max_step_ms }
+import ./control/controller
 import ./conveyor { Conveyor }
 import ./event_log { EventLog }
 import ./line/layout { Layout }
@@ -79,4 +80,24 @@ fn State.apply(edit self, action: Action, now: MonotonicTime) -> Outcome {
   }
 
   if action is :step(_) | :run | :pause { :time(@conveyor.controller.now) } else { :done }
+}
+
+// A command for the controller gets the same reply whatever is really on the line. Nothing calls
+// this. It isn't a lemma only because a claim can't make a call that edits.
+pub fn replies_ignore_the_plant(
+  edit one: State,
+  edit other: State,
+  action: Action,
+  now: MonotonicTime,
+) -> Bool {
+  proved require identical(one.conveyor.controller, other.conveyor.controller)
+  proved require action is :assign(_, _) | :set_held(_, _) | :retry(_)
+  claim succeeds and result
+
+  outcome = one.apply(action, now) catch controller.Refusal(first) {
+    _ = other.apply(action, now) catch controller.Refusal(second) { return second == first }
+    return false
+  }
+
+  other.apply(action, now) == outcome
 }
