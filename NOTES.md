@@ -2,22 +2,8 @@
 
 ## Open questions
 
-SPEC.md is a short brief. These are the decisions that its owner is likeliest to want otherwise.
-
-- **Should a line have loops?** It has none. A recirculating loop can gridlock, and the brief names
-  only merges and diverts.
-- **Is a lost carton ever found again?** No. A beam can't read a label, so if the carton turns up it
-  is a stray, and it stays counted as lost.
-- **Should a stray be driven off the zone under a jammed carton's front?** It isn't, since that would
-  run a motor under the jam. Meanwhile it keeps any zone that it was released into, even a merge.
-- **Should a carton that is known to be late be expected later?** It isn't, even after a jam. So a
-  lost carton ahead of it can be taken for it, and steered to its exit. Timing it again from where
-  its tail was last seen would catch some of those, and call them strays.
-- **Should lifting or dropping a carton ever fool a beam?** It never passes for the rollers' work,
-  since the beams are also read between ticks. A real line, whose rollers don't move in ticks, would
-  take a late carton that is lifted off an exit for delivered.
-- **Who may call?** Anyone who can reach the port. All callers share one line, which is kept in
-  memory, so that a test can inject faults beside the software that it is testing.
+- **Should the truth's events be numbered apart?** They share the controller's numbers, so a caller
+  that ignores them can still tell from a gap that something happened, such as a contact.
 
 ## Rules that must always hold
 
@@ -39,6 +25,16 @@ SPEC.md is a short brief. These are the decisions that its owner is likeliest to
     run out. Only a retry, or a stray's clearing that beam, gives it more time.
 
 ## Other rules
+
+The owner has decided these:
+
+- A line has no loops, and there's no sign-in.
+- A lost carton is never found again. If it turns up it's a stray, and it stays counted as lost.
+- A late carton isn't timed again from its last sighting, so a lost one may be taken for it.
+- Lifting or dropping a carton never passes for the rollers' work.
+- A stray that waits on a jam keeps any zone that it was released into, even a merge.
+
+The rest are our own choices:
 
 - At a merge, the load that reached its beam first goes first. In a tie, the zone listed first wins.
 - If several branches lead to a carton's exit, it takes the first that is listed, even if it's busy.
