@@ -2,8 +2,7 @@
 
 ## Open questions
 
-- **Should the truth's events be numbered apart?** They share the controller's numbers, so a caller
-  that ignores them can still tell from a gap that something happened, such as a contact.
+None.
 
 ## Rules that must always hold
 
@@ -12,10 +11,10 @@
 3. Every admitted carton is counted once, as traveling, delivered or lost.
 4. A jam stays latched until its beam clears.
 5. Unless a caller causes a fault, cartons never touch and no fault is reported.
-6. A carton is never steered away from its exit.
+6. A carton is never steered away from its exit, though that may change as rule 13 says.
 7. The controller knows only its beams, its motors and what callers told it, never where the cartons
-   really are. `zones`, `cartons`, `counts`, its events and the replies to `assign`, `hold`, `resume`
-   and `retry` depend on nothing else.
+   really are. `zones`, `cartons`, `counts`, its events and the replies to `assign`, `hold`,
+   `resume`, `retry` and `overflow` depend on nothing else.
 8. No load is driven into a zone that is stopped, and a jam stops every motor under its load.
 9. A carton goes on as soon as it may, and one that is overdue is reported as jammed or missing,
    except as rule 11 says.
@@ -23,6 +22,9 @@
 11. A carton is never counted lost for being late at a beam while a stray blocks that beam.
 12. A carton that has really gone is still reported missing, once its beam is clear and its time has
     run out. Only a retry, or a stray's clearing that beam, gives it more time.
+13. A carton's exit changes only by `assign`, or with exactly one `rerouted` event as a divert
+    releases it toward that divert's overflow exit.
+14. A carton is never rerouted while a branch to its own exit is believed clear.
 
 ## Other rules
 
@@ -33,11 +35,17 @@ The owner has decided these:
 - A late carton isn't timed again from its last sighting, so a lost one may be taken for it.
 - Lifting or dropping a carton never passes for the rollers' work.
 - A stray that waits on a jam keeps any zone that it was released into, even a merge.
+- The truth's events share the controller's numbers, though a gap then shows that one happened.
 
 The rest are our own choices:
 
 - At a merge, the load that reached its beam first goes first. In a tie, the zone listed first wins.
-- If several branches lead to a carton's exit, it takes the first that is listed, even if it's busy.
+- If several branches lead to a carton's exit, it takes the first listed that isn't full, even if
+  it's busy.
+- A carton makes only its own branch full, and not one that it wants as the way to an overflow.
+- An `assign` that leaves a carton's branch the same doesn't start its wait again. Nor does setting,
+  replacing or removing the overflow, and a new MS applies to the time that it has already waited.
+- A wait that starts again doesn't cost a carton its turn at a merge.
 - A new exit has to be reachable from the furthest zone that the carton holds.
 - A hold doesn't stop a carton that the zone has already released.
 - A carton that is exactly as long as its zone still blocks the beam behind, so it holds two zones.
@@ -48,7 +56,7 @@ The rest are our own choices:
 - A retry gives the load its full time again. If that runs out too, `jam` is reported again.
 - If a stray clears a beam in the very tick when the load behind it would be overdue there, the load
   gets its new time, and isn't jammed for that.
- at more than one beam. One retry restarts it, and each jam clears with
+- A long carton may be jammed at more than one beam. One retry restarts it, and each jam clears with
   its own beam.
 - A stray that is in front of a jammed load, in one of its zones, waits until that is retried or gone.
 - A stray's length isn't known, so it may block a beam for as long as the longest carton could.
