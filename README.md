@@ -154,6 +154,8 @@ it believes, and that its beliefs match the real cartons is only tested.
   beam, or to clear it. It's then stopped by a jam, which is reported, or is lost, unless it has left
   the beam behind and a stray blocks the one ahead. That it's a jam whenever the carton is still on a
   beam is only tested.
+- A load that is overdue while still on the beam behind is jammed there, even if it's a stray and
+  another blocks the beam ahead.
 - A load is reported missing only if it left a beam when the rollers couldn't have carried it past,
   or is overdue at a clear beam. So it's never lost for being late while a stray blocks that beam, or
   as the stray goes.
@@ -178,7 +180,7 @@ it believes, and that its beliefs match the real cartons is only tested.
 - That every carton gets its turn at a merge, and arrives in the end, is only tested.
 
 The rest is tested: the movement of cartons, how much time a `retry` gives, a stray's zones and
-deadlines, the other events, real time and the protocol with its limits. Long random shifts on random
+how much time it has, the other events, real time and the protocol with its limits. Long random shifts on random
 lines compare the controller with what really happened. With no fault, or a slip of up to 20 cm, no
 cartons touch, no fault is reported and each reaches its exit. Each also does if strays stick and are
 lifted off. With any faults, an operator can empty the line.

@@ -49,6 +49,11 @@ pub type Controller {
     }
   }
 
+  // No stray has a number that is still to be given out, so a new one is never taken for another.
+  claim every zone in @zones {
+    is_numbered_by(zone.approach?.load, @strays) and is_numbered_by(zone.passage?.load, @strays)
+  }
+
   // Only a caller holds a zone, or lets it go.
   claim every method except [set_held] {
     every id, zone in @zones { zone.is_held == (old @zones)[id].is_held }
@@ -460,7 +465,7 @@ fn Controller.write_off(edit self, load: Load, at: ZoneId, edit reports: List<Re
   }
 
   claim every report in old reports { reports.has(report) }
-  claim every id, was in old @zones { is_rid_of(was, @zones[id], load) }
+  claim every id, was in old @zones { is_rid_of(was, @zones[id], load, old @strays) }
   claim adds_no_delivery(old reports, reports)
   claim accounts_for(old @ledger, @ledger, old reports, reports)
   claim every number: Int {
@@ -473,7 +478,7 @@ fn Controller.write_off(edit self, load: Load, at: ZoneId, edit reports: List<Re
   for done, id in held {
     invariant every other, was in old @zones {
       if held[..done].has(other) {
-        is_rid_of(was, @zones[other], load)
+        is_rid_of(was, @zones[other], load, old @strays)
       } else {
         @zones[other] == was
       }

@@ -45,7 +45,7 @@ spec fn times_approach(before: Controller, after: Controller, id: Int) -> Bool {
 }
 
 // Whatever is overdue in this zone has been stopped by a jam: here if it's on the beam, and else at
-// the beam behind. But while a stray blocks this beam, that's only asked of a carton that is still
+// the beam behind. But while a stray blocks this beam, that's only asked of a load that is still
 // on the one behind.
 spec fn is_jammed_if_overdue(zones: [Belief], id: Int) -> Bool {
   if zones[id].passage is some(passage)
@@ -57,8 +57,7 @@ spec fn is_jammed_if_overdue(zones: [Belief], id: Int) -> Bool {
   approach = zones[id].approach else return true
   if approach.timing.until_overdue() > 0 { return true }
   if approach.from is some(behind) and zones.get(behind)?.passage?.load == approach.load {
-    if is_stopped_at(zones, approach.load, behind) { return true }
-    if approach.load is :carton(_) { return false }
+    return is_stopped_at(zones, approach.load, behind)
   }
 
   zones[id].passage?.load is some(:stray(_))

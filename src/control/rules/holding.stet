@@ -81,3 +81,7 @@ spec fn is_traveling(controller: Controller, load: Load) -> Bool {
 }
 
 spec fn is_vacant(zone: Belief) -> Bool { zone.approach is none and zone.passage is none }
+
+spec fn is_numbered_by(load: Load?, strays: Int) -> Bool {
+  load is not some(:stray(number)) or number <= strays
+}
