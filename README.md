@@ -60,6 +60,8 @@ Each command is a line. Its reply is a line that begins with `ok` or `error CODE
 | `add ENTRY CM [EXIT]` | Admits a carton of 10 to 300 cm, and replies with its name, as in `ok c1` |
 | `assign CARTON EXIT` | Sets or changes its exit. Until it has one, it waits at the first divert |
 | `hold ZONE`, `resume ZONE` | Stops a zone from releasing cartons, so that they queue, or lets it again |
+| `overflow DIVERT EXIT MS` | Sets a divert's overflow exit, and a wait of 20 to 60000 ms, in multiples of 20 |
+| `overflow DIVERT off` | Removes any that it has |
 | `retry ZONE` | Starts the motors under the carton that is jammed there |
 | `slip CARTON CM` | Keeps it still while the rollers turn that far. 0 gives it its grip back |
 | `vanish CARTON` | Lifts it off the line, and doesn't tell the controller |
@@ -74,10 +76,10 @@ Each command is a line. Its reply is a line that begins with `ok` or `error CODE
 | `truth` | Lists what is really on the line, and how far each front is into its last zone |
 
 A refused command changes nothing. The codes are `bad_arguments`, `bad_length`, `bad_time`,
-`no_such_zone`, `no_such_carton`, `no_such_event`, `not_an_entry`, `not_an_exit`, `unreachable`,
-`not_jammed`, `not_paused`, `occupied` (the entry isn't believed clear), `no_room` (the carton really
-doesn't fit) and `too_many_cartons` (5000 are on the line). The connection is closed after
-`unknown_command`, `line_too_long`, `server_full` and `fell_behind` (a watcher missed events).
+`no_such_zone`, `no_such_carton`, `no_such_event`, `not_an_entry`, `not_a_divert`, `not_an_exit`,
+`unreachable`, `not_jammed`, `not_paused`, `occupied` (the entry isn't believed clear), `no_room` (the
+carton really doesn't fit) and `too_many_cartons` (5000 are on the line). The connection is closed
+after `unknown_command`, `line_too_long`, `server_full` and `fell_behind` (a watcher missed events).
 
 ## Events
 

@@ -3,6 +3,7 @@
 // so anything that leaks from the plant there shows up as a difference.
 import random { Rng }
 import ./control/controller { Controller }
+import ./control/divert { Overflow }
 import ./control/ledger { Ticket }
 import ./control/status
 import ./line/layout { Layout, ZoneId }
@@ -75,13 +76,14 @@ fn Bench.query(edit self) {
 
 fn Bench.act(edit self) {
   zone = @rng.below(@line.zones.size)
-  match @rng.below(16) {
+  match @rng.below(18) {
     0 | 1 => @add(pick(edit @rng, @line.entries))
     2 | 3 => @assign(pick(edit @rng, exits_from(@line, zone)))
     4 | 5 => @set_held(zone, @rng.below(4) == 0)
     6 => @retry(@controller.zones.find_where(belief => belief.jam() == :stopped) else zone)
     7 => @drop(zone)
     8..=10 => if @rng.choice(@plant.cartons)?.label is some(label) { @upset(label) }
+    11 | 12 => @set_overflow(zone)
     else => @step(@rng.below(40))
   }
 }
@@ -112,6 +114,20 @@ fn Bench.assign(edit self, exit: ZoneId) {
 fn Bench.set_held(edit self, id: ZoneId, is_held: Bool) {
   verb = if is_held { "hold" } else { "resume" }
   @tell("{verb} {@line.name(id)}", told => told.set_held(id, is_held))
+}
+
+fn Bench.set_overflow(edit self, id: ZoneId) {
+  command = "overflow {@line.name(id)}"
+  if @rng.below(5) == 0 {
+    return @tell("{command} off", told => told.set_overflow(id, none))
+  }
+
+  exit = pick(edit @rng, exits_from(@line, id))
+  wait = 1 + @rng.below(40)
+  @tell("{command} {@line.name(exit)} {wait * 20}", told => told.set_overflow(id, Overflow {
+    exit,
+    wait,
+  }))
 }
 
 fn Bench.retry(edit self, id: ZoneId) { @tell("retry {@line.name(id)}", told => told.retry(id)) }

@@ -1,10 +1,12 @@
 // Reads a caller's line as a command.
+import ./control/divert { Overflow }
 import ./control/ledger { Ticket }
 import ./line/layout { Layout, ZoneId }
 import ./line/wiring { CartonLength, tick_ms }
 import ./plant { Label }
 
 pub const max_step_ms = 60_000  // Other callers wait while a step runs.
+const max_wait_ms = 60_000
 
 pub type Query = layout | zones | cartons | counts | truth
 
@@ -12,6 +14,7 @@ pub type Action =
   | add(entry: ZoneId, Ticket)
   | assign(carton: Int, exit: ZoneId)
   | set_held(ZoneId, Bool)
+  | set_overflow(ZoneId, Overflow?)
   | retry(ZoneId)
   | slip(Label, distance: Size)
   | vanish(Label)
@@ -27,7 +30,7 @@ pub type Mistake = unknown_command | bad_arguments | no_such_zone | bad_length |
 
 const verbs: [Str] = [
   "add", "assign", "hold", "resume", "retry", "slip", "vanish", "drop", "step", "run", "pause",
-  "watch",
+  "watch", "overflow",
 ]
 
 pub fn parse(line: Layout, request: [u8]) -> Command fails Mistake {
@@ -44,11 +47,13 @@ pub fn parse(line: Layout, request: [u8]) -> Command fails Mistake {
     ["assign", carton, exit] => :act(:assign(carton_number(carton), zone(line, exit)))
     ["hold", name] => :act(:set_held(zone(line, name), true))
     ["resume", name] => :act(:set_held(zone(line, name), false))
+    ["overflow", name, "off"] => :act(:set_overflow(zone(line, name), none))
+    ["overflow", name, exit, ms] => :act(:set_overflow(zone(line, name), overflow(line, exit, ms)))
     ["retry", name] => :act(:retry(zone(line, name)))
     ["slip", carton, length] => :act(:slip(label(carton), distance(length)))
     ["vanish", carton] => :act(:vanish(label(carton)))
     ["drop", name, length] => :act(:drop(zone(line, name), carton_length(length)))
-    ["step", ms] => :act(:step(ticks(ms)))
+    ["step", ms] => :act(:step(ticks(ms, 0, max_step_ms)))
     ["run"] => :act(:run)
     ["pause"] => :act(:pause)
     ["watch"] => :watch(none)
@@ -60,6 +65,10 @@ pub fn parse(line: Layout, request: [u8]) -> Command fails Mistake {
 fn zone(line: Layout, name: Str) -> ZoneId { line.find(name) else fail Mistake.no_such_zone }
 
 fn ticket(length: Str, exit: ZoneId?) -> Ticket { Ticket { length: carton_length(length), exit } }
+
+fn overflow(line: Layout, exit: Str, ms: Str) -> Overflow {
+  Overflow { exit: zone(line, exit), wait: ticks(ms, tick_ms, max_wait_ms) }
+}
 
 fn carton_length(word: Str) -> CartonLength {
   CartonLength.of(distance(word)) else fail Mistake.bad_length
@@ -81,8 +90,8 @@ fn label(word: Str) -> Label {
   :dropped(digits.parse_digits(10) else fail Mistake.bad_arguments)
 }
 
-fn ticks(word: Str) -> Size {
+fn ticks(word: Str, min_ms: Int, max_ms: Int) -> Size {
   ms = word.parse_digits(10) else fail Mistake.bad_time
-  if ms > max_step_ms or ms % tick_ms != 0 { fail Mistake.bad_time }
+  if ms < min_ms or ms > max_ms or ms % tick_ms != 0 { fail Mistake.bad_time }
   ms / tick_ms
 }

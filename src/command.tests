@@ -10,6 +10,9 @@ expect read("vanish c3") == :act(:vanish(:admitted(3)))
 expect read("vanish d3") == :act(:vanish(:dropped(3)))
 expect read("watch 12") == :watch(12)
 expect read("step 60000") == :act(:step(3000))
+expect read("overflow in off") == :act(:set_overflow(0, none))
+expect read("overflow in out 20") == :act(:set_overflow(0, Overflow { exit: 1, wait: 1 }))
+expect read("overflow in out 60000") == :act(:set_overflow(0, Overflow { exit: 1, wait: 3000 }))
 
 expect read(each("", "dance", "ADD in 30")) fails :unknown_command
 

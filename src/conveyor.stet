@@ -1,5 +1,6 @@
 // The plant and its controller, wired together.
 import ./control/controller { Controller, Report }
+import ./control/divert { Overflow }
 import ./control/ledger { Ticket }
 import ./line/layout { Layout, ZoneId }
 import ./line/wiring { CartonLength }
@@ -72,6 +73,11 @@ pub fn Conveyor.assign(edit self, number: Int, exit: ZoneId) {
 
 pub fn Conveyor.set_held(edit self, id: ZoneId, is_held: Bool) {
   @controller.set_held(id, is_held)
+  @scan()
+}
+
+pub fn Conveyor.set_overflow(edit self, id: ZoneId, overflow: Overflow?) {
+  @controller.set_overflow(id, overflow)
   @scan()
 }
 

@@ -25,6 +25,8 @@ fn send(connection: Str, text: Str) -> Text {
 
 fn receive(connection: Str) -> Text { send(connection, "") }
 
+fn rows_of(query: Str) -> List<Text> { send("a", "{query}\n").lines().map(row => copy row) }
+
 test "a caller can read the layout" with scenarios {
   with_server(fork, () => {
     expect send("a", "layout\n") == """
@@ -286,6 +288,48 @@ test "a carton that has vanished between beams is answered for just as one that 
       """
     expect send("a", "zones\n").lines().has("zone a1 beam=clear motor=on holds=c1")
     expect events_of(["step 2000"]) == ["3200 missing c1 a1"]
+  })
+}
+
+test "a divert's overflow is set, replaced and removed" with scenarios {
+  with_demo_line(() => {
+    idle = "zone divert beam=clear motor=off"
+    expect send("a", "overflow divert off\noverflow divert reject 2000\n") == "ok\nok\n"
+    expect rows_of("zones").has("{idle} overflow=reject wait=2000")
+    expect send("a", "hold divert\noverflow divert west 60000\n") == "ok\nok\n"
+    expect rows_of("zones").has("{idle} held overflow=west wait=60000")
+    expect send("a", "overflow divert off\n") == "ok\n"
+    expect rows_of("zones").has("{idle} held")
+  })
+}
+
+test "an overflow is refused for the first thing that is wrong with it" with scenarios {
+  with_demo_line(() => {
+    expect send("a", "overflow divert west 40\n") == "ok\n"
+    before = rows_of("zones")
+    for (arguments, code) in [
+      ("divert reject", "bad_arguments"),
+      ("nowhere reject", "bad_arguments"),
+      ("divert reject 20 20", "bad_arguments"),
+      ("divert nowhere 20", "no_such_zone"),
+      ("trunk nowhere 0", "no_such_zone"),
+      ("nowhere reject 0", "no_such_zone"),
+      ("nowhere off", "no_such_zone"),
+      ("divert reject 0", "bad_time"),
+      ("divert reject 30", "bad_time"),
+      ("divert reject 60020", "bad_time"),
+      ("trunk east1 -20", "bad_time"),
+      ("trunk reject 20", "not_a_divert"),
+      ("trunk east1 20", "not_a_divert"),
+      ("trunk off", "not_a_divert"),
+      ("east east 20", "not_a_divert"),
+      ("divert east1 20", "not_an_exit"),
+      ("divert trunk 20", "not_an_exit"),
+    ] {
+      expect send("a", "overflow {arguments}\n") == "error {code}\n"
+    }
+
+    expect rows_of("zones") == before
   })
 }
 

@@ -67,6 +67,7 @@ fn State.apply(edit self, action: Action, now: MonotonicTime) -> Outcome {
     :add(entry, ticket) => return :placed(:admitted(@conveyor.add(entry, ticket)))
     :assign(carton, exit) => @conveyor.assign(carton, exit)
     :set_held(zone, is_held) => @conveyor.set_held(zone, is_held)
+    :set_overflow(zone, overflow) => @conveyor.set_overflow(zone, overflow)
     :retry(zone) => @conveyor.retry(zone)
     :slip(carton, distance) => @conveyor.slip(carton, distance)
     :vanish(carton) => @conveyor.vanish(carton)
@@ -91,7 +92,7 @@ pub fn replies_ignore_the_plant(
   now: MonotonicTime,
 ) -> Bool {
   proved require identical(one.conveyor.controller, other.conveyor.controller)
-  proved require action is :assign(_, _) | :set_held(_, _) | :retry(_)
+  proved require action is :assign(_, _) | :set_held(_, _) | :set_overflow(_, _) | :retry(_)
   claim succeeds and result
 
   outcome = one.apply(action, now) catch controller.Refusal(first) {

@@ -9,6 +9,7 @@ part rules/holding, rules/counting, rules/routing, rules/driving, rules/deadline
 import ../line/layout { Layout, ZoneId }
 import ../line/wiring { Drive, max_carton_length, min_carton_length }
 import ./belief { Approach, Belief, Load, Passage }
+import ./divert { Divert, Overflow }
 import ./ledger { Ledger, Ticket }
 import ./timing { Timing }
 
@@ -24,7 +25,14 @@ pub type Report =
   | ready(entry: ZoneId)
 
 // A caller is told the case's name.
-pub type Refusal = not_an_entry | not_an_exit | unreachable | occupied | no_such_carton | not_jammed
+pub type Refusal =
+  | not_an_entry
+  | not_a_divert
+  | not_an_exit
+  | unreachable
+  | occupied
+  | no_such_carton
+  | not_jammed
 
 pub type Controller {
   line: Frozen<Layout>,
@@ -32,10 +40,24 @@ pub type Controller {
   pub readonly has_ticked: Bool = false,  // Whether a tick has passed since the last scan.
   pub readonly zones: List<Belief>,
   pub readonly drives: List<Drive>,
+  pub readonly diverts: List<Divert>,  // One for each zone, which only a divert makes use of.
   pub readonly ledger: Ledger = Ledger(),
   pub readonly strays: Size = 0,  // How many have been found.
 }
   claim @drives.size == @zones.size == @line.zones.size
+  claim @diverts.size == @zones.size
+
+  // Only a divert has an overflow, and it leads there.
+  claim every id, state in @diverts {
+    if state.overflow is some(overflow) {
+      @line.zones[id].next.size > 1 and @line.leads_to(id, overflow.exit)
+    }
+  }
+
+  // Only a caller sets an overflow, or removes it.
+  claim every method except [set_overflow] {
+    every id, state in @diverts { state.overflow == (old @diverts)[id].overflow }
+  }
 
   // A load is released only into a zone that its own feeds, and off the line only from an exit.
   claim every id in 0..@zones.size { follows_layout(@line.zones[id], @zones[id]) }
@@ -129,7 +151,12 @@ pub fn Controller.new(line: Frozen<Layout>) -> Controller {
   claim tracks_every_carton(result) and has_reacted(result)
 
   size = line.zones.size
-  Controller { line, zones: List.filled(size, Belief()), drives: List.filled(size, Drive {}) }
+  Controller {
+    line,
+    zones: List.filled(size, Belief()),
+    drives: List.filled(size, Drive {}),
+    diverts: List.filled(size, Divert {}),
+  }
 }
 
 // Returns a load's zones, from its tail to its front.
@@ -212,6 +239,20 @@ pub fn Controller.set_held(edit self, id: ZoneId, is_held: Bool) {
   }
 
   @zones[id].set_held(is_held)
+}
+
+// Sets, replaces or removes a divert's overflow.
+pub fn Controller.set_overflow(edit self, id: ZoneId, overflow: Overflow?) {
+  claim every other, was in old @diverts {
+    identical(
+      @diverts[other],
+      if succeeds and other == id { Divert { ..was, overflow } } else { was },
+    )
+  }
+
+  if not @line.is_divert(id) { fail Refusal.not_a_divert }
+  if overflow?.exit is some(exit) { @check_route(id, exit) }
+  @diverts[id].overflow = overflow
 }
 
 // Starts the motors under the load that is jammed at a zone.

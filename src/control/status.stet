@@ -3,6 +3,7 @@
 pub module
 
 import ../line/layout { Layout }
+import ../line/wiring { tick_ms }
 import ./belief { Load }
 import ./controller { Controller, Report }
 
@@ -15,6 +16,10 @@ pub fn zone_rows(line: Layout, controller: Controller) -> Text {
     if not zone.is_clear() { rows.add(" holds={zone.loads().map(load_name).join(",")}") }
     if zone.jam() is some(jam) { rows.add(" jam={jam.name}") }
     if zone.is_held { rows.add(" held") }
+    if controller.diverts[id].overflow is some(overflow) {
+      rows.add(" overflow={line.name(overflow.exit)} wait={overflow.wait * tick_ms}")
+    }
+
     rows.add("\n")
   }
 

@@ -87,6 +87,8 @@ pub fn Layout.is_entry(self, id: ZoneId) -> Bool { @entries.has(id) }
 
 pub fn Layout.is_exit(self, id: ZoneId) -> Bool { @zones[id].next.is_empty() }
 
+pub fn Layout.is_divert(self, id: ZoneId) -> Bool { @zones[id].next.size > 1 }
+
 pub fn Layout.leads_to(self, id: ZoneId, exit: ZoneId) -> Bool {
   require id < @zones.size
   claim never panics
