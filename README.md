@@ -95,6 +95,7 @@ An event is `event NUMBER MS WHAT`. A watcher gets the events of its own command
 | `jam_cleared ZONE` | The jammed zone's beam has cleared |
 | `stray s1 ZONE` | A beam was blocked between ticks, or with nothing due. The stray goes straight on |
 | `ejected s1 EXIT` | A stray has left the line |
+| `needs_exit c1 DIVERT` | It has no exit, and was admitted or released into a divert that has an overflow |
 | `truth left c1 EXIT`, `truth contact c2 c1` | What really happened, which the controller isn't told |
 
 A stray hides its beam from any *load*, a carton or another stray, that is on its way there:

@@ -2,7 +2,7 @@
 // its motors and its callers to go by. It uses none of the server's code that can see both sides,
 // so anything that leaks from the plant there shows up as a difference.
 import random { Rng }
-import ./control/controller { Controller }
+import ./control/controller { Controller, Report }
 import ./control/divert { Overflow }
 import ./control/ledger { Ticket }
 import ./control/status
@@ -56,7 +56,11 @@ fn Bench.note(edit self, command: Str, reply: Str) {
 
 fn Bench.scan(edit self) {
   @beams = @plant.beams()
-  for report in @controller.scan(@beams) {
+  @note_reports(@controller.scan(@beams))
+}
+
+fn Bench.note_reports(edit self, reports: [Report]) {
+  for report in reports {
     @session.answers.add("{@controller.now * 20} {status.report_text(@line, report)}\n")
   }
 }
@@ -93,7 +97,9 @@ fn Bench.add(edit self, entry: ZoneId) {
   command = "add {@line.name(entry)} {ticket.length}"
   @controller.check_admission(entry, ticket) catch e { return @note(command, "error {e.name}") }
   @plant.check_room_to_feed(entry) catch e { return @note(command, "error {e.name}") }
-  number = @controller.admit(entry, ticket)
+  var reports = List<Report>()
+  number = @controller.admit(entry, ticket, edit reports)
+  @note_reports(reports)
   @plant.feed(number, entry, ticket.length)
   @scan()
   @note(command, "ok c{number}")

@@ -60,7 +60,9 @@ pub fn Conveyor.take_events(edit self) -> List<Event> { replace(edit @events, []
 pub fn Conveyor.add(edit self, entry: ZoneId, ticket: Ticket) -> Int {
   @controller.check_admission(entry, ticket)
   @plant.check_room_to_feed(entry)
-  number = @controller.admit(entry, ticket)
+  var reports = List<Report>()
+  number = @controller.admit(entry, ticket, edit reports)
+  @record([], reports)
   @plant.feed(number, entry, ticket.length)
   @scan()
   number

@@ -6,6 +6,7 @@ import ./report
 const straight = "a 60 b\nb 60 c\nc 60 d\nd 60"
 const merge = "a 60 m\nb 60 m\nm 60"
 const fork = "in 60 fork\nfork 60 left right\nleft 60\nright 60"
+const two_diverts = "d1 60 d2 one\nd2 60 end two\none 60\ntwo 60\nend 60"
 
 fn conveyor_of(layout_text: Str) -> Conveyor { Conveyor(Frozen.of(layout.parse(layout_text))) }
 
@@ -25,6 +26,10 @@ fn Conveyor.all_events(edit self, ticks: Size) -> List<Text> {
 fn Conveyor.run(edit self, ticks: Size) -> List<Text> {
   @all_events(ticks)
     .filter(text => not [" reached ", " ready ", " left "].any(w => text.contains(w)))
+}
+
+fn Conveyor.overflow(edit self, divert: Str, exit: Str, ticks: Size) {
+  @set_overflow(@id(divert), Overflow { exit: @id(exit), wait: ticks })
 }
 
 // Returns the names of the zones that a carton holds.
@@ -443,6 +448,24 @@ test "a carton that is lost before it has come in has to be lifted off" {
 
   line.vanish(:admitted(1))
   line.put("a", 30)
+}
+
+test "an exit is asked for as a carton without one is admitted or released into an overflow's divert" {
+  var line = conveyor_of("{fork}\n{two_diverts}")
+  line.overflow("fork", "left", 3000)
+  line.overflow("d1", "end", 3000)
+  line.put("in", 30)
+  line.put("d1", 30)
+  expect line.run(500) == ["0 needs_exit c2 d1", "1200 needs_exit c1 fork"]
+}
+
+test "no exit is asked for if the carton has one, or the overflow comes after it" {
+  var line = conveyor_of("{fork}\n{two_diverts}")
+  line.overflow("fork", "left", 3000)
+  line.put("in", 30, "right")
+  line.put("d1", 30)
+  line.overflow("d1", "end", 3000)
+  expect line.run(500) == ["4220 delivered c1 right"]
 }
 
 // Returns a conveyor whose every tick panics partway through, as its plant has a beam too many.

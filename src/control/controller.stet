@@ -23,6 +23,7 @@ pub type Report =
   | jam(Load, ZoneId)
   | jam_cleared(ZoneId)
   | ready(entry: ZoneId)
+  | needs_exit(carton: Int, divert: ZoneId)
 
 // A caller is told the case's name.
 pub type Refusal =
@@ -182,9 +183,14 @@ pub fn Controller.check_admission(self, entry: ZoneId, ticket: Ticket) {
 }
 
 // Gives an entry to a new carton, and returns the carton's number.
-pub fn Controller.admit(edit self, entry: ZoneId, ticket: Ticket) -> Int {
+pub fn Controller.admit(
+  edit self,
+  entry: ZoneId,
+  ticket: Ticket,
+  edit reports: List<Report>,
+) -> Int {
   proved require tracks_every_carton(self)
-  claim accounts_for(old @ledger, @ledger, [], [])
+  claim accounts_for(old @ledger, @ledger, old reports, reports)
 
   // A carton is admitted just when its entry is believed clear, and leads to any exit that it has.
   claim succeeds
@@ -205,7 +211,17 @@ pub fn Controller.admit(edit self, entry: ZoneId, ticket: Ticket) -> Int {
     timing: @approach_timing(entry),
   })
 
+  @ask_for_exit(entry, edit reports)
   number
+}
+
+// Call it as a zone is given to a load. An overflow won't wait for ever for a carton's exit.
+fn Controller.ask_for_exit(self, id: ZoneId, edit reports: List<Report>) {
+  if @diverts[id].overflow is not none
+      and @zones[id].approach?.load is some(:carton(number))
+      and @ledger.ticket(number).exit is none {
+    reports.push(:needs_exit(number, id))
+  }
 }
 
 // Sets or changes a carton's exit, which has to be ahead of every zone that it holds.
@@ -335,7 +351,7 @@ pub fn Controller.scan(edit self, beams: [Bool]) -> List<Report> {
   prove every id in 0..@zones.size { reports_jam(old @zones, @zones, reports, id) }
   spec checked = self
   stopped = @stopped_loads()
-  @release_waiting_loads(stopped)
+  @release_waiting_loads(stopped, edit reports)
   prove every id in 0..@zones.size { times_approach(old self, self, id) } by {
     is_not_released_twice(old self, checked, self, id)
   }
@@ -648,7 +664,7 @@ fn has_stopped_approach(zone: Belief, stopped: Set<Load>) -> Bool {
 data Wish { from: ZoneId, next: ZoneId, since: Int }
 
 // Where two loads want the same zone, the one that reached its beam first goes first.
-fn Controller.release_waiting_loads(edit self, stopped: Set<Load>) {
+fn Controller.release_waiting_loads(edit self, stopped: Set<Load>, edit reports: List<Report>) {
   proved require are_the_stopped_loads(stopped, @zones)
   claim are_the_stopped_loads(stopped, @zones)
   claim has_only_released(old self, self)
@@ -685,7 +701,9 @@ fn Controller.release_waiting_loads(edit self, stopped: Set<Load>) {
       waits_for_a_reason(self, id) or any at in done..wishes.size { wishes[at].from == id }
     }
 
-    if @zones[wish.next].is_clear() { @release(wish) }
+    if not @zones[wish.next].is_clear() { continue }
+    @release(wish)
+    @ask_for_exit(wish.next, edit reports)
   }
 }
 

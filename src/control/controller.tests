@@ -4,7 +4,8 @@ import ../line/layout
 // Returns a controller whose carton of 100 cm has just blocked the second of three beams.
 fn with_long_carton() -> Controller {
   var controller = Controller(Frozen.of(layout.parse("a 20 b\nb 20 c\nc 200")))
-  _ = controller.admit(0, Ticket { length: 100, exit: none })
+  var reports = List<Report>()
+  _ = controller.admit(0, Ticket { length: 100, exit: none }, edit reports)
   _ = controller.scan([false, false, false])
   for tick in 1..=40 {
     controller.count_tick()

@@ -55,6 +55,7 @@ pub fn report_text(line: Layout, report: Report) -> Text {
     :jam(load, id) => "jam {load_name(load)} {line.name(id)}"
     :jam_cleared(id) => "jam_cleared {line.name(id)}"
     :ready(entry) => "ready {line.name(entry)}"
+    :needs_exit(number, id) => "needs_exit c{number} {line.name(id)}"
   }
 }
 
