@@ -96,6 +96,8 @@ An event is `event NUMBER MS WHAT`. A watcher gets the events of its own command
 | `stray s1 ZONE` | A beam was blocked between ticks, or with nothing due. The stray goes straight on |
 | `ejected s1 EXIT` | A stray has left the line |
 | `needs_exit c1 DIVERT` | It has no exit, and was admitted or released into a divert that has an overflow |
+| `lane_full DIVERT BRANCH` | A carton has waited for this branch as long as the overflow allows |
+| `lane_free DIVERT BRANCH` | The full branch is believed clear again |
 | `truth left c1 EXIT`, `truth contact c2 c1` | What really happened, which the controller isn't told |
 
 A stray hides its beam from any *load*, a carton or another stray, that is on its way there:

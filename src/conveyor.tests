@@ -468,6 +468,90 @@ test "no exit is asked for if the carton has one, or the overflow comes after it
   expect line.run(500) == ["4220 delivered c1 right"]
 }
 
+// Returns a conveyor at 4000 ms, with c1 held in p. Both p and q lead from `fork` to `dock`, and p
+// also leads to `far`. The entry `side` is another divert that feeds p.
+fn with_p_blocked() -> Conveyor {
+  var line = conveyor_of("""
+    fork 60 p q spill
+    side 60 p spill
+    p 60 dock far
+    q 60 dock
+    dock 60
+    far 60
+    spill 60
+    """)
+  line.set_held(line.id("p"), true)
+  line.put("fork", 30, "dock")
+  _ = line.run(200)
+  line
+}
+
+test "a carton takes the next branch once its own is full, even after the overflow is removed" {
+  var line = with_p_blocked()
+  line.overflow("fork", "spill", 50)
+  line.put("fork", 30, "dock")
+  expect line.run(300) == ["6200 lane_full fork p", "9220 delivered c2 dock"]
+
+  line.set_overflow(line.id("fork"), none)
+  line.put("fork", 30, "dock")
+  expect line.run(300) == ["14220 delivered c3 dock"]
+  line.put("fork", 30, "far")
+  expect line.run(300) == [] and line.held_by(4) == "fork"
+  line.vanish(:admitted(1))
+  line.set_held(line.id("p"), false)
+  expect line.run(300) == ["22000 missing c1 p", "22000 lane_free fork p", "25020 delivered c4 far"]
+}
+
+test "a branch is full only for the divert that waited for it" {
+  var line = with_p_blocked()
+  line.overflow("side", "far", 50)
+  line.put("side", 30, "dock")
+  line.put("fork", 30, "dock")
+  expect line.run(500) == ["6200 lane_full side p"] and line.held_by(3) == "fork"
+
+  // The carton's wait began before there was an overflow.
+  line.overflow("fork", "spill", 441)
+  expect line.run(0) == []
+  line.overflow("fork", "spill", 440)
+  expect line.run(0) == ["14000 lane_full fork p"] and line.held_by(3) == "fork q"
+}
+
+test "a branch that a rival takes as it clears is still freed, and the wait starts again" {
+  (ticks, is_full): (Size, Bool) = each((20, true), (50, false))
+  var line = with_p_blocked()
+  line.overflow("side", "far", ticks)
+  line.put("side", 30, "dock")
+  line.put("fork", 30, "dock")
+  expect line.run(100).has("5600 lane_full side p") == is_full
+
+  line.vanish(:admitted(1))
+  expect line.run(0).has("6000 lane_free side p") == is_full and line.held_by(3) == "fork p"
+  expect line.run(500) == ["{6000 + ticks * 20} lane_full side p"]
+}
+
+test "a new exit starts a carton's wait again only if it changes the branch" {
+  (exit, ms): (Str?, Int) = each(("far", 6200), (none, 7000))
+  var line = with_p_blocked()
+  line.overflow("fork", "spill", 50)
+  line.put("fork", 30, exit)
+  _ = line.run(100)
+  line.assign(2, line.id("dock"))
+  expect line.run(100) == ["{ms} lane_full fork p"]
+}
+
+test "a stray never makes a branch full, and goes straight on even if that is" {
+  var line = with_p_blocked()
+  line.overflow("fork", "spill", 1)
+  stray = line.drop(line.id("fork"), 30)
+  expect line.run(100) == ["4000 stray s1 fork"]
+  line.vanish(stray)
+
+  line.put("fork", 30, "dock")
+  expect line.run(300).has("7220 lane_full fork p")
+  _ = line.drop(line.id("fork"), 30)
+  expect line.run(500) == ["12000 stray s2 fork"] and line.is_still()
+}
+
 // Returns a conveyor whose every tick panics partway through, as its plant has a beam too many.
 pub fn miswired() -> Conveyor {
   Conveyor { ..conveyor_of("a 60"), plant: conveyor_of("a 60\nb 60").plant }

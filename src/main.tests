@@ -333,6 +333,23 @@ test "an overflow is refused for the first thing that is wrong with it" with sce
   })
 }
 
+// Like `events_of`, but keeps only the deliveries and the events that overflows cause.
+fn routing_events_of(commands: [Str]) -> List<Text> {
+  kinds: [Str] = [" delivered ", " needs_exit ", " lane_full ", " lane_free ", " rerouted "]
+  events_of(commands).filter(event => kinds.any(kind => event.contains(kind)))
+}
+
+test "a carton that shares its full branch with the overflow keeps its exit" with scenarios {
+  with_server("d1 60 d2 one\nd2 60 end two\none 60\ntwo 60\nend 60", () => {
+    expect routing_events_of(["overflow d1 end 1000", "hold d2", "add d1 40 two", "step 3000"])
+      == []
+    expect routing_events_of(["add d1 40 two", "step 5000"]) == ["5200 lane_full d1 d2"]
+    expect routing_events_of(["resume d2", "step 8000"])
+      == ["8820 lane_free d1 d2", "10020 delivered c1 two", "12040 delivered c2 two"]
+    expect send("a", "overflow d2 one 20\n") == "error unreachable\n"
+  })
+}
+
 test "whatever is really on the line, callers are told just what a controller alone would say" (
   seed: u64,
 ) with scenarios {

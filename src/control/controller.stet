@@ -9,7 +9,7 @@ part rules/holding, rules/counting, rules/routing, rules/driving, rules/deadline
 import ../line/layout { Layout, ZoneId }
 import ../line/wiring { Drive, max_carton_length, min_carton_length }
 import ./belief { Approach, Belief, Load, Passage }
-import ./divert { Divert, Overflow }
+import ./divert { Divert, Overflow, Wait }
 import ./ledger { Ledger, Ticket }
 import ./timing { Timing }
 
@@ -24,6 +24,8 @@ pub type Report =
   | jam_cleared(ZoneId)
   | ready(entry: ZoneId)
   | needs_exit(carton: Int, divert: ZoneId)
+  | lane_full(divert: ZoneId, branch: ZoneId)
+  | lane_free(divert: ZoneId, branch: ZoneId)
 
 // A caller is told the case's name.
 pub type Refusal =
@@ -351,6 +353,7 @@ pub fn Controller.scan(edit self, beams: [Bool]) -> List<Report> {
   prove every id in 0..@zones.size { reports_jam(old @zones, @zones, reports, id) }
   spec checked = self
   stopped = @stopped_loads()
+  @watch_diverts(stopped, edit reports)
   @release_waiting_loads(stopped, edit reports)
   prove every id in 0..@zones.size { times_approach(old self, self, id) } by {
     is_not_released_twice(old self, checked, self, id)
@@ -660,6 +663,53 @@ fn has_stopped_approach(zone: Belief, stopped: Set<Load>) -> Bool {
   zone.approach is some(approach) and stopped.has(approach.load)
 }
 
+// This comes before the releases, so that it sees a branch that is clear only until one of them.
+fn Controller.watch_diverts(edit self, stopped: Set<Load>, edit reports: List<Report>) {
+  for id in 0..@zones.size {
+    if not @line.is_divert(id) { continue }
+    @free_branches(id, edit reports)
+    @time_wait(id, stopped, edit reports)
+  }
+}
+
+fn Controller.free_branches(edit self, id: ZoneId, edit reports: List<Report>) {
+  for branch in @diverts[id].full.filter(fed => @zones[fed].is_clear()) {
+    _ = @diverts[id].full.swap_remove(branch)
+    reports.push(:lane_free(id, branch))
+  }
+}
+
+// A branch that a carton has waited too long for is full. Its wait then starts again, for the next.
+fn Controller.time_wait(edit self, id: ZoneId, stopped: Set<Load>, edit reports: List<Report>) {
+  @diverts[id].wait = @wait_at(id, stopped)
+  if @diverts[id].has_waited(@now) and @diverts[id].wait?.branch is some(branch) {
+    @diverts[id].full.add(branch)
+    reports.push(:lane_full(id, branch))
+    @diverts[id].wait = @wait_at(id, stopped)
+  }
+}
+
+// Returns none unless a carton is waiting on a divert's beam, and not for a hold or a jam.
+fn Controller.wait_at(self, id: ZoneId, stopped: Set<Load>) -> Wait? {
+  passage = try @zones[id].passage
+  :carton(number) = passage.load else return none
+  if not @may_release(id, passage, stopped) { return none }
+
+  branch = @branch_toward(id, @ledger.ticket(number).exit)
+  is_clear = branch is some(next) and @zones[next].is_clear()
+  if @diverts[id].wait is some(wait) and wait.branch == branch and not is_clear { return wait }
+  Wait { branch, since: @now }
+}
+
+fn Controller.branch_toward(self, id: ZoneId, exit: ZoneId?) -> ZoneId? {
+  @line.next_toward(id, try exit, @diverts[id].full)
+}
+
+// Returns whether the load on a beam is waiting, and only for a way to go.
+fn Controller.may_release(self, id: ZoneId, passage: Passage, stopped: Set<Load>) -> Bool {
+  passage.release is :waiting and not @zones[id].is_held and not stopped.has(passage.load)
+}
+
 // A load at `from` that wants to go on into `next`, and has waited since a tick.
 data Wish { from: ZoneId, next: ZoneId, since: Int }
 
@@ -682,10 +732,7 @@ fn Controller.release_waiting_loads(edit self, stopped: Set<Load>, edit reports:
     invariant every number: Int { trail_of(@zones, number) == trail_of(old @zones, number) }
 
     passage = @zones[id].passage else continue
-    if passage.release is not :waiting or @zones[id].is_held or stopped.has(passage.load) {
-      continue
-    }
-
+    if not @may_release(id, passage, stopped) { continue }
     if @line.is_exit(id) {
       @zones[id].release_out()
     } else if @way_on(passage.load, id) is some(next) and @zones[next].is_clear() {
@@ -739,7 +786,7 @@ fn Controller.release(edit self, wish: Wish) {
   }
 }
 
-// Returns the zone that a load should take next, or none if it's at a divert and has no exit yet.
+// Returns the zone that a load should take next, or none if it's at a divert and has no branch.
 // A stray goes straight on.
 fn Controller.way_on(self, load: Load, id: ZoneId) -> ZoneId? {
   claim result == route_of(@line, @ledger, load, id)
@@ -747,8 +794,7 @@ fn Controller.way_on(self, load: Load, id: ZoneId) -> ZoneId? {
   next = @line.zones[id].next
   if next.size == 1 { return next[0] }
   :carton(number) = load else return next[0]
-  exit = try @ledger.ticket(number).exit
-  @line.next_toward(id, exit) else panic("a carton's exit is ahead of it")
+  @branch_toward(id, @ledger.ticket(number).exit)
 }
 
 // A zone that is passing a load on runs in step with the next, so all the zones under a long carton

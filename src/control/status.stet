@@ -20,6 +20,8 @@ pub fn zone_rows(line: Layout, controller: Controller) -> Text {
       rows.add(" overflow={line.name(overflow.exit)} wait={overflow.wait * tick_ms}")
     }
 
+    full = line.zones[id].next.filter(fed => controller.diverts[id].full.has(fed))
+    if not full.is_empty() { rows.add(" full={line.names(full)}") }
     rows.add("\n")
   }
 
@@ -56,6 +58,8 @@ pub fn report_text(line: Layout, report: Report) -> Text {
     :jam_cleared(id) => "jam_cleared {line.name(id)}"
     :ready(entry) => "ready {line.name(entry)}"
     :needs_exit(number, id) => "needs_exit c{number} {line.name(id)}"
+    :lane_full(id, branch) => "lane_full {line.name(id)} {line.name(branch)}"
+    :lane_free(id, branch) => "lane_free {line.name(id)} {line.name(branch)}"
   }
 }
 

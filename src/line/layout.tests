@@ -27,7 +27,7 @@ test "a layout may have 1000 zones and no more" {
 
 test "a route takes the first branch that leads to the exit" {
   line = parse("fork 60 out bypass main\nbypass 60 join\nmain 60 join\njoin 60\nout 60")
-  expect line.next_toward(0, 3) == 1 and line.next_toward(0, 4) == 4
-  expect line.next_toward(2, 4) is none
+  expect line.next_toward(0, 3, Set()) == 1 and line.next_toward(0, 4, Set()) == 4
+  expect line.next_toward(2, 4, Set()) is none
   expect line.leads_to(3, 3) and not line.leads_to(0, 1)
 }
