@@ -58,7 +58,7 @@ Each command is a line. Its reply is a line that begins with `ok` or `error CODE
 | Command | What it does |
 |-|-|
 | `add ENTRY CM [EXIT]` | Admits a carton of 10 to 300 cm, and replies with its name, as in `ok c1` |
-| `assign CARTON EXIT` | Sets or changes its exit. Until it has one, it waits at the first divert |
+| `assign CARTON EXIT` | Sets or changes its exit. Until it has one, it waits at the first divert, or overflows |
 | `hold ZONE`, `resume ZONE` | Stops a zone from releasing cartons, so that they queue, or lets it again |
 | `overflow DIVERT EXIT MS` | Sets a divert's overflow exit, and a wait of 20 to 60000 ms, in multiples of 20 |
 | `overflow DIVERT off` | Removes any that it has |
@@ -70,7 +70,7 @@ Each command is a line. Its reply is a line that begins with `ok` or `error CODE
 | `run`, `pause` | Starts or stops real time, and replies with the line's time |
 | `watch [NUMBER]` | Sends events from now on, or from that one. The last 200,000 are kept |
 | `layout` | Lists the zones and what they feed |
-| `zones` | Lists each zone's beam, motor and jam, and what holds it |
+| `zones` | Lists each zone's beam, motor and jam, what holds it, and any `overflow=EXIT wait=MS` and `full=A,B` |
 | `cartons` | Lists the traveling cartons, and the zones that each holds |
 | `counts` | Counts the cartons admitted, traveling, delivered and lost, and the strays found |
 | `truth` | Lists what is really on the line, and how far each front is into its last zone |
@@ -98,6 +98,7 @@ An event is `event NUMBER MS WHAT`. A watcher gets the events of its own command
 | `needs_exit c1 DIVERT` | It has no exit, and was admitted or released into a divert that has an overflow |
 | `lane_full DIVERT BRANCH` | A carton has waited for this branch as long as the overflow allows |
 | `lane_free DIVERT BRANCH` | The full branch is believed clear again |
+| `rerouted c1 DIVERT EXIT was=OLD` | It was released toward the overflow, which is now its exit. There's no `was=` if it had none |
 | `truth left c1 EXIT`, `truth contact c2 c1` | What really happened, which the controller isn't told |
 
 A stray hides its beam from any *load*, a carton or another stray, that is on its way there:
@@ -115,6 +116,23 @@ Beams can be fooled, as on a real line. A carton that slips between beams until 
 there unseen, so the next may run into it, or it turns up as a stray. If the rollers bring it to a
 beam when another carton is due there, it's taken for that one. Two loads that touch, or are 1 cm
 apart, look like one. `truth` shows the difference.
+
+## Overflows
+
+A carton that can't leave a divert stops everything behind it, unless the divert has an overflow.
+
+- A carton's *branch* is the first listed that leads to its exit and isn't full.
+- Its wait starts when it reaches the divert's beam, even if the overflow is set later. It starts
+  again whenever its branch changes or is believed clear, and stays at zero while the divert is held
+  or a jam stops the carton.
+- Where there's an overflow, a branch is *full* once a carton has waited MS for it, unless it clears
+  in that very tick. It stays full, for that divert alone and even after `off`, until it's next
+  believed clear.
+- There, a carton is due to overflow if every branch to its exit is full, or if it has no exit and
+  has waited MS. It then wants the first branch to the overflow exit that isn't full.
+- It's rerouted only as it's released, and until then goes its own way if that opens. Afterwards it
+  may be assigned or rerouted again, and counts as delivered when it arrives.
+- A stray still goes straight on, and never makes a branch full.
 
 ## What's proved and what's tested
 

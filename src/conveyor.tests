@@ -552,6 +552,39 @@ test "a stray never makes a branch full, and goes straight on even if that is" {
   expect line.run(500) == ["12000 stray s2 fork"] and line.is_still()
 }
 
+test "a rerouted carton isn't asked for an exit, and may be assigned or rerouted again" {
+  length: CartonLength = each(30, 100)
+  var line = conveyor_of(two_diverts)
+  line.set_held(line.id("end"), true)
+  line.put("d1", 30, "end")
+  _ = line.run(200)
+  line.overflow("d1", "two", 10)
+  line.overflow("d2", "two", 10)
+  line.put("d1", length)
+  expect line.run(100) == ["4000 needs_exit c2 d1", "5400 rerouted c2 d1 two"]
+  line.assign(2, line.id("end"))
+  expect line.run(500) == [
+    "6800 lane_full d2 end",
+    "6800 rerouted c2 d2 two was=end",
+    "{8020 + length * 20} delivered c2 two",
+  ]
+}
+
+test "a carton's wait stays at zero while a jam stops it" {
+  var line = conveyor_of(fork)
+  line.overflow("fork", "left", 50)
+  line.put("in", 60)
+  line.advance(100)
+  line.slip(:admitted(1), 21)
+
+  // This gives its front more time, so it reaches the divert just as its tail is overdue.
+  line.vanish(line.drop(line.id("fork"), 10))
+  _ = line.run(0)
+  expect line.all_events(400) == ["2820 reached c1 fork", "2820 jam c1 in"]
+  line.retry(line.id("in"))
+  expect line.run(50) == ["11000 rerouted c1 fork left"]
+}
+
 // Returns a conveyor whose every tick panics partway through, as its plant has a beam too many.
 pub fn miswired() -> Conveyor {
   Conveyor { ..conveyor_of("a 60"), plant: conveyor_of("a 60\nb 60").plant }

@@ -26,6 +26,7 @@ pub type Report =
   | needs_exit(carton: Int, divert: ZoneId)
   | lane_full(divert: ZoneId, branch: ZoneId)
   | lane_free(divert: ZoneId, branch: ZoneId)
+  | rerouted(carton: Int, divert: ZoneId, exit: ZoneId, was: ZoneId?)
 
 // A caller is told the case's name.
 pub type Refusal =
@@ -749,9 +750,18 @@ fn Controller.release_waiting_loads(edit self, stopped: Set<Load>, edit reports:
     }
 
     if not @zones[wish.next].is_clear() { continue }
+    @reroute_if_due(wish.from, edit reports)
     @release(wish)
     @ask_for_exit(wish.next, edit reports)
   }
+}
+
+// Call it only as the load on this beam is released. Until then, it may still go its own way.
+fn Controller.reroute_if_due(edit self, id: ZoneId, edit reports: List<Report>) {
+  some(:carton(number)) = @zones[id].passage?.load else return
+  exit = @overflow_due(number, id) else return
+  reports.push(:rerouted(number, id, exit, @ledger.ticket(number).exit))
+  @ledger.assign(number, exit)
 }
 
 fn Controller.release(edit self, wish: Wish) {
@@ -786,7 +796,7 @@ fn Controller.release(edit self, wish: Wish) {
   }
 }
 
-// Returns the zone that a load should take next, or none if it's at a divert and has no branch.
+// Returns the zone that a load should take next, or none if it's at a divert and has no way to go.
 // A stray goes straight on.
 fn Controller.way_on(self, load: Load, id: ZoneId) -> ZoneId? {
   claim result == route_of(@line, @ledger, load, id)
@@ -794,7 +804,18 @@ fn Controller.way_on(self, load: Load, id: ZoneId) -> ZoneId? {
   next = @line.zones[id].next
   if next.size == 1 { return next[0] }
   :carton(number) = load else return next[0]
-  @branch_toward(id, @ledger.ticket(number).exit)
+  @branch_toward(id, @overflow_due(number, id) else @ledger.ticket(number).exit)
+}
+
+// Returns a divert's overflow exit, if the carton on its beam is due to go there.
+fn Controller.overflow_due(self, number: Int, id: ZoneId) -> ZoneId? {
+  overflow = try @diverts[id].overflow
+  is_due = match @ledger.ticket(number).exit {
+    some(exit) => @branch_toward(id, exit) is none
+    none => @diverts[id].has_waited(@now)
+  }
+
+  if is_due { overflow.exit } else { none }
 }
 
 // A zone that is passing a load on runs in step with the next, so all the zones under a long carton

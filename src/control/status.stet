@@ -60,6 +60,10 @@ pub fn report_text(line: Layout, report: Report) -> Text {
     :needs_exit(number, id) => "needs_exit c{number} {line.name(id)}"
     :lane_full(id, branch) => "lane_full {line.name(id)} {line.name(branch)}"
     :lane_free(id, branch) => "lane_free {line.name(id)} {line.name(branch)}"
+    :rerouted(number, id, exit, was) => {
+      text = "rerouted c{number} {line.name(id)} {line.name(exit)}"
+      if was is some(earlier) { "{text} was={line.name(earlier)}" } else { text }
+    }
   }
 }
 
