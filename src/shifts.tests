@@ -2,9 +2,11 @@
 // controller believes and reports with what the plant really did.
 import random { Rng }
 import ./control/belief { Approach, Belief, Load }
+import ./control/divert { Overflow }
 import ./control/ledger { Ticket }
 import ./conveyor { Conveyor, News }
 import ./line/layout { Layout, ZoneId }
+import ./overflows { Routing, Scan, is_about_overflow }
 import ./plant { Carton, Label }
 
 // Few lengths, and close to each other, so that fronts and tails often meet beams in the same tick.
@@ -47,7 +49,7 @@ type Shift {
   conveyor: Conveyor,
   zones_before: List<Belief>,         // as they were at the last check
   cartons_before: List<Carton> = [],  // likewise
-  exits: Map<Int, ZoneId> = Map(),    // what callers were told that each carton's exit is
+  routing: Routing,
   slipped: Set<Label> = Set(),
   open: Set<Int> = Set(),  // the cartons that were admitted, and haven't been reported on yet
   jams: Set<ZoneId> = Set(),  // those that were reported, and not reported cleared
@@ -61,7 +63,8 @@ fn Shift.new(seed: u64, faults: Faults) -> Shift {
   var rng = random.new(seed)
   conveyor = Conveyor(Frozen.of(layout.parse(random_layout(edit rng))))
   turned = List.filled(conveyor.line.zones.size, 0)
-  Shift { rng, faults, zones_before: conveyor.controller.zones, turned, conveyor }
+  routing = Routing { line: conveyor.line }
+  Shift { rng, faults, zones_before: conveyor.controller.zones, turned, routing, conveyor }
 }
 
 fn Shift.add(edit self) {
@@ -70,13 +73,25 @@ fn Shift.add(edit self) {
   ticket = Ticket { length: pick(edit @rng, carton_lengths), exit }
   number = @conveyor.add(entry, ticket) catch _ { return }
   expect @open.add(number)
-  if exit is some(id) { @exits[number] = id }
+  if exit is some(id) { @routing.exits[number] = id }
 }
 
 fn Shift.assign(edit self, number: Int, from: ZoneId) {
   exit = pick(edit @rng, exits_from(@conveyor.line, from))
   @conveyor.assign(number, exit) catch _ { return }
-  @exits[number] = exit
+  @routing.exits[number] = exit
+}
+
+fn Shift.set_overflow(edit self, id: ZoneId) {
+  if not @conveyor.line.is_divert(id) { return }
+  if @rng.below(4) == 0 {
+    _ = @routing.overflows.swap_remove(id)
+  } else {
+    exit = pick(edit @rng, exits_from(@conveyor.line, id))
+    @routing.overflows[id] = Overflow { exit, wait: pick(edit @rng, [1, 2, 10, 11, 21, 60, 200]) }
+  }
+
+  @conveyor.set_overflow(id, @routing.overflows.get(id))
 }
 
 fn Shift.retry(edit self, jam: ZoneId) {
@@ -105,12 +120,13 @@ fn Shift.cause_fault(edit self, zone: ZoneId) {
 
 fn Shift.act(edit self) {
   zone = @rng.below(@conveyor.line.zones.size)
-  match @rng.below(12) {
+  match @rng.below(13) {
     0..=2 => @add()
     3 | 4 => if @rng.choice(@open.keys()) is some(number) { @assign(number, zone) }
     5 => @conveyor.set_held(zone, true)
     6..=8 => @conveyor.set_held(zone, false)
     9 | 10 => if @jams.has(zone) { @retry(zone) }
+    11 => @set_overflow(zone)
     else => @cause_fault(zone)
   }
 
@@ -123,6 +139,7 @@ fn Shift.run(edit self, ticks: Int) {
       if drive.is_running { @turned[id] += 1 }
     }
 
+    @routing.count_tick()
     @conveyor.advance(1)
     @check()
   }
@@ -135,6 +152,7 @@ fn Shift.check(edit self) {
 
   ledger = @conveyor.controller.ledger
   expect Set.of(ledger.traveling.keys()) == @open
+  expect ledger.traveling.all((number, ticket) => ticket.exit == @routing.exits.get(number))
   expect (ledger.delivered, ledger.lost) == (@delivered, @lost)
   expect @open.all(number => @conveyor.controller.zones.any(zone => zone.holds(:carton(number))))
 }
@@ -143,6 +161,8 @@ fn Shift.check_events(edit self) {
   news = @conveyor.take_events().map(event => event.news)
   @check_movements(news)
   @check_deadlines(news)
+  reports = news.filter_map(item => if item is :report(report) { report } else { none })
+  @routing.check(Scan { before: @zones_before, after: @conveyor.controller.zones, reports })
   for item in news {
     if item is :report(:reached(_, id) | :stray(_, id)) {
       @blocked_at[id] = @conveyor.controller.now
@@ -151,11 +171,12 @@ fn Shift.check_events(edit self) {
     match item {
       :report(:delivered(:carton(number), exit)) => {
         expect @open.swap_remove(number)
-        expect (@exits.get(number) else exit) == exit
+        expect (@routing.exits.get(number) else exit) == exit
         if @faults is not :any { expect news.has(:truth(:left(:admitted(number), exit))) }
         @delivered += 1
       }
       :report(:reached(_, _) | :ready(_)) | :truth(:left(_, _)) => {}
+      :report(report) if is_about_overflow(report) => {}
       _ if @faults is :harmless => panic("a fault was reported: {item}")
       :report(:missing(:carton(number), _)) => {
         expect @open.swap_remove(number)
@@ -273,7 +294,7 @@ fn Shift.finish(edit self) {
 
   for number in @open.keys() {
     front = @conveyor.controller.zones_held_by(:carton(number)).last() else panic("it has no zone")
-    if not @exits.has(number) { @assign(number, front) }
+    if not @routing.exits.has(number) { @assign(number, front) }
     @check()
   }
 

@@ -1,0 +1,106 @@
+// A plain model of README.md's rules for overflows. The random shifts show it the zones before and
+// after each scan, and it checks what each divert has released and reported.
+import ./control/belief { Belief }
+import ./control/controller { Report }
+import ./control/divert { Overflow }
+import ./line/layout { Layout, ZoneId }
+
+pub data Scan { before: [Belief], after: [Belief], reports: [Report] }
+
+fn Scan.is_newly_taken(self, id: ZoneId) -> Bool {
+  @after[id].approach is some(approach) and @before[id].approach?.load != approach.load
+}
+
+// A zone that a load has just been given was clear, however briefly.
+fn Scan.found_clear(self, id: ZoneId) -> Bool { @after[id].is_clear() or @is_newly_taken(id) }
+
+fn Scan.is_jammed(self, number: Int) -> Bool {
+  @after.any(zone => zone.passage?.load == :carton(number) and zone.jam() == :stopped)
+}
+
+pub data Routing {
+  line: Frozen<Layout>,
+  exits: Map<Int, ZoneId> = Map(),  // what callers were told that each carton's exit is
+  overflows: Map<ZoneId, Overflow> = Map(),
+  full: Set<(ZoneId, ZoneId)> = Set(),
+  waits: Map<(ZoneId, Int), Wait> = Map(),  // by the divert and the carton
+}
+
+pub data Wait { branch: ZoneId? = none, ticks: Int = 0 }
+
+pub fn Routing.count_tick(edit self) {
+  for _, edit wait in @waits { wait.ticks += 1 }
+}
+
+pub fn Routing.check(edit self, scan: Scan) {
+  var due = List<Report>()
+  line = copy @line
+  for id, zone in line.zones {
+    if zone.next.size < 2 { continue }
+    for fed in zone.next {
+      if scan.found_clear(fed) and @full.swap_remove((id, fed)) { due.push(:lane_free(id, fed)) }
+    }
+
+    if scan.after[id].approach?.load is some(:carton(number))
+        and scan.is_newly_taken(id)
+        and @overflows.has(id)
+        and not @exits.has(number) {
+      due.push(:needs_exit(number, id))
+    }
+
+    passage = scan.after[id].passage else continue
+    was_waiting = (scan.before[id].passage?.release else :waiting) is :waiting
+    match passage.load {
+      :carton(number) => if was_waiting { @check_carton(scan, id, number, edit due) }
+      :stray(_) => expect passage.release is :waiting or passage.release == :into(zone.next[0])
+    }
+  }
+
+  reported = scan.reports.filter(is_about_overflow)
+  expect reported.size == due.size and due.all(report => reported.has(report))
+}
+
+pub fn is_about_overflow(report: Report) -> Bool {
+  report is :needs_exit(_, _) | :lane_full(_, _) | :lane_free(_, _) | :rerouted(_, _, _, _)
+}
+
+fn Routing.branch(self, id: ZoneId, exit: ZoneId?) -> ZoneId? {
+  goal = try exit
+  @line.zones[id].next.filter(fed => @line.leads_to(fed, goal) and not @full.has((id, fed))).first()
+}
+
+fn Routing.check_carton(edit self, scan: Scan, id: ZoneId, number: Int, edit due: List<Report>) {
+  exit = @exits.get(number)
+  is_kept = scan.after[id].is_held or scan.is_jammed(number)
+  var branch = @branch(id, exit)
+  earlier = @waits.get((id, number)) else Wait {}
+  is_clear = branch is some(fed) and scan.found_clear(fed)
+  var ticks = if is_kept or is_clear or branch != earlier.branch { 0 } else { earlier.ticks }
+
+  var new_exit: ZoneId? = none
+  if @overflows.get(id) is some(overflow) {
+    if branch is some(fed) and ticks >= overflow.wait {
+      @full.add((id, fed))
+      due.push(:lane_full(id, fed))
+      (branch, ticks) = (@branch(id, exit), 0)
+    }
+
+    if branch is none and (exit is not none or ticks >= overflow.wait) { new_exit = overflow.exit }
+  }
+
+  @waits[(id, number)] = Wait { branch, ticks }
+  wanted = if is_kept { none } else { @branch(id, new_exit else exit) }
+  some(:into(next)) = scan.after[id].passage?.release else {
+    expect wanted is not some(fed) or not scan.after[fed].is_clear()
+    return
+  }
+
+  expect wanted == next
+  overflow_exit = new_exit else return
+  if exit is some(own) {
+    expect not @line.zones[id].next.any(fed => @line.leads_to(fed, own) and scan.found_clear(fed))
+  }
+
+  due.push(:rerouted(number, id, overflow_exit, exit))
+  @exits[number] = overflow_exit
+}
