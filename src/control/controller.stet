@@ -9,7 +9,7 @@ part rules/holding, rules/counting, rules/routing, rules/driving, rules/deadline
 import ../line/layout { Layout, ZoneId }
 import ../line/wiring { Drive, max_carton_length, min_carton_length }
 import ./belief { Approach, Belief, Load, Passage }
-import ./divert { Divert, Overflow, Wait }
+import ./divert { Divert, Overflow }
 import ./ledger { Ledger, Ticket }
 import ./timing { Timing }
 
@@ -159,7 +159,7 @@ pub fn Controller.new(line: Frozen<Layout>) -> Controller {
     line,
     zones: List.filled(size, Belief()),
     drives: List.filled(size, Drive {}),
-    diverts: List.filled(size, Divert {}),
+    diverts: List.filled_by(size, id => Divert(id)),
   }
 }
 
@@ -263,15 +263,12 @@ pub fn Controller.set_held(edit self, id: ZoneId, is_held: Bool) {
 // Sets, replaces or removes a divert's overflow.
 pub fn Controller.set_overflow(edit self, id: ZoneId, overflow: Overflow?) {
   claim every other, was in old @diverts {
-    identical(
-      @diverts[other],
-      if succeeds and other == id { Divert { ..was, overflow } } else { was },
-    )
+    @diverts[other].overflow == if succeeds and other == id { overflow } else { was.overflow }
   }
 
   if not @line.is_divert(id) { fail Refusal.not_a_divert }
   if overflow?.exit is some(exit) { @check_route(id, exit) }
-  @diverts[id].overflow = overflow
+  @diverts[id].set_overflow(@line, overflow)
 }
 
 // Starts the motors under the load that is jammed at a zone.
@@ -675,35 +672,27 @@ fn Controller.watch_diverts(edit self, stopped: Set<Load>, edit reports: List<Re
 
 fn Controller.free_branches(edit self, id: ZoneId, edit reports: List<Report>) {
   for branch in @diverts[id].full.filter(fed => @zones[fed].is_clear()) {
-    _ = @diverts[id].full.swap_remove(branch)
+    @diverts[id].set_free(@line, branch, @now)
     reports.push(:lane_free(id, branch))
   }
 }
 
 // A branch that a carton has waited too long for is full. Its wait then starts again, for the next.
 fn Controller.time_wait(edit self, id: ZoneId, stopped: Set<Load>, edit reports: List<Report>) {
-  @diverts[id].wait = @wait_at(id, stopped)
-  if @diverts[id].has_waited(@now) and @diverts[id].wait?.branch is some(branch) {
-    @diverts[id].full.add(branch)
+  number = @waiting_carton(id, stopped) else return @diverts[id].end_wait()
+  @diverts[id].wait_for(@line, @ledger.ticket(number).exit, @now)
+  branch = @diverts[id].wait?.branch else return
+  if @zones[branch].is_clear() {
+    @diverts[id].restart_wait(@now)
+  } else if @diverts[id].has_waited(@now) {
+    @diverts[id].set_full(@line, branch, @now)
     reports.push(:lane_full(id, branch))
-    @diverts[id].wait = @wait_at(id, stopped)
   }
 }
 
-// Returns none unless a carton is waiting on a divert's beam, and not for a hold or a jam.
-fn Controller.wait_at(self, id: ZoneId, stopped: Set<Load>) -> Wait? {
+fn Controller.waiting_carton(self, id: ZoneId, stopped: Set<Load>) -> Int? {
   passage = try @zones[id].passage
-  :carton(number) = passage.load else return none
-  if not @may_release(id, passage, stopped) { return none }
-
-  branch = @branch_toward(id, @ledger.ticket(number).exit)
-  is_clear = branch is some(next) and @zones[next].is_clear()
-  if @diverts[id].wait is some(wait) and wait.branch == branch and not is_clear { return wait }
-  Wait { branch, since: @now }
-}
-
-fn Controller.branch_toward(self, id: ZoneId, exit: ZoneId?) -> ZoneId? {
-  @line.next_toward(id, try exit, @diverts[id].full)
+  if passage.load is :carton(number) and @may_release(id, passage, stopped) { number } else { none }
 }
 
 // Returns whether the load on a beam is waiting, and only for a way to go.
@@ -759,7 +748,7 @@ fn Controller.release_waiting_loads(edit self, stopped: Set<Load>, edit reports:
 // Call it only as the load on this beam is released. Until then, it may still go its own way.
 fn Controller.reroute_if_due(edit self, id: ZoneId, edit reports: List<Report>) {
   some(:carton(number)) = @zones[id].passage?.load else return
-  exit = @overflow_due(number, id) else return
+  exit = @diverts[id].overflow_due(@now) else return
   reports.push(:rerouted(number, id, exit, @ledger.ticket(number).exit))
   @ledger.assign(number, exit)
 }
@@ -802,20 +791,7 @@ fn Controller.way_on(self, load: Load, id: ZoneId) -> ZoneId? {
   claim result == route_of(@line, @ledger, load, id)
 
   next = @line.zones[id].next
-  if next.size == 1 { return next[0] }
-  :carton(number) = load else return next[0]
-  @branch_toward(id, @overflow_due(number, id) else @ledger.ticket(number).exit)
-}
-
-// Returns a divert's overflow exit, if the carton on its beam is due to go there.
-fn Controller.overflow_due(self, number: Int, id: ZoneId) -> ZoneId? {
-  overflow = try @diverts[id].overflow
-  is_due = match @ledger.ticket(number).exit {
-    some(exit) => @branch_toward(id, exit) is none
-    none => @diverts[id].has_waited(@now)
-  }
-
-  if is_due { overflow.exit } else { none }
+  if next.size == 1 or load is :stray(_) { next[0] } else { @diverts[id].wanted_branch(@now) }
 }
 
 // A zone that is passing a load on runs in step with the next, so all the zones under a long carton

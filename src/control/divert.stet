@@ -1,23 +1,84 @@
 // What the controller keeps for a zone that feeds several others, so that it can get round a branch
 // that isn't moving.
+//
+// A divert may have hundreds of branches, which are too many to search in every tick. So it keeps
+// the ones that it has chosen, and chooses again when an exit or a full branch changes.
 pub module
 
-import ../line/layout { ZoneId }
+import ../line/layout { Layout, ZoneId }
 
 // Where a divert sends a carton that can't go its own way, and how many ticks it lets one wait.
 pub data Overflow { exit: ZoneId, wait: Size }
 
 // The carton on the beam has waited for this branch since a tick. It has no branch if it has no
 // exit, or if all that lead there are full.
-pub data Wait { branch: ZoneId?, since: Int }
+pub data Wait { exit: ZoneId?, branch: ZoneId?, since: Int }
 
-pub data Divert {
-  overflow: Overflow? = none,
-  full: Set<ZoneId> = Set(),
-  wait: Wait? = none,  // This is kept even without an overflow, as one may be set later.
+pub type Divert {
+  pub readonly id: ZoneId,
+  pub readonly overflow: Overflow? = none,
+  pub readonly overflow_branch: ZoneId? = none,
+  pub readonly full: Set<ZoneId> = Set(),
+  pub readonly wait: Wait? = none,  // This is kept even with no overflow, as one may be set later.
 }
+
+pub fn Divert.new(id: ZoneId) -> Divert { Divert { id } }
+
+pub fn Divert.set_overflow(edit self, line: Layout, overflow: Overflow?) {
+  @overflow = overflow
+  @overflow_branch = @branch_toward(line, overflow?.exit)
+}
+
+pub fn Divert.set_full(edit self, line: Layout, branch: ZoneId, now: Int) {
+  @full.add(branch)
+  @choose_again(line, now)
+}
+
+pub fn Divert.set_free(edit self, line: Layout, branch: ZoneId, now: Int) {
+  _ = @full.swap_remove(branch)
+  @choose_again(line, now)
+}
+
+// A carton with this exit is waiting on the beam.
+pub fn Divert.wait_for(edit self, line: Layout, exit: ZoneId?, now: Int) {
+  if @wait is some(wait) and wait.exit == exit { return }
+  @choose_branch(line, exit, now)
+}
+
+pub fn Divert.restart_wait(edit self, now: Int) {
+  if edit @wait is some(wait) { wait.since = now }
+}
+
+pub fn Divert.end_wait(edit self) { @wait = none }
 
 // Returns whether a carton has waited for as long as an overflow lets it.
 pub fn Divert.has_waited(self, now: Int) -> Bool {
   @overflow is some(overflow) and @wait is some(wait) and now - wait.since >= overflow.wait
+}
+
+// Returns the overflow exit, if the waiting carton is due to go there.
+pub fn Divert.overflow_due(self, now: Int) -> ZoneId? {
+  wait = try @wait
+  is_due = if wait.exit is none { @has_waited(now) } else { wait.branch is none }
+  if is_due { @overflow?.exit } else { none }
+}
+
+pub fn Divert.wanted_branch(self, now: Int) -> ZoneId? {
+  if @overflow_due(now) is none { @wait?.branch } else { @overflow_branch }
+}
+
+fn Divert.choose_again(edit self, line: Layout, now: Int) {
+  @overflow_branch = @branch_toward(line, @overflow?.exit)
+  if @wait is some(wait) { @choose_branch(line, wait.exit, now) }
+}
+
+// The wait starts again if that changes the branch.
+fn Divert.choose_branch(edit self, line: Layout, exit: ZoneId?, now: Int) {
+  branch = @branch_toward(line, exit)
+  since = if @wait is some(wait) and wait.branch == branch { wait.since } else { now }
+  @wait = Wait { exit, branch, since }
+}
+
+fn Divert.branch_toward(self, line: Layout, exit: ZoneId?) -> ZoneId? {
+  line.next_toward(@id, try exit, @full)
 }
