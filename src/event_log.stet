@@ -15,11 +15,14 @@ pub fn EventLog.end(self) -> Int { @dropped + @events.size() + 1 }
 // Returns whether a watcher can go on from this number without missing anything.
 pub fn EventLog.can_read_from(self, number: Int) -> Bool { @dropped < number <= @end() }
 
-pub fn EventLog.add(edit self, event: Event) {
-  @events.push_back(event)
-  if @events.size() > @capacity {
-    _ = @events.pop_front()
-    @dropped += 1
+// Keeps all of these, even if they're more than its capacity, until more are added.
+pub fn EventLog.add(edit self, events: [Event]) {
+  for event in events {
+    @events.push_back(event)
+    while @events.size() > max(@capacity, events.size) {
+      _ = @events.pop_front()
+      @dropped += 1
+    }
   }
 }
 

@@ -10,7 +10,8 @@ import ./line/layout { Layout }
 import ./line/wiring { tick_ms }
 import ./plant { Label }
 
-// More than the longest step makes on the largest line, so a watcher sees all of any one step.
+// Only overflows on very wide diverts make more than this in one step. The log then keeps them all,
+// so a watcher sees all of any one step.
 const max_kept_events = 200_000
 
 pub const event_added = tasks.Notify.new()
@@ -58,7 +59,7 @@ pub fn State.catch_up(edit self, edit tx: Tx, now: MonotonicTime) {
 
 fn State.publish_events(edit self, edit tx: Tx) {
   events = @conveyor.take_events()
-  for event in events { @log.add(event) }
+  @log.add(events)
   if not events.is_empty() { tx.wake_all(event_added) }
 }
 
