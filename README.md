@@ -161,9 +161,15 @@ it believes, and that its beliefs match the real cartons is only tested.
 **Routes**
 
 - A load is released only into a zone that its own feeds, and is only driven toward that zone.
-- If a carton has an exit, every zone that it holds leads there, it's delivered nowhere else, and
-  only `assign` changes it. Waiting at a divert for an exit, and taking the first of several
-  branches that lead to it, are tested.
+- If a carton has an exit, every zone that it holds leads there, and it's delivered nowhere else.
+  Waiting at a divert for an exit, and taking the first branch to it that isn't full, are tested.
+- A carton's exit changes only by `assign`, or with exactly one `rerouted` event as a divert releases
+  it toward that divert's overflow exit. The event names the old exit and the new.
+- A carton is never rerouted while a branch to its own exit is believed clear, even one that another
+  load takes in the same moment.
+- A branch becomes full only at a divert that has an overflow, and after every command and tick, no
+  full branch is believed clear. That it stays full until then, the timing of waits, and the events
+  `lane_full`, `lane_free` and `needs_exit` are only tested.
 
 **Motors,** after every command and tick
 
@@ -197,16 +203,17 @@ it believes, and that its beliefs match the real cartons is only tested.
 - The controller admits a carton whenever the entry is believed clear and leads to its exit, though
   `add` is still refused if there's really no room.
 - A carton stays unreleased on a beam only for a hold, its own jam, an exit to be assigned, or the
-  next zone to clear. A motor runs whenever it has a load to bring to a clear beam, or to pass out
-  of an exit or into a running zone, unless a jam has stopped a load in its zone. For a stray, and
-  the motors under one, that's proved only while no jam on the line has stopped anything.
+  next zone or a full branch to clear. A motor runs whenever it has a load to bring to a clear beam,
+  or to pass out of an exit or into a running zone, unless a jam has stopped a load in its zone. For
+  a stray, and the motors under one, that's proved only while no jam on the line has stopped anything.
 - That every carton gets its turn at a merge, and arrives in the end, is only tested.
 
 The rest is tested: the movement of cartons, how much time a `retry` gives, a stray's zones and
 how much time it has, the other events, real time and the protocol with its limits. Long random shifts on random
-lines compare the controller with what really happened. With no fault, or a slip of up to 20 cm, no
-cartons touch, no fault is reported and each reaches its exit. Each also does if strays stick and are
-lifted off. With any faults, an operator can empty the line.
+lines compare the controller with what really happened, and its diverts with a plain model of the
+rules for overflows. With no fault, or a slip of up to 20 cm, no cartons touch, no fault is reported
+and each reaches its exit. Each also does if strays stick and are lifted off. With any faults, an
+operator can empty the line.
 
 That nothing panics isn't proved. Indexes, sums and the controller's assumptions are checked at run
 time, and a failed check undoes the command and ends its connection, or pauses a running line.
@@ -220,7 +227,8 @@ events' numbers count the truth's events too.
 - The compiler refuses an import of the plant in src/control, which has the controller and the
   wording of its answers.
 - It's proved that the rows of `zones`, `cartons` and `counts`, and whether and why `assign`, `hold`,
-  `resume` and `retry` are refused, depend on the controller and not on what's really on the line.
+  `resume`, `retry` and `overflow` are refused, depend on the controller and not on what's really on
+  the line.
 - That nothing leaks into what the controller is given, into its events, or into a reply as it's
   sent, is only tested. In random sessions with faults, the server has to say just what a controller
   does that is given only the beams and the commands.

@@ -63,6 +63,7 @@ pub fn Conveyor.add(edit self, entry: ZoneId, ticket: Ticket) -> Int {
   var reports = List<Report>()
   number = @controller.admit(entry, ticket, edit reports)
   @record([], reports)
+  prove events_match_counts(old self, self)
   @plant.feed(number, entry, ticket.length)
   @scan()
   number
@@ -119,6 +120,8 @@ fn Conveyor.scan(edit self) {
 }
 
 fn Conveyor.record(edit self, truths: [Truth], reports: [Report]) {
+  claim reports_in(@events) == reports_in(old @events) + reports
+
   tick = @controller.now
   for truth in truths {
     invariant reports_in(@events) == reports_in(old @events)

@@ -4,7 +4,13 @@
 // a slip in one of the helpers can't change a rule too.
 pub module
 
-part rules/holding, rules/counting, rules/routing, rules/driving, rules/deadlines, lemmas
+part rules/holding
+part rules/counting
+part rules/routing
+part rules/overflowing
+part rules/driving
+part rules/deadlines
+part lemmas
 
 import ../line/layout { Layout, ZoneId }
 import ../line/wiring { Drive, max_carton_length, min_carton_length }
@@ -58,6 +64,18 @@ pub type Controller {
     }
   }
 
+  claim every id, state in @diverts { state.id == id and has_right_branches(@line, state) }
+  claim every id, state in @diverts {
+    every fed in state.full { @line.zones[id].next.size > 1 and fed < @zones.size }
+  }
+
+  // A branch becomes full only where there's an overflow.
+  claim every method {
+    every id, state in @diverts {
+      state.overflow is not none or every fed in state.full { (old @diverts)[id].full.has(fed) }
+    }
+  }
+
   // Only a caller sets an overflow, or removes it.
   claim every method except [set_overflow] {
     every id, state in @diverts { state.overflow == (old @diverts)[id].overflow }
@@ -107,8 +125,8 @@ pub type Controller {
     }
   }
 
-  // Only a caller changes a carton's exit.
-  claim every method except [assign] {
+  // Only a caller changes a carton's exit, or a scan that reroutes it. `scan` claims when it may.
+  claim every method except [assign, scan, release_waiting_loads, grant, reroute_if_due] {
     every number, ticket in @ledger.traveling {
       ((old @ledger).traveling.get(number) else ticket) == ticket
     }
@@ -140,7 +158,7 @@ pub type Controller {
   }
 
   // A zone is given to a load only when that's admitted or released.
-  claim every method except [admit, scan, release_waiting_loads, release] {
+  claim every method except [admit, scan, release_waiting_loads, grant, release] {
     every id, zone in @zones {
       zone.approach is none or zone.approach?.load == (old @zones)[id].approach?.load
     }
@@ -194,6 +212,7 @@ pub fn Controller.admit(
 ) -> Int {
   proved require tracks_every_carton(self)
   claim accounts_for(old @ledger, @ledger, old reports, reports)
+  claim @ledger.delivered == (old @ledger).delivered
 
   // A carton is admitted just when its entry is believed clear, and leads to any exit that it has.
   claim succeeds
@@ -325,6 +344,13 @@ pub fn Controller.scan(edit self, beams: [Bool]) -> List<Report> {
   // No load is given up for being late while a stray hides its beam, or as the stray goes.
   claim every report in result { is_missed_rightly(old self, beams, report) }
 
+  // A carton's exit changes only with one `rerouted`, as a divert releases it toward its overflow.
+  claim reports_new_exits(old @ledger, @ledger, [], result)
+  claim every report in result { is_rerouted_rightly(old self, self, report) }
+
+  // A carton is never rerouted while a branch to its own exit is believed clear.
+  claim every report in result { had_no_clear_branch(old self, self, report) }
+
   claim has_reacted(self) and not @has_ticked
   claim every id in 0..@zones.size { reports_jam(old @zones, @zones, result, id) }
   claim every id in 0..@zones.size { is_recognized(old self, self, id) }
@@ -349,10 +375,30 @@ pub fn Controller.scan(edit self, beams: [Bool]) -> List<Report> {
 
   @check_deadlines(edit reports)
   prove every id in 0..@zones.size { reports_jam(old @zones, @zones, reports, id) }
-  spec checked = self
   stopped = @stopped_loads()
   @watch_diverts(stopped, edit reports)
+  spec checked = self
+  prove every id in 0..@zones.size { has_freed_branches(self, id) } by {
+    prove is_watched(self, stopped, id)
+  }
+
+  prove every number, ticket in @ledger.traveling { (old @ledger).traveling.get(number) == ticket }
+  prove every id in 0..@zones.size { times_approach(old self, self, id) }
+  prove every id, zone in old @zones { zone.approach is none or keeps_zone(old self, self, id) }
+  prove every id, zone in @zones {
+    zone.approach is none or zone.approach?.load == (old @zones)[id].approach?.load
+  }
+
+  prove every report in reports { report is not :rerouted(_, _, _, _) }
+  prove every number: Int { times_rerouted(reports, number) == 0 }
   @release_waiting_loads(stopped, edit reports)
+  prove reports_new_exits(old @ledger, @ledger, [], reports)
+  prove every report in reports {
+    is_rerouted_rightly(old self, self, report) and had_no_clear_branch(old self, self, report)
+  } by {
+    rerouting_spans_scan(old self, checked, self, report)
+  }
+
   prove every id in 0..@zones.size { times_approach(old self, self, id) } by {
     is_not_released_twice(old self, checked, self, id)
   }
@@ -382,6 +428,10 @@ fn Controller.end_passages(edit self, beams: [Bool], edit reports: List<Report>)
     (old reports).has(report) or is_missed_rightly(old self, beams, report)
   }
 
+  claim every report in reports {
+    (old reports).has(report) or report is not :rerouted(_, _, _, _)
+  }
+
   claim every id, was in old @zones { has_no_new_overdue(was, @zones[id]) }
 
   claim accounts_for(old @ledger, @ledger, old reports, reports)
@@ -401,11 +451,20 @@ fn Controller.end_passages(edit self, beams: [Bool], edit reports: List<Report>)
   }
 
   Clearings { departed, vanished } = @judge_clearings(beams)
+  prove every (load, exit) in departed {
+    if is_traveling(self, load) { is_delivered_rightly(self, beams, :delivered(load, exit)) }
+  } by {
+    prove follows_layout(@line.zones[exit], @zones[exit])
+      and link_of(@zones[exit], load) is not none
+  }
+
   for id, is_blocked in beams {
     invariant every other, zone in @zones {
       was = (old @zones)[other]
       if other < id and not beams[other] { is_cleared(was, zone) } else { zone == was }
     }
+
+    invariant every report in reports { (old reports).has(report) or report is :jam_cleared(_) }
 
     if is_blocked or @zones[id].passage is none { continue }
     if @zones[id].jam() is not none { reports.push(:jam_cleared(id)) }
@@ -431,6 +490,14 @@ fn Controller.end_passages(edit self, beams: [Bool], edit reports: List<Report>)
           and not departed[..done].any(gone => gone.0 == :carton(number)))
     }
 
+    invariant every report in reports {
+      (old reports).has(report) or is_from_clearing(old self, beams, report)
+    }
+
+    prove if is_traveling(self, load) {
+      is_delivered_rightly(old self, beams, :delivered(load, exit))
+    }
+
     @see_off(load, exit, edit reports)
   }
 
@@ -445,6 +512,10 @@ fn Controller.end_passages(edit self, beams: [Bool], edit reports: List<Report>)
       if is_untroubled(old @zones, old reports, number) and not vanished.has(:carton(number)) {
         is_untroubled(@zones, reports, number)
       }
+    }
+
+    invariant every report in reports {
+      (old reports).has(report) or is_from_clearing(old self, beams, report)
     }
 
     @write_off(load, id, edit reports)
@@ -504,6 +575,12 @@ fn Controller.has_turned(self, id: ZoneId) -> Bool { @has_ticked and @drives[id]
 fn Controller.is_on_beam(self, load: Load, id: ZoneId) -> Bool { @zones[id].passage?.load == load }
 
 fn Controller.see_off(edit self, load: Load, exit: ZoneId, edit reports: List<Report>) {
+  claim every report in reports {
+    (old reports).has(report)
+      or report is :ejected(_, _)
+      or (report == :delivered(load, exit) and is_traveling(old self, load))
+  }
+
   claim accounts_for(old @ledger, @ledger, old reports, reports)
 
   match load {
@@ -524,7 +601,7 @@ fn Controller.write_off(edit self, load: Load, at: ZoneId, edit reports: List<Re
 
   claim every report in old reports { reports.has(report) }
   claim every id, was in old @zones { is_rid_of(was, @zones[id], load, old @strays) }
-  claim adds_no_delivery(old reports, reports)
+  claim adds_no_delivery_or_rerouting(old reports, reports)
   claim accounts_for(old @ledger, @ledger, old reports, reports)
   claim every number: Int {
     if load == :carton(number) or is_tracked(old self, number) { is_tracked(self, number) }
@@ -559,7 +636,7 @@ fn Controller.begin_passages(edit self, beams: [Bool], edit reports: List<Report
   claim every report in reports { (old reports).has(report) or report is not :missing(_, _) }
   claim troubles_nobody(old @zones, @zones, old reports, reports)
   claim every id in 0..@zones.size { reports_jam(old @zones, @zones, [], id) }
-  claim adds_no_delivery(old reports, reports)
+  claim adds_no_delivery_or_rerouting(old reports, reports)
   claim accounts_for(old @ledger, @ledger, old reports, reports)
   claim every id, is_blocked in beams {
     (@zones[id].passage is not none) == (is_blocked or (old @zones)[id].passage is not none)
@@ -612,7 +689,7 @@ fn Controller.check_deadlines(edit self, edit reports: List<Report>) {
   claim every id in 0..@zones.size { is_jammed_if_overdue(@zones, id) }
   claim misses_only_overdue(old @zones, old reports, reports)
   claim every id in 0..@zones.size { reports_jam(old @zones, @zones, reports, id) }
-  claim adds_no_delivery(old reports, reports)
+  claim adds_no_delivery_or_rerouting(old reports, reports)
   claim accounts_for(old @ledger, @ledger, old reports, reports)
 
   for id in 0..@zones.size {
@@ -663,7 +740,13 @@ fn has_stopped_approach(zone: Belief, stopped: Set<Load>) -> Bool {
 
 // This comes before the releases, so that it sees a branch that is clear only until one of them.
 fn Controller.watch_diverts(edit self, stopped: Set<Load>, edit reports: List<Report>) {
+  claim every id in 0..@zones.size { is_watched(self, stopped, id) }
+  claim adds_only_lanes(old reports, reports)
+  claim accounts_for(old @ledger, @ledger, old reports, reports)
+
   for id in 0..@zones.size {
+    invariant every done in 0..id { is_watched(self, stopped, done) }
+
     if not @line.is_divert(id) { continue }
     @free_branches(id, edit reports)
     @time_wait(id, stopped, edit reports)
@@ -671,7 +754,24 @@ fn Controller.watch_diverts(edit self, stopped: Set<Load>, edit reports: List<Re
 }
 
 fn Controller.free_branches(edit self, id: ZoneId, edit reports: List<Report>) {
-  for branch in @diverts[id].full.filter(fed => @zones[fed].is_clear()) {
+  proved require id < @zones.size
+  claim has_freed_branches(self, id)
+  claim every other, was in old @diverts { other == id or identical(@diverts[other], was) }
+  claim adds_only_lanes(old reports, reports)
+  claim accounts_for(old @ledger, @ledger, old reports, reports)
+
+  freed = @diverts[id].full.filter(fed => @zones[fed].is_clear())
+  prove every fed in @diverts[id].full {
+    fed < @zones.size and (freed.has(fed) or not is_vacant(@zones[fed]))
+  }
+
+  for branch in freed {
+    invariant every other, was in old @diverts { other == id or identical(@diverts[other], was) }
+    invariant @diverts[id].overflow == (old @diverts)[id].overflow
+    invariant every fed in @diverts[id].full {
+      (old @diverts)[id].full.has(fed) and (_rest.has(fed) or not freed.has(fed))
+    }
+
     @diverts[id].set_free(@line, branch, @now)
     reports.push(:lane_free(id, branch))
   }
@@ -679,6 +779,12 @@ fn Controller.free_branches(edit self, id: ZoneId, edit reports: List<Report>) {
 
 // A branch that a carton has waited too long for is full. Its wait then starts again, for the next.
 fn Controller.time_wait(edit self, id: ZoneId, stopped: Set<Load>, edit reports: List<Report>) {
+  proved require id < @zones.size and @line.is_divert(id) and has_freed_branches(self, id)
+  claim is_watched(self, stopped, id)
+  claim every other, was in old @diverts { other == id or identical(@diverts[other], was) }
+  claim adds_only_lanes(old reports, reports)
+  claim accounts_for(old @ledger, @ledger, old reports, reports)
+
   number = @waiting_carton(id, stopped) else return @diverts[id].end_wait()
   @diverts[id].wait_for(@line, @ledger.ticket(number).exit, @now)
   branch = @diverts[id].wait?.branch else return
@@ -706,13 +812,24 @@ data Wish { from: ZoneId, next: ZoneId, since: Int }
 // Where two loads want the same zone, the one that reached its beam first goes first.
 fn Controller.release_waiting_loads(edit self, stopped: Set<Load>, edit reports: List<Report>) {
   proved require are_the_stopped_loads(stopped, @zones)
+  proved require tracks_every_carton(self)
+  proved require every id in 0..@zones.size { is_watched(self, stopped, id) }
   claim are_the_stopped_loads(stopped, @zones)
-  claim has_only_released(old self, self)
+  claim has_only_released(old self, self) and has_same_cartons(old @ledger, @ledger)
   claim every id in 0..@zones.size { waits_for_a_reason(self, id) }
+  claim every id in 0..@zones.size { has_freed_branches(self, id) }
+  claim accounts_for(old @ledger, @ledger, old reports, reports)
+  claim reports_new_exits(old @ledger, @ledger, old reports, reports)
+  claim keeps_reports(old reports, reports)
+  claim every report in reports {
+    (old reports).has(report) or is_from_release(old self, self, report)
+  }
 
   var wishes = List<Wish>()
   for id in 0..@zones.size {
     invariant every wish in wishes { wish.from < id and is_open(self, wish) }
+    invariant every wish in wishes { knows_exit(self, wish.from) }
+    invariant every other in id..@zones.size { @zones[other] == (old @zones)[other] }
     invariant are_apart(wishes)
     invariant has_only_released(old self, self)
     invariant every other in 0..id {
@@ -733,30 +850,100 @@ fn Controller.release_waiting_loads(edit self, stopped: Set<Load>, edit reports:
   wishes.sort_by(wish => wish.since)
   for done, wish in wishes {
     invariant every at in done..wishes.size { is_open(self, wishes[at]) }
+    invariant every at in done..wishes.size { knows_exit(self, wishes[at].from) }
+    invariant every at in done..wishes.size {
+      if @zones[wishes[at].from].passage?.load is some(:carton(number)) {
+        not has_new_ticket(old @ledger, @ledger, number)
+      }
+    }
+
+    invariant tracks_every_carton(self) and has_same_cartons(old @ledger, @ledger)
+    invariant accounts_for(old @ledger, @ledger, old reports, reports)
+    invariant reports_new_exits(old @ledger, @ledger, old reports, reports)
+    invariant keeps_reports(old reports, reports)
+    invariant every report in reports {
+      (old reports).has(report) or is_from_release(old self, self, report)
+    }
+
     invariant has_only_released(old self, self)
     invariant every id in 0..@zones.size {
       waits_for_a_reason(self, id) or any at in done..wishes.size { wishes[at].from == id }
     }
 
     if not @zones[wish.next].is_clear() { continue }
-    @reroute_if_due(wish.from, edit reports)
-    @release(wish)
-    @ask_for_exit(wish.next, edit reports)
+    spec between = self
+    spec earlier = reports
+    @grant(wish, edit reports)
+    prove every report in reports {
+      if not (old reports).has(report) { is_from_release(old self, self, report) }
+    } by {
+      prove if earlier.has(report) {
+        is_from_release(old self, between, report)
+      } else {
+        is_from_release(between, self, report)
+      }
+
+      releases_add_up(old self, between, self, wish.from, report)
+    }
   }
+}
+
+fn Controller.grant(edit self, wish: Wish, edit reports: List<Report>) {
+  proved require is_open(self, wish) and is_vacant(@zones[wish.next])
+  proved require tracks_every_carton(self)
+  proved require knows_exit(self, wish.from) and has_freed_branches(self, wish.from)
+  claim has_only_released(old self, self) and has_same_cartons(old @ledger, @ledger)
+  claim @zones[wish.from].passage?.release == :into(wish.next)
+  claim every id, zone in @zones { id == wish.from or zone.passage == (old @zones)[id].passage }
+  claim reroutes_only_at(old self, @ledger, wish.from)
+  claim every id in 0..@zones.size {
+    if waits_for_a_reason(old self, id) { waits_for_a_reason(self, id) }
+  }
+
+  claim accounts_for(old @ledger, @ledger, old reports, reports)
+  claim reports_new_exits(old @ledger, @ledger, old reports, reports)
+  claim keeps_reports(old reports, reports)
+  claim every report in reports {
+    (old reports).has(report) or is_from_release(old self, self, report)
+  }
+
+  @reroute_if_due(wish.from, edit reports)
+  @release(wish)
+  @ask_for_exit(wish.next, edit reports)
 }
 
 // Call it only as the load on this beam is released. Until then, it may still go its own way.
 fn Controller.reroute_if_due(edit self, id: ZoneId, edit reports: List<Report>) {
+  proved require @zones.get(id)?.passage is some(passage)
+    and passage.release is :waiting
+    and route_of(self, passage.load, id) is not none
+  proved require tracks_every_carton(self) and knows_exit(self, id)
+  claim not is_due_to_overflow(self, id)
+  claim reroutes_only_at(old self, @ledger, id) and has_same_cartons(old @ledger, @ledger)
+  claim accounts_for(old @ledger, @ledger, old reports, reports)
+  claim reports_new_exits(old @ledger, @ledger, old reports, reports)
+  claim if @zones[id].passage is some(passage) {
+    route_of(self, passage.load, id) == route_of(old self, passage.load, id)
+  }
+
   some(:carton(number)) = @zones[id].passage?.load else return
   exit = @diverts[id].overflow_due(@now) else return
+  proof waits_at_front(self, number, id)
+  prove every other, zone in @zones {
+    if link_of(zone, :carton(number)) is not none { @line.leads_to(other, exit) }
+  } by {
+    leads_where_front_does(self, number, other, id, exit)
+  }
+
   reports.push(:rerouted(number, id, exit, @ledger.ticket(number).exit))
   @ledger.assign(number, exit)
 }
 
 fn Controller.release(edit self, wish: Wish) {
   proved require is_open(self, wish)
-  proved require is_vacant(@zones[wish.next])
+  proved require is_vacant(@zones[wish.next]) and not is_due_to_overflow(self, wish.from)
   claim has_only_released(old self, self)
+  claim @zones[wish.next].approach?.load == @zones[wish.from].passage?.load
   claim every id, zone in @zones {
     if id == wish.from {
       zone.passage?.release == :into(wish.next)
@@ -770,6 +957,7 @@ fn Controller.release(edit self, wish: Wish) {
   }
 
   Wish { from, next, .. } = wish
+  proof route_leads_to_exit(self, wish)
   timing = @approach_timing(next)
   @zones.edit_two(from, next, (zone, ahead) => zone.release_into(from, edit ahead, next, timing))
   prove every number: Int {
@@ -788,7 +976,10 @@ fn Controller.release(edit self, wish: Wish) {
 // Returns the zone that a load should take next, or none if it's at a divert and has no way to go.
 // A stray goes straight on.
 fn Controller.way_on(self, load: Load, id: ZoneId) -> ZoneId? {
-  claim result == route_of(@line, @ledger, load, id)
+  proved require @zones.get(id)?.passage?.load == load
+    and not @line.is_exit(id)
+    and knows_exit(self, id)
+  claim result == route_of(self, load, id)
 
   next = @line.zones[id].next
   if next.size == 1 or load is :stray(_) { next[0] } else { @diverts[id].wanted_branch(@now) }

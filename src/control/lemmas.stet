@@ -86,8 +86,10 @@ proof fn leads_where_front_does(
   }
 }
 
-spec fn adds_no_delivery(earlier: [Report], later: [Report]) -> Bool {
-  every report in later { report is not :delivered(_, _) or earlier.has(report) }
+spec fn adds_no_delivery_or_rerouting(earlier: [Report], later: [Report]) -> Bool {
+  every report in later {
+    report is not (:delivered(_, _) | :rerouted(_, _, _, _)) or earlier.has(report)
+  }
 }
 
 spec fn misses_only_overdue(zones: [Belief], earlier: [Report], later: [Report]) -> Bool {
@@ -140,8 +142,9 @@ proof fn is_not_released_twice(
   id: Int,
 ) {
   require 0 <= id < before.zones.size == between.zones.size and identical(between.line, before.line)
-  require keeps_zone(before, between, id) and has_only_released(between, after)
-  require tracks_every_carton(after) and identical(after.ledger, between.ledger)
+  require before.zones[id].approach is none or keeps_zone(before, between, id)
+  require has_only_released(between, after)
+  require tracks_every_carton(after) and has_same_cartons(between.ledger, after.ledger)
   require times_approach(before, between, id) and times_approach(between, after, id)
   claim times_approach(before, after, id)
 
@@ -173,11 +176,178 @@ spec fn is_open(controller: Controller, wish: Wish) -> Bool {
     and controller.zones[wish.from].passage is some(passage)
     and passage.release is :waiting
     and not controller.zones[wish.from].is_held
-    and route_of(controller.line, controller.ledger, passage.load, wish.from) == wish.next
+    and route_of(controller, passage.load, wish.from) == wish.next
 }
 
 spec fn are_apart(wishes: [Wish]) -> Bool {
   every i, one in wishes {
     every j, other in wishes { i == j or one.from != other.from }
+  }
+}
+
+spec fn has_same_cartons(before: Ledger, after: Ledger) -> Bool {
+  every number: Int { after.traveling.has(number) == before.traveling.has(number) }
+}
+
+spec fn keeps_reports(earlier: [Report], later: [Report]) -> Bool {
+  every report in earlier { later.has(report) }
+}
+
+spec fn adds_only_lanes(earlier: [Report], later: [Report]) -> Bool {
+  keeps_reports(earlier, later) and every report in later {
+    earlier.has(report) or report is :lane_full(_, _) | :lane_free(_, _)
+  }
+}
+
+// If this is a divert with a carton on its beam, its wait is for that carton's exit.
+spec fn knows_exit(controller: Controller, id: Int) -> Bool {
+  some(:carton(number)) = controller.zones.get(id)?.passage?.load else return true
+  controller.line.zones[id].next.size <= 1
+    or (controller.diverts[id].wait is some(wait)
+      and controller.ledger.traveling.get(number) is some(ticket)
+      and wait.exit == ticket.exit)
+}
+
+// The divert is up to date with its branches, and with any carton that it may release.
+spec fn is_watched(controller: Controller, stopped: Set<Load>, id: Int) -> Bool {
+  if not has_freed_branches(controller, id) { return false }
+  passage = controller.zones[id].passage else return true
+  passage.release is not :waiting
+    or controller.zones[id].is_held
+    or stopped.has(passage.load)
+    or knows_exit(controller, id)
+}
+
+// Releases only ask for exits and reroute cartons. A rerouted one had no branch of its own, and
+// has gone into a vacant zone.
+spec fn is_from_release(before: Controller, after: Controller, report: Report) -> Bool {
+  :rerouted(_, id, _, was) = report else return report is :needs_exit(_, _)
+  is_rerouted_rightly(before, after, report)
+    and before.diverts.get(id) is some(state)
+    and branch_of(before.line, state, was) is none
+    and after.zones.get(id)?.passage?.release is some(:into(next))
+    and before.zones.get(next) is some(ahead)
+    and is_vacant(ahead)
+}
+
+// A carton that hasn't been released from a beam holds no zone beyond it.
+proof fn waits_at_front(controller: Controller, number: Int, front: ZoneId) {
+  require tracks_every_carton(controller)
+  require controller.zones.get(front)?.passage is some(passage)
+    and passage.load == :carton(number)
+    and passage.release is :waiting
+  claim controller.ledger.traveling.has(number)
+  claim every id, zone in controller.zones {
+    if id != front and link_of(zone, :carton(number)) is some(link) {
+      id < front and link.into is not none
+    }
+  }
+
+  trail = trail_of(controller.zones, number)
+  prove is_tracked(controller, number) and trail[front] is not none and is_joined(trail, front)
+  prove every id, zone in controller.zones {
+    if id != front and link_of(zone, :carton(number)) is some(link) {
+      id < front and link.into is not none
+    }
+  } by {
+    prove trail[id] == link_of(zone, :carton(number)) and is_joined(trail, id)
+  }
+}
+
+// Only the carton on this beam has a new ticket, and it isn't waiting on any other.
+spec fn reroutes_only_at(before: Controller, after: Ledger, front: ZoneId) -> Bool {
+  every number: Int {
+    if has_new_ticket(before.ledger, after, number) {
+      before.zones.get(front)?.passage?.load == :carton(number) and every id, zone in before.zones {
+        id == front or zone.passage?.load != :carton(number) or zone.passage?.release != :waiting
+      }
+    }
+  }
+}
+
+// What holds of a rerouting since the releases began also holds since the scan did.
+proof fn rerouting_spans_scan(
+  before: Controller,
+  between: Controller,
+  after: Controller,
+  report: Report,
+) {
+  require identical(between.line, before.line) and has_only_released(between, after)
+  require report is not :rerouted(_, _, _, _) or is_from_release(between, after, report)
+  require every id in 0..between.zones.size { has_freed_branches(between, id) }
+  require every id, zone in before.zones {
+    zone.approach is none or keeps_zone(before, between, id)
+  }
+
+  require every id, state in between.diverts { state.overflow == before.diverts[id].overflow }
+  require every number, ticket in between.ledger.traveling {
+    before.ledger.traveling.get(number) == ticket
+  }
+
+  require every id, zone in between.zones {
+    zone.approach is none or zone.approach?.load == before.zones[id].approach?.load
+  }
+
+  claim is_rerouted_rightly(before, after, report)
+  claim had_no_clear_branch(before, after, report)
+
+  if report is :rerouted(_, id, _, _) and after.zones[id].passage?.release is some(:into(next)) {
+    prove has_freed_branches(between, id)
+      and (before.zones[next].approach is none or keeps_zone(before, between, next))
+  }
+}
+
+spec fn is_from_clearing(before: Controller, beams: [Bool], report: Report) -> Bool {
+  is_delivered_rightly(before, beams, report)
+    and is_missed_rightly(before, beams, report)
+    and report is not :rerouted(_, _, _, _)
+}
+
+spec fn is_due_to_overflow(controller: Controller, id: Int) -> Bool {
+  controller.zones.get(id)?.passage?.load is some(:carton(number))
+    and controller.ledger.traveling.get(number) is some(ticket)
+    and overflow_for(controller.line, controller.diverts[id], ticket.exit, controller.now)
+      is not none
+}
+
+proof fn route_leads_to_exit(controller: Controller, wish: Wish) {
+  require is_open(controller, wish) and not is_due_to_overflow(controller, wish.from)
+  claim controller.line.zones[wish.from].next.has(wish.next)
+  claim if controller.zones[wish.from].passage?.load is some(:carton(number))
+      and controller.ledger.traveling.get(number)?.exit is some(exit) {
+    controller.line.leads_to(wish.next, exit)
+  }
+}
+
+proof fn releases_add_up(
+  before: Controller,
+  between: Controller,
+  after: Controller,
+  from: ZoneId,
+  report: Report,
+) {
+  require identical(between.line, before.line) and identical(between.diverts, before.diverts)
+  require has_only_released(before, between) and has_same_cartons(before.ledger, between.ledger)
+  require has_only_released(between, after) and has_same_cartons(between.ledger, after.ledger)
+  require between.zones.get(from)?.passage?.release == :waiting
+  require if between.zones[from].passage?.load is some(:carton(number)) {
+    not has_new_ticket(before.ledger, between.ledger, number)
+  }
+
+  require every id, zone in after.zones { id == from or zone.passage == between.zones[id].passage }
+  require reroutes_only_at(between, after.ledger, from)
+  require is_from_release(before, between, report) or is_from_release(between, after, report)
+  claim is_from_release(before, after, report)
+
+  if report is :rerouted(number, id, _, _) {
+    if is_from_release(before, between, report) {
+      prove id != from and after.zones[id].passage == between.zones[id].passage
+      prove has_new_ticket(before.ledger, between.ledger, number)
+      prove not has_new_ticket(between.ledger, after.ledger, number)
+      prove after.ledger.traveling.get(number) == between.ledger.traveling.get(number)
+    } else {
+      prove has_new_ticket(between.ledger, after.ledger, number)
+      prove before.ledger.traveling.get(number) == between.ledger.traveling.get(number)
+    }
   }
 }

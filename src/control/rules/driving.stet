@@ -1,7 +1,7 @@
 // When a load has to move, and when it has to stand still.
 part of controller
 
-// The motors, the releases and the jams are all as they should be.
+// The motors, the releases, the jams and the full branches are all as they should be.
 pub spec fn has_reacted(controller: Controller) -> Bool {
   every id in 0..controller.zones.size {
     is_driven_safely(controller, id)
@@ -9,6 +9,7 @@ pub spec fn has_reacted(controller: Controller) -> Bool {
       and runs_when_needed(controller, id)
       and waits_for_a_reason(controller, id)
       and is_jammed_if_overdue(controller.zones, id)
+      and has_freed_branches(controller, id)
   }
 }
 
@@ -47,8 +48,8 @@ spec fn runs_when_needed(controller: Controller, id: Int) -> Bool {
     }
 }
 
-// A load waits on this beam only for a hold, a jam, an exit to be assigned or the next zone to
-// clear.
+// A load waits on this beam only for a hold, a jam, an exit to be assigned, or the next zone or a
+// full branch to clear.
 spec fn waits_for_a_reason(controller: Controller, id: Int) -> Bool {
   zones = controller.zones
   passage = zones[id].passage else return true
@@ -57,7 +58,7 @@ spec fn waits_for_a_reason(controller: Controller, id: Int) -> Bool {
   }
 
   if controller.line.zones[id].next.is_empty() { return false }
-  next = route_of(controller.line, controller.ledger, passage.load, id) else return true
+  next = route_of(controller, passage.load, id) else return true
   zones.get(next) is some(ahead) and not is_vacant(ahead)
 }
 
