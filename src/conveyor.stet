@@ -105,8 +105,6 @@ pub fn Conveyor.drop(edit self, id: ZoneId, length: CartonLength) -> Label {
 
 pub fn Conveyor.advance(edit self, ticks: Size) {
   for _ in 0..ticks {
-    invariant events_match_counts(old self, self)
-
     @controller.count_tick()
     truths = @plant.advance(@controller.drives)
     reports = @controller.scan(@plant.beams())

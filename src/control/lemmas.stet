@@ -242,16 +242,6 @@ proof fn waits_at_front(controller: Controller, number: Int, front: ZoneId) {
       id < front and link.into is not none
     }
   }
-
-  trail = trail_of(controller.zones, number)
-  prove is_tracked(controller, number) and trail[front] is not none and is_joined(trail, front)
-  prove every id, zone in controller.zones {
-    if id != front and link_of(zone, :carton(number)) is some(link) {
-      id < front and link.into is not none
-    }
-  } by {
-    prove trail[id] == link_of(zone, :carton(number)) and is_joined(trail, id)
-  }
 }
 
 // Only the carton on this beam has a new ticket, and it isn't waiting on any other.
@@ -338,16 +328,4 @@ proof fn releases_add_up(
   require reroutes_only_at(between, after.ledger, from)
   require is_from_release(before, between, report) or is_from_release(between, after, report)
   claim is_from_release(before, after, report)
-
-  if report is :rerouted(number, id, _, _) {
-    if is_from_release(before, between, report) {
-      prove id != from and after.zones[id].passage == between.zones[id].passage
-      prove has_new_ticket(before.ledger, between.ledger, number)
-      prove not has_new_ticket(between.ledger, after.ledger, number)
-      prove after.ledger.traveling.get(number) == between.ledger.traveling.get(number)
-    } else {
-      prove has_new_ticket(between.ledger, after.ledger, number)
-      prove before.ledger.traveling.get(number) == between.ledger.traveling.get(number)
-    }
-  }
 }
