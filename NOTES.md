@@ -10,11 +10,12 @@ None.
 2. A long carton holds every zone it covers.
 3. Every admitted carton is counted once, as traveling, delivered or lost.
 4. A jam stays latched until its beam clears.
-5. Unless a caller causes a fault, cartons never touch and no fault is reported.
+5. Unless a caller causes a fault, cartons never touch and no fault is reported. Disabling a zone
+   isn't a fault.
 6. A carton is never steered away from its exit, though that may change as rule 13 says.
 7. The controller knows only its beams, its motors and what callers told it, never where the cartons
    really are. `zones`, `cartons`, `counts`, its events and the replies to `assign`, `hold`,
-   `resume`, `retry` and `overflow` depend on nothing else.
+   `resume`, `disable`, `enable`, `retry` and `overflow` depend on nothing else.
 8. No load is driven into a zone that is stopped, and a jam stops every motor under its load.
 9. A carton goes on as soon as it may, and one that is overdue is reported as jammed or missing,
    except as rule 11 says.
@@ -25,6 +26,9 @@ None.
 13. A carton's exit changes only by `assign`, or with exactly one `rerouted` event as a divert
     releases it toward that divert's overflow exit.
 14. A carton is never rerouted while a branch to its own exit is believed clear.
+15. A disabled zone's motor never runs, and only `enable` ends that.
+16. Nothing is admitted or released into a disabled zone, which is never believed clear.
+17. A load that holds a disabled zone stays where it is: no motor runs in any zone that it holds.
 
 ## Other rules
 
@@ -41,13 +45,20 @@ The rest are our own choices:
 
 - At a merge, the load that reached its beam first goes first. In a tie, the zone listed first wins.
 - If several branches lead to a carton's exit, it takes the first listed that isn't full, even if
-  it's busy.
+  it's busy or disabled.
 - A carton makes only its own branch full, and not one that it wants as the way to an overflow.
 - An `assign` that leaves a carton's branch the same doesn't start its wait again. Nor does setting,
   replacing or removing the overflow, and a new MS applies to the time that it has already waited.
 - A wait that starts again doesn't cost a carton its turn at a merge.
 - A new exit has to be reachable from the furthest zone that the carton holds.
 - A hold doesn't stop a carton that the zone has already released.
+- `disable` does stop a load that was already released from the zone or into it, even one that has yet
+  to move. It keeps both zones, even a merge, and isn't rerouted.
+- A long carton with only its tail in a disabled zone isn't released at its front either, so it takes
+  no merge from the others. At a divert, its wait stays at zero.
+- A stray that is in front of such a load, in one of its zones, waits until that can go on or is gone.
+- A load's time stands still while a disabled zone stops it, and `enable` gives it no more. So one
+  that vanishes between beams is reported missing only after `enable`.
 - A carton that is exactly as long as its zone still blocks the beam behind, so it holds two zones.
 - A carton moves only while every zone under it runs, and a slip is used up only then. A new `slip`
   replaces what is left of the last.
