@@ -79,6 +79,13 @@ pub fn Conveyor.set_held(edit self, id: ZoneId, is_held: Bool) {
   @scan()
 }
 
+pub fn Conveyor.set_disabled(edit self, id: ZoneId, is_disabled: Bool) {
+  var reports = List<Report>()
+  @controller.set_disabled(id, is_disabled, edit reports)
+  @record([], reports)
+  @scan()
+}
+
 pub fn Conveyor.set_overflow(edit self, id: ZoneId, overflow: Overflow?) {
   @controller.set_overflow(id, overflow)
   @scan()

@@ -32,6 +32,10 @@ fn Conveyor.overflow(edit self, divert: Str, exit: Str, ticks: Size) {
   @set_overflow(@id(divert), Overflow { exit: @id(exit), wait: ticks })
 }
 
+fn Conveyor.disable(edit self, name: Str) { @set_disabled(@id(name), true) }
+
+fn Conveyor.enable(edit self, name: Str) { @set_disabled(@id(name), false) }
+
 // Returns the names of the zones that a carton holds.
 fn Conveyor.held_by(self, number: Int) -> Text {
   @controller.zones_held_by(:carton(number)).map(id => @line.name(id)).join(" ")
@@ -583,6 +587,39 @@ test "a carton's wait stays at zero while a jam stops it" {
   expect line.all_events(400) == ["2820 reached c1 fork", "2820 jam c1 in"]
   line.retry(line.id("in"))
   expect line.run(50) == ["11000 rerouted c1 fork left"]
+}
+
+test "cartons queue behind an empty zone that is disabled" {
+  var line = conveyor_of(straight)
+  line.disable("c")
+  for _ in 0..2 {
+    line.put("a", 30)
+    expect line.run(250) == []
+  }
+
+  expect [1, 2].map(number => line.held_by(number)) == ["b", "a"] and line.is_still()
+  expect report.answer(line, :zones).lines().has("zone c beam=clear motor=off disabled")
+  line.enable("c")
+  expect line.run(500) == ["13020 delivered c1 d", "14840 delivered c2 d"]
+}
+
+test "a disabled entry admits nothing, and only an entry is ready when it's enabled" {
+  var line = conveyor_of(straight)
+  line.disable("a")
+  line.disable("b")
+  expect line.put("a", 30) fails :occupied
+  line.enable("a")
+  line.enable("b")
+  expect line.all_events(0) == ["0 ready a"]
+}
+
+test "a carton waits for a disabled branch, and takes the next only once that is full" {
+  var line = conveyor_of("fork 60 p q spill\np 60 dock\nq 60 dock\ndock 60\nspill 60")
+  line.disable("p")
+  line.put("fork", 30, "dock")
+  expect line.run(500) == [] and line.held_by(1) == "fork"
+  line.overflow("fork", "spill", 50)
+  expect line.run(500) == ["10000 lane_full fork p", "13020 delivered c1 dock"]
 }
 
 // Returns a conveyor whose every tick panics partway through, as its plant has a beam too many.

@@ -32,7 +32,8 @@ pub data Passage {
 pub type Belief {
   pub readonly approach: Approach? = none,
   pub readonly passage: Passage? = none,
-  pub readonly is_held: Bool = false,  // Whether a caller has asked that nothing be released.
+  pub readonly is_held: Bool = false,      // Whether a caller has asked that nothing be released.
+  pub readonly is_disabled: Bool = false,  // Whether a caller has switched its motor off.
 }
   // Two cartons never hold one zone. Only a stray can be found in front of another load.
   claim if @approach is not none and @passage is some(passage) { passage.load is :stray(_) }
@@ -44,7 +45,10 @@ pub type Belief {
 
 pub fn Belief.new() -> Belief { Belief {} }
 
-pub fn Belief.is_clear(self) -> Bool { @approach is none and @passage is none }
+pub fn Belief.is_empty(self) -> Bool { @approach is none and @passage is none }
+
+// Returns whether the zone may be given to a load.
+pub fn Belief.is_clear(self) -> Bool { @is_empty() and not @is_disabled }
 
 pub fn Belief.holds(self, load: Load) -> Bool { @approach?.load == load or @passage?.load == load }
 
@@ -56,6 +60,8 @@ pub fn Belief.loads(self) -> List<Load> {
 pub fn Belief.jam(self) -> Jam? { @passage?.jam }
 
 pub fn Belief.set_held(edit self, is_held: Bool) { @is_held = is_held }
+
+pub fn Belief.set_disabled(edit self, is_disabled: Bool) { @is_disabled = is_disabled }
 
 // The zone's rollers have turned one centimeter.
 pub fn Belief.count_drive(edit self) {

@@ -279,6 +279,19 @@ pub fn Controller.set_held(edit self, id: ZoneId, is_held: Bool) {
   @zones[id].set_held(is_held)
 }
 
+// Switches a zone's motor off, or takes it back. An empty entry is reported ready here, since a
+// scan only reports those that become clear as it runs.
+pub fn Controller.set_disabled(
+  edit self,
+  id: ZoneId,
+  is_disabled: Bool,
+  edit reports: List<Report>,
+) {
+  was_clear = @zones[id].is_clear()
+  @zones[id].set_disabled(is_disabled)
+  if @line.is_entry(id) and not was_clear and @zones[id].is_clear() { reports.push(:ready(id)) }
+}
+
 // Sets, replaces or removes a divert's overflow.
 pub fn Controller.set_overflow(edit self, id: ZoneId, overflow: Overflow?) {
   claim every other, was in old @diverts {

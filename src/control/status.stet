@@ -13,9 +13,10 @@ pub fn zone_rows(line: Layout, controller: Controller) -> Text {
     beam = if zone.passage is none { "clear" } else { "blocked" }
     motor = if controller.drives[id].is_running { "on" } else { "off" }
     rows.add("zone {line.name(id)} beam={beam} motor={motor}")
-    if not zone.is_clear() { rows.add(" holds={zone.loads().map(load_name).join(",")}") }
+    if not zone.is_empty() { rows.add(" holds={zone.loads().map(load_name).join(",")}") }
     if zone.jam() is some(jam) { rows.add(" jam={jam.name}") }
     if zone.is_held { rows.add(" held") }
+    if zone.is_disabled { rows.add(" disabled") }
     if controller.diverts[id].overflow is some(overflow) {
       rows.add(" overflow={line.name(overflow.exit)} wait={overflow.wait * tick_ms}")
     }
