@@ -622,6 +622,99 @@ test "a carton waits for a disabled branch, and takes the next only once that is
   expect line.run(500) == ["10000 lane_full fork p", "13020 delivered c1 dock"]
 }
 
+test "whenever a zone that a carton holds is disabled, it stands still and is only delayed" {
+  (length, zone): (CartonLength, Str) = (each(10, 20, 50), each("a", "b", "c"))
+  for start in 0..=60 + length {
+    var line = conveyor_of("a 20 b\nb 20 c\nc 20")
+    line.put("a", length)
+    line.advance(start)
+    if not line.held_by(1).contains(zone) { continue }
+
+    before = copy line.plant.cartons
+    line.disable(zone)
+    expect line.is_still()
+    expect line.run(100) == [] and line.is_still() and line.plant.cartons == before
+    line.enable(zone)
+    expect line.run(120) == ["{(161 + length) * 20} delivered c1 c"]
+  }
+}
+
+test "a carton whose tail has just left a disabled zone carries on" {
+  var line = conveyor_of(straight)
+  line.put("a", 30)
+  line.advance(91)
+  line.disable("a")
+  expect line.run(500) == ["5420 delivered c1 d"]
+}
+
+test "a long carton with its tail in a disabled zone leaves the merge to others" {
+  var line = conveyor_of("in 60 a\n{merge}")
+  line.disable("m")
+  line.put("in", 100)
+  line.advance(200)
+  line.disable("in")
+  line.enable("m")
+  line.put("b", 30)
+  expect line.run(300) == ["7020 delivered c2 m"] and line.held_by(1) == "in a"
+  line.enable("in")
+  expect line.run(300) == ["13220 delivered c1 m"]
+}
+
+test "a carton that a disabled zone has already released keeps the merge" {
+  var line = conveyor_of(merge)
+  line.put("a", 30)
+  line.put("b", 30)
+  line.advance(60)
+  line.disable("a")
+  expect line.run(440) == [] and line.held_by(1) == "a m" and line.is_still()
+  line.enable("a")
+  expect line.run(300) == ["11820 delivered c1 m", "13640 delivered c2 m"]
+}
+
+test "a long carton's wait at a divert stays at zero while its tail is in a disabled zone" {
+  var line = conveyor_of(fork)
+  line.overflow("fork", "left", 50)
+  line.put("in", 100)
+  _ = line.run(160)
+  line.disable("in")
+  expect line.run(340) == []
+  line.enable("in")
+  expect line.run(50) == ["11000 rerouted c1 fork left"]
+}
+
+test "a stray waits in front of a carton that a disabled zone has stopped" {
+  var line = conveyor_of(straight)
+  line.put("a", 30)
+  line.advance(70)
+  line.disable("a")
+  _ = line.drop(line.id("b"), 10)
+  expect line.run(430) == ["1400 stray s1 b"] and line.is_still()
+  line.enable("a")
+  expect line.run(500) == ["12620 ejected s1 d", "14440 delivered c1 d"]
+}
+
+test "a carton that vanishes between beams in a disabled zone has just the rest of its time" {
+  var line = conveyor_of(straight)
+  line.put("a", 30)
+  line.advance(50)
+  line.disable("a")
+  line.vanish(:admitted(1))
+  expect line.all_events(450) == []
+  line.enable("a")
+  expect line.all_events(100) == ["10600 missing c1 a", "10600 ready a"]
+}
+
+test "a disabled entry that is emptied by hand isn't ready until it's enabled" {
+  var line = conveyor_of("only 60")
+  line.disable("only")
+  stray = line.drop(line.id("only"), 30)
+  expect line.all_events(500) == ["0 stray s1 only"]
+  line.vanish(stray)
+  expect line.all_events(50) == ["10000 missing s1 only"]
+  line.enable("only")
+  expect line.all_events(0) == ["11000 ready only"]
+}
+
 // Returns a conveyor whose every tick panics partway through, as its plant has a beam too many.
 pub fn miswired() -> Conveyor {
   Conveyor { ..conveyor_of("a 60"), plant: conveyor_of("a 60\nb 60").plant }

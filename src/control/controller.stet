@@ -733,15 +733,19 @@ fn Controller.stop_for_jam(edit self, id: ZoneId, load: Load, edit reports: List
   @zones[id].stop_for_jam()
 }
 
-// A jam stops every motor under its load, and so also a stray that's in front of it in one of its
-// zones. One pass finds them all, since a load's jam is upstream of the zone under its front.
+// A jam or a disabled zone stops every motor under its load, and so also a stray that's in front of
+// it in one of its zones. One pass finds them all, since what stops a load is never beyond its
+// front.
 fn Controller.stopped_loads(self) -> Set<Load> {
   claim are_the_stopped_loads(result, @zones)
 
   var stopped = Set<Load>()
   for zone in @zones {
+    if zone.is_disabled and zone.approach is some(approach) { stopped.add(approach.load) }
     passage = zone.passage else continue
-    if passage.jam == :stopped or has_stopped_approach(zone, stopped) { stopped.add(passage.load) }
+    if zone.is_disabled or passage.jam == :stopped or has_stopped_approach(zone, stopped) {
+      stopped.add(passage.load)
+    }
   }
 
   stopped
