@@ -60,6 +60,7 @@ Each command is a line. Its reply is a line that begins with `ok` or `error CODE
 | `add ENTRY CM [EXIT]` | Admits a carton of 10 to 300 cm, and replies with its name, as in `ok c1` |
 | `assign CARTON EXIT` | Sets or changes its exit. Until it has one, it waits at the first divert, or overflows |
 | `hold ZONE`, `resume ZONE` | Stops a zone from releasing cartons, so that they queue, or lets it again |
+| `disable ZONE`, `enable ZONE` | Switches a zone's motor off at once, or gives it back to the controller |
 | `overflow DIVERT EXIT MS` | Sets a divert's overflow exit, and a wait of 20 to 60000 ms, in multiples of 20 |
 | `overflow DIVERT off` | Removes any that it has |
 | `retry ZONE` | Starts the motors under the carton that is jammed there |
@@ -70,7 +71,7 @@ Each command is a line. Its reply is a line that begins with `ok` or `error CODE
 | `run`, `pause` | Starts or stops real time, and replies with the line's time |
 | `watch [NUMBER]` | Sends events from now on, or from that one. The last 200,000 are kept |
 | `layout` | Lists the zones and what they feed |
-| `zones` | Lists each zone's beam, motor and jam, what holds it, and any `overflow=EXIT wait=MS` and `full=A,B` |
+| `zones` | Lists each zone's beam, motor and jam, what holds it, and any `held`, `disabled`, `overflow=EXIT wait=MS` and `full=A,B` |
 | `cartons` | Lists the traveling cartons, and the zones that each holds |
 | `counts` | Counts the cartons admitted, traveling, delivered and lost, and the strays found |
 | `truth` | Lists what is really on the line, and how far each front is into its last zone |
@@ -123,8 +124,8 @@ A carton that can't leave a divert stops everything behind it, unless the divert
 
 - A carton's *branch* is the first listed that leads to its exit and isn't full.
 - Its wait starts when it reaches the divert's beam, even if the overflow is set later. It starts
-  again whenever its branch changes or is believed clear, and stays at zero while the divert is held
-  or a jam stops the carton.
+  again whenever its branch changes or is believed clear, and stays at zero while the divert is held,
+  or a jam or a disabled zone stops the carton.
 - Where there's an overflow, a branch is *full* once a carton has waited MS for it, unless it clears
   in that very tick. It stays full, for that divert alone and even after `off`, until it's next
   believed clear.
@@ -133,6 +134,19 @@ A carton that can't leave a divert stops everything behind it, unless the divert
 - It's rerouted only as it's released, and until then goes its own way if that opens. Afterwards it
   may be assigned or rerouted again, and counts as delivered when it arrives.
 - A stray still goes straight on, and never makes a branch full.
+
+## Disabled zones
+
+A technician may switch one zone off while the rest of the line runs. That isn't a fault. `disable`
+and `enable` reply `ok` whatever is in the zone, and also if it was already so. While it's disabled:
+
+- A load that holds it stays just where it is, and goes on from there after `enable`. The motors of
+  its other zones stop too, and it isn't released from any of them.
+- It's never believed clear. So cartons queue behind it, `add` there gets `occupied`, and as a branch
+  it can become full. If it's empty when enabled, any `ready` or `lane_free` comes then.
+- Its beam still works, so `drop` and `vanish` are noticed as ever.
+- `hold`, `resume`, `retry` and `overflow` are accepted, and don't enable it. Nor does `enable` lift a
+  hold.
 
 ## What's proved and what's tested
 

@@ -80,7 +80,7 @@ fn Bench.query(edit self) {
 
 fn Bench.act(edit self) {
   zone = @rng.below(@line.zones.size)
-  match @rng.below(18) {
+  match @rng.below(21) {
     0 | 1 => @add(pick(edit @rng, @line.entries))
     2 | 3 => @assign(pick(edit @rng, exits_from(@line, zone)))
     4 | 5 => @set_held(zone, @rng.below(4) == 0)
@@ -88,6 +88,7 @@ fn Bench.act(edit self) {
     7 => @drop(zone)
     8..=10 => if @rng.choice(@plant.cartons)?.label is some(label) { @upset(label) }
     11 | 12 => @set_overflow(zone)
+    13 | 14 => @set_disabled(zone, @rng.below(5) == 0)
     else => @step(@rng.below(40))
   }
 }
@@ -120,6 +121,15 @@ fn Bench.assign(edit self, exit: ZoneId) {
 fn Bench.set_held(edit self, id: ZoneId, is_held: Bool) {
   verb = if is_held { "hold" } else { "resume" }
   @tell("{verb} {@line.name(id)}", told => told.set_held(id, is_held))
+}
+
+fn Bench.set_disabled(edit self, id: ZoneId, is_disabled: Bool) {
+  var reports = List<Report>()
+  @controller.set_disabled(id, is_disabled, edit reports)
+  @note_reports(reports)
+  @scan()
+  verb = if is_disabled { "disable" } else { "enable" }
+  @note("{verb} {@line.name(id)}", "ok")
 }
 
 fn Bench.set_overflow(edit self, id: ZoneId) {

@@ -14,6 +14,7 @@ pub type Action =
   | add(entry: ZoneId, Ticket)
   | assign(carton: Int, exit: ZoneId)
   | set_held(ZoneId, Bool)
+  | set_disabled(ZoneId, Bool)
   | set_overflow(ZoneId, Overflow?)
   | retry(ZoneId)
   | slip(Label, distance: Size)
@@ -30,7 +31,7 @@ pub type Mistake = unknown_command | bad_arguments | no_such_zone | bad_length |
 
 const verbs: [Str] = [
   "add", "assign", "hold", "resume", "retry", "slip", "vanish", "drop", "step", "run", "pause",
-  "watch", "overflow",
+  "watch", "overflow", "disable", "enable",
 ]
 
 pub fn parse(line: Layout, request: [u8]) -> Command fails Mistake {
@@ -47,6 +48,8 @@ pub fn parse(line: Layout, request: [u8]) -> Command fails Mistake {
     ["assign", carton, exit] => :act(:assign(carton_number(carton), zone(line, exit)))
     ["hold", name] => :act(:set_held(zone(line, name), true))
     ["resume", name] => :act(:set_held(zone(line, name), false))
+    ["disable", name] => :act(:set_disabled(zone(line, name), true))
+    ["enable", name] => :act(:set_disabled(zone(line, name), false))
     ["overflow", name, "off"] => :act(:set_overflow(zone(line, name), none))
     ["overflow", name, exit, ms] => :act(:set_overflow(zone(line, name), overflow(line, exit, ms)))
     ["retry", name] => :act(:retry(zone(line, name)))

@@ -484,6 +484,124 @@ test "a carton that shares its full branch with the overflow keeps its exit" wit
   })
 }
 
+test "a carton stays where it is in a disabled zone, and goes on from there" with scenarios {
+  with_demo_line(() => {
+    _ = events_of(["add in-a 40 east", "step 2600", "disable a1"])
+    expect events_of(["step 60000"]) == []
+    expect rows_of("zones").has("zone a1 beam=clear motor=off holds=c1 disabled")
+    expect rows_of("truth").has("carton c1 length=40 zones=a1 front=50 slip=0")
+
+    events = events_of(["enable a1", "step 10000"])
+    expect events.first() == "62800 reached c1 a1" and events.last() == "69620 delivered c1 east"
+  })
+}
+
+test "cartons queue behind a disabled zone until it's enabled" with scenarios {
+  with_demo_line(() => {
+    _ = events_of(["disable trunk", "add in-a 40 east", "add in-b 40 west", "step 10000"])
+    expect rows_of("cartons") == [
+      "carton c1 length=40 zones=merge exit=east",
+      "carton c2 length=40 zones=b1 exit=west",
+      "ok",
+    ]
+    expect rows_of("zones").has("zone trunk beam=clear motor=off disabled")
+    expect routing_events_of(["enable trunk", "step 10000"])
+      == ["15620 delivered c1 east", "17640 delivered c2 west"]
+  })
+}
+
+test "a disabled entry is occupied, and is ready once as it's enabled" with scenarios {
+  with_demo_line(() => {
+    expect send("a", "watch\ndisable in-a\ndisable in-a\n") == "ok\nok\nok\n"
+    expect send("a", "add in-a 40 east\n") == "error occupied\n"
+    expect send("a", "enable in-a\n") == "event 1 0 ready in-a\nok\n"
+    expect send("a", "enable in-a\nadd in-a 40 east\n") == "ok\nok c1\n"
+  })
+}
+
+test "a disabled branch becomes full, and is free as it's enabled" with scenarios {
+  with_demo_line(() => {
+    _ = events_of(["overflow divert reject 2000", "disable east1", "add in-a 40 east"])
+    expect routing_events_of(["step 12000"]) == [
+      "8400 lane_full divert east1",
+      "8400 rerouted c1 divert reject was=east",
+      "10420 delivered c1 reject",
+    ]
+    expect send("a", "enable east1\n") == "event 12 12000 lane_free divert east1\nok\n"
+  })
+}
+
+test "a carton's wait stays at zero while its divert is disabled" with scenarios {
+  with_carton_needing_exit(() => {
+    expect events_of(["disable divert", "step 5000"]) == []
+    expect rows_of("zones")
+      .has("zone divert beam=blocked motor=off holds=c1 disabled overflow=reject wait=2000")
+    expect routing_events_of(["enable divert", "step 5000"])
+      == ["15000 rerouted c1 divert reject", "17020 delivered c1 reject"]
+  })
+}
+
+// Runs a scenario from 3000 ms, when a carton is on the beam of a zone that is held and disabled.
+fn with_held_and_disabled_zone(scenario: fn()) {
+  with_demo_line(() => {
+    _ = events_of(["hold a1", "add in-a 40 east", "step 3000", "disable a1"])
+    expect rows_of("zones").has("zone a1 beam=blocked motor=off holds=c1 held disabled")
+    scenario()
+  })
+}
+
+test "resume doesn't enable a zone, and cartons that don't need it carry on" with scenarios {
+  with_held_and_disabled_zone(() => {
+    expect routing_events_of(["resume a1", "add in-b 40 west", "step 10000"])
+      == ["12620 delivered c2 west"]
+    expect rows_of("cartons") == ["carton c1 length=40 zones=a1 exit=east", "ok"]
+    expect routing_events_of(["enable a1", "step 10000"]) == ["19820 delivered c1 east"]
+  })
+}
+
+test "enable doesn't lift a hold" with scenarios {
+  with_held_and_disabled_zone(() => {
+    expect events_of(["enable a1", "step 10000"]) == []
+    expect rows_of("zones").has("zone a1 beam=blocked motor=off holds=c1 held")
+  })
+}
+
+test "a retry in a disabled zone is accepted, and runs once that is enabled" with scenarios {
+  with_demo_line(() => {
+    _ = events_of(["add in-a 40 east", "step 9300"])
+    expect events_of(["slip c1 30", "step 1700"]) == ["10020 jam c1 east"]
+    expect send("a", "disable east\nretry east\nstep 5000\n") == "ok\nok\nok 16000\n"
+    expect rows_of("zones").has("zone east beam=blocked motor=off holds=c1 jam=retrying disabled")
+    expect events_of(["enable east", "step 1000"])
+      == ["16200 truth left c1 east", "16200 jam_cleared east", "16200 delivered c1 east"]
+  })
+}
+
+test "a disabled zone's beam still works" with scenarios {
+  with_demo_line(() => {
+    expect events_of(["disable trunk", "drop trunk 20"]) == ["0 stray s1 trunk"]
+    expect events_of(["step 5000"]) == []
+    expect events_of(["vanish d1"]) == ["5000 missing s1 trunk"]
+  })
+}
+
+test "disable and enable take just the name of a zone" with scenarios {
+  verb: Str = each("disable", "enable")
+  with_demo_line(() => {
+    expect send("a", "{verb}\n{verb} a1 now\n{verb} nowhere\n")
+      == "error bad_arguments\nerror bad_arguments\nerror no_such_zone\n"
+  })
+}
+
+test "if several callers enable an entry at once, it's ready once" with scenarios {
+  with_demo_line(() => {
+    expect send("a", "watch\ndisable in-a\n") == "ok\nok\n"
+    replies = simulate(only: [], () => tasks.map_index(3, i => send("b{i}", "enable in-a\n")))
+    expect replies == ["ok\n", "ok\n", "ok\n"]
+    expect receive("a") == "event 1 0 ready in-a\n"
+  })
+}
+
 test "whatever is really on the line, callers are told just what a controller alone would say" (
   seed: u64,
 ) with scenarios {

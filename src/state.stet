@@ -68,6 +68,7 @@ fn State.apply(edit self, action: Action, now: MonotonicTime) -> Outcome {
     :add(entry, ticket) => return :placed(:admitted(@conveyor.add(entry, ticket)))
     :assign(carton, exit) => @conveyor.assign(carton, exit)
     :set_held(zone, is_held) => @conveyor.set_held(zone, is_held)
+    :set_disabled(zone, is_disabled) => @conveyor.set_disabled(zone, is_disabled)
     :set_overflow(zone, overflow) => @conveyor.set_overflow(zone, overflow)
     :retry(zone) => @conveyor.retry(zone)
     :slip(carton, distance) => @conveyor.slip(carton, distance)
