@@ -1,21 +1,29 @@
 // A plain model of README.md's rules for overflows. The random shifts show it the zones before and
 // after each scan, and it checks what each divert has released and reported.
-import ./control/belief { Belief }
+import ./control/belief { Belief, Load }
 import ./control/controller { Report }
 import ./control/divert { Overflow }
 import ./line/layout { Layout, ZoneId }
 
-pub data Scan { before: [Belief], after: [Belief], reports: [Report] }
+pub data Scan { before: [Belief], after: [Belief], reports: [Report], disabled: [ZoneId] }
 
-fn Scan.is_newly_taken(self, id: ZoneId) -> Bool {
+pub fn Scan.is_newly_taken(self, id: ZoneId) -> Bool {
   @after[id].approach is some(approach) and @before[id].approach?.load != approach.load
 }
 
 // A zone that a load has just been given was clear, however briefly.
-fn Scan.found_clear(self, id: ZoneId) -> Bool { @after[id].is_clear() or @is_newly_taken(id) }
+fn Scan.found_clear(self, id: ZoneId) -> Bool {
+  not @disabled.has(id) and (@after[id].is_empty() or @is_newly_taken(id))
+}
 
-fn Scan.is_jammed(self, number: Int) -> Bool {
-  @after.any(zone => zone.passage?.load == :carton(number) and zone.jam() == :stopped)
+// A load is stopped by its own jam, a disabled zone, or a stopped load that shares a zone behind
+// it.
+pub fn is_stopped(load: Load, zones: [Belief], disabled: [ZoneId]) -> Bool {
+  disabled.any(id => zones[id].holds(load)) or zones.any(zone => {
+    zone.passage?.load == load
+      and (zone.jam() == :stopped
+        or (zone.approach is some(behind) and is_stopped(behind.load, zones, disabled)))
+  })
 }
 
 pub data Routing {
@@ -71,7 +79,7 @@ fn Routing.branch(self, id: ZoneId, exit: ZoneId?) -> ZoneId? {
 
 fn Routing.check_carton(edit self, scan: Scan, id: ZoneId, number: Int, edit due: List<Report>) {
   exit = @exits.get(number)
-  is_kept = scan.after[id].is_held or scan.is_jammed(number)
+  is_kept = scan.after[id].is_held or is_stopped(:carton(number), scan.after, scan.disabled)
   var branch = @branch(id, exit)
   earlier = @waits.get((id, number)) else Wait {}
   is_clear = branch is some(fed) and scan.found_clear(fed)

@@ -6,7 +6,7 @@ import ./control/divert { Overflow }
 import ./control/ledger { Ticket }
 import ./conveyor { Conveyor, News }
 import ./line/layout { Layout, ZoneId }
-import ./overflows { Routing, Scan, is_about_overflow }
+import ./overflows { Routing, Scan, is_about_overflow, is_stopped }
 import ./plant { Carton, Label }
 
 // Few lengths, and close to each other, so that fronts and tails often meet beams in the same tick.
@@ -50,6 +50,8 @@ type Shift {
   zones_before: List<Belief>,         // as they were at the last check
   cartons_before: List<Carton> = [],  // likewise
   routing: Routing,
+  disabled: List<ZoneId> = [],
+  busy_entries: List<ZoneId> = [],  // those that weren't clear at the last check
   slipped: Set<Label> = Set(),
   open: Set<Int> = Set(),  // the cartons that were admitted, and haven't been reported on yet
   jams: Set<ZoneId> = Set(),  // those that were reported, and not reported cleared
@@ -94,6 +96,16 @@ fn Shift.set_overflow(edit self, id: ZoneId) {
   @conveyor.set_overflow(id, @routing.overflows.get(id))
 }
 
+fn Shift.disable(edit self, id: ZoneId) {
+  @disabled.push_unique(id)
+  @conveyor.set_disabled(id, true)
+}
+
+fn Shift.enable(edit self, id: ZoneId) {
+  @disabled.retain(other => other != id)
+  @conveyor.set_disabled(id, false)
+}
+
 fn Shift.retry(edit self, jam: ZoneId) {
   for id, zone in @conveyor.controller.zones {
     if zone.approach?.load == @conveyor.controller.zones[jam].passage?.load { @turned[id] = 0 }
@@ -120,13 +132,15 @@ fn Shift.cause_fault(edit self, zone: ZoneId) {
 
 fn Shift.act(edit self) {
   zone = @rng.below(@conveyor.line.zones.size)
-  match @rng.below(13) {
+  match @rng.below(16) {
     0..=2 => @add()
     3 | 4 => if @rng.choice(@open.keys()) is some(number) { @assign(number, zone) }
     5 => @conveyor.set_held(zone, true)
     6..=8 => @conveyor.set_held(zone, false)
     9 | 10 => if @jams.has(zone) { @retry(zone) }
     11 => @set_overflow(zone)
+    12 => @disable(zone)
+    13 | 14 => @enable(@rng.choice(@disabled) else zone)
     else => @cause_fault(zone)
   }
 
@@ -162,7 +176,16 @@ fn Shift.check_events(edit self) {
   @check_movements(news)
   @check_deadlines(news)
   reports = news.filter_map(item => if item is :report(report) { report } else { none })
-  @routing.check(Scan { before: @zones_before, after: @conveyor.controller.zones, reports })
+  scan = Scan {
+    before: @zones_before,
+    after: @conveyor.controller.zones,
+    reports,
+    disabled: @disabled,
+  }
+
+  @routing.check(scan)
+  @check_stops(scan)
+  @check_ready(news)
   for item in news {
     if item is :report(:reached(_, id) | :stray(_, id)) {
       @blocked_at[id] = @conveyor.controller.now
@@ -190,7 +213,7 @@ fn Shift.check_events(edit self) {
 }
 
 // Whatever the faults, a load is said to have reached a beam, or left by an exit, only when the
-// rollers have just carried something there.
+// rollers have just carried something there. Nothing moves while any of it is in a disabled zone.
 fn Shift.check_movements(edit self, news: [News]) {
   for item in news {
     match item {
@@ -205,7 +228,55 @@ fn Shift.check_movements(edit self, news: [News]) {
     }
   }
 
+  for was in @cartons_before {
+    if not was.zones.any(id => @disabled.has(id)) { continue }
+    now = @conveyor.plant.cartons.first_where(carton => carton.label == was.label) else continue
+    expect now.zones == was.zones and now.front == was.front
+  }
+
   @cartons_before = @conveyor.plant.cartons
+}
+
+// A disabled zone takes nothing, and it and the loads that it stops are still. The rest carry on.
+fn Shift.check_stops(self, scan: Scan) {
+  drives = @conveyor.controller.drives
+  for id, zone in scan.after {
+    expect zone.is_disabled == @disabled.has(id)
+    if zone.is_disabled or zone.loads().any(load => is_stopped(load, scan.after, @disabled)) {
+      expect not drives[id].is_running and not scan.is_newly_taken(id)
+      release = zone.passage?.release else continue
+      expect release is :waiting or release == scan.before[id].passage?.release
+      continue
+    }
+
+    match zone.passage?.release {
+      none => expect drives[id].is_running == (zone.approach is not none)
+      some(:waiting) => expect zone.is_held or not @has_way_on(id)
+      some(:into(next)) => expect drives[id].is_running == drives[next].is_running
+      some(:out) => expect drives[id].is_running
+    }
+  }
+}
+
+// This leaves out a carton at a divert, which the model of overflows checks.
+fn Shift.has_way_on(self, id: ZoneId) -> Bool {
+  next = @conveyor.line.zones[id].next
+  if next.size > 1 and @conveyor.controller.zones[id].passage?.load is some(:carton(_)) {
+    return false
+  }
+
+  next.is_empty() or @is_clear(next[0])
+}
+
+fn Shift.is_clear(self, id: ZoneId) -> Bool {
+  @conveyor.controller.zones[id].is_empty() and not @disabled.has(id)
+}
+
+// An entry is reported ready once each time that it becomes clear.
+fn Shift.check_ready(edit self, news: [News]) {
+  ready = news.filter_map(item => if item is :report(:ready(id)) { id } else { none })
+  expect ready == @busy_entries.filter(id => @is_clear(id))
+  @busy_entries = @conveyor.line.entries.filter(id => not @is_clear(id))
 }
 
 // A load has a zone's length and 20 cm to reach its beam, and has that again whenever the beam
@@ -261,11 +332,12 @@ fn Shift.check_zones(edit self) {
 }
 
 // A load that has just been released into a merge passed none that came first and was free to go.
-// This leaves out a rival at a divert, and any that a jam might be stopping.
+// This leaves out a rival at a divert.
 fn Shift.check_turn(self, from: ZoneId, merge: ZoneId) {
   for id, zone in @conveyor.controller.zones {
-    if @conveyor.line.zones[id].next != [merge] or zone.passage?.release != :waiting { continue }
-    if zone.is_held or @jams.any(jam => jam <= id) { continue }
+    rival = zone.passage else continue
+    if @conveyor.line.zones[id].next != [merge] or rival.release is not :waiting { continue }
+    if zone.is_held or is_stopped(rival.load, @conveyor.controller.zones, @disabled) { continue }
     expect @turn_of(from) < @turn_of(id)
   }
 }
@@ -289,6 +361,8 @@ fn Shift.check_against_plant(self) {
 fn Shift.finish(edit self) {
   for id in 0..@conveyor.line.zones.size {
     @conveyor.set_held(id, false)
+    @check()
+    @enable(id)
     @check()
   }
 
@@ -314,7 +388,7 @@ fn Shift.finish(edit self) {
 
 fn play_shift(seed: u64, faults: Faults) {
   var shift = Shift(seed, faults)
-  for _ in 0..200 {
+  for _ in 0..250 {
     shift.act()
     shift.run(shift.rng.below(15))
   }
