@@ -53,10 +53,14 @@ fn with_server<E>(
   if exec.stop(server, :term, 10s) is not :exited(0) { panic("the server didn't stop cleanly") }
 }
 
+fn longest_chain() -> Text {
+  rows = List.filled_by(zone_count - 1, id => "{name(id)} 20 {name(id + 1)}\n").join("")
+  "{rows}{name(zone_count - 1)} 20\n"
+}
+
 // A chain of the shortest zones, full of the shortest cartons, makes the most events.
 fn try_busiest_line(port: net.Port) {
-  rows = List.filled_by(zone_count - 1, id => "{name(id)} 20 {name(id + 1)}\n").join("")
-  with_server(port, "{rows}{name(zone_count - 1)} 20\n", () => {
+  with_server(port, longest_chain(), () => {
     var watcher = Caller(port), deaf = Caller(port)
     watcher.check("watch", "ok")
     deaf.check("watch", "ok")
@@ -78,6 +82,28 @@ fn try_busiest_line(port: net.Port) {
 }
 
 fn event_number(line: Str) -> Int { line.words().get(1)?.to_int() else panic("no event: {line}") }
+
+// Every zone is disabled with a stray in it, which stops the most loads.
+fn try_disabled_line(port: net.Port) {
+  with_server(port, longest_chain(), () => {
+    var watcher = Caller(port)
+    watcher.check("watch", "ok")
+    for id in 0..zone_count {
+      watcher.check("disable {name(id)}", "ok")
+      watcher.check("drop {name(id)} 10", "ok")
+    }
+
+    if watcher.ask("step 60000") != ["ok 60000"] { panic("a disabled line made events") }
+    off = watcher.ask("zones").count(row => row.contains("motor=off") and row.ends_with("disabled"))
+    if off != zone_count { panic("{off} zones were listed as disabled") }
+
+    for id in 0..zone_count { watcher.check("enable {name(id)}", "ok") }
+
+    // The first leaves in tick 11, and another every 31 ticks.
+    ejected = watcher.ask("step 60000").count(line => line.contains(" ejected "))
+    if ejected != 97 { panic("{ejected} strays were ejected") }
+  })
+}
 
 // Cartons that slip for good pile up unseen, until the line has as many as it may.
 fn try_fullest_line(port: net.Port) {
@@ -174,6 +200,7 @@ fn try_too_many_callers(port: net.Port) {
 fn main() {
   port = settings.port("PORT") else panic("PORT isn't set")
   try_busiest_line(port)
+  try_disabled_line(port)
   try_fullest_line(port)
   try_widest_diverts(port)
   try_many_callers_in_real_time(port)
