@@ -156,8 +156,10 @@ it believes, and that its beliefs match the real cartons is only tested.
 **Zones**
 
 - A carton is admitted or released only into a zone that is believed clear, and is never released
-  from a held zone. A zone whose beam is blocked is never believed clear.
+  from a held or disabled zone. A zone whose beam is blocked is never believed clear.
+- No load is admitted or released into a disabled zone.
 - `hold` and `resume` set whether their zone is held, and no other.
+- `disable` and `enable` set whether their zone is disabled, and no other command or tick changes that.
 - A traveling carton keeps each zone from when it's admitted or released into it until it has
   reached that zone's beam and the beam has cleared.
 - A traveling carton holds at least one zone, with no gap from its tail to its front, and no two
@@ -190,6 +192,7 @@ it believes, and that its beliefs match the real cartons is only tested.
 - A zone doesn't drive the load on its beam unless that has been released, and any zone that it's
   going into is running too.
 - No motor runs in any zone that a load holds while a jam has stopped it.
+- No motor runs in a disabled zone, or in any other zone of a load that holds one.
 
 **Jams and losses**
 
@@ -216,18 +219,19 @@ it believes, and that its beliefs match the real cartons is only tested.
 
 - The controller admits a carton whenever the entry is believed clear and leads to its exit, though
   `add` is still refused if there's really no room.
-- A carton stays unreleased on a beam only for a hold, its own jam, an exit to be assigned, or the
-  next zone or a full branch to clear. A motor runs whenever it has a load to bring to a clear beam,
-  or to pass out of an exit or into a running zone, unless a jam has stopped a load in its zone. For
-  a stray, and the motors under one, that's proved only while no jam on the line has stopped anything.
+- A carton stays unreleased on a beam only for a hold, its own jam, a disabled zone that it holds, an
+  exit to be assigned, or the next zone or a full branch to clear. A motor runs whenever it has a load
+  to bring to a clear beam, or to pass out of an exit or into a running zone, unless a jam or a
+  disabled zone has stopped a load in its zone. For a stray, and the motors under one, that's proved
+  only while no jam or disabled zone on the line has stopped anything.
 - That every carton gets its turn at a merge, and arrives in the end, is only tested.
 
 The rest is tested: the movement of cartons, how much time a `retry` gives, a stray's zones and
 how much time it has, the other events, real time and the protocol with its limits. Long random shifts on random
 lines compare the controller with what really happened, and its diverts with a plain model of the
-rules for overflows. With no fault, or a slip of up to 20 cm, no cartons touch, no fault is reported
-and each reaches its exit. Each also does if strays stick and are lifted off. With any faults, an
-operator can empty the line.
+rules for overflows. They disable and enable zones as they go. With no fault, or a slip of up to 20 cm,
+no cartons touch, no fault is reported and each reaches its exit. Each also does if strays stick and
+are lifted off. With any faults, nothing moves in a disabled zone, and an operator can empty the line.
 
 That nothing panics isn't proved. Indexes, sums and the controller's assumptions are checked at run
 time, and a failed check undoes the command and ends its connection, or pauses a running line.
@@ -241,8 +245,8 @@ events' numbers count the truth's events too.
 - The compiler refuses an import of the plant in src/control, which has the controller and the
   wording of its answers.
 - It's proved that the rows of `zones`, `cartons` and `counts`, and whether and why `assign`, `hold`,
-  `resume`, `retry` and `overflow` are refused, depend on the controller and not on what's really on
-  the line.
+  `resume`, `disable`, `enable`, `retry` and `overflow` are refused, depend on the controller and not
+  on what's really on the line.
 - That nothing leaks into what the controller is given, into its events, or into a reply as it's
   sent, is only tested. In random sessions with faults, the server has to say just what a controller
   does that is given only the beams and the commands.

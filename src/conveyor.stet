@@ -29,6 +29,13 @@ pub type Conveyor {
   // Each carton that stops traveling gets one event, which matches how it's counted.
   claim every method except [take_events, record] { events_match_counts(old self, self) }
 
+  // No tick or other command disables a zone, or enables it.
+  claim every method except [set_disabled] {
+    every id, zone in @controller.zones {
+      zone.is_disabled == (old @controller).zones[id].is_disabled
+    }
+  }
+
   // Only the rollers deliver a carton. Nothing that a caller does by hand can pass for that.
   claim every pub method except [advance] {
     @controller.ledger.delivered == (old @controller).ledger.delivered
@@ -83,6 +90,7 @@ pub fn Conveyor.set_disabled(edit self, id: ZoneId, is_disabled: Bool) {
   var reports = List<Report>()
   @controller.set_disabled(id, is_disabled, edit reports)
   @record([], reports)
+  prove events_match_counts(old self, self)
   @scan()
 }
 

@@ -64,6 +64,16 @@ fn State.publish_events(edit self, edit tx: Tx) {
 }
 
 fn State.apply(edit self, action: Action, now: MonotonicTime) -> Outcome {
+  // A zone is disabled from its `disable` until its `enable`, whatever else callers ask for.
+  claim every id, zone in @conveyor.controller.zones {
+    zone.is_disabled
+      == if action is :set_disabled(named, is_disabled) and named == id {
+        is_disabled
+      } else {
+        (old @conveyor).controller.zones[id].is_disabled
+      }
+  }
+
   match action {
     :add(entry, ticket) => return :placed(:admitted(@conveyor.add(entry, ticket)))
     :assign(carton, exit) => @conveyor.assign(carton, exit)
@@ -94,7 +104,11 @@ pub fn replies_ignore_the_plant(
   now: MonotonicTime,
 ) -> Bool {
   proved require identical(one.conveyor.controller, other.conveyor.controller)
-  proved require action is :assign(_, _) | :set_held(_, _) | :set_overflow(_, _) | :retry(_)
+  proved require action is :assign(_, _)
+    | :set_held(_, _)
+    | :set_disabled(_, _)
+    | :set_overflow(_, _)
+    | :retry(_)
   claim succeeds and result
 
   outcome = one.apply(action, now) catch controller.Refusal(first) {

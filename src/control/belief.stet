@@ -71,7 +71,7 @@ pub fn Belief.count_drive(edit self) {
 
 // Gives the zone to a load. This is the only way in.
 pub fn Belief.reserve(edit self, approach: Approach) {
-  proved require @approach is none and @passage is none
+  proved require @approach is none and @passage is none and not @is_disabled
 
   @approach = approach
 }
@@ -100,7 +100,8 @@ pub fn Belief.release_into(
   next_id: ZoneId,
   timing: Timing,
 ) {
-  proved require next.approach is none and next.passage is none and not @is_held
+  proved require next.approach is none and next.passage is none and not next.is_disabled
+  proved require not @is_held and not @is_disabled
   claim @passage is some(passage) and next.approach?.load == passage.load
 
   edit passage = @passage else panic("a load is on the beam")
@@ -110,7 +111,7 @@ pub fn Belief.release_into(
 
 // Lets the load on an exit's beam leave the line.
 pub fn Belief.release_out(edit self) {
-  proved require not @is_held
+  proved require not @is_held and not @is_disabled
 
   edit passage = @passage else panic("a load is on the beam")
   passage.release = :out

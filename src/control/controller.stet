@@ -103,6 +103,20 @@ pub type Controller {
     every id, zone in @zones { zone.is_held == (old @zones)[id].is_held }
   }
 
+  // Only a caller disables a zone, or enables it.
+  claim every method except [set_disabled] {
+    every id, zone in @zones { zone.is_disabled == (old @zones)[id].is_disabled }
+  }
+
+  // Nothing is admitted or released into a disabled zone.
+  claim every method {
+    every id, zone in @zones {
+      if zone.is_disabled and zone.approach is some(approach) {
+        (old @zones)[id].approach?.load == approach.load
+      }
+    }
+  }
+
   // A load's whole time to reach a beam is the zone's length and 20 cm.
   claim every id, zone in @zones {
     if zone.approach is some(approach) { approach.timing.whole() == @line.zones[id].length + 20 }
@@ -287,6 +301,12 @@ pub fn Controller.set_disabled(
   is_disabled: Bool,
   edit reports: List<Report>,
 ) {
+  claim every other, zone in @zones {
+    zone.is_disabled == if other == id { is_disabled } else { (old @zones)[other].is_disabled }
+  }
+
+  claim accounts_for(old @ledger, @ledger, old reports, reports)
+
   was_clear = @zones[id].is_clear()
   @zones[id].set_disabled(is_disabled)
   if @line.is_entry(id) and not was_clear and @zones[id].is_clear() { reports.push(:ready(id)) }
@@ -734,8 +754,7 @@ fn Controller.stop_for_jam(edit self, id: ZoneId, load: Load, edit reports: List
 }
 
 // A jam or a disabled zone stops every motor under its load, and so also a stray that's in front of
-// it in one of its zones. One pass finds them all, since what stops a load is never beyond its
-// front.
+// it in one of its zones. One pass finds them all, since no load is stopped from further ahead.
 fn Controller.stopped_loads(self) -> Set<Load> {
   claim are_the_stopped_loads(result, @zones)
 
@@ -1007,9 +1026,16 @@ fn Controller.way_on(self, load: Load, id: ZoneId) -> ZoneId? {
 fn Controller.set_drives(edit self, stopped: Set<Load>) {
   proved require are_the_stopped_loads(stopped, @zones)
   claim every id in 0..@zones.size { is_driven_safely(self, id) and is_still_if_jammed(self, id) }
+  claim every id in 0..@zones.size { is_still_if_disabled(self, id) }
   claim every id in 0..@zones.size { runs_when_needed(self, id) }
 
-  for id in reverse 0..@zones.size { @drives[id] = drive_for(@zones[id], stopped, @drives) }
+  for id in reverse 0..@zones.size {
+    invariant every done in id..@zones.size {
+      @drives[done] == drive_for(@zones[done], stopped, @drives)
+    }
+
+    @drives[id] = drive_for(@zones[id], stopped, @drives)
+  }
 }
 
 // If there are two loads, the one in front decides, unless the one behind is stopped.

@@ -17,6 +17,7 @@ proof fn front_is_extended(before: [Link?], after: [Link?], from: ZoneId, next: 
 spec fn is_cleared(before: Belief, after: Belief) -> Bool {
   if before.passage is none { return after == before }
   if after.passage is not none or after.is_held != before.is_held { return false }
+  if after.is_disabled != before.is_disabled { return false }
   was = before.approach else return after.approach is none
   after.approach is some(now)
     and now.load == was.load
@@ -112,6 +113,7 @@ spec fn has_only_released(before: Controller, after: Controller) -> Bool {
   after.zones.size == before.zones.size and every id, was in before.zones {
     now = after.zones[id]
     now.passage?.load == was.passage?.load
+      and now.is_disabled == was.is_disabled
       and now.passage?.jam == was.passage?.jam
       and now.passage?.timing == was.passage?.timing
       and (now.approach == was.approach
@@ -165,17 +167,26 @@ spec fn troubles_nobody(
 }
 
 spec fn are_the_stopped_loads(loads: Set<Load>, zones: [Belief]) -> Bool {
-  (every load in loads { not is_free(zones, load) }) and every zone in zones {
-    if zone.passage is some(passage) and passage.jam == :stopped { loads.has(passage.load) }
-  }
+  (every load in loads { not is_free(zones, load) })
+    and every zone in zones { has_loads_stopped_by(loads, zone) }
 }
 
-// The wish's load is waiting at a zone that isn't held, and wants to go the way that it should.
+spec fn has_loads_stopped_by(loads: Set<Load>, zone: Belief) -> Bool {
+  if zone.is_disabled and zone.approach is some(approach) and not loads.has(approach.load) {
+    return false
+  }
+
+  passage = zone.passage else return true
+  loads.has(passage.load) or not (zone.is_disabled or passage.jam == :stopped)
+}
+
+// The wish's load is waiting at a zone that may release it, and wants to go the right way.
 spec fn is_open(controller: Controller, wish: Wish) -> Bool {
   wish.from < wish.next < controller.zones.size
     and controller.zones[wish.from].passage is some(passage)
     and passage.release is :waiting
     and not controller.zones[wish.from].is_held
+    and not controller.zones[wish.from].is_disabled
     and route_of(controller, passage.load, wish.from) == wish.next
 }
 

@@ -6,6 +6,7 @@ pub spec fn has_reacted(controller: Controller) -> Bool {
   every id in 0..controller.zones.size {
     is_driven_safely(controller, id)
       and is_still_if_jammed(controller, id)
+      and is_still_if_disabled(controller, id)
       and runs_when_needed(controller, id)
       and waits_for_a_reason(controller, id)
       and is_jammed_if_overdue(controller.zones, id)
@@ -29,12 +30,25 @@ spec fn is_driven_safely(controller: Controller, id: Int) -> Bool {
 // If a jam has stopped the load on this beam, no motor runs in any zone that the load holds.
 spec fn is_still_if_jammed(controller: Controller, id: Int) -> Bool {
   passage = controller.zones[id].passage else return true
-  passage.jam != :stopped or every other, zone in controller.zones {
-    link_of(zone, passage.load) is none or not controller.drives[other].is_running
+  passage.jam != :stopped or is_still(controller, passage.load)
+}
+
+// If this zone is disabled, its motor isn't running, and nor is any under a load that holds it.
+spec fn is_still_if_disabled(controller: Controller, id: Int) -> Bool {
+  zone = controller.zones[id]
+  if not zone.is_disabled { return true }
+  not controller.drives[id].is_running
+    and (zone.approach is not some(approach) or is_still(controller, approach.load))
+    and (zone.passage is not some(passage) or is_still(controller, passage.load))
+}
+
+spec fn is_still(controller: Controller, load: Load) -> Bool {
+  every id, zone in controller.zones {
+    link_of(zone, load) is none or not controller.drives[id].is_running
   }
 }
 
-// Unless a jam stops it, this motor runs just when it has a load to bring in or to pass on.
+// Unless a load here is stopped, this motor runs just when it has one to bring in or to pass on.
 spec fn runs_when_needed(controller: Controller, id: Int) -> Bool {
   zones = controller.zones
   if zones[id].approach is some(approach) and not is_free(zones, approach.load) { return true }
@@ -48,8 +62,8 @@ spec fn runs_when_needed(controller: Controller, id: Int) -> Bool {
     }
 }
 
-// A load waits on this beam only for a hold, a jam, an exit to be assigned, or the next zone or a
-// full branch to clear.
+// A load waits on this beam only for a hold, a jam, a disabled zone, an exit to be assigned, or the
+// next zone or a full branch to clear.
 spec fn waits_for_a_reason(controller: Controller, id: Int) -> Bool {
   zones = controller.zones
   passage = zones[id].passage else return true
@@ -62,12 +76,16 @@ spec fn waits_for_a_reason(controller: Controller, id: Int) -> Bool {
   zones.get(next) is some(ahead) and not is_vacant(ahead)
 }
 
-// No jam is stopping the load. A stray may have to wait for another load's, so it counts as free
-// only while no jam on the line is stopped.
+// No jam or disabled zone is stopping the load. A stray may have to wait for another load's, so it
+// counts as free only while they stop nothing on the line.
 spec fn is_free(zones: [Belief], load: Load) -> Bool {
   every zone in zones {
-    if zone.passage is some(passage) and passage.jam == :stopped {
+    if zone.is_disabled and (zone.approach is not none or zone.passage is not none) {
+      load is :carton(_) and link_of(zone, load) is none
+    } else if zone.passage is some(passage) and passage.jam == :stopped {
       load is :carton(_) and passage.load != load
+    } else {
+      true
     }
   }
 }

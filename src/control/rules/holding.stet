@@ -80,7 +80,10 @@ spec fn is_traveling(controller: Controller, load: Load) -> Bool {
   load is :carton(number) and controller.ledger.traveling.has(number)
 }
 
-spec fn is_vacant(zone: Belief) -> Bool { zone.approach is none and zone.passage is none }
+// The zone is believed clear.
+spec fn is_vacant(zone: Belief) -> Bool {
+  zone.approach is none and zone.passage is none and not zone.is_disabled
+}
 
 spec fn is_numbered_by(load: Load?, strays: Int) -> Bool {
   load is not some(:stray(number)) or number <= strays

@@ -70,8 +70,9 @@ spec fn is_rerouted_rightly(before: Controller, after: Controller, report: Repor
     and after.zones.get(next)?.approach?.load == passage.load
 }
 
-// Each branch to a rerouted carton's old exit has its beam blocked, or is still held by a load that
-// was on its way there before. So none was clear, even until another load was released into it.
+// Each branch to a rerouted carton's old exit is disabled, has its beam blocked, or is still held
+// by a load that was on its way there before. So none was clear, even until another load was
+// released into it.
 spec fn had_no_clear_branch(before: Controller, after: Controller, report: Report) -> Bool {
   :rerouted(_, id, _, some(was)) = report else return true
   id < before.zones.size and every fed in before.line.zones[id].next {
@@ -82,6 +83,7 @@ spec fn had_no_clear_branch(before: Controller, after: Controller, report: Repor
 }
 
 spec fn is_still_taken(before: Belief, after: Belief) -> Bool {
-  after.passage is not none
+  after.is_disabled
+    or after.passage is not none
     or (after.approach is some(approach) and before.approach?.load == approach.load)
 }
