@@ -56,7 +56,8 @@ The rest are our own choices:
   to move. It keeps both zones, even a merge, and isn't rerouted.
 - A long carton with only its tail in a disabled zone isn't released at its front either, so it takes
   no merge from the others. At a divert, its wait stays at zero.
-- A stray that is in front of such a load, in one of its zones, waits until that can go on or is gone.
+- A stray that is in front of a load that a disabled zone has stopped, in one of that load's zones,
+  waits until the load can go on or is gone.
 - A load's time stands still while a disabled zone stops it, and `enable` gives it no more. So one
   that vanishes between beams is reported missing only after `enable`.
 - A carton that is exactly as long as its zone still blocks the beam behind, so it holds two zones.
