@@ -151,7 +151,10 @@ and `enable` reply `ok` whatever is in the zone, and also if it was already so. 
 ## What's proved and what's tested
 
 These are proved of the controller, for any layout and any readings of the beams. They're about what
-it believes, and that its beliefs match the real cartons is only tested.
+it believes. That its beliefs match the real cartons is only tested, and faults can fool it. A carton
+may then really leave by the wrong exit, or be reported delivered when a lost one left in its place.
+Reading each command, passing it to the controller, and keeping and sending the events are also only
+tested.
 
 **Zones**
 
@@ -170,9 +173,9 @@ it believes, and that its beliefs match the real cartons is only tested.
 - The cartons admitted always equal those traveling, delivered and lost, and one that was delivered
   or lost never travels again.
 - Each carton that stops traveling gets one `delivered` or `missing` event, no other carton gets
-  either, and the two counts grow by the number of each. Keeping and sending events is only tested.
+  either, and the two counts grow by the number of each.
 - A carton is delivered only in a tick in which an exit's beam clears, once the rollers have turned
-  far enough to carry it past. So `vanish` never delivers one.
+  far enough to carry it past. So lifting one off that beam never counts as a delivery.
 
 **Routes**
 
@@ -196,42 +199,47 @@ it believes, and that its beliefs match the real cartons is only tested.
 
 **Jams and losses**
 
-- A carton is overdue when its zone's rollers have turned 20 cm more than it needed to reach the
-  beam, or to clear it. It's then stopped by a jam, which is reported, or is lost, unless it has left
-  the beam behind and a stray blocks the one ahead. That it's a jam whenever the carton is still on a
-  beam is only tested.
+- A carton is *due* when its zone's rollers have turned far enough for it to reach the beam, or to
+  clear it, and *overdue* 20 cm later.
+- An overdue carton is reported as jammed and stopped, or else as missing, unless it has left the
+  beam behind and a stray blocks the one ahead. That it's a jam whenever the carton is still on a beam
+  is only tested.
 - A load that is overdue while still on the beam behind is jammed there, even if it's a stray and
   another blocks the beam ahead.
 - A load is reported missing only if it left a beam when the rollers couldn't have carried it past,
   or is overdue at a clear beam. So it's never lost for being late while a stray blocks that beam, or
   as the stray goes.
 - A carton gets more time only from `retry`, or when the beam that it's heading for clears. That
-  gives it the zone's length and 20 cm, and doesn't change when it's due.
+  beam's clearing gives it the zone's length and 20 cm, and doesn't change when it's due.
 - A carton that isn't overdue or already jammed, and clears a beam only when the rollers could have
-  carried it past, doesn't become jammed or lost. A beam that becomes blocked is taken for a carton
-  that's still traveling if, and only if, it's due there and the zone's rollers have just turned.
+  carried it past, doesn't become jammed or lost.
+- When a beam becomes blocked, a traveling carton is taken to have reached it if, and only if, it's
+  due there and the zone's rollers have just turned.
 - A jam stays latched for as long as its beam is blocked, and no longer. Until then, only `retry`
   restarts the load on that beam.
-- `retry` is accepted just where a jam is latched. That load's own jams then no longer stop it, and
-  every other load's jam and deadline are left as they were.
+- `retry` is accepted just where a jam is latched, and leaves every other load's jam and deadline as
+  they were. It lifts its own load's stop, but that the load then has time to move is only tested.
+  That it leaves the load due at the same point isn't proved, and the rules above rely on that.
 
 **Progress**
 
 - The controller admits a carton whenever the entry is believed clear and leads to its exit, though
   `add` is still refused if there's really no room.
-- A carton stays unreleased on a beam only for a hold, its own jam, a disabled zone that it holds, an
-  exit to be assigned, or the next zone or a full branch to clear. A motor runs whenever it has a load
-  to bring to a clear beam, or to pass out of an exit or into a running zone, unless a jam or a
-  disabled zone has stopped a load in its zone. For a stray, and the motors under one, that's proved
-  only while no jam or disabled zone on the line has stopped anything.
+- A carton on a beam is released at once, unless its zone is held, its own jam has stopped it, it
+  holds a disabled zone, or it's waiting for an exit or for the next zone or a full branch to clear.
+- A motor runs whenever it has a load to bring to a clear beam, or to pass out of an exit or into a
+  running zone, unless a jam or a disabled zone has stopped a load in its zone.
+- For a stray, and the motors under one, those two rules are proved only while no jam or disabled zone
+  has stopped anything on the line.
 - That every carton gets its turn at a merge, and arrives in the end, is only tested.
 
 The rest is tested: the movement of cartons, how much time a `retry` gives, a stray's zones and
 how much time it has, the other events, real time and the protocol with its limits. Long random shifts on random
 lines compare the controller with what really happened, and its diverts with a plain model of the
 rules for overflows. They disable and enable zones as they go. With no fault, or a slip of up to 20 cm,
-no cartons touch, no fault is reported and each reaches its exit. Each also does if strays stick and
-are lifted off. With any faults, nothing moves in a disabled zone, and an operator can empty the line.
+no cartons touch, no fault is reported and each reaches its exit. If strays stick and are lifted off,
+each carton still reaches its exit. With any faults, nothing moves in a disabled zone, and an operator
+can empty the line.
 
 That nothing panics isn't proved. Indexes, sums and the controller's assumptions are checked at run
 time, and a failed check undoes the command and ends its connection, or pauses a running line.
