@@ -65,3 +65,49 @@ line unless another is given.
    `slip c1 80`, `step 1100`, `add in-a 10 west`, `step 1840`, `vanish c2`, `step 30000` brings
    `truth left c1 west` and `delivered c2 west`. That follows from the decision that a lost carton may
    be taken for another, but rule 10 in NOTES.md says "never", with no exception.
+
+## 2027-01-07, at 1728194
+
+No new bug. The code hasn't changed since the review above, and its bug is still there, in the release
+build too. I looked at connections, long runs, and what one fault does to the other cartons.
+
+### What I tried
+
+All of it was on the built server, over TCP.
+
+- 12,000 random sessions, on lines with zones of up to 1000 cm, whose faults should harm no other
+  carton: strays dropped with room to spare, cartons lifted off, and slips on a beam that are retried.
+  Every other carton reached its exit untouched. A third were on the release build.
+- Each of those again, with its steps cut in two and refused commands put in, and a session in real
+  time again by steps. The events were the same.
+- 12,000 sessions with at most one fault, such as a slip between beams. `retry` was always enough to
+  get the line going, and no delivery was false. Sound cartons were lost, as in case 1 below.
+- Callers that are silent, read slowly, close one side or reset. 5000 watchers in real time, 300 that
+  replay the log at once, and a server that is suspended for two minutes while running.
+- 300,000 cartons on one connection, 4 million events, and `watch` at each end of those that are kept.
+  Memory stayed level. On lines of 1 MB with all their diverts waiting, a step took up to 2.5 s.
+- Layouts through a link or a pipe, or that are a folder, endless, in Latin-1 or have only CRs.
+
+### For the owner to decide
+
+The documents allow each of these, or don't speak of it. I saw each one, on the demo line unless
+another is given.
+
+1. **One slip between beams can send the next carton to `reject`.** `add in-a 20 east`, `step 2100`,
+   `slip c1 70`, `step 2000`, `add in-a 40 west`, `step 30000`. c2 runs into the lost c1, both leave as
+   one stray, and `counts` has `lost=2`. Nothing jams. In busy traffic, 124 of 2001 slips of 21 to 199 cm
+   lost a sound carton.
+2. **A stuck carton that is lost swallows those that follow, until its zone is full.**
+   `add in-a 10 east`, `step 2700`, `slip c1 1000`, `step 1000`, then four times `add in-a 10 west`,
+   `step 4000`. All five are reported missing at `a1`, which is still believed clear. Only the sixth
+   jams. Should a zone take cartons after several in a row have gone missing there?
+3. **A watcher that comes back after a restart silently misses events.** It has seen events 1 to 3.
+   The server restarts, and another caller sends `add in-b 10 west`, `step 20000`. `watch 4` then
+   skips the new 1 to 3, and tells of a different c1. No reply names the run that a number is from.
+4. **A watcher that closes its sending side is disconnected at once.** Send `watch`,
+   `add in-a 40 east` and `run`, and then shut down writing, as a piped client may. It gets the three
+   replies and no events, and the line runs on. README.md doesn't say to keep that side open.
+5. **A watcher that reads slowly is reset as if it read nothing.** On a chain of 1000 zones, one sent
+   `watch 1` with about 140,000 events kept, and read 500 bytes every half second. It was reset after
+   two minutes, with no `fell_behind`. That's the listener's timeout, but NOTES.md gives it only for one
+   that "reads nothing for a minute".
