@@ -602,6 +602,40 @@ test "if several callers enable an entry at once, it's ready once" with scenario
   })
 }
 
+test "a carton isn't sent into one that has slipped" with scenarios {
+  with_demo_line(() => {
+    expect events_of(["add in-a 20 east", "step 2100", "slip c1 70", "step 2000"]).last()
+      == "3200 missing c1 a1"
+    rows = rows_of("zones")
+
+    events = events_of(["add in-a 40 west", "step 30000"])
+    expect events.filter(event => not event.contains(" reached ")) == [
+      "4200 stray s1 a1",
+      "6520 ready in-a",
+      "9420 truth left c1 reject",
+      "9420 ejected s1 reject",
+      "13720 truth left c2 west",
+      "13720 delivered c2 west",
+    ]
+    expect send("a", "counts\n") == "ok admitted=2 traveling=0 delivered=1 lost=1 strays=1\n"
+    expect rows.has("zone a1 beam=clear motor=on sweeping")
+  })
+}
+
+test "an entry where a carton has slipped is ready only once it can take another" with scenarios {
+  with_demo_line(() => {
+    expect events_of(["add in-a 100 east", "slip c1 21", "step 2000"]) == ["2000 missing c1 in-a"]
+    expect send("a", "add in-a 40 east\n") == "error occupied\n"
+    expect events_of(["step 20000"]).filter(event => not event.contains(" reached ")) == [
+      "2020 stray s1 in-a",
+      "4040 ready in-a",
+      "10040 truth left c1 reject",
+      "10040 ejected s1 reject",
+    ]
+    expect send("a", "add in-a 40 east\n") == "ok c2\n"
+  })
+}
+
 test "whatever is really on the line, callers are told just what a controller alone would say" (
   seed: u64,
 ) with scenarios {
