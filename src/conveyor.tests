@@ -286,6 +286,30 @@ test "a slip of up to 20 cm only makes a carton late, wherever it happens" {
   }
 }
 
+test "wherever a carton slips by up to 220 cm, the one that follows it is delivered untouched" {
+  (length, slip): (CartonLength, Size) = (each(10, 59, 130), each(21, 70, 220))
+  for start in 0..170 + length by 3 {
+    var line = conveyor_of("a 60 b\nb 90 c\nc 20")
+    line.put("a", length)
+    for tick in 0..900 {
+      if tick == start { line.slip(:admitted(1), slip) }
+      if line.controller.ledger.admitted == 1 and line.controller.zones[0].is_clear() {
+        line.put("a", 30)
+      }
+
+      if line.controller.zones.find_where(zone => zone.jam() == :stopped) is some(id) {
+        line.retry(id)
+      }
+
+      line.advance(1)
+    }
+
+    events = line.run(0)
+    expect not events.any(event => event.contains("contact"))
+    expect events.any(event => event.ends_with("delivered c2 c")) and line.plant.cartons.is_empty()
+  }
+}
+
 test "a slip of 21 cm on a beam is a jam, which holds back the cartons behind" {
   var line = conveyor_of(straight)
   line.put("a", 30)

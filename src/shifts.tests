@@ -35,10 +35,12 @@ pub fn exits_from(line: Layout, id: ZoneId) -> List<ZoneId> {
   if next.is_empty() { [id] } else { next.flat_map(fed => exits_from(line, fed)) }
 }
 
-// `harmless` has only slips that are within the tolerance, and `stuck_strays` only strays that stay
-// where they're dropped until they're lifted off.
+// `harmless` has only slips that are within the tolerance, and `long_slips` only slips of up to
+// 220 cm, one at a time. `stuck_strays` has only strays that stay where they're dropped until
+// they're lifted off.
 table Faults   | drops_in_four: Int {
   harmless     | 0
+  long_slips   | 0
   stuck_strays | 2
   any          | 1
 }
@@ -73,7 +75,11 @@ fn Shift.add(edit self) {
   entry = pick(edit @rng, @conveyor.line.entries)
   exit = if @rng.below(4) == 0 { none } else { pick(edit @rng, exits_from(@conveyor.line, entry)) }
   ticket = Ticket { length: pick(edit @rng, carton_lengths), exit }
-  number = @conveyor.add(entry, ticket) catch _ { return }
+  number = @conveyor.add(entry, ticket) catch _ {
+    expect @faults is not (:harmless | :long_slips) or not @is_clear(entry)
+    return
+  }
+
   expect @open.add(number)
   if exit is some(id) { @routing.exits[number] = id }
 }
@@ -124,6 +130,10 @@ fn Shift.cause_fault(edit self, zone: ZoneId) {
   label = @rng.choice(@conveyor.plant.cartons)?.label else return
   match @faults {
     :harmless => if @slipped.add(label) { @conveyor.slip(label, @rng.below(21)) }
+    :long_slips => if not @conveyor.plant.cartons.any(carton => @slipped.has(carton.label)) {
+      @slipped.add(label)
+      @conveyor.slip(label, if @rng.below(4) == 0 { 220 } else { 21 + @rng.below(200) })
+    }
     :stuck_strays => if label is :dropped(_) { @conveyor.vanish(label) }
     :any if @rng.below(3) == 0 => @conveyor.vanish(label)
     :any => @conveyor.slip(label, @rng.below(120))
@@ -186,6 +196,7 @@ fn Shift.check_events(edit self) {
   @routing.check(scan)
   @check_stops(scan)
   @check_ready(news)
+  if @faults is :long_slips { @check_slips(news) }
   for item in news {
     if item is :report(:reached(_, id) | :stray(_, id)) {
       @blocked_at[id] = @conveyor.controller.now
@@ -235,6 +246,16 @@ fn Shift.check_movements(edit self, news: [News]) {
   }
 
   @cartons_before = @conveyor.plant.cartons
+}
+
+// No cartons touch, and only one that has slipped is lost.
+fn Shift.check_slips(self, news: [News]) {
+  for item in news {
+    expect item is not :truth(:contact(_, _))
+    if item is :report(:missing(load, _)) {
+      expect load is :carton(number) and @slipped.has(:admitted(number))
+    }
+  }
 }
 
 // A disabled zone takes nothing, and it and the loads that it stops are still. The rest carry on.
@@ -377,7 +398,7 @@ fn Shift.finish(edit self) {
     if @conveyor.controller.zones.all(zone => zone.is_clear()) { return }
     for id in @jams.keys() {
       stuck = @conveyor.plant.cartons.first_where(carton => carton.zones.has(id)) else continue
-      is_sound = @faults is :stuck_strays and stuck.label is :admitted(_)
+      is_sound = @faults is not :any and stuck.label is :admitted(_)
       if is_sound { @retry(id) } else { @conveyor.vanish(stuck.label) }
       @check()
     }
@@ -395,9 +416,8 @@ fn play_shift(seed: u64, faults: Faults) {
 
   shift.finish()
   expect shift.open.is_empty()
-  if faults is not :any {
-    expect shift.lost == 0 and shift.conveyor.plant.cartons.is_empty()
-  }
+  if faults is not :any { expect shift.conveyor.plant.cartons.is_empty() }
+  if faults is :harmless | :stuck_strays { expect shift.lost == 0 }
 }
 
 test "without a fault, every carton gets to its exit untouched and nothing is reported" (
@@ -405,6 +425,11 @@ test "without a fault, every carton gets to its exit untouched and nothing is re
 ) {
   set_time_limit(120s)
   play_shift(seed, :harmless)
+}
+
+test "a slip of up to 220 cm harms no other carton, and closes no entry" (seed: u64) {
+  set_time_limit(120s)
+  play_shift(seed, :long_slips)
 }
 
 test "if strays stick and are lifted off, every carton still gets to its exit" (seed: u64) {
