@@ -29,6 +29,8 @@ None.
 15. A disabled zone's motor never runs, and only `enable` ends that.
 16. Nothing is admitted or released into a disabled zone, which is never believed clear.
 17. A load that holds a disabled zone stays where it is: no motor runs in any zone that it holds.
+18. Where the only fault is one slip of up to 220 cm, and jams are retried, no cartons touch and no
+    other carton is lost.
 
 ## Other rules
 
@@ -63,8 +65,10 @@ The rest are our own choices:
 - A carton that is exactly as long as its zone still blocks the beam behind, so it holds two zones.
 - A carton moves only while every zone under it runs, and a slip is used up only then. A new `slip`
   replaces what is left of the last.
-- Motors run only for a load that the controller knows of. So a lost carton stays where it is until
-  the next one comes, and one that is lost before its tail is in the entry has to be lifted off.
+- Motors run only for a load that the controller knows of, or for a sweep. So a carton that outlasts
+  its sweep stays where it is until the next one comes, and has to be lifted off if its tail isn't yet
+  in the entry.
+- A stray that is dropped on the beam ends a sweep, even with the lost carton still behind it.
 - A retry gives the load its full time again. If that runs out too, `jam` is reported again.
 - If a stray clears a beam in the very tick when the load behind it would be overdue there, the load
   gets its new time, and isn't jammed for that.

@@ -71,7 +71,7 @@ Each command is a line. Its reply is a line that begins with `ok` or `error CODE
 | `run`, `pause` | Starts or stops real time, and replies with the line's time |
 | `watch [NUMBER]` | Sends events from now on, or from that one. The last 200,000 are kept |
 | `layout` | Lists the zones and what they feed |
-| `zones` | Lists each zone's beam, motor and jam, what holds it, and any `held`, `disabled`, `overflow=EXIT wait=MS` and `full=A,B` |
+| `zones` | Lists each zone's beam, motor and jam, what holds it, and any `sweeping`, `held`, `disabled`, `overflow=EXIT wait=MS` and `full=A,B` |
 | `cartons` | Lists the traveling cartons, and the zones that each holds |
 | `counts` | Counts the cartons admitted, traveling, delivered and lost, and the strays found |
 | `truth` | Lists what is really on the line, and how far each front is into its last zone |
@@ -113,10 +113,23 @@ A stray hides its beam from any *load*, a carton or another stray, that is on it
 - A carton that passes the beam within 1 cm of the stray can't be seen, so it's still lost. That
   happens if it has run up against a stuck stray that then moves on, so lift such a stray off.
 
-Beams can be fooled, as on a real line. A carton that slips between beams until it's missing stays
-there unseen, so the next may run into it, or it turns up as a stray. If the rollers bring it to a
-beam when another carton is due there, it's taken for that one. Two loads that touch, or are 1 cm
-apart, look like one. `truth` shows the difference.
+Beams can't tell a load that slips from one that has gone. So when one is reported missing for being
+late at a zone's clear beam, that zone is *swept*:
+
+- Its motor runs on, and it isn't believed clear, until its beam is blocked or its rollers have turned
+  a further 200 cm.
+- Whatever blocks the beam is a stray, even in the sweep's last tick. The carton stays counted as lost.
+- If nothing comes, the sweep ends, and any `ready` or `lane_free` comes then.
+- `disable` pauses a sweep until `enable`. `hold` doesn't affect it.
+- A load that is missing because it left a beam too soon, or was lifted off one, starts no sweep.
+
+So one slip of up to 220 cm harms no other carton, if jams are retried. A carton that slips further
+may be left unseen, and those that follow may run into it and be lost, one after another. Control
+software can `disable` a zone where cartons keep going missing.
+
+Beams can be fooled in other ways too, as on a real line. If the rollers bring an unseen carton to a
+beam when another is due there, it's taken for that one. Two loads that touch, or are 1 cm apart,
+look like one. `truth` shows the difference.
 
 ## Overflows
 
@@ -237,7 +250,8 @@ The rest is tested: the movement of cartons, how much time a `retry` gives, a st
 how much time it has, the other events, real time and the protocol with its limits. Long random shifts on random
 lines compare the controller with what really happened, and its diverts with a plain model of the
 rules for overflows. They disable and enable zones as they go. With no fault, or a slip of up to 20 cm,
-no cartons touch, no fault is reported and each reaches its exit. If strays stick and are lifted off,
+no cartons touch, no fault is reported and each reaches its exit. With slips of up to 220 cm, one at
+a time, no cartons touch, no other is lost, and an entry that is ready has room. If strays stick and are lifted off,
 each carton still reaches its exit. With any faults, nothing moves in a disabled zone, and an operator
 can empty the line.
 

@@ -170,7 +170,9 @@ test "a carton that vanishes between beams is missing once it's 20 cm overdue" {
   line.vanish(:admitted(1))
   expect line.run(39) == [] and line.held_by(1) == "b"
   expect line.run(1) == ["2800 missing c1 b"] and line.held_by(1) == ""
-  expect line.controller.ledger.lost == 1 and line.is_still()
+  expect line.controller.ledger.lost == 1
+  expect line.run(199) == [] and not line.is_still()
+  expect line.run(1) == [] and line.is_still()
   expect line.vanish(:admitted(1)) fails :no_such_carton
 }
 
@@ -380,7 +382,7 @@ test "a carton that runs into a lost one is jammed, and the truth says why" {
   line.slip(:admitted(1), 1000)
   expect line.run(100) == ["2800 missing c1 b"]
   line.put("a", 30)
-  expect line.run(200) == ["5400 truth contact c2 c1", "6220 jam c2 a"]
+  expect line.run(200) == ["7000 truth contact c2 c1", "7820 jam c2 a"]
 }
 
 test "a stray in the zone under a jammed carton's front waits for the retry" {
@@ -454,23 +456,24 @@ test "a stray that is set down where a carton is due isn't taken for it" {
   expect line.run(500) == ["2400 stray s1 fork", "3820 ejected s1 left", "4620 delivered c1 right"]
 }
 
-test "a carton that slips between beams is lost, and turns up as a stray ahead of the next" {
+test "a carton that outlasts its sweep turns up as a stray ahead of the next" {
   var line = conveyor_of(fork)
   line.put("in", 30, "right")
   line.advance(100)
-  line.slip(:admitted(1), 21)
-  expect line.run(100) == ["2800 missing c1 fork"]
+  line.slip(:admitted(1), 221)
+  expect line.run(300) == ["2800 missing c1 fork"]
 
   line.put("in", 30, "right")
-  expect line.run(500) == ["5220 stray s1 fork", "7040 ejected s1 left", "8220 delivered c2 right"]
+  expect line.run(500)
+    == ["9220 stray s1 fork", "11040 ejected s1 left", "12220 delivered c2 right"]
   expect line.controller.ledger.lost == 1
 }
 
-test "a carton that is lost before it has come in has to be lifted off" {
+test "a carton that outlasts its sweep before it has come in has to be lifted off" {
   var line = conveyor_of(straight)
   line.put("a", 30)
   line.slip(:admitted(1), 1000)
-  expect line.run(100) == ["1600 missing c1 a"]
+  expect line.run(280) == ["1600 missing c1 a"]
   expect line.put("a", 30) fails :no_room
   expect line.controller.ledger.admitted == 1
 
@@ -725,7 +728,7 @@ test "a carton that vanishes between beams in a disabled zone has just the rest 
   line.vanish(:admitted(1))
   expect line.all_events(450) == []
   line.enable("a")
-  expect line.all_events(100) == ["10600 missing c1 a", "10600 ready a"]
+  expect line.all_events(300) == ["10600 missing c1 a", "14600 ready a"]
 }
 
 test "a disabled entry that is emptied by hand isn't ready until it's enabled" {
@@ -737,6 +740,33 @@ test "a disabled entry that is emptied by hand isn't ready until it's enabled" {
   expect line.all_events(50) == ["10000 missing s1 only"]
   line.enable("only")
   expect line.all_events(0) == ["11000 ready only"]
+}
+
+test "a stray that is set down on the beam ends a sweep" {
+  var line = conveyor_of("only 60")
+  line.put("only", 30)
+  line.vanish(:admitted(1))
+  expect line.run(100) == ["1600 missing c1 only"]
+  line.vanish(line.drop(line.id("only"), 10))
+  expect line.all_events(0) == ["2000 stray s1 only", "2000 missing s1 only", "2000 ready only"]
+  expect line.is_still()
+}
+
+test "a branch that is swept for a stray can become full, and is free when the sweep ends" {
+  var line = conveyor_of(fork)
+  line.overflow("fork", "right", 50)
+  stray = line.drop(line.id("fork"), 10)
+  line.advance(20)
+  line.vanish(stray)
+  line.put("in", 30, "left")
+  expect line.run(500) == [
+    "0 stray s1 fork",
+    "1600 missing s1 left",
+    "3800 lane_full fork left",
+    "3800 rerouted c1 fork right was=left",
+    "5600 lane_free fork left",
+    "5620 delivered c1 right",
+  ]
 }
 
 // Returns a conveyor whose every tick panics partway through, as its plant has a beam too many.

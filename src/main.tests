@@ -140,14 +140,14 @@ test "the line keeps real time from run to pause, and stands still otherwise" wi
 
 test "a carton that vanishes is reported missing, and counted as lost" with scenarios {
   with_server(fork, () => {
-    expect send("a", "watch\nadd in 30\nvanish c1\nvanish c1\nstep 2000\ncounts\n") == """
+    expect send("a", "watch\nadd in 30\nvanish c1\nvanish c1\nstep 6000\ncounts\n") == """
       ok
       ok c1
       ok
       error no_such_carton
       event 1 1600 missing c1 in
-      event 2 1600 ready in
-      ok 2000
+      event 2 5600 ready in
+      ok 6000
       ok admitted=1 traveling=0 delivered=0 lost=1 strays=0
 
       """
@@ -633,6 +633,39 @@ test "an entry where a carton has slipped is ready only once it can take another
       "10040 ejected s1 reject",
     ]
     expect send("a", "add in-a 40 east\n") == "ok c2\n"
+  })
+}
+
+test "a sweep finds a carton that has slipped 220 cm, in its last tick" with scenarios {
+  with_demo_line(() => {
+    expect events_of(["add in-a 40 east", "slip c1 220", "step 10000"])[..3]
+      == ["2000 missing c1 in-a", "6000 stray s1 in-a", "6820 ready in-a"]
+  })
+}
+
+test "a carton that slips 221 cm is left unseen" with scenarios {
+  with_demo_line(() => {
+    expect events_of(["add in-a 40 east", "slip c1 221", "step 10000"])
+      == ["2000 missing c1 in-a", "6000 ready in-a"]
+    expect rows_of("truth") == ["carton c1 length=40 zones=in-a front=79 slip=0", "ok"]
+  })
+}
+
+test "disable pauses a sweep, and hold doesn't" with scenarios {
+  with_demo_line(() => {
+    expect events_of(["add in-a 40 east", "vanish c1", "step 3000"]) == ["2000 missing c1 in-a"]
+    expect events_of(["hold in-a", "step 1000", "disable in-a"]) == []
+    expect rows_of("zones").has("zone in-a beam=clear motor=off sweeping held disabled")
+    expect events_of(["step 10000", "enable in-a"]) == []
+    expect events_of(["step 5000"]) == ["16000 ready in-a"]
+  })
+}
+
+test "a carton that is lifted off a beam starts no sweep" with scenarios {
+  with_demo_line(() => {
+    expect events_of(["add in-a 40 east", "step 1700", "vanish c1"])
+      == ["1600 reached c1 in-a", "1700 missing c1 in-a", "1700 ready in-a"]
+    expect not rows_of("zones").any(row => row.contains("sweeping"))
   })
 }
 

@@ -5,7 +5,13 @@ import ./control/controller { Report }
 import ./control/divert { Overflow }
 import ./line/layout { Layout, ZoneId }
 
-pub data Scan { before: [Belief], after: [Belief], reports: [Report], disabled: [ZoneId] }
+pub data Scan {
+  before: [Belief],
+  after: [Belief],
+  reports: [Report],
+  disabled: [ZoneId],
+  sweeps: [ZoneId],
+}
 
 pub fn Scan.is_newly_taken(self, id: ZoneId) -> Bool {
   @after[id].approach is some(approach) and @before[id].approach?.load != approach.load
@@ -13,7 +19,8 @@ pub fn Scan.is_newly_taken(self, id: ZoneId) -> Bool {
 
 // A zone that a load has just been given was clear, however briefly.
 fn Scan.found_clear(self, id: ZoneId) -> Bool {
-  not @disabled.has(id) and (@after[id].is_empty() or @is_newly_taken(id))
+  if @disabled.has(id) or @sweeps.has(id) { return false }
+  @after[id].is_empty() or @is_newly_taken(id)
 }
 
 // A load is stopped by its own jam, a disabled zone, or a stopped load that shares a zone behind

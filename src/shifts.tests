@@ -59,6 +59,7 @@ type Shift {
   jams: Set<ZoneId> = Set(),  // those that were reported, and not reported cleared
   blocked_at: Map<ZoneId, Int> = Map(),  // the tick in which a load was last reported on each beam
   turned: List<Int>,  // how far each zone has run since the load on its way was last given time
+  sweeps: Map<ZoneId, Int> = Map(),  // how much further each zone that is being swept has to run
   delivered: Int = 0,
   lost: Int = 0,
 }
@@ -163,6 +164,10 @@ fn Shift.run(edit self, ticks: Int) {
       if drive.is_running { @turned[id] += 1 }
     }
 
+    for id, edit left in @sweeps {
+      if not @disabled.has(id) { left -= 1 }
+    }
+
     @routing.count_tick()
     @conveyor.advance(1)
     @check()
@@ -185,12 +190,15 @@ fn Shift.check_events(edit self) {
   news = @conveyor.take_events().map(event => event.news)
   @check_movements(news)
   @check_deadlines(news)
+  @check_sweeps()
+  sweeps = @sweeps.keys()
   reports = news.filter_map(item => if item is :report(report) { report } else { none })
   scan = Scan {
     before: @zones_before,
     after: @conveyor.controller.zones,
     reports,
     disabled: @disabled,
+    sweeps,
   }
 
   @routing.check(scan)
@@ -271,7 +279,7 @@ fn Shift.check_stops(self, scan: Scan) {
     }
 
     match zone.passage?.release {
-      none => expect drives[id].is_running == (zone.approach is not none)
+      none => expect drives[id].is_running == (zone.approach is not none or @sweeps.has(id))
       some(:waiting) => expect zone.is_held or not @has_way_on(id)
       some(:into(next)) => expect drives[id].is_running == drives[next].is_running
       some(:out) => expect drives[id].is_running
@@ -290,7 +298,7 @@ fn Shift.has_way_on(self, id: ZoneId) -> Bool {
 }
 
 fn Shift.is_clear(self, id: ZoneId) -> Bool {
-  @conveyor.controller.zones[id].is_empty() and not @disabled.has(id)
+  @conveyor.controller.zones[id].is_empty() and not @sweeps.has(id) and not @disabled.has(id)
 }
 
 // An entry is reported ready once each time that it becomes clear.
@@ -302,6 +310,7 @@ fn Shift.check_ready(edit self, news: [News]) {
 
 // A load has a zone's length and 20 cm to reach its beam, and has that again whenever the beam
 // clears. After that it's jammed if it's on the beam behind, and else missing if its beam is clear.
+// That starts a sweep.
 fn Shift.check_deadlines(edit self, news: [News]) {
   beams = @conveyor.plant.beams()
   for id, was in @zones_before {
@@ -322,7 +331,18 @@ fn Shift.check_deadlines(edit self, news: [News]) {
       if is_overdue { expect @conveyor.controller.zones[behind].jam() == :stopped }
     } else {
       expect is_missing == (is_overdue and not beams[id])
+      if is_missing { @sweeps[id] = 200 }
     }
+  }
+}
+
+// A sweep goes on until its beam is blocked or it has run its length, and lets no load in.
+fn Shift.check_sweeps(edit self) {
+  beams = @conveyor.plant.beams()
+  @sweeps.retain((id, left) => left > 0 and not beams[id])
+  for id, zone in @conveyor.controller.zones {
+    expect zone.is_sweeping() == @sweeps.has(id)
+    if @sweeps.has(id) { expect zone.is_empty() }
   }
 }
 

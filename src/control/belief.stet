@@ -3,10 +3,15 @@
 // A load holds a zone from the moment that it's released into it until its tail has passed the
 // zone's beam. First it's the zone's approach, and from when its front blocks the beam, its
 // passage.
+//
+// Beams can't tell a load that slips from one that has gone. So a zone whose approach is given up
+// for being late is swept: it runs on, to bring anything that is still there to the beam.
 pub module
 
 import ../line/layout { ZoneId }
 import ./timing { Timing }
+
+const sweep_length = 200  // in centimeters
 
 // Something that the controller is following. A stray is whatever blocked a beam unannounced.
 pub type Load = carton(Int) | stray(Int)
@@ -32,11 +37,15 @@ pub data Passage {
 pub type Belief {
   pub readonly approach: Approach? = none,
   pub readonly passage: Passage? = none,
+  pub readonly swept: Size? = none,        // How far the rollers have turned, during a sweep.
   pub readonly is_held: Bool = false,      // Whether a caller has asked that nothing be released.
   pub readonly is_disabled: Bool = false,  // Whether a caller has switched its motor off.
 }
   // Two cartons never hold one zone. Only a stray can be found in front of another load.
   claim if @approach is not none and @passage is some(passage) { passage.load is :stray(_) }
+
+  // No load holds a zone that is being swept.
+  claim @swept is none or (@approach is none and @passage is none)
 
   // Nothing unlatches a jam but its beam clearing.
   claim every method except [end_passage] {
@@ -47,8 +56,10 @@ pub fn Belief.new() -> Belief { Belief {} }
 
 pub fn Belief.is_empty(self) -> Bool { @approach is none and @passage is none }
 
+pub fn Belief.is_sweeping(self) -> Bool { @swept is not none }
+
 // Returns whether the zone may be given to a load.
-pub fn Belief.is_clear(self) -> Bool { @is_empty() and not @is_disabled }
+pub fn Belief.is_clear(self) -> Bool { @is_empty() and not @is_sweeping() and not @is_disabled }
 
 pub fn Belief.holds(self, load: Load) -> Bool { @approach?.load == load or @passage?.load == load }
 
@@ -67,11 +78,12 @@ pub fn Belief.set_disabled(edit self, is_disabled: Bool) { @is_disabled = is_dis
 pub fn Belief.count_drive(edit self) {
   if edit @approach is some(approach) { approach.timing.count() }
   if edit @passage is some(passage) { passage.timing.count() }
+  if edit @swept is some(swept) { swept += 1 }
 }
 
 // Gives the zone to a load. This is the only way in.
 pub fn Belief.reserve(edit self, approach: Approach) {
-  proved require @approach is none and @passage is none and not @is_disabled
+  proved require @approach is none and @passage is none and @swept is none and not @is_disabled
 
   @approach = approach
 }
@@ -85,11 +97,12 @@ pub fn Belief.arrive(edit self, timing: Timing, now: Int) {
 }
 
 // Something else has blocked the beam. Any load that was approaching is still behind it.
-// If the stray takes the place of a load that was jammed, the jam stays.
+// If the stray takes the place of a load that was jammed, the jam stays. Any sweep is over.
 pub fn Belief.find_stray(edit self, stray: Load, timing: Timing, now: Int) {
   proved require stray is :stray(_)
 
   @passage = Passage { load: stray, from: none, timing, since: now, jam: @jam() }
+  @swept = none
 }
 
 // Lets the load on the beam go on into `next`, which it then holds. This is the only way onward.
@@ -100,7 +113,8 @@ pub fn Belief.release_into(
   next_id: ZoneId,
   timing: Timing,
 ) {
-  proved require next.approach is none and next.passage is none and not next.is_disabled
+  proved require next.approach is none and next.passage is none
+  proved require next.swept is none and not next.is_disabled
   proved require not @is_held and not @is_disabled
   claim @passage is some(passage) and next.approach?.load == passage.load
 
@@ -139,3 +153,14 @@ pub fn Belief.end_passage(edit self) {
 
 // The load that was approaching isn't coming.
 pub fn Belief.end_approach(edit self) { @approach = none }
+
+pub fn Belief.start_sweep(edit self) {
+  proved require @approach is none and @passage is none
+
+  @swept = 0
+}
+
+// Call it once the beam has been read, since a stray may come in the sweep's last tick.
+pub fn Belief.end_sweep_if_done(edit self) {
+  if @swept is some(swept) and swept >= sweep_length { @swept = none }
+}

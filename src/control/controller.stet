@@ -715,8 +715,8 @@ fn Controller.passage_timing(self, load: Load) -> Timing {
   Timing(length + 1, length + 1)
 }
 
-// An overdue load is jammed if a beam shows that it's still there, and missing if none does. But
-// a beam that a stray blocks can't show it, so there it's waited for.
+// An overdue load is jammed if a beam shows that it's still there. If none does, it's missing, and
+// its zone is swept. But a beam that a stray blocks can't show it, so there it's waited for.
 fn Controller.check_deadlines(edit self, edit reports: List<Report>) {
   claim troubles_nobody(old @zones, @zones, old reports, reports)
   claim every id in 0..@zones.size { is_jammed_if_overdue(@zones, id) }
@@ -734,6 +734,7 @@ fn Controller.check_deadlines(edit self, edit reports: List<Report>) {
     invariant every done in 0..id { is_jammed_if_overdue(@zones, done) }
     invariant every other in 0..@zones.size { reports_jam(old @zones, @zones, reports, other) }
 
+    @zones[id].end_sweep_if_done()
     if @zones[id].passage is some(passage) and passage.timing.is_overdue() {
       @stop_for_jam(id, passage.load, edit reports)
     }
@@ -744,6 +745,7 @@ fn Controller.check_deadlines(edit self, edit reports: List<Report>) {
       @stop_for_jam(behind, approach.load, edit reports)
     } else if @zones[id].passage is none {
       @write_off(approach.load, id, edit reports)
+      @zones[id].start_sweep()
     }
   }
 }
@@ -1040,6 +1042,7 @@ fn Controller.set_drives(edit self, stopped: Set<Load>) {
 
 // If there are two loads, the one in front decides, unless the one behind is stopped.
 fn drive_for(zone: Belief, stopped: Set<Load>, drives: [Drive]) -> Drive {
+  if zone.is_sweeping() { return Drive { is_running: not zone.is_disabled } }
   if has_stopped_approach(zone, stopped) { return Drive {} }
   passage = zone.passage else return Drive { is_running: zone.approach is not none }
   if stopped.has(passage.load) { return Drive {} }

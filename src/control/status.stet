@@ -15,6 +15,7 @@ pub fn zone_rows(line: Layout, controller: Controller) -> Text {
     rows.add("zone {line.name(id)} beam={beam} motor={motor}")
     if not zone.is_empty() { rows.add(" holds={zone.loads().map(load_name).join(",")}") }
     if zone.jam() is some(jam) { rows.add(" jam={jam.name}") }
+    if zone.is_sweeping() { rows.add(" sweeping") }
     if zone.is_held { rows.add(" held") }
     if zone.is_disabled { rows.add(" disabled") }
     if controller.diverts[id].overflow is some(overflow) {
