@@ -669,6 +669,43 @@ test "a carton that is lifted off a beam starts no sweep" with scenarios {
   })
 }
 
+const bypass = "f 60 p q o\np 60 dock\nq 60 dock\ndock 60\no 60"
+
+test "a carton goes round a disabled branch" with scenarios {
+  with_server(bypass, () => {
+    events = events_of(["disable p", "add f 10 dock", "step 60000"])
+    expect events.has("2400 reached c1 q") and events.last() == "3820 delivered c1 dock"
+  })
+}
+
+test "a carton goes round a disabled branch on its way to an overflow" with scenarios {
+  with_server(bypass, () => {
+    events = events_of(["overflow f dock 20", "disable p", "add f 10", "step 60000"])
+    expect events.has("1220 rerouted c1 f dock") and events.has("2420 reached c1 q")
+    expect events.last() == "3840 delivered c1 dock"
+  })
+}
+
+test "a carton whose branches are all disabled takes the one that is enabled" with scenarios {
+  with_server(bypass, () => {
+    _ = events_of(["disable p", "disable q", "add f 10 dock", "step 5000"])
+    expect rows_of("cartons") == ["carton c1 length=10 zones=f exit=dock", "ok"]
+    expect routing_events_of(["enable q", "step 5000"]) == ["7620 delivered c1 dock"]
+  })
+}
+
+test "branches that are all disabled become full in turn" with scenarios {
+  with_server(bypass, () => {
+    _ = events_of(["overflow f o 1000", "disable p", "disable q", "add f 10 dock"])
+    expect routing_events_of(["step 60000"]) == [
+      "2200 lane_full f p",
+      "3200 lane_full f q",
+      "3200 rerouted c1 f o was=dock",
+      "4620 delivered c1 o",
+    ]
+  })
+}
+
 test "whatever is really on the line, callers are told just what a controller alone would say" (
   seed: u64,
 ) with scenarios {
