@@ -79,15 +79,21 @@ pub fn is_about_overflow(report: Report) -> Bool {
   report is :needs_exit(_, _) | :lane_full(_, _) | :lane_free(_, _) | :rerouted(_, _, _, _)
 }
 
-fn Routing.branch(self, id: ZoneId, exit: ZoneId?) -> ZoneId? {
-  goal = try exit
-  @line.zones[id].next.filter(fed => @line.leads_to(fed, goal) and not @full.has((id, fed))).first()
+// The branches that lead to an exit and aren't full.
+fn Routing.ways(self, id: ZoneId, exit: ZoneId?) -> List<ZoneId> {
+  goal = exit else return []
+  @line.zones[id].next.filter(fed => @line.leads_to(fed, goal) and not @full.has((id, fed)))
+}
+
+fn Routing.branch(self, scan: Scan, id: ZoneId, exit: ZoneId?) -> ZoneId? {
+  ways = @ways(id, exit)
+  ways.filter(fed => not scan.disabled.has(fed)).first() else ways.first()
 }
 
 fn Routing.check_carton(edit self, scan: Scan, id: ZoneId, number: Int, edit due: List<Report>) {
   exit = @exits.get(number)
   is_kept = scan.after[id].is_held or is_stopped(:carton(number), scan.after, scan.disabled)
-  var branch = @branch(id, exit)
+  var branch = @branch(scan, id, exit)
   earlier = @waits.get((id, number)) else Wait {}
   is_clear = branch is some(fed) and scan.found_clear(fed)
   var ticks = if is_kept or is_clear or branch != earlier.branch { 0 } else { earlier.ticks }
@@ -97,15 +103,18 @@ fn Routing.check_carton(edit self, scan: Scan, id: ZoneId, number: Int, edit due
     if branch is some(fed) and ticks >= overflow.wait {
       @full.add((id, fed))
       due.push(:lane_full(id, fed))
-      (branch, ticks) = (@branch(id, exit), 0)
+      (branch, ticks) = (@branch(scan, id, exit), 0)
     }
 
     if branch is none and (exit is not none or ticks >= overflow.wait) { new_exit = overflow.exit }
   }
 
   @waits[(id, number)] = Wait { branch, ticks }
-  wanted = if is_kept { none } else { @branch(id, new_exit else exit) }
+  wanted = if is_kept { none } else { @branch(scan, id, new_exit else exit) }
   some(:into(next)) = scan.after[id].passage?.release else {
+    // A carton passes up a clear way only for another that is switched on, and so will clear.
+    working = @ways(id, new_exit else exit).filter(fed => not scan.disabled.has(fed))
+    expect is_kept or working.is_empty() or not working.all(fed => scan.after[fed].is_clear())
     expect wanted is not some(fed) or not scan.after[fed].is_clear()
     return
   }
