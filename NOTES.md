@@ -31,6 +31,8 @@ None.
 17. A load that holds a disabled zone stays where it is: no motor runs in any zone that it holds.
 18. Where the only fault is one slip of up to 220 cm, and jams are retried, no cartons touch and no
     other carton is lost.
+19. A carton that's yet to be released never waits for a disabled branch while another branch to the
+    same exit is neither disabled nor full.
 
 ## Other rules
 
@@ -46,8 +48,6 @@ The owner has decided these:
 The rest are our own choices:
 
 - At a merge, the load that reached its beam first goes first. In a tie, the zone listed first wins.
-- If several branches lead to a carton's exit, it takes the first listed that isn't full, even if
-  it's busy or disabled.
 - A carton makes only its own branch full, and not one that it wants as the way to an overflow.
 - An `assign` that leaves a carton's branch the same doesn't start its wait again. Nor does setting,
   replacing or removing the overflow, and a new MS applies to the time that it has already waited.

@@ -135,7 +135,9 @@ look like one. `truth` shows the difference.
 
 A carton that can't leave a divert stops everything behind it, unless the divert has an overflow.
 
-- A carton's *branch* is the first listed that leads to its exit and isn't full.
+- Of the branches that lead to a carton's exit and aren't full, its *branch* is the first listed that
+  isn't disabled, or the first of them if they all are. That goes for any divert. It waits for that
+  one even if it's busy or held, and the zones beyond don't count.
 - Its wait starts when it reaches the divert's beam, even if the overflow is set later. It starts
   again whenever its branch changes or is believed clear, and stays at zero while the divert is held,
   or a jam or a disabled zone stops the carton.
@@ -143,7 +145,7 @@ A carton that can't leave a divert stops everything behind it, unless the divert
   in that very tick. It stays full, for that divert alone and even after `off`, until it's next
   believed clear.
 - There, a carton is due to overflow if every branch to its exit is full, or if it has no exit and
-  has waited MS. It then wants the first branch to the overflow exit that isn't full.
+  has waited MS. It then wants a branch to the overflow exit, which is chosen in the same way.
 - It's rerouted only as it's released, and until then goes its own way if that opens. Afterwards it
   may be assigned or rerouted again, and counts as delivered when it arrives.
 - A stray still goes straight on, and never makes a branch full.
@@ -156,7 +158,9 @@ and `enable` reply `ok` whatever is in the zone, and also if it was already so. 
 - A load that holds it stays just where it is, and goes on from there after `enable`. The motors of
   its other zones stop too, and it isn't released from any of them.
 - It's never believed clear. So cartons queue behind it, `add` there gets `occupied`, and as a branch
-  it can become full. If it's empty when enabled, any `ready` or `lane_free` comes then.
+  it can become full. If it's clear when enabled, any `ready` or `lane_free` comes then.
+- A carton that is yet to be released goes round it, if the divert has another branch to the same exit
+  that is neither disabled nor full. A stray still goes straight on.
 - Its beam still works, so `drop` and `vanish` are noticed as ever.
 - `hold`, `resume`, `retry` and `overflow` are accepted, and don't enable it. Nor does `enable` lift a
   hold.
@@ -194,7 +198,7 @@ tested.
 
 - A load is released only into a zone that its own feeds, and is only driven toward that zone.
 - If a carton has an exit, every zone that it holds leads there, and it's delivered nowhere else.
-  Waiting at a divert for an exit, and taking the first branch to it that isn't full, are tested.
+  Waiting at a divert for an exit, and which branch to it a carton takes, are tested.
 - A carton's exit changes only by `assign`, or with exactly one `rerouted` event as a divert releases
   it toward that divert's overflow exit. The event names the old exit and the new.
 - A carton is never rerouted while a branch to its own exit is believed clear, even one that another

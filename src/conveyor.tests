@@ -6,6 +6,7 @@ import ./report
 const straight = "a 60 b\nb 60 c\nc 60 d\nd 60"
 const merge = "a 60 m\nb 60 m\nm 60"
 const fork = "in 60 fork\nfork 60 left right\nleft 60\nright 60"
+const long_bypass = "fork 60 p q\np 60 r\nr 60 dock\nq 60 dock\ndock 60"
 const two_diverts = "d1 60 d2 one\nd2 60 end two\none 60\ntwo 60\nend 60"
 
 fn conveyor_of(layout_text: Str) -> Conveyor { Conveyor(Frozen.of(layout.parse(layout_text))) }
@@ -640,13 +641,47 @@ test "a disabled entry admits nothing, and only an entry is ready when it's enab
   expect line.all_events(0) == ["0 ready a"]
 }
 
-test "a carton waits for a disabled branch, and takes the next only once that is full" {
-  var line = conveyor_of("fork 60 p q spill\np 60 dock\nq 60 dock\ndock 60\nspill 60")
-  line.disable("p")
+test "a carton that is waiting for a branch takes the next as that is disabled" {
+  var line = with_p_blocked()
   line.put("fork", 30, "dock")
-  expect line.run(500) == [] and line.held_by(1) == "fork"
+  expect line.run(300) == [] and line.held_by(2) == "fork"
+  line.disable("p")
+  expect line.run(300) == ["13020 delivered c2 dock"]
+}
+
+test "a carton's wait starts again if disabling a branch changes the one that it wants" {
+  (disabled, event): (Str, Str) =
+    each(("p", "7000 lane_full fork q"), ("q", "6200 lane_full fork p"))
+  var line = with_p_blocked()
+  line.set_held(line.id("q"), true)
+  _ = line.drop(line.id("q"), 10)
   line.overflow("fork", "spill", 50)
-  expect line.run(500) == ["10000 lane_full fork p", "13020 delivered c1 dock"]
+  line.put("fork", 30, "dock")
+  _ = line.run(100)
+  line.disable(disabled)
+  expect line.run(50) == [event]
+}
+
+test "a disabled zone beyond a branch doesn't turn a carton away" {
+  var line = conveyor_of(long_bypass)
+  line.disable("r")
+  line.put("fork", 30, "dock")
+  expect line.run(500) == [] and line.held_by(1) == "p"
+}
+
+test "a carton that was released keeps its way if the branch is then disabled" {
+  var line = conveyor_of(long_bypass)
+  line.put("fork", 30, "dock")
+  line.advance(60)
+  line.disable("p")
+  expect line.run(500) == [] and line.held_by(1) == "fork p"
+}
+
+test "a stray waits to go straight on into a disabled branch" {
+  var line = conveyor_of(long_bypass)
+  line.disable("p")
+  _ = line.drop(line.id("fork"), 30)
+  expect line.run(500) == ["0 stray s1 fork"] and line.is_still()
 }
 
 test "whenever a zone that a carton holds is disabled, it stands still and is only delayed" {

@@ -309,6 +309,7 @@ pub fn Controller.set_disabled(
 
   was_clear = @zones[id].is_clear()
   @zones[id].set_disabled(is_disabled)
+  for edit state in @diverts { state.choose_again(@line, @zones, @now) }
   if @line.is_entry(id) and not was_clear and @zones[id].is_clear() { reports.push(:ready(id)) }
 }
 
@@ -320,7 +321,7 @@ pub fn Controller.set_overflow(edit self, id: ZoneId, overflow: Overflow?) {
 
   if not @line.is_divert(id) { fail Refusal.not_a_divert }
   if overflow?.exit is some(exit) { @check_route(id, exit) }
-  @diverts[id].set_overflow(@line, overflow)
+  @diverts[id].set_overflow(@line, @zones, overflow)
 }
 
 // Starts the motors under the load that is jammed at a zone.
@@ -810,7 +811,7 @@ fn Controller.free_branches(edit self, id: ZoneId, edit reports: List<Report>) {
       (old @diverts)[id].full.has(fed) and (_rest.has(fed) or not freed.has(fed))
     }
 
-    @diverts[id].set_free(@line, branch, @now)
+    @diverts[id].set_free(@line, @zones, branch, @now)
     reports.push(:lane_free(id, branch))
   }
 }
@@ -824,12 +825,12 @@ fn Controller.time_wait(edit self, id: ZoneId, stopped: Set<Load>, edit reports:
   claim accounts_for(old @ledger, @ledger, old reports, reports)
 
   number = @waiting_carton(id, stopped) else return @diverts[id].end_wait()
-  @diverts[id].wait_for(@line, @ledger.ticket(number).exit, @now)
+  @diverts[id].wait_for(@line, @zones, @ledger.ticket(number).exit, @now)
   branch = @diverts[id].wait?.branch else return
   if @zones[branch].is_clear() {
     @diverts[id].restart_wait(@now)
   } else if @diverts[id].has_waited(@now) {
-    @diverts[id].set_full(@line, branch, @now)
+    @diverts[id].set_full(@line, @zones, branch, @now)
     reports.push(:lane_full(id, branch))
   }
 }

@@ -2,10 +2,12 @@
 // that isn't moving.
 //
 // A divert may have hundreds of branches, which are too many to search in every tick. So it keeps
-// the ones that it has chosen, and chooses again when an exit or a full branch changes.
+// the ones that it has chosen, and chooses again when an exit changes, or a branch is full, free,
+// disabled or enabled.
 pub module
 
 import ../line/layout { Layout, ZoneId }
+import ./belief { Belief }
 
 // Where a divert sends a carton that can't go its own way, and how many ticks it lets one wait.
 pub data Overflow { exit: ZoneId, wait: Size }
@@ -24,25 +26,25 @@ pub type Divert {
 
 pub fn Divert.new(id: ZoneId) -> Divert { Divert { id } }
 
-pub fn Divert.set_overflow(edit self, line: Layout, overflow: Overflow?) {
+pub fn Divert.set_overflow(edit self, line: Layout, zones: [Belief], overflow: Overflow?) {
   @overflow = overflow
-  @overflow_branch = @branch_toward(line, overflow?.exit)
+  @overflow_branch = @branch_toward(line, zones, overflow?.exit)
 }
 
-pub fn Divert.set_full(edit self, line: Layout, branch: ZoneId, now: Int) {
+pub fn Divert.set_full(edit self, line: Layout, zones: [Belief], branch: ZoneId, now: Int) {
   @full.add(branch)
-  @choose_again(line, now)
+  @choose_again(line, zones, now)
 }
 
-pub fn Divert.set_free(edit self, line: Layout, branch: ZoneId, now: Int) {
+pub fn Divert.set_free(edit self, line: Layout, zones: [Belief], branch: ZoneId, now: Int) {
   _ = @full.swap_remove(branch)
-  @choose_again(line, now)
+  @choose_again(line, zones, now)
 }
 
 // A carton with this exit is waiting on the beam.
-pub fn Divert.wait_for(edit self, line: Layout, exit: ZoneId?, now: Int) {
+pub fn Divert.wait_for(edit self, line: Layout, zones: [Belief], exit: ZoneId?, now: Int) {
   if @wait is some(wait) and wait.exit == exit { return }
-  @choose_branch(line, exit, now)
+  @choose_branch(line, zones, exit, now)
 }
 
 pub fn Divert.restart_wait(edit self, now: Int) {
@@ -67,18 +69,25 @@ pub fn Divert.wanted_branch(self, now: Int) -> ZoneId? {
   if @overflow_due(now) is none { @wait?.branch } else { @overflow_branch }
 }
 
-fn Divert.choose_again(edit self, line: Layout, now: Int) {
-  @overflow_branch = @branch_toward(line, @overflow?.exit)
-  if @wait is some(wait) { @choose_branch(line, wait.exit, now) }
+pub fn Divert.choose_again(edit self, line: Layout, zones: [Belief], now: Int) {
+  @overflow_branch = @branch_toward(line, zones, @overflow?.exit)
+  if @wait is some(wait) { @choose_branch(line, zones, wait.exit, now) }
 }
 
 // The wait starts again if that changes the branch.
-fn Divert.choose_branch(edit self, line: Layout, exit: ZoneId?, now: Int) {
-  branch = @branch_toward(line, exit)
+fn Divert.choose_branch(edit self, line: Layout, zones: [Belief], exit: ZoneId?, now: Int) {
+  branch = @branch_toward(line, zones, exit)
   since = if @wait is some(wait) and wait.branch == branch { wait.since } else { now }
   @wait = Wait { exit, branch, since }
 }
 
-fn Divert.branch_toward(self, line: Layout, exit: ZoneId?) -> ZoneId? {
-  line.next_toward(@id, try exit, @full)
+// Of the branches that lead to an exit and aren't full, returns the first that isn't disabled, or
+// the first of all if they all are.
+fn Divert.branch_toward(self, line: Layout, zones: [Belief], exit: ZoneId?) -> ZoneId? {
+  goal = try exit
+  first = try line.next_toward(@id, goal, @full)
+  if not zones[first].is_disabled { return first }
+  line.zones[@id].next.first_where(
+    fed => not zones[fed].is_disabled and not @full.has(fed) and line.leads_to(fed, goal)
+  ) else first
 }
