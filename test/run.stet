@@ -15,11 +15,15 @@ fn Caller.new(port: net.Port) -> Caller { Caller { socket: net.connect("127.0.0.
 // Sends a command, and returns the lines that come back, up to and including its reply.
 fn Caller.ask(edit self, request: Str) -> List<Text> {
   @socket.add("{request}\n".bytes)
+  @read_reply()
+}
+
+fn Caller.read_reply(edit self) -> List<Text> {
   var lines = List<Text>()
   loop {
     (line, rest) = @unread.cut('\n')
     remaining = rest else {
-      @unread.add((@socket.next() else panic("no reply to {request}")).utf8_lossy())
+      @unread.add((@socket.next() else panic("no reply")).utf8_lossy())
       continue
     }
 
@@ -76,7 +80,9 @@ fn try_busiest_line(port: net.Port) {
     }
 
     watcher.check("watch 1", "error no_such_event")
-    deaf.check("counts", "error fell_behind")
+
+    // The server may have closed this one by now, and a command would then reset it.
+    if deaf.read_reply().last() != "error fell_behind" { panic("a deaf watcher kept up") }
     if watcher.ask("zones").size != zone_count + 1 { panic("some zones weren't listed") }
   })
 }
