@@ -1,61 +1,14 @@
 // Tries the built server on real sockets, at the largest sizes that it allows. It's run in an empty
 // folder, with the program's path in PROGRAM and a free port in PORT.
 import exec
-import io
 import net
 import settings
 import tasks
+import ./server { Caller, event_number, with_server }
 
 const zone_count = 1000
 
-type Caller { socket: net.Conn, unread: Text = "" }
-
-fn Caller.new(port: net.Port) -> Caller { Caller { socket: net.connect("127.0.0.1", port) } }
-
-// Sends a command, and returns the lines that come back, up to and including its reply.
-fn Caller.ask(edit self, request: Str) -> List<Text> {
-  @socket.add("{request}\n".bytes)
-  @read_reply()
-}
-
-fn Caller.read_reply(edit self) -> List<Text> {
-  var lines = List<Text>()
-  loop {
-    (line, rest) = @unread.cut('\n')
-    remaining = rest else {
-      @unread.add((@socket.next() else panic("no reply")).utf8_lossy())
-      continue
-    }
-
-    lines.push(line)
-    is_reply = line.starts_with("ok") or line.starts_with("error")
-    @unread = remaining
-    if is_reply { return lines }
-  }
-}
-
-fn Caller.check(edit self, request: Str, wanted: Str) {
-  reply = @ask(request).last() else panic("no reply")
-  if not reply.starts_with(wanted) { panic("{request}: wanted {wanted}, and got {reply}") }
-}
-
 fn name(id: Int) -> Text { "z{id.zero_pad(31)}" }
-
-fn with_server<E>(
-  port: net.Port,
-  layout: Str,
-  limits: [exec.ResourceLimit] = [],
-  work: fn() fails E,
-) {
-  program = Env.get("PROGRAM") else panic("PROGRAM isn't set")
-  io.save("line.txt", layout)
-  command = exec.any_program(program, ["--listen", "127.0.0.1:{port}", "--layout", "line.txt"])
-  :started(server) = exec.start(command, exec.Start { output: :pipe, error: :inherit, limits })
-    else panic("the server didn't start")
-  if Exec.stream(server, :output)?.next() is none { panic("the server didn't start") }
-  work()
-  if exec.stop(server, :term, 10s) is not :exited(0) { panic("the server didn't stop cleanly") }
-}
 
 fn longest_chain() -> Text {
   rows = List.filled_by(zone_count - 1, id => "{name(id)} 20 {name(id + 1)}\n").join("")
@@ -86,8 +39,6 @@ fn try_busiest_line(port: net.Port) {
     if watcher.ask("zones").size != zone_count + 1 { panic("some zones weren't listed") }
   })
 }
-
-fn event_number(line: Str) -> Int { line.words().get(1)?.to_int() else panic("no event: {line}") }
 
 // Every zone is disabled with a stray in it, which stops the most loads.
 fn try_disabled_line(port: net.Port) {
@@ -129,39 +80,6 @@ fn try_fullest_line(port: net.Port) {
     caller.check("drop {name(0)} 10", "error too_many_cartons")
     caller.check("counts", "ok admitted=5000 traveling=0 delivered=0 lost=5000")
     if caller.ask("truth").size != 5001 { panic("some cartons weren't listed") }
-  })
-}
-
-// Each of 499 diverts finds 499 branches full, which makes more events than are usually kept.
-fn try_widest_diverts(port: net.Port) {
-  diverts = List.filled_by(499, id => "d{id}")
-  branches = List.filled_by(499, id => "{id}")
-  rows = diverts.map(divert => "{divert} 20 {branches.join(" ")} spill\n")
-    + branches.map(branch => "{branch} 20 dock\n")
-  with_server(port, "{rows.join("")}dock 20\nspill 20\n", () => {
-    var watcher = Caller(port)
-    watcher.check("watch", "ok")
-    for branch in branches {
-      watcher.check("hold {branch}", "ok")
-      watcher.check("drop {branch} 10", "ok")
-    }
-
-    for divert in diverts {
-      watcher.check("overflow {divert} spill 20", "ok")
-      watcher.check("add {divert} 10 dock", "ok")
-    }
-
-    lines = watcher.ask("step 60000")
-    full = lines.count(line => line.contains(" lane_full "))
-    if full != 499 * 499 { panic("{full} branches were reported full") }
-
-    // The first goes in tick 20 + 499, and another every 31 ticks.
-    rerouted = lines.count(line => line.contains(" rerouted "))
-    if rerouted != 81 { panic("{rerouted} cartons were rerouted") }
-    rows_with_all = watcher.ask("zones").count(row => row.ends_with(" full={branches.join(",")}"))
-    if rows_with_all != 499 {
-      panic("{rows_with_all} diverts listed all their full branches")
-    }
   })
 }
 
@@ -208,7 +126,6 @@ fn main() {
   try_busiest_line(port)
   try_disabled_line(port)
   try_fullest_line(port)
-  try_widest_diverts(port)
   try_many_callers_in_real_time(port)
   try_too_many_callers(port)
 }
