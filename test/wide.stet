@@ -1,7 +1,7 @@
 // Tries the longest step on lines of very wide diverts, where it takes the most time and memory.
 import net
 import settings
-import ./server { Caller, with_server }
+import ./server { Caller, event_number, with_server }
 
 // Each of 499 diverts finds 499 branches full, which makes more events than are usually kept.
 fn try_widest_diverts(port: net.Port) {
@@ -36,7 +36,69 @@ fn try_widest_diverts(port: net.Port) {
   })
 }
 
+// Each divert feeds every branch, and each branch feeds all of 20 exits, from a different one on.
+fn crossbar(diverts: Size, branches: Size) -> Text {
+  all_branches = List.filled_by(branches, id => "b{id}").join(" ")
+  var rows = ""
+  for id in 0..diverts { rows.add("d{id} 20 {all_branches}\n") }
+  for id in 0..branches {
+    rows.add("b{id} 20 {List.filled_by(20, at => "x{(id + at) % 20}").join(" ")}\n")
+  }
+
+  for id in 0..20 { rows.add("x{id} 20\n") }
+  rows
+}
+
+// The lines are this many events, with none skipped, and then the reply.
+fn check_step(lines: [Text], events: Size, reply: Str) {
+  if lines.size != events + 1 or lines.last() != reply {
+    panic("a step brought {lines.size - 1} events, and then {lines.last() else "nothing"}")
+  }
+
+  first = event_number(lines[0])
+  for at, line in lines[..events] {
+    if event_number(line) != first + at { panic("event {first + at} was skipped") }
+  }
+}
+
+fn try_full_branches_clearing(port: net.Port) {
+  with_server(port, crossbar(450, 450), () => {
+    var watcher = Caller(port)
+    watcher.check("watch", "ok")
+    for id in 0..450 {
+      watcher.check("hold b{id}", "ok")
+      watcher.check("drop b{id} 10", "ok")
+    }
+
+    for id in 0..450 {
+      watcher.check("overflow d{id} x0 20", "ok")
+      watcher.check("add d{id} 10 x0", "ok")
+    }
+
+    watcher.check("step 60000", "ok 60000")
+    for id in 0..450 { watcher.check("resume b{id}", "ok") }
+    check_step(watcher.ask("step 60000"), 336_520, "ok 120000")
+    watcher.check("counts", "ok admitted=450 traveling=377 delivered=73 lost=0 strays=450")
+  })
+}
+
+fn try_most_diverts(port: net.Port) {
+  with_server(port, crossbar(900, 80), () => {
+    var watcher = Caller(port)
+    watcher.check("watch", "ok")
+    for id in 0..900 {
+      watcher.check("overflow d{id} x0 20", "ok")
+      watcher.check("add d{id} 10 x{id % 20}", "ok")
+    }
+
+    check_step(watcher.ask("step 60000"), 813_376, "ok 60000")
+    watcher.check("counts", "ok admitted=900 traveling=0 delivered=900 lost=0 strays=0")
+  })
+}
+
 fn main() {
   port = settings.port("PORT") else panic("PORT isn't set")
+  try_most_diverts(port)
+  try_full_branches_clearing(port)
   try_widest_diverts(port)
 }
