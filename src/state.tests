@@ -1,8 +1,8 @@
 import ./line/layout
 
 // Like `new`, but for a conveyor that the test has made.
-pub fn around(conveyor: Conveyor) -> SharedState<State> {
-  shared_state.new(State { conveyor, log: EventLog(max_kept_events) }, State.visit_tables)
+pub fn around(conveyor: Conveyor, kept_events: Size = max_kept_events) -> SharedState<State> {
+  shared_state.new(State { conveyor, log: EventLog(kept_events) }, State.visit_tables)
 }
 
 test "running a line that is already running loses no time" {
