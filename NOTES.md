@@ -33,6 +33,7 @@ None.
     other carton is lost.
 19. A carton that's yet to be released never waits for a disabled branch while another branch to the
     same exit is neither disabled nor full.
+20. Every `step` that the limits allow gets its reply.
 
 ## Other rules
 

@@ -49,7 +49,8 @@ The line is [layouts/demo.txt](layouts/demo.txt) unless you pass `--layout FILE`
 file has a zone's name, its length (20 to 1000 cm) and the zones that it feeds, which have to come
 later in the file. A zone that nothing feeds is an entry, and one that feeds nothing is an exit. A
 line may have 1000 zones. Rollers run at 0.5 m/s, or 1 cm in a tick of 20 ms, and each beam is at the
-end of its zone.
+end of its zone. Other callers wait while a step runs. With hundreds of very wide diverts, the longest
+can take several seconds and a few hundred MB.
 
 ## Commands
 

@@ -15,7 +15,8 @@ const events_per_send = 200
 
 pub const options: listener.Options = listener.Options {
   shutdown_timeout: 4s,
-  limits: tasks.Limits { cpu: :per_slice(10s), memory: 64 << 20 },
+  // A limit here would cut a long step short. The layout and max_step_ms bound its work.
+  limits: tasks.Limits { cpu: :per_slice(forever) },
   files_per_connection: 0,
 }
 
