@@ -85,4 +85,5 @@ The rest are our own choices:
 - One that reads nothing for a minute while output is waiting is reset, even if it's watching.
 - If commands are sent without waiting, their replies and events may be held until they've all run.
 - If overflows make over 200,000 events in one step, they're all kept until the next event.
-- A watcher that is told `fell_behind` gets no reply to its last command, which may have run.
+- A command that gets `fell_behind` in place of its reply has changed nothing. One that has acted on the
+  line gets all of its events and its reply, even if the log drops them meanwhile.

@@ -5,6 +5,7 @@ import tasks
 import server/listener
 import ./command { Action, Command, Mistake }
 import ./control/controller
+import ./conveyor { Event }
 import ./line/layout { Layout }
 import ./plant
 import ./report
@@ -46,9 +47,7 @@ fn serve_requests(edit connection: listener.Connection, line: Layout) {
       continue
     }
 
-    // A command's events come before its reply, so that a caller knows when it has them all.
-    reply = session.run(parsed)
-    session.send_events(edit connection, line)
+    reply = session.run(edit connection, line, parsed)
     connection.send(reply)
   }
 }
@@ -71,9 +70,7 @@ fn Session.send_events(edit self, edit connection: listener.Connection, line: La
   first = @next_event else return
   end = log_end()
   for start in first..end by events_per_send {
-    stop = min(start + events_per_send, end)
-    events = shared_state.read(Shared, state => state.log.between(start, stop))
-      else fail FellBehind {}
+    events = events_between(start, min(start + events_per_send, end))
     connection.send(report.event_lines(line, start, events))
   }
 
@@ -82,13 +79,46 @@ fn Session.send_events(edit self, edit connection: listener.Connection, line: La
 
 fn log_end() -> Int { shared_state.read(Shared, state => state.log.end()) }
 
-// Returns the reply.
-fn Session.run(edit self, parsed: Command) -> Text {
-  match parsed {
+fn events_between(start: Int, end: Int) -> List<Event> {
+  shared_state.read(Shared, state => state.log.between(start, end)) else fail FellBehind {}
+}
+
+// Returns the reply. A command's events come before that, so a caller knows when it has them all.
+fn Session.run(
+  edit self,
+  edit connection: listener.Connection,
+  line: Layout,
+  parsed: Command,
+) -> Text {
+  reply = match parsed {
     :query(query) => shared_state.read(Shared, state => report.answer(state.conveyor, query))
-    :act(action) => act(action)
+    :act(action) => return @act_and_send_events(edit connection, line, action)
     :watch(from) => @watch(from else @next_event else log_end())
   }
+
+  @send_events(edit connection, line)
+  reply
+}
+
+// The action may push earlier events out of the log, and other callers may push out its own while
+// they're being sent. So a watcher copies them all before it waits, and can't then lose the reply.
+fn Session.act_and_send_events(
+  edit self,
+  edit connection: listener.Connection,
+  line: Layout,
+  action: Action,
+) -> Text {
+  first = @next_event else return act(action)
+  var events = events_between(first, log_end())
+  reply = act(action)
+  events.append(events_between(first + events.size, log_end()))
+  for at in 0..events.size by events_per_send {
+    batch = events[at..].first_items(events_per_send)
+    connection.send(report.event_lines(line, first + at, batch))
+  }
+
+  @next_event = first + events.size
+  reply
 }
 
 fn Session.watch(edit self, from: Int) -> Text {
