@@ -200,6 +200,9 @@ tested.
 - A load is released only into a zone that its own feeds, and is only driven toward that zone.
 - If a carton has an exit, every zone that it holds leads there, and it's delivered nowhere else.
   Waiting at a divert for an exit, and which branch to it a carton takes, are tested.
+- If a divert has branches to a carton's exit that are neither disabled nor full, a carton that is
+  free to go waits only while one of those isn't believed clear. The same goes for the overflow exit,
+  once it's due there.
 - A carton's exit changes only by `assign`, or with exactly one `rerouted` event as a divert releases
   it toward that divert's overflow exit. The event names the old exit and the new.
 - A carton is never rerouted while a branch to its own exit is believed clear, even one that another
@@ -239,6 +242,13 @@ tested.
   they were. It lifts its own load's stop, but that the load then has time to move is only tested.
   That it leaves the load due at the same point isn't proved, and the rules above rely on that.
 
+**Sweeps**
+
+- A zone is swept when a load is reported missing for being late there, and at no other time.
+- The sweep lasts until the beam is blocked or the rollers have turned 200 cm, and no longer.
+- Meanwhile nothing is admitted or released into the zone, and its motor runs unless it's disabled.
+- That this really finds a carton that has slipped, and when `ready` comes, are only tested.
+
 **Progress**
 
 - The controller admits a carton whenever the entry is believed clear and leads to its exit, though
@@ -258,7 +268,8 @@ rules for overflows. They disable and enable zones as they go. With no fault, or
 no cartons touch, no fault is reported and each reaches its exit. With slips of up to 220 cm, one at
 a time, no cartons touch, no other is lost, and an entry that is ready has room. If strays stick and are lifted off,
 each carton still reaches its exit. With any faults, nothing moves in a disabled zone, and an operator
-can empty the line.
+can empty the line. That every `step` gets its reply is tested on the widest lines, and with watchers
+that step at once or stop reading.
 
 That nothing panics isn't proved. Indexes, sums and the controller's assumptions are checked at run
 time, and a failed check undoes the command and ends its connection, or pauses a running line.

@@ -160,7 +160,6 @@ pub fn Belief.start_sweep(edit self) {
   @swept = 0
 }
 
-// Call it once the beam has been read, since a stray may come in the sweep's last tick.
 pub fn Belief.end_sweep_if_done(edit self) {
   if @swept is some(swept) and swept >= sweep_length { @swept = none }
 }

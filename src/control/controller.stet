@@ -10,12 +10,13 @@ part rules/routing
 part rules/overflowing
 part rules/driving
 part rules/deadlines
+part rules/sweeping
 part lemmas
 
 import ../line/layout { Layout, ZoneId }
 import ../line/wiring { Drive, max_carton_length, min_carton_length }
 import ./belief { Approach, Belief, Load, Passage }
-import ./divert { Divert, Overflow }
+import ./divert { Divert, Overflow, branch_of, first_way, has_right_branches }
 import ./ledger { Ledger, Ticket }
 import ./timing { Timing }
 
@@ -64,7 +65,7 @@ pub type Controller {
     }
   }
 
-  claim every id, state in @diverts { state.id == id and has_right_branches(@line, state) }
+  claim every id, state in @diverts { state.id == id and has_right_branches(@line, @zones, state) }
   claim every id, state in @diverts {
     every fed in state.full { @line.zones[id].next.size > 1 and fed < @zones.size }
   }
@@ -128,6 +129,19 @@ pub type Controller {
     every id in 0..@zones.size {
       times_passage(old self, self, id) and times_approach(old self, self, id)
     }
+  }
+
+  // Only a scan starts or ends a sweep, and only running rollers bring its end nearer.
+  claim every method except [
+    count_tick,
+    scan,
+    begin_passages,
+    find_stray,
+    end_sweeps,
+    check_deadlines,
+    start_sweep,
+  ] {
+    every id, zone in @zones { zone.swept == (old @zones)[id].swept }
   }
 
   // Only a retry restarts a load that a jam has stopped.
@@ -309,7 +323,12 @@ pub fn Controller.set_disabled(
 
   was_clear = @zones[id].is_clear()
   @zones[id].set_disabled(is_disabled)
-  for edit state in @diverts { state.choose_again(@line, @zones, @now) }
+  for at, edit state in @diverts {
+    invariant every done in 0..at { has_right_branches(@line, @zones, @diverts[done]) }
+
+    state.choose_again(@line, @zones, @now)
+  }
+
   if @line.is_entry(id) and not was_clear and @zones[id].is_clear() { reports.push(:ready(id)) }
 }
 
@@ -344,6 +363,7 @@ pub fn Controller.count_tick(edit self) {
     distance = if @drives[id].is_running { 1 } else { 0 }
     has_run(was.approach?.timing, @zones[id].approach?.timing, distance)
       and has_run(was.passage?.timing, @zones[id].passage?.timing, distance)
+      and @zones[id].swept == was.swept.map(swept => swept + distance)
   }
 
   @now += 1
@@ -378,6 +398,10 @@ pub fn Controller.scan(edit self, beams: [Bool]) -> List<Report> {
   // No load is given up for being late while a stray hides its beam, or as the stray goes.
   claim every report in result { is_missed_rightly(old self, beams, report) }
 
+  // A zone is swept when a load is given up for being late there, and only then.
+  claim every report in result { starts_sweep(old self, self, beams, report) }
+  claim every id in 0..@zones.size { times_sweep(old @zones, @zones, result, id) }
+
   // A carton's exit changes only with one `rerouted`, as a divert releases it toward its overflow.
   claim reports_new_exits(old @ledger, @ledger, [], result)
   claim every report in result { is_rerouted_rightly(old self, self, report) }
@@ -407,8 +431,11 @@ pub fn Controller.scan(edit self, beams: [Bool]) -> List<Report> {
     }
   }
 
+  @end_sweeps()
   @check_deadlines(edit reports)
   prove every id in 0..@zones.size { reports_jam(old @zones, @zones, reports, id) }
+  prove every report in reports { starts_sweep(old self, self, beams, report) }
+  prove every id in 0..@zones.size { times_sweep(old @zones, @zones, reports, id) }
   stopped = @stopped_loads()
   @watch_diverts(stopped, edit reports)
   spec checked = self
@@ -459,7 +486,7 @@ fn Controller.end_passages(edit self, beams: [Bool], edit reports: List<Report>)
   }
 
   claim every report in reports {
-    (old reports).has(report) or is_missed_rightly(old self, beams, report)
+    (old reports).has(report) or misses_only_vanished(old self, beams, report)
   }
 
   claim every report in reports {
@@ -634,6 +661,7 @@ fn Controller.write_off(edit self, load: Load, at: ZoneId, edit reports: List<Re
   }
 
   claim every report in old reports { reports.has(report) }
+  claim reports.has(:missing(load, at))
   claim every id, was in old @zones { is_rid_of(was, @zones[id], load, old @strays) }
   claim adds_no_delivery_or_rerouting(old reports, reports)
   claim accounts_for(old @ledger, @ledger, old reports, reports)
@@ -666,6 +694,7 @@ fn Controller.write_off(edit self, load: Load, at: ZoneId, edit reports: List<Re
 fn Controller.begin_passages(edit self, beams: [Bool], edit reports: List<Report>) {
   proved require beams.size == @zones.size
   claim every id in 0..@zones.size { is_recognized(old self, self, id) }
+  claim every id, was in old @zones { beams[id] or @zones[id].swept == was.swept }
   claim every id, was in old @zones { has_no_new_overdue(was, @zones[id]) }
   claim every report in reports { (old reports).has(report) or report is not :missing(_, _) }
   claim troubles_nobody(old @zones, @zones, old reports, reports)
@@ -716,26 +745,53 @@ fn Controller.passage_timing(self, load: Load) -> Timing {
   Timing(length + 1, length + 1)
 }
 
+// This comes after the beams are read, since a stray may come in a sweep's last tick.
+fn Controller.end_sweeps(edit self) {
+  claim every id, was in old @zones {
+    zone = @zones[id]
+    zone.approach == was.approach
+      and zone.passage == was.passage
+      and zone.swept == if was.swept is some(swept) and swept < 200 { swept } else { none }
+  }
+
+  for edit zone in @zones { zone.end_sweep_if_done() }
+  prove every number: Int { trail_of(@zones, number) == trail_of(old @zones, number) }
+}
+
+fn Controller.start_sweep(edit self, id: ZoneId) {
+  proved require id < @zones.size and @zones[id].approach is none and @zones[id].passage is none
+
+  @zones[id].start_sweep()
+  prove every number: Int { trail_of(@zones, number) == trail_of(old @zones, number) }
+}
+
 // An overdue load is jammed if a beam shows that it's still there. If none does, it's missing, and
 // its zone is swept. But a beam that a stray blocks can't show it, so there it's waited for.
 fn Controller.check_deadlines(edit self, edit reports: List<Report>) {
   claim troubles_nobody(old @zones, @zones, old reports, reports)
   claim every id in 0..@zones.size { is_jammed_if_overdue(@zones, id) }
   claim misses_only_overdue(old @zones, old reports, reports)
+  claim sweeps_where_missing(@zones, old reports, reports)
+  claim every id in 0..@zones.size { sweeps_only_if_missing(old @zones, @zones, reports, id) }
   claim every id in 0..@zones.size { reports_jam(old @zones, @zones, reports, id) }
   claim adds_no_delivery_or_rerouting(old reports, reports)
   claim accounts_for(old @ledger, @ledger, old reports, reports)
 
   for id in 0..@zones.size {
     invariant accounts_for(old @ledger, @ledger, old reports, reports)
+    invariant if tracks_every_carton(old self) { tracks_every_carton(self) }
     invariant troubles_nobody(old @zones, @zones, old reports, reports)
     invariant every other, was in old @zones { has_no_new_overdue(was, @zones[other]) }
     invariant misses_only_overdue(old @zones, old reports, reports)
+    invariant sweeps_where_missing(@zones, old reports, reports)
+    invariant every other in 0..@zones.size {
+      sweeps_only_if_missing(old @zones, @zones, reports, other)
+    }
+
     invariant every other in 0..@zones.size { stays_on_beam(old self, self, other) }
     invariant every done in 0..id { is_jammed_if_overdue(@zones, done) }
     invariant every other in 0..@zones.size { reports_jam(old @zones, @zones, reports, other) }
 
-    @zones[id].end_sweep_if_done()
     if @zones[id].passage is some(passage) and passage.timing.is_overdue() {
       @stop_for_jam(id, passage.load, edit reports)
     }
@@ -746,7 +802,7 @@ fn Controller.check_deadlines(edit self, edit reports: List<Report>) {
       @stop_for_jam(behind, approach.load, edit reports)
     } else if @zones[id].passage is none {
       @write_off(approach.load, id, edit reports)
-      @zones[id].start_sweep()
+      @start_sweep(id)
     }
   }
 }

@@ -24,6 +24,30 @@ pub type Divert {
   pub readonly wait: Wait? = none,  // This is kept even with no overflow, as one may be set later.
 }
 
+// The first of a divert's branches that leads to an exit and isn't full.
+pub spec fn first_way(line: Layout, state: Divert, exit: ZoneId?) -> ZoneId? {
+  goal = try exit
+  next = (try line.zones.get(state.id)).next
+  next.first_where(fed => not state.full.has(fed) and line.leads_to(fed, goal))
+}
+
+// Of those branches, the first that isn't disabled, or else the first.
+pub spec fn branch_of(line: Layout, zones: [Belief], state: Divert, exit: ZoneId?) -> ZoneId? {
+  goal = try exit
+  next = (try line.zones.get(state.id)).next
+  next.first_where(
+    fed => zones.get(fed)?.is_disabled == false
+      and not state.full.has(fed)
+      and line.leads_to(fed, goal)
+  ) else first_way(line, state, exit)
+}
+
+// The branches that a divert has kept are those that it would choose now.
+pub spec fn has_right_branches(line: Layout, zones: [Belief], state: Divert) -> Bool {
+  state.overflow_branch == branch_of(line, zones, state, state.overflow?.exit)
+    and (state.wait is not some(wait) or wait.branch == branch_of(line, zones, state, wait.exit))
+}
+
 pub fn Divert.new(id: ZoneId) -> Divert { Divert { id } }
 
 pub fn Divert.set_overflow(edit self, line: Layout, zones: [Belief], overflow: Overflow?) {
@@ -70,6 +94,8 @@ pub fn Divert.wanted_branch(self, now: Int) -> ZoneId? {
 }
 
 pub fn Divert.choose_again(edit self, line: Layout, zones: [Belief], now: Int) {
+  claim has_right_branches(line, zones, self)
+
   @overflow_branch = @branch_toward(line, zones, @overflow?.exit)
   if @wait is some(wait) { @choose_branch(line, zones, wait.exit, now) }
 }
@@ -84,6 +110,8 @@ fn Divert.choose_branch(edit self, line: Layout, zones: [Belief], exit: ZoneId?,
 // Of the branches that lead to an exit and aren't full, returns the first that isn't disabled, or
 // the first of all if they all are.
 fn Divert.branch_toward(self, line: Layout, zones: [Belief], exit: ZoneId?) -> ZoneId? {
+  claim result == branch_of(line, zones, self, exit)
+
   goal = try exit
   first = try line.next_toward(@id, goal, @full)
   if not zones[first].is_disabled { return first }

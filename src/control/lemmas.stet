@@ -17,7 +17,7 @@ proof fn front_is_extended(before: [Link?], after: [Link?], from: ZoneId, next: 
 spec fn is_cleared(before: Belief, after: Belief) -> Bool {
   if before.passage is none { return after == before }
   if after.passage is not none or after.is_held != before.is_held { return false }
-  if after.is_disabled != before.is_disabled { return false }
+  if after.is_disabled != before.is_disabled or after.swept != before.swept { return false }
   was = before.approach else return after.approach is none
   after.approach is some(now)
     and now.load == was.load
@@ -101,6 +101,12 @@ spec fn misses_only_overdue(zones: [Belief], earlier: [Report], later: [Report])
   }
 }
 
+spec fn sweeps_where_missing(zones: [Belief], earlier: [Report], later: [Report]) -> Bool {
+  every report in later {
+    if report is :missing(_, id) { earlier.has(report) or zones.get(id)?.swept == 0 }
+  }
+}
+
 // If a load is overdue at this beam and the beam is clear, both were so before.
 spec fn has_no_new_overdue(before: Belief, after: Belief) -> Bool {
   approach = after.approach else return true
@@ -114,6 +120,7 @@ spec fn has_only_released(before: Controller, after: Controller) -> Bool {
     now = after.zones[id]
     now.passage?.load == was.passage?.load
       and now.is_disabled == was.is_disabled
+      and now.swept == was.swept
       and now.passage?.jam == was.passage?.jam
       and now.passage?.timing == was.passage?.timing
       and (now.approach == was.approach
@@ -129,6 +136,7 @@ spec fn is_rid_of(before: Belief, after: Belief, load: Load, strays: Int) -> Boo
     return false
   }
 
+  if after.swept != before.swept { return false }
   if before.passage?.load != load { return after.passage == before.passage }
   after.passage is some(passage)
     and passage.load is :stray(number)
@@ -235,7 +243,7 @@ spec fn is_from_release(before: Controller, after: Controller, report: Report) -
   :rerouted(_, id, _, was) = report else return report is :needs_exit(_, _)
   is_rerouted_rightly(before, after, report)
     and before.diverts.get(id) is some(state)
-    and branch_of(before.line, state, was) is none
+    and first_way(before.line, state, was) is none
     and after.zones.get(id)?.passage?.release is some(:into(next))
     and before.zones.get(next) is some(ahead)
     and is_vacant(ahead)
@@ -298,9 +306,13 @@ proof fn rerouting_spans_scan(
   }
 }
 
+spec fn misses_only_vanished(before: Controller, beams: [Bool], report: Report) -> Bool {
+  report is not :missing(load, _) or not clears_only_when_due(before, beams, load)
+}
+
 spec fn is_from_clearing(before: Controller, beams: [Bool], report: Report) -> Bool {
   is_delivered_rightly(before, beams, report)
-    and is_missed_rightly(before, beams, report)
+    and misses_only_vanished(before, beams, report)
     and report is not :rerouted(_, _, _, _)
 }
 

@@ -48,11 +48,13 @@ spec fn is_still(controller: Controller, load: Load) -> Bool {
   }
 }
 
-// Unless a load here is stopped, this motor runs just when it has one to bring in or to pass on.
+// Unless a load here is stopped, this motor runs just when it has one to bring in or to pass on, or
+// the zone is being swept and isn't disabled.
 spec fn runs_when_needed(controller: Controller, id: Int) -> Bool {
   zones = controller.zones
   if zones[id].approach is some(approach) and not is_free(zones, approach.load) { return true }
   is_running = controller.drives[id].is_running
+  if zones[id].swept is not none { return is_running == not zones[id].is_disabled }
   passage = zones[id].passage else return is_running == (zones[id].approach is not none)
   not is_free(zones, passage.load)
     or is_running == match passage.release {

@@ -82,7 +82,7 @@ spec fn is_traveling(controller: Controller, load: Load) -> Bool {
 
 // The zone is believed clear.
 spec fn is_vacant(zone: Belief) -> Bool {
-  zone.approach is none and zone.passage is none and not zone.is_disabled
+  zone.approach is none and zone.passage is none and zone.swept is none and not zone.is_disabled
 }
 
 spec fn is_numbered_by(load: Load?, strays: Int) -> Bool {

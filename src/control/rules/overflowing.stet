@@ -1,24 +1,45 @@
 // When a carton may be sent to an overflow.
 part of controller
 
-// The first of a divert's branches that leads to an exit and isn't full.
-spec fn branch_of(line: Layout, state: Divert, exit: ZoneId?) -> ZoneId? {
-  goal = try exit
-  next = (try line.zones.get(state.id)).next
-  next.first_where(fed => not state.full.has(fed) and line.leads_to(fed, goal))
-}
-
-// The branches that a divert has kept are those that it would choose now.
-spec fn has_right_branches(line: Layout, state: Divert) -> Bool {
-  state.overflow_branch == branch_of(line, state, state.overflow?.exit)
-    and (state.wait is not some(wait) or wait.branch == branch_of(line, state, wait.exit))
-}
-
 // The divert's overflow exit, if a carton with this exit is due to go there.
 spec fn overflow_for(line: Layout, state: Divert, exit: ZoneId?, now: Int) -> ZoneId? {
   overflow = try state.overflow
   if exit is none and now - (try state.wait).since < overflow.wait { return none }
-  if branch_of(line, state, exit) is none { overflow.exit } else { none }
+  if first_way(line, state, exit) is none { overflow.exit } else { none }
+}
+
+// A carton that is free to go never waits for a disabled branch while another is neither disabled
+// nor full: if there's such a way to where it's going, then one of those ways is busy.
+pub proof fn waits_only_for_a_working_branch(
+  controller: Controller,
+  id: ZoneId,
+  number: Int,
+  goal: ZoneId,
+) {
+  spec line = controller.line
+  spec zones = controller.zones
+  spec state = controller.diverts[id]
+
+  require id < zones.size and line.is_divert(id) and has_reacted(controller)
+  require zones[id].passage is some(passage)
+    and passage.load == :carton(number)
+    and passage.release is :waiting
+  require not zones[id].is_held and is_free(zones, :carton(number))
+  require controller.ledger.traveling.get(number) is some(ticket)
+    and (overflow_for(line, state, ticket.exit, controller.now) else ticket.exit) == goal
+  require any fed in line.zones[id].next { is_working_way(controller, id, fed, goal) }
+
+  claim any fed in line.zones[id].next {
+    is_working_way(controller, id, fed, goal) and not is_vacant(zones[fed])
+  }
+
+  prove waits_for_a_reason(controller, id)
+}
+
+spec fn is_working_way(controller: Controller, id: Int, fed: ZoneId, exit: ZoneId) -> Bool {
+  controller.zones.get(fed)?.is_disabled == false
+    and not controller.diverts[id].full.has(fed)
+    and controller.line.leads_to(fed, exit)
 }
 
 // No branch that is full at this divert is believed clear.
@@ -70,9 +91,9 @@ spec fn is_rerouted_rightly(before: Controller, after: Controller, report: Repor
     and after.zones.get(next)?.approach?.load == passage.load
 }
 
-// Each branch to a rerouted carton's old exit is disabled, has its beam blocked, or is still held
-// by a load that was on its way there before. So none was clear, even until another load was
-// released into it.
+// Each branch to a rerouted carton's old exit is disabled, is being swept, has its beam blocked,
+// or is still held by a load that was on its way there before. So none was clear, even until
+// another load was released into it.
 spec fn had_no_clear_branch(before: Controller, after: Controller, report: Report) -> Bool {
   :rerouted(_, id, _, some(was)) = report else return true
   id < before.zones.size and every fed in before.line.zones[id].next {
@@ -84,6 +105,7 @@ spec fn had_no_clear_branch(before: Controller, after: Controller, report: Repor
 
 spec fn is_still_taken(before: Belief, after: Belief) -> Bool {
   after.is_disabled
+    or after.swept is not none
     or after.passage is not none
     or (after.approach is some(approach) and before.approach?.load == approach.load)
 }

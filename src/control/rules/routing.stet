@@ -9,15 +9,20 @@ spec fn follows_layout(place: layout.Zone, zone: Belief) -> Bool {
   }
 }
 
-// Where a load goes from a zone. At a divert, a carton takes the first branch that leads to its
-// exit and isn't full, or to the overflow's if it's due there. Anything else goes straight on.
+// Where a load goes from a zone. At a divert, a carton takes its branch to its exit, or to the
+// overflow's if it's due there. Anything else goes straight on.
 spec fn route_of(controller: Controller, load: Load, id: Int) -> ZoneId? {
   line = controller.line
   next = (try line.zones.get(id)).next
   if next.size > 1 and load is :carton(number) {
     exit = (try controller.ledger.traveling.get(number)).exit
     state = controller.diverts[id]
-    branch_of(line, state, overflow_for(line, state, exit, controller.now) else exit)
+    branch_of(
+      line,
+      controller.zones,
+      state,
+      overflow_for(line, state, exit, controller.now) else exit,
+    )
   } else {
     next.first()
   }
