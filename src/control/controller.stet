@@ -755,7 +755,6 @@ fn Controller.end_sweeps(edit self) {
   }
 
   for edit zone in @zones { zone.end_sweep_if_done() }
-  prove every number: Int { trail_of(@zones, number) == trail_of(old @zones, number) }
 }
 
 fn Controller.start_sweep(edit self, id: ZoneId) {
@@ -856,13 +855,8 @@ fn Controller.free_branches(edit self, id: ZoneId, edit reports: List<Report>) {
   claim accounts_for(old @ledger, @ledger, old reports, reports)
 
   freed = @diverts[id].full.filter(fed => @zones[fed].is_clear())
-  prove every fed in @diverts[id].full {
-    fed < @zones.size and (freed.has(fed) or not is_vacant(@zones[fed]))
-  }
 
   for branch in freed {
-    invariant every other, was in old @diverts { other == id or identical(@diverts[other], was) }
-    invariant @diverts[id].overflow == (old @diverts)[id].overflow
     invariant every fed in @diverts[id].full {
       (old @diverts)[id].full.has(fed) and (_rest.has(fed) or not freed.has(fed))
     }

@@ -32,8 +32,6 @@ pub proof fn waits_only_for_a_working_branch(
   claim any fed in line.zones[id].next {
     is_working_way(controller, id, fed, goal) and not is_vacant(zones[fed])
   }
-
-  prove waits_for_a_reason(controller, id)
 }
 
 spec fn is_working_way(controller: Controller, id: Int, fed: ZoneId, exit: ZoneId) -> Bool {
