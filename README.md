@@ -49,7 +49,7 @@ The line is [layouts/demo.txt](layouts/demo.txt) unless you pass `--layout FILE`
 file has a zone's name, its length (20 to 1000 cm) and the zones that it feeds, which have to come
 later in the file. A zone that nothing feeds is an entry, and one that feeds nothing is an exit. A
 line may have 1000 zones. Rollers run at 0.5 m/s, or 1 cm in a tick of 20 ms, and each beam is at the
-end of its zone. Other callers wait while a step runs. With hundreds of very wide diverts, the longest
+end of its zone. Other callers wait while a step runs. With hundreds of very wide diverts, one step
 can take several seconds and a few hundred MB.
 
 ## Commands
@@ -124,9 +124,9 @@ late at a zone's clear beam, that zone is *swept*:
 - `disable` pauses a sweep until `enable`. `hold` doesn't affect it.
 - A load that is missing because it left a beam too soon, or was lifted off one, starts no sweep.
 
-So one slip of up to 220 cm harms no other carton, if jams are retried. A carton that slips further
-may be left unseen, and those that follow may run into it and be lost, one after another. Control
-software can `disable` a zone where cartons keep going missing.
+So if the only fault is one slip of up to 220 cm, and jams are retried, no cartons touch and no other
+is lost. A carton that slips further may be left unseen, and those that follow may run into it and be
+lost, one after another. Control software can `disable` a zone where cartons keep going missing.
 
 Beams can be fooled in other ways too, as on a real line. If the rollers bring an unseen carton to a
 beam when another is due there, it's taken for that one. Two loads that touch, or are 1 cm apart,
@@ -261,15 +261,15 @@ tested.
   has stopped anything on the line.
 - That every carton gets its turn at a merge, and arrives in the end, is only tested.
 
-The rest is tested: the movement of cartons, how much time a `retry` gives, a stray's zones and
-how much time it has, the other events, real time and the protocol with its limits. Long random shifts on random
-lines compare the controller with what really happened, and its diverts with a plain model of the
-rules for overflows. They disable and enable zones as they go. With no fault, or a slip of up to 20 cm,
-no cartons touch, no fault is reported and each reaches its exit. With slips of up to 220 cm, one at
-a time, no cartons touch, no other is lost, and an entry that is ready has room. If strays stick and are lifted off,
-each carton still reaches its exit. With any faults, nothing moves in a disabled zone, and an operator
-can empty the line. That every `step` gets its reply is tested on the widest lines, and with watchers
-that step at once or stop reading.
+The rest is tested: the movement of cartons, how much time a `retry` gives, a stray's zones and how
+much time it has, the other events, real time and the protocol with its limits. Long random shifts on
+random lines compare the controller with what really happened, and its diverts with a plain model of
+the rules for overflows. They disable and enable zones as they go. With no fault, or a slip of up to
+20 cm, no cartons touch, no fault is reported and each reaches its exit. With slips of up to 220 cm,
+one at a time, no cartons touch, no other is lost, and an entry that is ready has room. If strays
+stick and are lifted off, each carton still reaches its exit. With any faults, nothing moves in a
+disabled zone, and an operator can empty the line. That every `step` gets its reply is tested on the
+widest lines, and with watchers that step at once or stop reading.
 
 That nothing panics isn't proved. Indexes, sums and the controller's assumptions are checked at run
 time, and a failed check undoes the command and ends its connection, or pauses a running line.
