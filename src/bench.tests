@@ -6,6 +6,7 @@ import ./control/controller { Controller, Report }
 import ./control/divert { Overflow }
 import ./control/ledger { Ticket }
 import ./control/status
+import ./helpers/events { unnumbered }
 import ./line/layout { Layout, ZoneId }
 import ./plant { Label, Plant }
 import ./shifts { carton_lengths, exits_from, pick, random_layout }
@@ -45,7 +46,7 @@ pub fn random_session(seed: u64) -> Session {
 // Leaves out the truth's events, and the events' numbers, which count those too.
 pub fn without_truth(output: Str) -> List<Text> {
   output.lines().filter(line => not line.contains(" truth ")).map(line => {
-    if line.starts_with("event ") { line.words().list()[2..].join(" ") } else { "{line}" }
+    if line.starts_with("event ") { unnumbered(line) } else { "{line}" }
   })
 }
 

@@ -2,6 +2,8 @@
 import tasks
 import server/scenarios { checkpoint, send_sigterm, wait, write_bytes }
 import ./bench
+import ./helpers/caller { events_of, receive, routing_events_of, rows_of, send }
+import ./helpers/events { only, without }
 
 const fork = "in 60 mid\nmid 60 left right\nleft 60\nright 60\n"
 
@@ -17,15 +19,6 @@ fn with_server(layout_text: Str, scenario: fn()) {
 fn with_demo_line(scenario: fn()) {
   scenarios.run(main, settings: ["--listen", "127.0.0.1:8090"], scenario)
 }
-
-// Sends text on the named connection, which stays open, and returns what arrives within a second.
-fn send(connection: Str, text: Str) -> Text {
-  write_bytes(connection, text, 1s).bytes().utf8_lossy()
-}
-
-fn receive(connection: Str) -> Text { send(connection, "") }
-
-fn rows_of(query: Str) -> List<Text> { send("a", "{query}\n").lines().map(row => copy row) }
 
 test "a caller can read the layout" with scenarios {
   with_server(fork, () => {
@@ -192,14 +185,6 @@ test "a jam shows in its zone until a retry gets the carton off the beam" with s
   })
 }
 
-// Sends commands as a watcher, and returns their events, each without its number.
-fn events_of(commands: [Str]) -> List<Text> {
-  send("a", "watch\n{commands.join("\n")}\n")
-    .lines()
-    .filter(line => line.starts_with("event "))
-    .map(line => line.words().list()[2..].join(" "))
-}
-
 test "a carton waits behind a stuck stray, and is delivered once that's lifted off" with scenarios {
   with_demo_line(() => {
     _ = events_of(["add in-a 20 east", "step 2100", "drop a1 10", "slip d1 1000"])
@@ -227,14 +212,14 @@ test "a carton that has gone from behind a stuck stray is missing after its whol
 test "a stray that rolls off a beam gives new time to a carton that wasn't late" with scenarios {
   with_demo_line(() => {
     events = events_of(["add in-a 20 east", "step 2100", "drop a1 10", "vanish c1", "step 10000"])
-    expect events.filter(event => event.contains("missing")) == ["3920 missing c1 a1"]
+    expect only(["missing"], events) == ["3920 missing c1 a1"]
   })
 }
 
 test "a carton that passes a beam as one with a stray is lost" with scenarios {
   with_demo_line(() => {
     _ = events_of(["add in-a 20 east", "step 2580", "drop a1 10"])
-    expect events_of(["step 10000"]).filter(event => not event.contains("reached s1")) == [
+    expect without(["reached s1"], events_of(["step 10000"])) == [
       "4820 missing c1 a1",
       "7600 truth left d1 reject",
       "8020 truth left c1 reject",
@@ -331,12 +316,6 @@ test "an overflow is refused for the first thing that is wrong with it" with sce
 
     expect rows_of("zones") == before
   })
-}
-
-// Like `events_of`, but keeps only the deliveries and the events that overflows cause.
-fn routing_events_of(commands: [Str]) -> List<Text> {
-  kinds: [Str] = [" delivered ", " needs_exit ", " lane_full ", " lane_free ", " rerouted "]
-  events_of(commands).filter(event => kinds.any(kind => event.contains(kind)))
 }
 
 const three_for_east =
@@ -609,7 +588,7 @@ test "a carton isn't sent into one that has slipped" with scenarios {
     rows = rows_of("zones")
 
     events = events_of(["add in-a 40 west", "step 30000"])
-    expect events.filter(event => not event.contains(" reached ")) == [
+    expect without(["reached"], events) == [
       "4200 stray s1 a1",
       "6520 ready in-a",
       "9420 truth left c1 reject",
@@ -626,7 +605,7 @@ test "an entry where a carton has slipped is ready only once it can take another
   with_demo_line(() => {
     expect events_of(["add in-a 100 east", "slip c1 21", "step 2000"]) == ["2000 missing c1 in-a"]
     expect send("a", "add in-a 40 east\n") == "error occupied\n"
-    expect events_of(["step 20000"]).filter(event => not event.contains(" reached ")) == [
+    expect without(["reached"], events_of(["step 20000"])) == [
       "2020 stray s1 in-a",
       "4040 ready in-a",
       "10040 truth left c1 reject",

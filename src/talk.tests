@@ -1,6 +1,7 @@
 // These tests serve a line whose log keeps few events, so that watchers soon fall behind.
 import server/scenarios { write_bytes }
 import ./conveyor { Conveyor }
+import ./helpers/caller { receive, send }
 import ./line/layout
 
 const zone_count = 100
@@ -25,11 +26,9 @@ fn serve_chain() -> u8 {
   0
 }
 
-fn send(caller: Str, text: Str) -> Text { write_bytes(caller, text, 1s).bytes().utf8_lossy() }
-
 // Like `send`, but reads no more than a connection holds, which leaves the server waiting.
-fn send_and_stall(caller: Str, text: Str) -> Text {
-  write_bytes(caller, text, 0s).bytes().utf8_lossy()
+fn send_and_stall(connection: Str, text: Str) -> Text {
+  write_bytes(connection, text, 0s).bytes().utf8_lossy()
 }
 
 test "a watcher keeps its own step's events, though the log drops them as they're sent"
@@ -40,7 +39,7 @@ test "a watcher keeps its own step's events, though the log drops them as they'r
     beginning = send_and_stall("watcher", "step 60000\n")
     expect send("operator", "drop {name(0)} 10\n") == "ok d51\n"
 
-    output = "{beginning}{send("watcher", "")}"
+    output = "{beginning}{receive("watcher")}"
     lines = output.lines()
     expect lines.size > 2000
       and lines.last_items(2)
@@ -68,7 +67,7 @@ test "a step that has run gets its events and its reply, whatever other callers 
 
     var played_ms = 0
     for id, beginning in beginnings {
-      lines = "{beginning}{send("watcher-{id}", "")}".lines().map(line => copy line)
+      lines = "{beginning}{receive("watcher-{id}")}".lines().map(line => copy line)
       for at, event in lines.filter(line => line.starts_with("event ")) {
         expect event.starts_with("event {zone_count / 2 + 1 + at} ")
       }
