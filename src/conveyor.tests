@@ -1,5 +1,4 @@
-// A carton moves 1 cm in a tick of 20 ms, so its front crosses a zone of 60 cm in 1200 ms.
-import ./line/layout
+import ./helpers/rig { Rig }
 import ./line/wiring { CartonLength }
 import ./report
 
@@ -9,44 +8,9 @@ const fork = "in 60 fork\nfork 60 left right\nleft 60\nright 60"
 const long_bypass = "fork 60 p q\np 60 r\nr 60 dock\nq 60 dock\ndock 60"
 const two_diverts = "d1 60 d2 one\nd2 60 end two\none 60\ntwo 60\nend 60"
 
-fn conveyor_of(layout_text: Str) -> Conveyor { Conveyor(Frozen.of(layout.parse(layout_text))) }
-
-fn Conveyor.id(self, name: Str) -> ZoneId { @line.find(name) else panic("no such zone") }
-
-fn Conveyor.put(edit self, entry: Str, length: CartonLength, exit: Str? = none) {
-  _ = @add(@id(entry), Ticket { length, exit: exit.map(name => @id(name)) })
-}
-
-// Lets time pass, and returns the text of each event since the last call.
-fn Conveyor.all_events(edit self, ticks: Size) -> List<Text> {
-  @advance(ticks)
-  @take_events().map(event => report.event_text(@line, event))
-}
-
-// The same, without the routine ones.
-fn Conveyor.run(edit self, ticks: Size) -> List<Text> {
-  @all_events(ticks)
-    .filter(text => not [" reached ", " ready ", " left "].any(w => text.contains(w)))
-}
-
-fn Conveyor.overflow(edit self, divert: Str, exit: Str, ticks: Size) {
-  @set_overflow(@id(divert), Overflow { exit: @id(exit), wait: ticks })
-}
-
-fn Conveyor.disable(edit self, name: Str) { @set_disabled(@id(name), true) }
-
-fn Conveyor.enable(edit self, name: Str) { @set_disabled(@id(name), false) }
-
-// Returns the names of the zones that a carton holds.
-fn Conveyor.held_by(self, number: Int) -> Text {
-  @controller.zones_held_by(:carton(number)).map(id => @line.name(id)).join(" ")
-}
-
-fn Conveyor.is_still(self) -> Bool { @controller.drives.all(drive => not drive.is_running) }
-
 test "a carton is followed from beam to beam, and delivered when its tail has left" {
-  var line = conveyor_of("a 60 b\nb 40")
-  line.put("a", 30)
+  var line = Rig("a 60 b\nb 40")
+  line.add("a", 30)
   expect line.all_events(500) == [
     "1200 reached c1 a",
     "1820 ready a",
@@ -58,19 +22,19 @@ test "a carton is followed from beam to beam, and delivered when its tail has le
 }
 
 test "cartons queue behind a held zone, one to a zone, and leave in order" {
-  var line = conveyor_of(straight)
-  line.set_held(line.id("d"), true)
+  var line = Rig(straight)
+  line.hold("d")
   for _ in 0..4 {
-    line.put("a", 59)
-    expect line.run(250) == []
+    line.add("a", 59)
+    expect line.notable_events(250) == []
   }
 
-  expect [1, 2, 3, 4].map(number => line.held_by(number)) == ["d", "c", "b", "a"]
+  expect [1, 2, 3, 4].map(number => line.zones_of(number)) == ["d", "c", "b", "a"]
   expect line.is_still()
-  expect line.put("a", 30) fails :occupied
+  expect line.add("a", 30) fails :occupied
 
-  line.set_held(line.id("d"), false)
-  expect line.run(500) == [
+  line.resume("d")
+  expect line.notable_events(500) == [
     "21200 delivered c1 d",
     "23600 delivered c2 d",
     "26000 delivered c3 d",
@@ -79,431 +43,440 @@ test "cartons queue behind a held zone, one to a zone, and leave in order" {
 }
 
 test "a hold doesn't stop a carton that the zone has released" {
-  var line = conveyor_of(straight)
-  line.put("a", 30)
+  var line = Rig(straight)
+  line.add("a", 30)
   line.advance(60)
-  line.set_held(line.id("a"), true)
-  expect line.run(500) == ["5420 delivered c1 d"]
+  line.hold("a")
+  expect line.notable_events(500) == ["5420 delivered c1 d"]
 }
 
 test "a long carton holds every zone it covers" {
   (length, zones, behind): (CartonLength, Str, Str) =
     each((59, "d", "c"), (60, "c d", "b"), (150, "b c d", "a"))
-  var line = conveyor_of(straight)
-  line.set_held(line.id("d"), true)
-  line.put("a", length)
-  expect line.run(300) == []
-  line.put("a", 20)
-  expect line.run(300) == []
-  expect line.held_by(1) == zones and line.held_by(2) == behind
+  var line = Rig(straight)
+  line.hold("d")
+  line.add("a", length)
+  expect line.notable_events(300) == []
+  line.add("a", 20)
+  expect line.notable_events(300) == []
+  expect line.zones_of(1) == zones and line.zones_of(2) == behind
 }
 
 test "a carton that is longer than the whole line is delivered" {
-  var line = conveyor_of("a 20 b\nb 20")
-  line.put("a", 300)
-  expect line.run(400) == ["6820 delivered c1 b"]
+  var line = Rig("a 20 b\nb 20")
+  line.add("a", 300)
+  expect line.notable_events(400) == ["6820 delivered c1 b"]
 }
 
 test "at a merge, the carton that reached its beam first goes first" {
-  var line = conveyor_of(merge)
-  line.set_held(line.id("m"), true)
+  var line = Rig(merge)
+  line.hold("m")
   for entry in ["a", "b", "a"] {
-    line.put(entry, 30)
-    expect line.run(200) == []
+    line.add(entry, 30)
+    expect line.notable_events(200) == []
   }
 
-  line.set_held(line.id("m"), false)
-  expect line.run(300) == ["12620 delivered c1 m", "14440 delivered c2 m", "16260 delivered c3 m"]
+  line.resume("m")
+  expect line.notable_events(300)
+    == ["12620 delivered c1 m", "14440 delivered c2 m", "16260 delivered c3 m"]
 }
 
 test "a stray waits its turn at a merge" {
-  var line = conveyor_of(merge)
-  line.set_held(line.id("m"), true)
+  var line = Rig(merge)
+  line.hold("m")
   for _ in 0..2 {
-    line.put("b", 30)
+    line.add("b", 30)
     line.advance(200)
   }
 
-  _ = line.drop(line.id("a"), 30)
-  line.set_held(line.id("m"), false)
-  expect line.run(300)
+  _ = line.drop("a", 30)
+  line.resume("m")
+  expect line.notable_events(300)
     == ["8000 stray s1 a", "8620 delivered c1 m", "10440 delivered c2 m", "12260 ejected s1 m"]
 }
 
 test "of two cartons that reach a merge together, the one whose zone is listed first goes" {
-  var line = conveyor_of(merge)
-  line.put("b", 30)
-  line.put("a", 30)
-  expect line.run(300) == ["3020 delivered c2 m", "4840 delivered c1 m"]
+  var line = Rig(merge)
+  line.add("b", 30)
+  line.add("a", 30)
+  expect line.notable_events(300) == ["3020 delivered c2 m", "4840 delivered c1 m"]
 }
 
 test "a carton with no exit waits at a divert until it's given one" {
-  var line = conveyor_of(fork)
-  line.put("in", 30)
-  expect line.run(500) == [] and line.held_by(1) == "fork"
-  line.assign(1, line.id("right"))
-  expect line.run(100) == ["11820 delivered c1 right"]
+  var line = Rig(fork)
+  line.add("in", 30)
+  expect line.notable_events(500) == [] and line.zones_of(1) == "fork"
+  line.assign(1, "right")
+  expect line.notable_events(100) == ["11820 delivered c1 right"]
 }
 
 test "an exit can be changed until the carton is released from the divert" {
-  var line = conveyor_of(fork)
-  line.put("in", 30, "left")
+  var line = Rig(fork)
+  line.add("in", 30, "left")
   line.advance(119)
-  line.assign(1, line.id("right"))
+  line.assign(1, "right")
   line.advance(1)
-  expect line.assign(1, line.id("left")) fails :unreachable
-  expect line.run(100) == ["4220 delivered c1 right"]
-  expect line.assign(1, line.id("right")) fails :no_such_carton
+  expect line.assign(1, "left") fails :unreachable
+  expect line.notable_events(100) == ["4220 delivered c1 right"]
+  expect line.assign(1, "right") fails :no_such_carton
 }
 
 test "a carton is admitted only at an entry, and for an exit that it can get to" {
-  var line = conveyor_of("{fork}\napart 60")
-  expect line.put("fork", 30) fails :not_an_entry
-  expect line.put("in", 30, "fork") fails :not_an_exit
-  expect line.put("in", 30, "apart") fails :unreachable
-  expect line.controller.ledger.admitted == 0
+  var line = Rig("{fork}\napart 60")
+  expect line.add("fork", 30) fails :not_an_entry
+  expect line.add("in", 30, "fork") fails :not_an_exit
+  expect line.add("in", 30, "apart") fails :unreachable
+  expect line.conveyor.controller.ledger.admitted == 0
 }
 
 test "a carton that vanishes between beams is missing once it's 20 cm overdue" {
-  var line = conveyor_of(straight)
-  line.put("a", 30)
+  var line = Rig(straight)
+  line.add("a", 30)
   line.advance(100)
   line.vanish(:admitted(1))
-  expect line.run(39) == [] and line.held_by(1) == "b"
-  expect line.run(1) == ["2800 missing c1 b"] and line.held_by(1) == ""
-  expect line.controller.ledger.lost == 1
-  expect line.run(199) == [] and not line.is_still()
-  expect line.run(1) == [] and line.is_still()
+  expect line.notable_events(39) == [] and line.zones_of(1) == "b"
+  expect line.notable_events(1) == ["2800 missing c1 b"] and line.zones_of(1) == ""
+  expect line.conveyor.controller.ledger.lost == 1
+  expect line.notable_events(199) == [] and not line.is_still()
+  expect line.notable_events(1) == [] and line.is_still()
   expect line.vanish(:admitted(1)) fails :no_such_carton
 }
 
 test "a carton that vanishes from a beam is missing at once, and isn't delivered" {
   ticks = each(240, 255, 270)
-  var line = conveyor_of(straight)
-  line.put("a", 30)
+  var line = Rig(straight)
+  line.add("a", 30)
   line.advance(ticks)
   line.vanish(:admitted(1))
-  expect line.run(500) == ["{ticks * 20} missing c1 d"]
-  expect line.controller.ledger.delivered == 0
+  expect line.notable_events(500) == ["{ticks * 20} missing c1 d"]
+  expect line.conveyor.controller.ledger.delivered == 0
 }
 
 test "a long carton that vanishes is lost once, and frees all of its zones" {
-  var line = conveyor_of(straight)
-  line.put("a", 150)
+  var line = Rig(straight)
+  line.add("a", 150)
   line.advance(210)
-  expect line.held_by(1) == "a b c d"
+  expect line.zones_of(1) == "a b c d"
   line.vanish(:admitted(1))
-  expect line.run(500) == ["4200 missing c1 c"]
-  expect line.controller.zones.all(zone => zone.is_clear())
+  expect line.notable_events(500) == ["4200 missing c1 c"]
+  expect line.conveyor.controller.zones.all(zone => zone.is_clear())
 }
 
 test "a queue closes up when a carton is lifted out of it" {
-  var line = conveyor_of(straight)
-  line.set_held(line.id("d"), true)
+  var line = Rig(straight)
+  line.hold("d")
   for _ in 0..3 {
-    line.put("a", 30)
+    line.add("a", 30)
     line.advance(250)
   }
 
   line.vanish(:admitted(2))
-  expect line.run(100) == ["15000 missing c2 c"] and line.held_by(3) == "c"
+  expect line.notable_events(100) == ["15000 missing c2 c"] and line.zones_of(3) == "c"
 }
 
 test "a stray is carried straight on and ejected, and isn't counted as a carton" {
-  var line = conveyor_of(fork)
-  _ = line.drop(line.id("in"), 25)
-  expect line.run(500) == ["0 stray s1 in", "2920 ejected s1 left"]
-  expect line.controller.ledger.admitted == 0 and line.controller.strays == 1
+  var line = Rig(fork)
+  _ = line.drop("in", 25)
+  expect line.notable_events(500) == ["0 stray s1 in", "2920 ejected s1 left"]
+  expect line.conveyor.controller.ledger.admitted == 0 and line.conveyor.controller.strays == 1
 }
 
 test "a stray ahead of a carton isn't taken for it" {
-  var line = conveyor_of(fork)
-  line.put("in", 30, "right")
+  var line = Rig(fork)
+  line.add("in", 30, "right")
   line.advance(80)
-  _ = line.drop(line.id("fork"), 25)
-  expect line.run(500) == ["1600 stray s1 fork", "3320 ejected s1 left", "4220 delivered c1 right"]
+  _ = line.drop("fork", 25)
+  expect line.notable_events(500)
+    == ["1600 stray s1 fork", "3320 ejected s1 left", "4220 delivered c1 right"]
 }
 
 test "a stray that has to wait stops the carton behind it in its zone" {
-  var line = conveyor_of(straight)
-  line.set_held(line.id("b"), true)
-  line.put("a", 30)
+  var line = Rig(straight)
+  line.hold("b")
+  line.add("a", 30)
   line.advance(80)
-  _ = line.drop(line.id("b"), 25)
-  expect line.run(500) == ["1600 stray s1 b"] and line.is_still()
-  line.set_held(line.id("b"), false)
-  expect line.run(500) == ["14520 ejected s1 d", "16340 delivered c1 d"]
+  _ = line.drop("b", 25)
+  expect line.notable_events(500) == ["1600 stray s1 b"] and line.is_still()
+  line.resume("b")
+  expect line.notable_events(500) == ["14520 ejected s1 d", "16340 delivered c1 d"]
 }
 
 test "a carton has its whole time again each time that a stray clears its beam" {
-  var line = conveyor_of("only 60")
-  line.put("only", 30)
+  var line = Rig("only 60")
+  line.add("only", 30)
   line.vanish(:admitted(1))
   for _ in 0..3 {
     line.advance(79)
-    line.vanish(line.drop(line.id("only"), 10))
+    line.vanish(line.drop("only", 10))
   }
 
-  expect line.run(79).all(text => not text.contains("c1"))
-  expect line.put("only", 30) fails :occupied
-  expect line.run(1) == ["{(3 * 79 + 80) * 20} missing c1 only"]
+  expect line.notable_events(79).all(text => not text.contains("c1"))
+  expect line.add("only", 30) fails :occupied
+  expect line.notable_events(1) == ["{(3 * 79 + 80) * 20} missing c1 only"]
 }
 
 test "a stray's going doesn't change when a carton is due" {
-  var line = conveyor_of("only 60")
-  line.put("only", 30)
+  var line = Rig("only 60")
+  line.add("only", 30)
   line.advance(40)
-  line.vanish(line.drop(line.id("only"), 10))
+  line.vanish(line.drop("only", 10))
   expect line.all_events(20) == ["800 stray s1 only", "800 missing s1 only", "1200 reached c1 only"]
 }
 
 test "a beam that clears in the tick when a carton's time runs out gives it more" {
   length: CartonLength = each(30, 200)
-  var line = conveyor_of("a 60 b\nb 60")
-  line.put("a", length)
+  var line = Rig("a 60 b\nb 60")
+  line.add("a", length)
   line.advance(100)
   line.slip(:admitted(1), 40)
-  line.slip(line.drop(line.id("b"), 10), 29)
-  expect line.run(40) == ["2000 stray s1 b", "2800 ejected s1 b"]
+  line.slip(line.drop("b", 10), 29)
+  expect line.notable_events(40) == ["2000 stray s1 b", "2800 ejected s1 b"]
 }
 
 test "a stray keeps cartons out of its zone until it's lifted off" {
-  var line = conveyor_of(straight)
-  line.set_held(line.id("b"), true)
-  stray = line.drop(line.id("b"), 25)
-  line.put("a", 30)
-  expect line.run(200) == ["0 stray s1 b"] and line.held_by(1) == "a"
+  var line = Rig(straight)
+  line.hold("b")
+  stray = line.drop("b", 25)
+  line.add("a", 30)
+  expect line.notable_events(200) == ["0 stray s1 b"] and line.zones_of(1) == "a"
   line.vanish(stray)
-  expect line.run(200) == ["4000 missing s1 b"] and line.held_by(1) == "b"
-  expect line.controller.ledger.lost == 0
+  expect line.notable_events(200) == ["4000 missing s1 b"] and line.zones_of(1) == "b"
+  expect line.conveyor.controller.ledger.lost == 0
 }
 
 test "a slip of up to 20 cm only makes a carton late, wherever it happens" {
   length: CartonLength = each(10, 59, 60, 130)
   for ticks in 0..240 by 7 {
-    var line = conveyor_of(straight)
-    line.put("a", length)
+    var line = Rig(straight)
+    line.add("a", length)
     line.advance(ticks)
     line.slip(:admitted(1), 20)
-    expect line.run(400) == ["{(240 + length + 1 + 20) * 20} delivered c1 d"]
+    expect line.notable_events(400) == ["{(240 + length + 1 + 20) * 20} delivered c1 d"]
   }
 }
 
 test "wherever a carton slips by up to 220 cm, the one that follows it is delivered untouched" {
   (length, slip): (CartonLength, Size) = (each(10, 59, 130), each(21, 70, 220))
   for start in 0..170 + length by 3 {
-    var line = conveyor_of("a 60 b\nb 90 c\nc 20")
-    line.put("a", length)
+    var line = Rig("a 60 b\nb 90 c\nc 20")
+    line.add("a", length)
     for tick in 0..900 {
       if tick == start { line.slip(:admitted(1), slip) }
-      if line.controller.ledger.admitted == 1 and line.controller.zones[0].is_clear() {
-        line.put("a", 30)
+      if line.conveyor.controller.ledger.admitted == 1
+          and line.conveyor.controller.zones[0].is_clear() {
+        line.add("a", 30)
       }
 
-      if line.controller.zones.find_where(zone => zone.jam() == :stopped) is some(id) {
-        line.retry(id)
+      if line.conveyor.controller.zones.find_where(zone => zone.jam() == :stopped) is some(id) {
+        line.conveyor.retry(id)
       }
 
       line.advance(1)
     }
 
-    events = line.run(0)
+    events = line.notable_events(0)
     expect not events.any(event => event.contains("contact"))
-    expect events.any(event => event.ends_with("delivered c2 c")) and line.plant.cartons.is_empty()
+    expect events.any(event => event.ends_with("delivered c2 c"))
+      and line.conveyor.plant.cartons.is_empty()
   }
 }
 
 test "a slip of 21 cm on a beam is a jam, which holds back the cartons behind" {
-  var line = conveyor_of(straight)
-  line.put("a", 30)
+  var line = Rig(straight)
+  line.add("a", 30)
   line.advance(125)
   line.slip(:admitted(1), 21)
-  line.put("a", 30)
-  expect line.run(3000) == ["3420 jam c1 b"] and line.is_still()
-  expect line.held_by(1) == "b c" and line.held_by(2) == "a"
+  line.add("a", 30)
+  expect line.notable_events(3000) == ["3420 jam c1 b"] and line.is_still()
+  expect line.zones_of(1) == "b c" and line.zones_of(2) == "a"
 
-  line.retry(line.id("b"))
-  expect line.run(500) == ["62520 jam_cleared b", "64920 delivered c1 d", "66740 delivered c2 d"]
+  line.retry("b")
+  expect line.notable_events(500)
+    == ["62520 jam_cleared b", "64920 delivered c1 d", "66740 delivered c2 d"]
 }
 
 test "a jam outlasts a retry that fails, and clears when the carton is lifted off" {
-  var line = conveyor_of(straight)
-  line.put("a", 30)
+  var line = Rig(straight)
+  line.add("a", 30)
   line.advance(65)
   line.slip(:admitted(1), 1000)
-  expect line.run(100) == ["2220 jam c1 a"]
+  expect line.notable_events(100) == ["2220 jam c1 a"]
 
-  line.retry(line.id("a"))
-  expect line.run(100) == ["4320 jam c1 a"]
-  line.set_held(line.id("a"), false)
-  expect line.controller.zones[0].jam() == :stopped
+  line.retry("a")
+  expect line.notable_events(100) == ["4320 jam c1 a"]
+  line.resume("a")
+  expect line.conveyor.controller.zones[0].jam() == :stopped
 
   line.vanish(:admitted(1))
-  expect line.run(100) == ["5300 jam_cleared a", "5300 missing c1 a"]
+  expect line.notable_events(100) == ["5300 jam_cleared a", "5300 missing c1 a"]
 }
 
 test "a long carton whose front is overdue is jammed and not missing, and all its motors stop" {
-  var line = conveyor_of(straight)
-  line.put("a", 200)
+  var line = Rig(straight)
+  line.add("a", 200)
   line.advance(130)
   line.slip(:admitted(1), 1000)
-  expect line.run(500) == ["4000 jam c1 b"] and line.is_still()
-  expect line.held_by(1) == "a b c"
+  expect line.notable_events(500) == ["4000 jam c1 b"] and line.is_still()
+  expect line.zones_of(1) == "a b c"
 
   line.slip(:admitted(1), 0)
-  line.retry(line.id("b"))
-  expect line.run(500) == ["16420 jam_cleared b", "18820 delivered c1 d"]
+  line.retry("b")
+  expect line.notable_events(500) == ["16420 jam_cleared b", "18820 delivered c1 d"]
 }
 
 test "one retry restarts a carton that is jammed at two beams, and each clears by itself" {
-  var line = conveyor_of(straight)
-  line.put("a", 100)
+  var line = Rig(straight)
+  line.add("a", 100)
   line.advance(250)
   line.slip(:admitted(1), 1000)
-  expect line.run(100) == ["6020 jam c1 c"]
-  line.retry(line.id("c"))
-  expect line.run(200) == ["9420 jam c1 c", "9420 jam c1 d"]
-  expect line.retry(line.id("a")) fails :not_jammed
+  expect line.notable_events(100) == ["6020 jam c1 c"]
+  line.retry("c")
+  expect line.notable_events(200) == ["9420 jam c1 c", "9420 jam c1 d"]
+  expect line.retry("a") fails :not_jammed
 
   line.slip(:admitted(1), 0)
-  line.retry(line.id(each("c", "d")))
-  expect line.run(200) == ["11620 jam_cleared c", "12820 jam_cleared d", "12820 delivered c1 d"]
+  line.retry(each("c", "d"))
+  expect line.notable_events(200)
+    == ["11620 jam_cleared c", "12820 jam_cleared d", "12820 delivered c1 d"]
 }
 
 test "a stray may block a beam for as long as the longest carton could" {
-  var line = conveyor_of("only 60")
-  line.slip(line.drop(line.id("only"), 10), 1000)
-  expect line.run(500) == ["0 stray s1 only", "{(301 + 20) * 20} jam s1 only"]
+  var line = Rig("only 60")
+  line.slip(line.drop("only", 10), 1000)
+  expect line.notable_events(500) == ["0 stray s1 only", "{(301 + 20) * 20} jam s1 only"]
 }
 
 test "a carton that runs into a lost one is jammed, and the truth says why" {
-  var line = conveyor_of(straight)
-  line.put("a", 30)
+  var line = Rig(straight)
+  line.add("a", 30)
   line.advance(100)
   line.slip(:admitted(1), 1000)
-  expect line.run(100) == ["2800 missing c1 b"]
-  line.put("a", 30)
-  expect line.run(200) == ["7000 truth contact c2 c1", "7820 jam c2 a"]
+  expect line.notable_events(100) == ["2800 missing c1 b"]
+  line.add("a", 30)
+  expect line.notable_events(200) == ["7000 truth contact c2 c1", "7820 jam c2 a"]
 }
 
 test "a stray in the zone under a jammed carton's front waits for the retry" {
-  var line = conveyor_of(straight)
-  line.put("a", 200)
+  var line = Rig(straight)
+  line.add("a", 200)
   line.advance(130)
   line.slip(:admitted(1), 1000)
-  expect line.run(500) == ["4000 jam c1 b"] and line.held_by(1) == "a b c"
+  expect line.notable_events(500) == ["4000 jam c1 b"] and line.zones_of(1) == "a b c"
 
-  _ = line.drop(line.id("c"), 25)
+  _ = line.drop("c", 25)
   expect line.is_still()
-  expect line.run(500) == ["12600 stray s1 c"] and line.is_still()
+  expect line.notable_events(500) == ["12600 stray s1 c"] and line.is_still()
 
   line.slip(:admitted(1), 0)
-  line.retry(line.id("b"))
-  expect line.run(500) == ["24320 ejected s1 d", "27140 jam_cleared b", "29540 delivered c1 d"]
+  line.retry("b")
+  expect line.notable_events(500)
+    == ["24320 ejected s1 d", "27140 jam_cleared b", "29540 delivered c1 d"]
 }
 
 test "a jam stops a stray that is leaving the carton's zone, which isn't then called overdue" {
-  var line = conveyor_of(straight)
-  line.put("a", 200)
+  var line = Rig(straight)
+  line.add("a", 200)
   line.advance(130)
   line.slip(:admitted(1), 1000)
   line.advance(49)
-  _ = line.drop(line.id("c"), 25)
-  expect line.run(500) == ["3580 stray s1 c", "4000 jam c1 b"] and line.is_still()
+  _ = line.drop("c", 25)
+  expect line.notable_events(500) == ["3580 stray s1 c", "4000 jam c1 b"] and line.is_still()
 
   line.vanish(:admitted(1))
-  expect line.run(500) == ["13580 jam_cleared b", "13580 missing c1 b", "14880 ejected s1 d"]
+  expect line.notable_events(500)
+    == ["13580 jam_cleared b", "13580 missing c1 b", "14880 ejected s1 d"]
 }
 
 test "a carton that is lifted out of a jam at an exit isn't delivered" {
-  var line = conveyor_of("only 60")
-  line.put("only", 30)
+  var line = Rig("only 60")
+  line.add("only", 30)
   line.advance(60)
   line.slip(:admitted(1), 1000)
-  expect line.run(100) == ["2220 jam c1 only"]
+  expect line.notable_events(100) == ["2220 jam c1 only"]
   line.vanish(:admitted(1))
-  expect line.run(0) == ["3200 jam_cleared only", "3200 missing c1 only"]
+  expect line.notable_events(0) == ["3200 jam_cleared only", "3200 missing c1 only"]
 }
 
 test "a carton that is lifted off an exit's beam after a retry isn't delivered" {
   ticks = each(0, 10)
-  var line = conveyor_of("only 60")
-  line.put("only", 30)
+  var line = Rig("only 60")
+  line.add("only", 30)
   line.advance(60)
   line.slip(:admitted(1), 1000)
-  expect line.run(100) == ["2220 jam c1 only"]
-  line.retry(line.id("only"))
+  expect line.notable_events(100) == ["2220 jam c1 only"]
+  line.retry("only")
   line.advance(ticks)
   line.vanish(:admitted(1))
   ms = 3200 + ticks * 20
-  expect line.run(0) == ["{ms} jam_cleared only", "{ms} missing c1 only"]
+  expect line.notable_events(0) == ["{ms} jam_cleared only", "{ms} missing c1 only"]
 }
 
 test "a stray that is lifted off an exit's beam is missing, and isn't ejected" {
-  var line = conveyor_of("only 60")
-  stray = line.drop(line.id("only"), 40)
+  var line = Rig("only 60")
+  stray = line.drop("only", 40)
   line.advance(20)
   line.vanish(stray)
-  expect line.run(0) == ["0 stray s1 only", "400 missing s1 only"]
+  expect line.notable_events(0) == ["0 stray s1 only", "400 missing s1 only"]
 }
 
 test "a stray that is set down where a carton is due isn't taken for it" {
-  var line = conveyor_of(fork)
-  line.put("in", 30, "right")
+  var line = Rig(fork)
+  line.add("in", 30, "right")
   line.advance(100)
   line.slip(:admitted(1), 20)
   line.advance(20)
-  _ = line.drop(line.id("fork"), 10)
-  expect line.run(500) == ["2400 stray s1 fork", "3820 ejected s1 left", "4620 delivered c1 right"]
+  _ = line.drop("fork", 10)
+  expect line.notable_events(500)
+    == ["2400 stray s1 fork", "3820 ejected s1 left", "4620 delivered c1 right"]
 }
 
 test "a carton that outlasts its sweep turns up as a stray ahead of the next" {
-  var line = conveyor_of(fork)
-  line.put("in", 30, "right")
+  var line = Rig(fork)
+  line.add("in", 30, "right")
   line.advance(100)
   line.slip(:admitted(1), 221)
-  expect line.run(300) == ["2800 missing c1 fork"]
+  expect line.notable_events(300) == ["2800 missing c1 fork"]
 
-  line.put("in", 30, "right")
-  expect line.run(500)
+  line.add("in", 30, "right")
+  expect line.notable_events(500)
     == ["9220 stray s1 fork", "11040 ejected s1 left", "12220 delivered c2 right"]
-  expect line.controller.ledger.lost == 1
+  expect line.conveyor.controller.ledger.lost == 1
 }
 
 test "a carton that outlasts its sweep before it has come in has to be lifted off" {
-  var line = conveyor_of(straight)
-  line.put("a", 30)
+  var line = Rig(straight)
+  line.add("a", 30)
   line.slip(:admitted(1), 1000)
-  expect line.run(280) == ["1600 missing c1 a"]
-  expect line.put("a", 30) fails :no_room
-  expect line.controller.ledger.admitted == 1
+  expect line.notable_events(280) == ["1600 missing c1 a"]
+  expect line.add("a", 30) fails :no_room
+  expect line.conveyor.controller.ledger.admitted == 1
 
   line.vanish(:admitted(1))
-  line.put("a", 30)
+  line.add("a", 30)
 }
 
 test "an exit is asked for as a carton without one is admitted or released into an overflow's divert" {
-  var line = conveyor_of("{fork}\n{two_diverts}")
+  var line = Rig("{fork}\n{two_diverts}")
   line.overflow("fork", "left", 3000)
   line.overflow("d1", "end", 3000)
-  line.put("in", 30)
-  line.put("d1", 30)
-  expect line.run(500) == ["0 needs_exit c2 d1", "1200 needs_exit c1 fork"]
+  line.add("in", 30)
+  line.add("d1", 30)
+  expect line.notable_events(500) == ["0 needs_exit c2 d1", "1200 needs_exit c1 fork"]
 }
 
 test "no exit is asked for if the carton has one, or the overflow comes after it" {
-  var line = conveyor_of("{fork}\n{two_diverts}")
+  var line = Rig("{fork}\n{two_diverts}")
   line.overflow("fork", "left", 3000)
-  line.put("in", 30, "right")
-  line.put("d1", 30)
+  line.add("in", 30, "right")
+  line.add("d1", 30)
   line.overflow("d1", "end", 3000)
-  expect line.run(500) == ["4220 delivered c1 right"]
+  expect line.notable_events(500) == ["4220 delivered c1 right"]
 }
 
 // Returns a conveyor at 4000 ms, with c1 held in p. Both p and q lead from `fork` to `dock`, and p
 // also leads to `far`. The entry `side` is another divert that feeds p.
-fn with_p_blocked() -> Conveyor {
-  var line = conveyor_of("""
+fn with_p_blocked() -> Rig {
+  var line = Rig("""
     fork 60 p q spill
     side 60 p spill
     p 60 dock far
@@ -512,90 +485,92 @@ fn with_p_blocked() -> Conveyor {
     far 60
     spill 60
     """)
-  line.set_held(line.id("p"), true)
-  line.put("fork", 30, "dock")
-  _ = line.run(200)
+  line.hold("p")
+  line.add("fork", 30, "dock")
+  _ = line.all_events(200)
   line
 }
 
 test "a carton takes the next branch once its own is full, even after the overflow is removed" {
   var line = with_p_blocked()
   line.overflow("fork", "spill", 50)
-  line.put("fork", 30, "dock")
-  expect line.run(300) == ["6200 lane_full fork p", "9220 delivered c2 dock"]
+  line.add("fork", 30, "dock")
+  expect line.notable_events(300) == ["6200 lane_full fork p", "9220 delivered c2 dock"]
 
-  line.set_overflow(line.id("fork"), none)
-  line.put("fork", 30, "dock")
-  expect line.run(300) == ["14220 delivered c3 dock"]
-  line.put("fork", 30, "far")
-  expect line.run(300) == [] and line.held_by(4) == "fork"
+  line.remove_overflow("fork")
+  line.add("fork", 30, "dock")
+  expect line.notable_events(300) == ["14220 delivered c3 dock"]
+  line.add("fork", 30, "far")
+  expect line.notable_events(300) == [] and line.zones_of(4) == "fork"
   line.vanish(:admitted(1))
-  line.set_held(line.id("p"), false)
-  expect line.run(300) == ["22000 missing c1 p", "22000 lane_free fork p", "25020 delivered c4 far"]
+  line.resume("p")
+  expect line.notable_events(300)
+    == ["22000 missing c1 p", "22000 lane_free fork p", "25020 delivered c4 far"]
 }
 
 test "a branch is full only for the divert that waited for it" {
   var line = with_p_blocked()
   line.overflow("side", "far", 50)
-  line.put("side", 30, "dock")
-  line.put("fork", 30, "dock")
-  expect line.run(500) == ["6200 lane_full side p"] and line.held_by(3) == "fork"
+  line.add("side", 30, "dock")
+  line.add("fork", 30, "dock")
+  expect line.notable_events(500) == ["6200 lane_full side p"] and line.zones_of(3) == "fork"
 
   // The carton's wait began before there was an overflow.
   line.overflow("fork", "spill", 441)
-  expect line.run(0) == []
+  expect line.notable_events(0) == []
   line.overflow("fork", "spill", 440)
-  expect line.run(0) == ["14000 lane_full fork p"] and line.held_by(3) == "fork q"
+  expect line.notable_events(0) == ["14000 lane_full fork p"] and line.zones_of(3) == "fork q"
 }
 
 test "a branch that a rival takes as it clears is still freed, and the wait starts again" {
   (ticks, is_full): (Size, Bool) = each((20, true), (50, false))
   var line = with_p_blocked()
   line.overflow("side", "far", ticks)
-  line.put("side", 30, "dock")
-  line.put("fork", 30, "dock")
-  expect line.run(100).has("5600 lane_full side p") == is_full
+  line.add("side", 30, "dock")
+  line.add("fork", 30, "dock")
+  expect line.notable_events(100).has("5600 lane_full side p") == is_full
 
   line.vanish(:admitted(1))
-  expect line.run(0).has("6000 lane_free side p") == is_full and line.held_by(3) == "fork p"
-  expect line.run(500) == ["{6000 + ticks * 20} lane_full side p"]
+  expect line.notable_events(0).has("6000 lane_free side p") == is_full
+    and line.zones_of(3) == "fork p"
+  expect line.notable_events(500) == ["{6000 + ticks * 20} lane_full side p"]
 }
 
 test "a new exit starts a carton's wait again only if it changes the branch" {
   (exit, ms): (Str?, Int) = each(("far", 6200), (none, 7000))
   var line = with_p_blocked()
   line.overflow("fork", "spill", 50)
-  line.put("fork", 30, exit)
-  _ = line.run(100)
-  line.assign(2, line.id("dock"))
-  expect line.run(100) == ["{ms} lane_full fork p"]
+  line.add("fork", 30, exit)
+  _ = line.all_events(100)
+  line.assign(2, "dock")
+  expect line.notable_events(100) == ["{ms} lane_full fork p"]
 }
 
 test "a stray never makes a branch full, and goes straight on even if that is" {
   var line = with_p_blocked()
   line.overflow("fork", "spill", 1)
-  stray = line.drop(line.id("fork"), 30)
-  expect line.run(100) == ["4000 stray s1 fork"]
+  stray = line.drop("fork", 30)
+  expect line.notable_events(100) == ["4000 stray s1 fork"]
   line.vanish(stray)
 
-  line.put("fork", 30, "dock")
-  expect line.run(300).has("7220 lane_full fork p")
-  _ = line.drop(line.id("fork"), 30)
-  expect line.run(500) == ["12000 stray s2 fork"] and line.is_still()
+  line.add("fork", 30, "dock")
+  expect line.notable_events(300).has("7220 lane_full fork p")
+  _ = line.drop("fork", 30)
+  expect line.notable_events(500) == ["12000 stray s2 fork"] and line.is_still()
 }
 
 test "a rerouted carton isn't asked for an exit, and may be assigned or rerouted again" {
   length: CartonLength = each(30, 100)
-  var line = conveyor_of(two_diverts)
-  line.set_held(line.id("end"), true)
-  line.put("d1", 30, "end")
-  _ = line.run(200)
+  var line = Rig(two_diverts)
+  line.hold("end")
+  line.add("d1", 30, "end")
+  _ = line.all_events(200)
   line.overflow("d1", "two", 10)
   line.overflow("d2", "two", 10)
-  line.put("d1", length)
-  expect line.run(100) == ["4000 needs_exit c2 d1", "5400 rerouted c2 d1 two"]
-  line.assign(2, line.id("end"))
-  expect line.run(500) == [
+  line.add("d1", length)
+  expect line.notable_events(100) == ["4000 needs_exit c2 d1", "5400 rerouted c2 d1 two"]
+  line.assign(2, "end")
+  expect line.notable_events(500) == [
     "6800 lane_full d2 end",
     "6800 rerouted c2 d2 two was=end",
     "{8020 + length * 20} delivered c2 two",
@@ -603,39 +578,39 @@ test "a rerouted carton isn't asked for an exit, and may be assigned or rerouted
 }
 
 test "a carton's wait stays at zero while a jam stops it" {
-  var line = conveyor_of(fork)
+  var line = Rig(fork)
   line.overflow("fork", "left", 50)
-  line.put("in", 60)
+  line.add("in", 60)
   line.advance(100)
   line.slip(:admitted(1), 21)
 
   // This gives its front more time, so it reaches the divert just as its tail is overdue.
-  line.vanish(line.drop(line.id("fork"), 10))
-  _ = line.run(0)
+  line.vanish(line.drop("fork", 10))
+  _ = line.all_events(0)
   expect line.all_events(400) == ["2820 reached c1 fork", "2820 jam c1 in"]
-  line.retry(line.id("in"))
-  expect line.run(50) == ["11000 rerouted c1 fork left"]
+  line.retry("in")
+  expect line.notable_events(50) == ["11000 rerouted c1 fork left"]
 }
 
 test "cartons queue behind an empty zone that is disabled" {
-  var line = conveyor_of(straight)
+  var line = Rig(straight)
   line.disable("c")
   for _ in 0..2 {
-    line.put("a", 30)
-    expect line.run(250) == []
+    line.add("a", 30)
+    expect line.notable_events(250) == []
   }
 
-  expect [1, 2].map(number => line.held_by(number)) == ["b", "a"] and line.is_still()
-  expect report.answer(line, :zones).lines().has("zone c beam=clear motor=off disabled")
+  expect [1, 2].map(number => line.zones_of(number)) == ["b", "a"] and line.is_still()
+  expect report.answer(line.conveyor, :zones).lines().has("zone c beam=clear motor=off disabled")
   line.enable("c")
-  expect line.run(500) == ["13020 delivered c1 d", "14840 delivered c2 d"]
+  expect line.notable_events(500) == ["13020 delivered c1 d", "14840 delivered c2 d"]
 }
 
 test "a disabled entry admits nothing, and only an entry is ready when it's enabled" {
-  var line = conveyor_of(straight)
+  var line = Rig(straight)
   line.disable("a")
   line.disable("b")
-  expect line.put("a", 30) fails :occupied
+  expect line.add("a", 30) fails :occupied
   line.enable("a")
   line.enable("b")
   expect line.all_events(0) == ["0 ready a"]
@@ -643,121 +618,123 @@ test "a disabled entry admits nothing, and only an entry is ready when it's enab
 
 test "a carton that is waiting for a branch takes the next as that is disabled" {
   var line = with_p_blocked()
-  line.put("fork", 30, "dock")
-  expect line.run(300) == [] and line.held_by(2) == "fork"
+  line.add("fork", 30, "dock")
+  expect line.notable_events(300) == [] and line.zones_of(2) == "fork"
   line.disable("p")
-  expect line.run(300) == ["13020 delivered c2 dock"]
+  expect line.notable_events(300) == ["13020 delivered c2 dock"]
 }
 
 test "a carton's wait starts again if disabling a branch changes the one that it wants" {
   (disabled, event): (Str, Str) =
     each(("p", "7000 lane_full fork q"), ("q", "6200 lane_full fork p"))
   var line = with_p_blocked()
-  line.set_held(line.id("q"), true)
-  _ = line.drop(line.id("q"), 10)
+  line.hold("q")
+  _ = line.drop("q", 10)
   line.overflow("fork", "spill", 50)
-  line.put("fork", 30, "dock")
-  _ = line.run(100)
+  line.add("fork", 30, "dock")
+  _ = line.all_events(100)
   line.disable(disabled)
-  expect line.run(50) == [event]
+  expect line.notable_events(50) == [event]
 }
 
 test "a disabled zone beyond a branch doesn't turn a carton away" {
-  var line = conveyor_of(long_bypass)
+  var line = Rig(long_bypass)
   line.disable("r")
-  line.put("fork", 30, "dock")
-  expect line.run(500) == [] and line.held_by(1) == "p"
+  line.add("fork", 30, "dock")
+  expect line.notable_events(500) == [] and line.zones_of(1) == "p"
 }
 
 test "a carton that was released keeps its way if the branch is then disabled" {
-  var line = conveyor_of(long_bypass)
-  line.put("fork", 30, "dock")
+  var line = Rig(long_bypass)
+  line.add("fork", 30, "dock")
   line.advance(60)
   line.disable("p")
-  expect line.run(500) == [] and line.held_by(1) == "fork p"
+  expect line.notable_events(500) == [] and line.zones_of(1) == "fork p"
 }
 
 test "a stray waits to go straight on into a disabled branch" {
-  var line = conveyor_of(long_bypass)
+  var line = Rig(long_bypass)
   line.disable("p")
-  _ = line.drop(line.id("fork"), 30)
-  expect line.run(500) == ["0 stray s1 fork"] and line.is_still()
+  _ = line.drop("fork", 30)
+  expect line.notable_events(500) == ["0 stray s1 fork"] and line.is_still()
 }
 
 test "whenever a zone that a carton holds is disabled, it stands still and is only delayed" {
   (length, zone): (CartonLength, Str) = (each(10, 20, 50), each("a", "b", "c"))
   for start in 0..=60 + length {
-    var line = conveyor_of("a 20 b\nb 20 c\nc 20")
-    line.put("a", length)
+    var line = Rig("a 20 b\nb 20 c\nc 20")
+    line.add("a", length)
     line.advance(start)
-    if not line.held_by(1).contains(zone) { continue }
+    if not line.zones_of(1).contains(zone) { continue }
 
-    before = copy line.plant.cartons
+    before = copy line.conveyor.plant.cartons
     line.disable(zone)
     expect line.is_still()
-    expect line.run(100) == [] and line.is_still() and line.plant.cartons == before
+    expect line.notable_events(100) == []
+      and line.is_still()
+      and line.conveyor.plant.cartons == before
     line.enable(zone)
-    expect line.run(120) == ["{(161 + length) * 20} delivered c1 c"]
+    expect line.notable_events(120) == ["{(161 + length) * 20} delivered c1 c"]
   }
 }
 
 test "a carton whose tail has just left a disabled zone carries on" {
-  var line = conveyor_of(straight)
-  line.put("a", 30)
+  var line = Rig(straight)
+  line.add("a", 30)
   line.advance(91)
   line.disable("a")
-  expect line.run(500) == ["5420 delivered c1 d"]
+  expect line.notable_events(500) == ["5420 delivered c1 d"]
 }
 
 test "a long carton with its tail in a disabled zone leaves the merge to others" {
-  var line = conveyor_of("in 60 a\n{merge}")
+  var line = Rig("in 60 a\n{merge}")
   line.disable("m")
-  line.put("in", 100)
+  line.add("in", 100)
   line.advance(200)
   line.disable("in")
   line.enable("m")
-  line.put("b", 30)
-  expect line.run(300) == ["7020 delivered c2 m"] and line.held_by(1) == "in a"
+  line.add("b", 30)
+  expect line.notable_events(300) == ["7020 delivered c2 m"] and line.zones_of(1) == "in a"
   line.enable("in")
-  expect line.run(300) == ["13220 delivered c1 m"]
+  expect line.notable_events(300) == ["13220 delivered c1 m"]
 }
 
 test "a carton that a disabled zone has already released keeps the merge" {
-  var line = conveyor_of(merge)
-  line.put("a", 30)
-  line.put("b", 30)
+  var line = Rig(merge)
+  line.add("a", 30)
+  line.add("b", 30)
   line.advance(60)
   line.disable("a")
-  expect line.run(440) == [] and line.held_by(1) == "a m" and line.is_still()
+  expect line.notable_events(440) == [] and line.zones_of(1) == "a m" and line.is_still()
   line.enable("a")
-  expect line.run(300) == ["11820 delivered c1 m", "13640 delivered c2 m"]
+  expect line.notable_events(300) == ["11820 delivered c1 m", "13640 delivered c2 m"]
 }
 
 test "a long carton's wait at a divert stays at zero while its tail is in a disabled zone" {
-  var line = conveyor_of(fork)
+  var line = Rig(fork)
   line.overflow("fork", "left", 50)
-  line.put("in", 100)
-  _ = line.run(160)
+  line.add("in", 100)
+  _ = line.all_events(160)
   line.disable("in")
-  expect line.run(340) == []
+  expect line.notable_events(340) == []
   line.enable("in")
-  expect line.run(50) == ["11000 rerouted c1 fork left"]
+  expect line.notable_events(50) == ["11000 rerouted c1 fork left"]
 }
 
 test "a stray waits in front of a carton that a disabled zone has stopped" {
-  var line = conveyor_of(straight)
-  line.put("a", 30)
+  var line = Rig(straight)
+  line.add("a", 30)
   line.advance(70)
   line.disable("a")
-  _ = line.drop(line.id("b"), 10)
-  expect line.run(430) == ["1400 stray s1 b"] and line.is_still()
+  _ = line.drop("b", 10)
+  expect line.notable_events(430) == ["1400 stray s1 b"] and line.is_still()
   line.enable("a")
-  expect line.run(500) == ["12620 ejected s1 d", "14440 delivered c1 d"]
+  expect line.notable_events(500) == ["12620 ejected s1 d", "14440 delivered c1 d"]
 }
 
 test "a carton that vanishes between beams in a disabled zone has just the rest of its time" {
-  var line = conveyor_of(straight)
-  line.put("a", 30)
+  var line = Rig(straight)
+  line.add("a", 30)
   line.advance(50)
   line.disable("a")
   line.vanish(:admitted(1))
@@ -767,9 +744,9 @@ test "a carton that vanishes between beams in a disabled zone has just the rest 
 }
 
 test "a disabled entry that is emptied by hand isn't ready until it's enabled" {
-  var line = conveyor_of("only 60")
+  var line = Rig("only 60")
   line.disable("only")
-  stray = line.drop(line.id("only"), 30)
+  stray = line.drop("only", 30)
   expect line.all_events(500) == ["0 stray s1 only"]
   line.vanish(stray)
   expect line.all_events(50) == ["10000 missing s1 only"]
@@ -778,23 +755,23 @@ test "a disabled entry that is emptied by hand isn't ready until it's enabled" {
 }
 
 test "a stray that is set down on the beam ends a sweep" {
-  var line = conveyor_of("only 60")
-  line.put("only", 30)
+  var line = Rig("only 60")
+  line.add("only", 30)
   line.vanish(:admitted(1))
-  expect line.run(100) == ["1600 missing c1 only"]
-  line.vanish(line.drop(line.id("only"), 10))
+  expect line.notable_events(100) == ["1600 missing c1 only"]
+  line.vanish(line.drop("only", 10))
   expect line.all_events(0) == ["2000 stray s1 only", "2000 missing s1 only", "2000 ready only"]
   expect line.is_still()
 }
 
 test "a branch that is swept for a stray can become full, and is free when the sweep ends" {
-  var line = conveyor_of(fork)
+  var line = Rig(fork)
   line.overflow("fork", "right", 50)
-  stray = line.drop(line.id("fork"), 10)
+  stray = line.drop("fork", 10)
   line.advance(20)
   line.vanish(stray)
-  line.put("in", 30, "left")
-  expect line.run(500) == [
+  line.add("in", 30, "left")
+  expect line.notable_events(500) == [
     "0 stray s1 fork",
     "1600 missing s1 left",
     "3800 lane_full fork left",
@@ -806,5 +783,5 @@ test "a branch that is swept for a stray can become full, and is free when the s
 
 // Returns a conveyor whose every tick panics partway through, as its plant has a beam too many.
 pub fn miswired() -> Conveyor {
-  Conveyor { ..conveyor_of("a 60"), plant: conveyor_of("a 60\nb 60").plant }
+  Conveyor { ..Rig("a 60").conveyor, plant: Rig("a 60\nb 60").conveyor.plant }
 }
