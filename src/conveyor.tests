@@ -1,85 +1,10 @@
+import ./helpers/layouts { fork, merge, straight }
 import ./helpers/rig { Rig }
 import ./line/wiring { CartonLength }
 import ./report
 
-const straight = "a 60 b\nb 60 c\nc 60 d\nd 60"
-const merge = "a 60 m\nb 60 m\nm 60"
-const fork = "in 60 fork\nfork 60 left right\nleft 60\nright 60"
 const long_bypass = "fork 60 p q\np 60 r\nr 60 dock\nq 60 dock\ndock 60"
 const two_diverts = "d1 60 d2 one\nd2 60 end two\none 60\ntwo 60\nend 60"
-
-test "a carton is followed from beam to beam, and delivered when its tail has left" {
-  var line = Rig("a 60 b\nb 40")
-  line.add("a", 30)
-  expect line.all_events(500) == [
-    "1200 reached c1 a",
-    "1820 ready a",
-    "2000 reached c1 b",
-    "2620 truth left c1 b",
-    "2620 delivered c1 b",
-  ]
-  expect line.is_still()
-}
-
-test "cartons queue behind a held zone, one to a zone, and leave in order" {
-  var line = Rig(straight)
-  line.hold("d")
-  for _ in 0..4 {
-    line.add("a", 59)
-    expect line.notable_events(250) == []
-  }
-
-  expect [1, 2, 3, 4].map(number => line.zones_of(number)) == ["d", "c", "b", "a"]
-  expect line.is_still()
-  expect line.add("a", 30) fails :occupied
-
-  line.resume("d")
-  expect line.notable_events(500) == [
-    "21200 delivered c1 d",
-    "23600 delivered c2 d",
-    "26000 delivered c3 d",
-    "28400 delivered c4 d",
-  ]
-}
-
-test "a hold doesn't stop a carton that the zone has released" {
-  var line = Rig(straight)
-  line.add("a", 30)
-  line.advance(60)
-  line.hold("a")
-  expect line.notable_events(500) == ["5420 delivered c1 d"]
-}
-
-test "a long carton holds every zone it covers" {
-  (length, zones, behind): (CartonLength, Str, Str) =
-    each((59, "d", "c"), (60, "c d", "b"), (150, "b c d", "a"))
-  var line = Rig(straight)
-  line.hold("d")
-  line.add("a", length)
-  expect line.notable_events(300) == []
-  line.add("a", 20)
-  expect line.notable_events(300) == []
-  expect line.zones_of(1) == zones and line.zones_of(2) == behind
-}
-
-test "a carton that is longer than the whole line is delivered" {
-  var line = Rig("a 20 b\nb 20")
-  line.add("a", 300)
-  expect line.notable_events(400) == ["6820 delivered c1 b"]
-}
-
-test "at a merge, the carton that reached its beam first goes first" {
-  var line = Rig(merge)
-  line.hold("m")
-  for entry in ["a", "b", "a"] {
-    line.add(entry, 30)
-    expect line.notable_events(200) == []
-  }
-
-  line.resume("m")
-  expect line.notable_events(300)
-    == ["12620 delivered c1 m", "14440 delivered c2 m", "16260 delivered c3 m"]
-}
 
 test "a stray waits its turn at a merge" {
   var line = Rig(merge)
@@ -93,85 +18,6 @@ test "a stray waits its turn at a merge" {
   line.resume("m")
   expect line.notable_events(300)
     == ["8000 stray s1 a", "8620 delivered c1 m", "10440 delivered c2 m", "12260 ejected s1 m"]
-}
-
-test "of two cartons that reach a merge together, the one whose zone is listed first goes" {
-  var line = Rig(merge)
-  line.add("b", 30)
-  line.add("a", 30)
-  expect line.notable_events(300) == ["3020 delivered c2 m", "4840 delivered c1 m"]
-}
-
-test "a carton with no exit waits at a divert until it's given one" {
-  var line = Rig(fork)
-  line.add("in", 30)
-  expect line.notable_events(500) == [] and line.zones_of(1) == "fork"
-  line.assign(1, "right")
-  expect line.notable_events(100) == ["11820 delivered c1 right"]
-}
-
-test "an exit can be changed until the carton is released from the divert" {
-  var line = Rig(fork)
-  line.add("in", 30, "left")
-  line.advance(119)
-  line.assign(1, "right")
-  line.advance(1)
-  expect line.assign(1, "left") fails :unreachable
-  expect line.notable_events(100) == ["4220 delivered c1 right"]
-  expect line.assign(1, "right") fails :no_such_carton
-}
-
-test "a carton is admitted only at an entry, and for an exit that it can get to" {
-  var line = Rig("{fork}\napart 60")
-  expect line.add("fork", 30) fails :not_an_entry
-  expect line.add("in", 30, "fork") fails :not_an_exit
-  expect line.add("in", 30, "apart") fails :unreachable
-  expect line.conveyor.controller.ledger.admitted == 0
-}
-
-test "a carton that vanishes between beams is missing once it's 20 cm overdue" {
-  var line = Rig(straight)
-  line.add("a", 30)
-  line.advance(100)
-  line.vanish(:admitted(1))
-  expect line.notable_events(39) == [] and line.zones_of(1) == "b"
-  expect line.notable_events(1) == ["2800 missing c1 b"] and line.zones_of(1) == ""
-  expect line.conveyor.controller.ledger.lost == 1
-  expect line.notable_events(199) == [] and not line.is_still()
-  expect line.notable_events(1) == [] and line.is_still()
-  expect line.vanish(:admitted(1)) fails :no_such_carton
-}
-
-test "a carton that vanishes from a beam is missing at once, and isn't delivered" {
-  ticks = each(240, 255, 270)
-  var line = Rig(straight)
-  line.add("a", 30)
-  line.advance(ticks)
-  line.vanish(:admitted(1))
-  expect line.notable_events(500) == ["{ticks * 20} missing c1 d"]
-  expect line.conveyor.controller.ledger.delivered == 0
-}
-
-test "a long carton that vanishes is lost once, and frees all of its zones" {
-  var line = Rig(straight)
-  line.add("a", 150)
-  line.advance(210)
-  expect line.zones_of(1) == "a b c d"
-  line.vanish(:admitted(1))
-  expect line.notable_events(500) == ["4200 missing c1 c"]
-  expect line.conveyor.controller.zones.all(zone => zone.is_clear())
-}
-
-test "a queue closes up when a carton is lifted out of it" {
-  var line = Rig(straight)
-  line.hold("d")
-  for _ in 0..3 {
-    line.add("a", 30)
-    line.advance(250)
-  }
-
-  line.vanish(:admitted(2))
-  expect line.notable_events(100) == ["15000 missing c2 c"] and line.zones_of(3) == "c"
 }
 
 test "a stray is carried straight on and ejected, and isn't counted as a carton" {
@@ -244,17 +90,6 @@ test "a stray keeps cartons out of its zone until it's lifted off" {
   expect line.conveyor.controller.ledger.lost == 0
 }
 
-test "a slip of up to 20 cm only makes a carton late, wherever it happens" {
-  length: CartonLength = each(10, 59, 60, 130)
-  for ticks in 0..240 by 7 {
-    var line = Rig(straight)
-    line.add("a", length)
-    line.advance(ticks)
-    line.slip(:admitted(1), 20)
-    expect line.notable_events(400) == ["{(240 + length + 1 + 20) * 20} delivered c1 d"]
-  }
-}
-
 test "wherever a carton slips by up to 220 cm, the one that follows it is delivered untouched" {
   (length, slip): (CartonLength, Size) = (each(10, 59, 130), each(21, 70, 220))
   for start in 0..170 + length by 3 {
@@ -281,79 +116,10 @@ test "wherever a carton slips by up to 220 cm, the one that follows it is delive
   }
 }
 
-test "a slip of 21 cm on a beam is a jam, which holds back the cartons behind" {
-  var line = Rig(straight)
-  line.add("a", 30)
-  line.advance(125)
-  line.slip(:admitted(1), 21)
-  line.add("a", 30)
-  expect line.notable_events(3000) == ["3420 jam c1 b"] and line.is_still()
-  expect line.zones_of(1) == "b c" and line.zones_of(2) == "a"
-
-  line.retry("b")
-  expect line.notable_events(500)
-    == ["62520 jam_cleared b", "64920 delivered c1 d", "66740 delivered c2 d"]
-}
-
-test "a jam outlasts a retry that fails, and clears when the carton is lifted off" {
-  var line = Rig(straight)
-  line.add("a", 30)
-  line.advance(65)
-  line.slip(:admitted(1), 1000)
-  expect line.notable_events(100) == ["2220 jam c1 a"]
-
-  line.retry("a")
-  expect line.notable_events(100) == ["4320 jam c1 a"]
-  line.resume("a")
-  expect line.conveyor.controller.zones[0].jam() == :stopped
-
-  line.vanish(:admitted(1))
-  expect line.notable_events(100) == ["5300 jam_cleared a", "5300 missing c1 a"]
-}
-
-test "a long carton whose front is overdue is jammed and not missing, and all its motors stop" {
-  var line = Rig(straight)
-  line.add("a", 200)
-  line.advance(130)
-  line.slip(:admitted(1), 1000)
-  expect line.notable_events(500) == ["4000 jam c1 b"] and line.is_still()
-  expect line.zones_of(1) == "a b c"
-
-  line.slip(:admitted(1), 0)
-  line.retry("b")
-  expect line.notable_events(500) == ["16420 jam_cleared b", "18820 delivered c1 d"]
-}
-
-test "one retry restarts a carton that is jammed at two beams, and each clears by itself" {
-  var line = Rig(straight)
-  line.add("a", 100)
-  line.advance(250)
-  line.slip(:admitted(1), 1000)
-  expect line.notable_events(100) == ["6020 jam c1 c"]
-  line.retry("c")
-  expect line.notable_events(200) == ["9420 jam c1 c", "9420 jam c1 d"]
-  expect line.retry("a") fails :not_jammed
-
-  line.slip(:admitted(1), 0)
-  line.retry(each("c", "d"))
-  expect line.notable_events(200)
-    == ["11620 jam_cleared c", "12820 jam_cleared d", "12820 delivered c1 d"]
-}
-
 test "a stray may block a beam for as long as the longest carton could" {
   var line = Rig("only 60")
   line.slip(line.drop("only", 10), 1000)
   expect line.notable_events(500) == ["0 stray s1 only", "{(301 + 20) * 20} jam s1 only"]
-}
-
-test "a carton that runs into a lost one is jammed, and the truth says why" {
-  var line = Rig(straight)
-  line.add("a", 30)
-  line.advance(100)
-  line.slip(:admitted(1), 1000)
-  expect line.notable_events(100) == ["2800 missing c1 b"]
-  line.add("a", 30)
-  expect line.notable_events(200) == ["7000 truth contact c2 c1", "7820 jam c2 a"]
 }
 
 test "a stray in the zone under a jammed carton's front waits for the retry" {
@@ -385,30 +151,6 @@ test "a jam stops a stray that is leaving the carton's zone, which isn't then ca
   line.vanish(:admitted(1))
   expect line.notable_events(500)
     == ["13580 jam_cleared b", "13580 missing c1 b", "14880 ejected s1 d"]
-}
-
-test "a carton that is lifted out of a jam at an exit isn't delivered" {
-  var line = Rig("only 60")
-  line.add("only", 30)
-  line.advance(60)
-  line.slip(:admitted(1), 1000)
-  expect line.notable_events(100) == ["2220 jam c1 only"]
-  line.vanish(:admitted(1))
-  expect line.notable_events(0) == ["3200 jam_cleared only", "3200 missing c1 only"]
-}
-
-test "a carton that is lifted off an exit's beam after a retry isn't delivered" {
-  ticks = each(0, 10)
-  var line = Rig("only 60")
-  line.add("only", 30)
-  line.advance(60)
-  line.slip(:admitted(1), 1000)
-  expect line.notable_events(100) == ["2220 jam c1 only"]
-  line.retry("only")
-  line.advance(ticks)
-  line.vanish(:admitted(1))
-  ms = 3200 + ticks * 20
-  expect line.notable_events(0) == ["{ms} jam_cleared only", "{ms} missing c1 only"]
 }
 
 test "a stray that is lifted off an exit's beam is missing, and isn't ejected" {

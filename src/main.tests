@@ -4,10 +4,9 @@ import server/scenarios { checkpoint, send_sigterm, wait, write_bytes }
 import ./bench
 import ./helpers/caller { events_of, receive, routing_events_of, rows_of, send }
 import ./helpers/events { only, without }
+import ./helpers/layouts { fork }
 
-const fork = "in 60 mid\nmid 60 left right\nleft 60\nright 60\n"
-
-fn with_server(layout_text: Str, scenario: fn()) {
+pub fn with_server(layout_text: Str, scenario: fn()) {
   scenarios.run(
     main,
     settings: ["--listen", "127.0.0.1:8090", "--layout", "line.txt"],
@@ -16,15 +15,15 @@ fn with_server(layout_text: Str, scenario: fn()) {
   )
 }
 
-fn with_demo_line(scenario: fn()) {
+pub fn with_demo_line(scenario: fn()) {
   scenarios.run(main, settings: ["--listen", "127.0.0.1:8090"], scenario)
 }
 
 test "a caller can read the layout" with scenarios {
   with_server(fork, () => {
     expect send("a", "layout\n") == """
-      zone in length=60 entry next=mid
-      zone mid length=60 next=left,right
+      zone in length=60 entry next=fork
+      zone fork length=60 next=left,right
       zone left length=60 exit
       zone right length=60 exit
       ok
@@ -46,11 +45,11 @@ test "callers share one line, and see what the controller believes" with scenari
       ok c2
       ok 4200
       zone in beam=clear motor=on holds=c2
-      zone mid beam=blocked motor=off holds=c1
+      zone fork beam=blocked motor=off holds=c1
       zone left beam=blocked motor=off holds=c1 held
       zone right beam=clear motor=off
       ok
-      carton c1 length=70 zones=mid,left exit=left
+      carton c1 length=70 zones=fork,left exit=left
       carton c2 length=30 zones=in
       ok
 
@@ -64,7 +63,7 @@ test "callers share one line, and see what the controller believes" with scenari
 
 test "a mistake or a refusal changes nothing, and leaves the connection open" with scenarios {
   with_server(fork, () => {
-    expect send("a", "add in 5\nadd mid 30\nassign c1 left\ncounts\n") == """
+    expect send("a", "add in 5\nadd fork 30\nassign c1 left\ncounts\n") == """
       error bad_length
       error not_an_entry
       error no_such_carton
@@ -108,7 +107,7 @@ test "watchers who step at once each see every event once, in order" with scenar
     replies = simulate(only: [], () => tasks.map_index(3, i => send("caller-{i}", "step 1000\n")))
     for i, reply in replies {
       expect "{reply}{receive("caller-{i}")}".lines().filter(line => line.starts_with("event"))
-        == ["event 1 1200 reached c1 in", "event 2 1820 ready in", "event 3 2400 reached c1 mid"]
+        == ["event 1 1200 reached c1 in", "event 2 1820 ready in", "event 3 2400 reached c1 fork"]
     }
   })
 }
@@ -131,55 +130,17 @@ test "the line keeps real time from run to pause, and stands still otherwise" wi
   })
 }
 
-test "a carton that vanishes is reported missing, and counted as lost" with scenarios {
-  with_server(fork, () => {
-    expect send("a", "watch\nadd in 30\nvanish c1\nvanish c1\nstep 6000\ncounts\n") == """
-      ok
-      ok c1
-      ok
-      error no_such_carton
-      event 1 1600 missing c1 in
-      event 2 5600 ready in
-      ok 6000
-      ok admitted=1 traveling=0 delivered=0 lost=1 strays=0
-
-      """
-  })
-}
-
 test "the controller calls a dropped carton a stray, and the truth has its own name"
     with scenarios {
   with_server(fork, () => {
-    expect send("a", "watch\ndrop mid 60\ndrop mid 20\nstep 100\ntruth\n") == """
+    expect send("a", "watch\ndrop fork 60\ndrop fork 20\nstep 100\ntruth\n") == """
       ok
       error no_room
-      event 1 0 stray s1 mid
+      event 1 0 stray s1 fork
       ok d1
       ok 100
-      carton d1 length=20 zones=mid,left front=5 slip=0
+      carton d1 length=20 zones=fork,left front=5 slip=0
       ok
-
-      """
-  })
-}
-
-test "a jam shows in its zone until a retry gets the carton off the beam" with scenarios {
-  with_server("only 60", () => {
-    expect send("a", "add only 30\nstep 1300\nretry only\nslip c1 50\nwatch\n")
-      == "ok c1\nok 1300\nerror not_jammed\nok\nok\n"
-    expect send("a", "step 5000\nzones\nretry only\nzones\nstep 5000\n") == """
-      event 2 2220 jam c1 only
-      ok 6300
-      zone only beam=blocked motor=off holds=c1 jam=stopped
-      ok
-      ok
-      zone only beam=blocked motor=on holds=c1 jam=retrying
-      ok
-      event 3 6900 truth left c1 only
-      event 4 6900 jam_cleared only
-      event 5 6900 delivered c1 only
-      event 6 6900 ready only
-      ok 11300
 
       """
   })
@@ -256,23 +217,6 @@ test "a stray waits behind a stuck stray, as a carton does" with scenarios {
     events = events_of(["step 10000"])
     expect events.first() == "5720 reached s1 a1" and events.last() == "10940 ejected s1 reject"
     expect not events.any(event => event.contains("missing"))
-  })
-}
-
-test "a carton that has vanished between beams is answered for just as one that is stuck there"
-    with scenarios {
-  with_demo_line(() => {
-    _ = events_of(["add in-a 20 east", "step 2100"])
-    expect events_of([each("vanish c1", "slip c1 1000")]) == []
-    expect send("a", "assign c1 west\ncartons\ncounts\n") == """
-      ok
-      carton c1 length=20 zones=a1 exit=west
-      ok
-      ok admitted=1 traveling=1 delivered=0 lost=0 strays=0
-
-      """
-    expect send("a", "zones\n").lines().has("zone a1 beam=clear motor=on holds=c1")
-    expect events_of(["step 2000"]) == ["3200 missing c1 a1"]
   })
 }
 
