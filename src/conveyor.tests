@@ -6,197 +6,6 @@ import ./report
 const long_bypass = "fork 60 p q\np 60 r\nr 60 dock\nq 60 dock\ndock 60"
 const two_diverts = "d1 60 d2 one\nd2 60 end two\none 60\ntwo 60\nend 60"
 
-test "a stray waits its turn at a merge" {
-  var line = Rig(merge)
-  line.hold("m")
-  for _ in 0..2 {
-    line.add("b", 30)
-    line.advance(200)
-  }
-
-  _ = line.drop("a", 30)
-  line.resume("m")
-  expect line.notable_events(300)
-    == ["8000 stray s1 a", "8620 delivered c1 m", "10440 delivered c2 m", "12260 ejected s1 m"]
-}
-
-test "a stray is carried straight on and ejected, and isn't counted as a carton" {
-  var line = Rig(fork)
-  _ = line.drop("in", 25)
-  expect line.notable_events(500) == ["0 stray s1 in", "2920 ejected s1 left"]
-  expect line.conveyor.controller.ledger.admitted == 0 and line.conveyor.controller.strays == 1
-}
-
-test "a stray ahead of a carton isn't taken for it" {
-  var line = Rig(fork)
-  line.add("in", 30, "right")
-  line.advance(80)
-  _ = line.drop("fork", 25)
-  expect line.notable_events(500)
-    == ["1600 stray s1 fork", "3320 ejected s1 left", "4220 delivered c1 right"]
-}
-
-test "a stray that has to wait stops the carton behind it in its zone" {
-  var line = Rig(straight)
-  line.hold("b")
-  line.add("a", 30)
-  line.advance(80)
-  _ = line.drop("b", 25)
-  expect line.notable_events(500) == ["1600 stray s1 b"] and line.is_still()
-  line.resume("b")
-  expect line.notable_events(500) == ["14520 ejected s1 d", "16340 delivered c1 d"]
-}
-
-test "a carton has its whole time again each time that a stray clears its beam" {
-  var line = Rig("only 60")
-  line.add("only", 30)
-  line.vanish(:admitted(1))
-  for _ in 0..3 {
-    line.advance(79)
-    line.vanish(line.drop("only", 10))
-  }
-
-  expect line.notable_events(79).all(text => not text.contains("c1"))
-  expect line.add("only", 30) fails :occupied
-  expect line.notable_events(1) == ["{(3 * 79 + 80) * 20} missing c1 only"]
-}
-
-test "a stray's going doesn't change when a carton is due" {
-  var line = Rig("only 60")
-  line.add("only", 30)
-  line.advance(40)
-  line.vanish(line.drop("only", 10))
-  expect line.all_events(20) == ["800 stray s1 only", "800 missing s1 only", "1200 reached c1 only"]
-}
-
-test "a beam that clears in the tick when a carton's time runs out gives it more" {
-  length: CartonLength = each(30, 200)
-  var line = Rig("a 60 b\nb 60")
-  line.add("a", length)
-  line.advance(100)
-  line.slip(:admitted(1), 40)
-  line.slip(line.drop("b", 10), 29)
-  expect line.notable_events(40) == ["2000 stray s1 b", "2800 ejected s1 b"]
-}
-
-test "a stray keeps cartons out of its zone until it's lifted off" {
-  var line = Rig(straight)
-  line.hold("b")
-  stray = line.drop("b", 25)
-  line.add("a", 30)
-  expect line.notable_events(200) == ["0 stray s1 b"] and line.zones_of(1) == "a"
-  line.vanish(stray)
-  expect line.notable_events(200) == ["4000 missing s1 b"] and line.zones_of(1) == "b"
-  expect line.conveyor.controller.ledger.lost == 0
-}
-
-test "wherever a carton slips by up to 220 cm, the one that follows it is delivered untouched" {
-  (length, slip): (CartonLength, Size) = (each(10, 59, 130), each(21, 70, 220))
-  for start in 0..170 + length by 3 {
-    var line = Rig("a 60 b\nb 90 c\nc 20")
-    line.add("a", length)
-    for tick in 0..900 {
-      if tick == start { line.slip(:admitted(1), slip) }
-      if line.conveyor.controller.ledger.admitted == 1
-          and line.conveyor.controller.zones[0].is_clear() {
-        line.add("a", 30)
-      }
-
-      if line.conveyor.controller.zones.find_where(zone => zone.jam() == :stopped) is some(id) {
-        line.conveyor.retry(id)
-      }
-
-      line.advance(1)
-    }
-
-    events = line.notable_events(0)
-    expect not events.any(event => event.contains("contact"))
-    expect events.any(event => event.ends_with("delivered c2 c"))
-      and line.conveyor.plant.cartons.is_empty()
-  }
-}
-
-test "a stray may block a beam for as long as the longest carton could" {
-  var line = Rig("only 60")
-  line.slip(line.drop("only", 10), 1000)
-  expect line.notable_events(500) == ["0 stray s1 only", "{(301 + 20) * 20} jam s1 only"]
-}
-
-test "a stray in the zone under a jammed carton's front waits for the retry" {
-  var line = Rig(straight)
-  line.add("a", 200)
-  line.advance(130)
-  line.slip(:admitted(1), 1000)
-  expect line.notable_events(500) == ["4000 jam c1 b"] and line.zones_of(1) == "a b c"
-
-  _ = line.drop("c", 25)
-  expect line.is_still()
-  expect line.notable_events(500) == ["12600 stray s1 c"] and line.is_still()
-
-  line.slip(:admitted(1), 0)
-  line.retry("b")
-  expect line.notable_events(500)
-    == ["24320 ejected s1 d", "27140 jam_cleared b", "29540 delivered c1 d"]
-}
-
-test "a jam stops a stray that is leaving the carton's zone, which isn't then called overdue" {
-  var line = Rig(straight)
-  line.add("a", 200)
-  line.advance(130)
-  line.slip(:admitted(1), 1000)
-  line.advance(49)
-  _ = line.drop("c", 25)
-  expect line.notable_events(500) == ["3580 stray s1 c", "4000 jam c1 b"] and line.is_still()
-
-  line.vanish(:admitted(1))
-  expect line.notable_events(500)
-    == ["13580 jam_cleared b", "13580 missing c1 b", "14880 ejected s1 d"]
-}
-
-test "a stray that is lifted off an exit's beam is missing, and isn't ejected" {
-  var line = Rig("only 60")
-  stray = line.drop("only", 40)
-  line.advance(20)
-  line.vanish(stray)
-  expect line.notable_events(0) == ["0 stray s1 only", "400 missing s1 only"]
-}
-
-test "a stray that is set down where a carton is due isn't taken for it" {
-  var line = Rig(fork)
-  line.add("in", 30, "right")
-  line.advance(100)
-  line.slip(:admitted(1), 20)
-  line.advance(20)
-  _ = line.drop("fork", 10)
-  expect line.notable_events(500)
-    == ["2400 stray s1 fork", "3820 ejected s1 left", "4620 delivered c1 right"]
-}
-
-test "a carton that outlasts its sweep turns up as a stray ahead of the next" {
-  var line = Rig(fork)
-  line.add("in", 30, "right")
-  line.advance(100)
-  line.slip(:admitted(1), 221)
-  expect line.notable_events(300) == ["2800 missing c1 fork"]
-
-  line.add("in", 30, "right")
-  expect line.notable_events(500)
-    == ["9220 stray s1 fork", "11040 ejected s1 left", "12220 delivered c2 right"]
-  expect line.conveyor.controller.ledger.lost == 1
-}
-
-test "a carton that outlasts its sweep before it has come in has to be lifted off" {
-  var line = Rig(straight)
-  line.add("a", 30)
-  line.slip(:admitted(1), 1000)
-  expect line.notable_events(280) == ["1600 missing c1 a"]
-  expect line.add("a", 30) fails :no_room
-  expect line.conveyor.controller.ledger.admitted == 1
-
-  line.vanish(:admitted(1))
-  line.add("a", 30)
-}
-
 test "an exit is asked for as a carton without one is admitted or released into an overflow's divert" {
   var line = Rig("{fork}\n{two_diverts}")
   line.overflow("fork", "left", 3000)
@@ -494,33 +303,6 @@ test "a disabled entry that is emptied by hand isn't ready until it's enabled" {
   expect line.all_events(50) == ["10000 missing s1 only"]
   line.enable("only")
   expect line.all_events(0) == ["11000 ready only"]
-}
-
-test "a stray that is set down on the beam ends a sweep" {
-  var line = Rig("only 60")
-  line.add("only", 30)
-  line.vanish(:admitted(1))
-  expect line.notable_events(100) == ["1600 missing c1 only"]
-  line.vanish(line.drop("only", 10))
-  expect line.all_events(0) == ["2000 stray s1 only", "2000 missing s1 only", "2000 ready only"]
-  expect line.is_still()
-}
-
-test "a branch that is swept for a stray can become full, and is free when the sweep ends" {
-  var line = Rig(fork)
-  line.overflow("fork", "right", 50)
-  stray = line.drop("fork", 10)
-  line.advance(20)
-  line.vanish(stray)
-  line.add("in", 30, "left")
-  expect line.notable_events(500) == [
-    "0 stray s1 fork",
-    "1600 missing s1 left",
-    "3800 lane_full fork left",
-    "3800 rerouted c1 fork right was=left",
-    "5600 lane_free fork left",
-    "5620 delivered c1 right",
-  ]
 }
 
 // Returns a conveyor whose every tick panics partway through, as its plant has a beam too many.

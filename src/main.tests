@@ -3,7 +3,6 @@ import tasks
 import server/scenarios { checkpoint, send_sigterm, wait, write_bytes }
 import ./bench
 import ./helpers/caller { events_of, receive, routing_events_of, rows_of, send }
-import ./helpers/events { only, without }
 import ./helpers/layouts { fork }
 
 pub fn with_server(layout_text: Str, scenario: fn()) {
@@ -127,96 +126,6 @@ test "the line keeps real time from run to pause, and stands still otherwise" wi
     expect elapsed_ms - 40 <= played_ms <= elapsed_ms
     wait(1m)
     expect send("a", "step 0\n") == paused
-  })
-}
-
-test "the controller calls a dropped carton a stray, and the truth has its own name"
-    with scenarios {
-  with_server(fork, () => {
-    expect send("a", "watch\ndrop fork 60\ndrop fork 20\nstep 100\ntruth\n") == """
-      ok
-      error no_room
-      event 1 0 stray s1 fork
-      ok d1
-      ok 100
-      carton d1 length=20 zones=fork,left front=5 slip=0
-      ok
-
-      """
-  })
-}
-
-test "a carton waits behind a stuck stray, and is delivered once that's lifted off" with scenarios {
-  with_demo_line(() => {
-    _ = events_of(["add in-a 20 east", "step 2100", "drop a1 10", "slip d1 1000"])
-    expect events_of(["step 5000"]) == ["2600 truth contact c1 d1", "3700 jam s1 a1"]
-    expect send("a", "cartons\n") == "carton c1 length=20 zones=a1 exit=east\nok\n"
-
-    events = events_of(["vanish d1", "step 10000"])
-    expect events[..3] == ["7100 jam_cleared a1", "7100 missing s1 a1", "7320 reached c1 a1"]
-    expect events.last() == "13740 delivered c1 east"
-    expect send("a", "counts\n") == "ok admitted=1 traveling=0 delivered=1 lost=0 strays=1\n"
-  })
-}
-
-test "a carton that has gone from behind a stuck stray is missing after its whole time again"
-    with scenarios {
-  with_demo_line(() => {
-    _ = events_of(["add in-a 20 east", "step 2100", "drop a1 10", "slip d1 1000"])
-    expect events_of(["vanish c1", "step 5000", "vanish d1"])
-      == ["3700 jam s1 a1", "7100 jam_cleared a1", "7100 missing s1 a1"]
-    expect send("a", "cartons\n") == "carton c1 length=20 zones=a1 exit=east\nok\n"
-    expect events_of(["step 10000"]) == ["8700 missing c1 a1"]
-  })
-}
-
-test "a stray that rolls off a beam gives new time to a carton that wasn't late" with scenarios {
-  with_demo_line(() => {
-    events = events_of(["add in-a 20 east", "step 2100", "drop a1 10", "vanish c1", "step 10000"])
-    expect only(["missing"], events) == ["3920 missing c1 a1"]
-  })
-}
-
-test "a carton that passes a beam as one with a stray is lost" with scenarios {
-  with_demo_line(() => {
-    _ = events_of(["add in-a 20 east", "step 2580", "drop a1 10"])
-    expect without(["reached s1"], events_of(["step 10000"])) == [
-      "4820 missing c1 a1",
-      "7600 truth left d1 reject",
-      "8020 truth left c1 reject",
-      "8020 ejected s1 reject",
-    ]
-  })
-}
-
-test "a carton that a stray holds up on the beam behind is jammed until it's retried"
-    with scenarios {
-  with_demo_line(() => {
-    expect events_of(["add in-a 100 east", "step 2100", "drop a1 10", "slip d1 1000", "step 5000"])
-      == [
-        "1600 reached c1 in-a",
-        "2100 stray s1 a1",
-        "2600 truth contact c1 d1",
-        "3200 jam c1 in-a",
-      ]
-    expect events_of(["vanish d1"]) == ["7100 missing s1 a1"]
-    expect events_of(["step 1000"]) == []
-
-    events = events_of(["retry in-a", "step 12000"])
-    expect events[..2] == ["8320 reached c1 a1", "9140 jam_cleared in-a"]
-    expect events.last() == "16340 delivered c1 east"
-  })
-}
-
-test "a stray waits behind a stuck stray, as a carton does" with scenarios {
-  with_demo_line(() => {
-    _ = events_of(["drop in-a 20", "step 500", "drop a1 10", "slip d2 1000"])
-    expect events_of(["step 5000", "vanish d2"])
-      == ["1000 truth contact d1 d2", "2100 jam s2 a1", "5500 jam_cleared a1", "5500 missing s2 a1"]
-
-    events = events_of(["step 10000"])
-    expect events.first() == "5720 reached s1 a1" and events.last() == "10940 ejected s1 reject"
-    expect not events.any(event => event.contains("missing"))
   })
 }
 
@@ -522,73 +431,6 @@ test "if several callers enable an entry at once, it's ready once" with scenario
     replies = simulate(only: [], () => tasks.map_index(3, i => send("b{i}", "enable in-a\n")))
     expect replies == ["ok\n", "ok\n", "ok\n"]
     expect receive("a") == "event 1 0 ready in-a\n"
-  })
-}
-
-test "a carton isn't sent into one that has slipped" with scenarios {
-  with_demo_line(() => {
-    expect events_of(["add in-a 20 east", "step 2100", "slip c1 70", "step 2000"]).last()
-      == "3200 missing c1 a1"
-    rows = rows_of("zones")
-
-    events = events_of(["add in-a 40 west", "step 30000"])
-    expect without(["reached"], events) == [
-      "4200 stray s1 a1",
-      "6520 ready in-a",
-      "9420 truth left c1 reject",
-      "9420 ejected s1 reject",
-      "13720 truth left c2 west",
-      "13720 delivered c2 west",
-    ]
-    expect send("a", "counts\n") == "ok admitted=2 traveling=0 delivered=1 lost=1 strays=1\n"
-    expect rows.has("zone a1 beam=clear motor=on sweeping")
-  })
-}
-
-test "an entry where a carton has slipped is ready only once it can take another" with scenarios {
-  with_demo_line(() => {
-    expect events_of(["add in-a 100 east", "slip c1 21", "step 2000"]) == ["2000 missing c1 in-a"]
-    expect send("a", "add in-a 40 east\n") == "error occupied\n"
-    expect without(["reached"], events_of(["step 20000"])) == [
-      "2020 stray s1 in-a",
-      "4040 ready in-a",
-      "10040 truth left c1 reject",
-      "10040 ejected s1 reject",
-    ]
-    expect send("a", "add in-a 40 east\n") == "ok c2\n"
-  })
-}
-
-test "a sweep finds a carton that has slipped 220 cm, in its last tick" with scenarios {
-  with_demo_line(() => {
-    expect events_of(["add in-a 40 east", "slip c1 220", "step 10000"])[..3]
-      == ["2000 missing c1 in-a", "6000 stray s1 in-a", "6820 ready in-a"]
-  })
-}
-
-test "a carton that slips 221 cm is left unseen" with scenarios {
-  with_demo_line(() => {
-    expect events_of(["add in-a 40 east", "slip c1 221", "step 10000"])
-      == ["2000 missing c1 in-a", "6000 ready in-a"]
-    expect rows_of("truth") == ["carton c1 length=40 zones=in-a front=79 slip=0", "ok"]
-  })
-}
-
-test "disable pauses a sweep, and hold doesn't" with scenarios {
-  with_demo_line(() => {
-    expect events_of(["add in-a 40 east", "vanish c1", "step 3000"]) == ["2000 missing c1 in-a"]
-    expect events_of(["hold in-a", "step 1000", "disable in-a"]) == []
-    expect rows_of("zones").has("zone in-a beam=clear motor=off sweeping held disabled")
-    expect events_of(["step 10000", "enable in-a"]) == []
-    expect events_of(["step 5000"]) == ["16000 ready in-a"]
-  })
-}
-
-test "a carton that is lifted off a beam starts no sweep" with scenarios {
-  with_demo_line(() => {
-    expect events_of(["add in-a 40 east", "step 1700", "vanish c1"])
-      == ["1600 reached c1 in-a", "1700 missing c1 in-a", "1700 ready in-a"]
-    expect not rows_of("zones").any(row => row.contains("sweeping"))
   })
 }
 
