@@ -1,147 +1,9 @@
 import ./helpers/layouts { fork, merge, straight }
-import ./helpers/rig { Rig }
+import ./helpers/rig { Rig, with_p_blocked }
 import ./line/wiring { CartonLength }
 import ./report
 
 const long_bypass = "fork 60 p q\np 60 r\nr 60 dock\nq 60 dock\ndock 60"
-const two_diverts = "d1 60 d2 one\nd2 60 end two\none 60\ntwo 60\nend 60"
-
-test "an exit is asked for as a carton without one is admitted or released into an overflow's divert" {
-  var line = Rig("{fork}\n{two_diverts}")
-  line.overflow("fork", "left", 3000)
-  line.overflow("d1", "end", 3000)
-  line.add("in", 30)
-  line.add("d1", 30)
-  expect line.notable_events(500) == ["0 needs_exit c2 d1", "1200 needs_exit c1 fork"]
-}
-
-test "no exit is asked for if the carton has one, or the overflow comes after it" {
-  var line = Rig("{fork}\n{two_diverts}")
-  line.overflow("fork", "left", 3000)
-  line.add("in", 30, "right")
-  line.add("d1", 30)
-  line.overflow("d1", "end", 3000)
-  expect line.notable_events(500) == ["4220 delivered c1 right"]
-}
-
-// Returns a conveyor at 4000 ms, with c1 held in p. Both p and q lead from `fork` to `dock`, and p
-// also leads to `far`. The entry `side` is another divert that feeds p.
-fn with_p_blocked() -> Rig {
-  var line = Rig("""
-    fork 60 p q spill
-    side 60 p spill
-    p 60 dock far
-    q 60 dock
-    dock 60
-    far 60
-    spill 60
-    """)
-  line.hold("p")
-  line.add("fork", 30, "dock")
-  _ = line.all_events(200)
-  line
-}
-
-test "a carton takes the next branch once its own is full, even after the overflow is removed" {
-  var line = with_p_blocked()
-  line.overflow("fork", "spill", 50)
-  line.add("fork", 30, "dock")
-  expect line.notable_events(300) == ["6200 lane_full fork p", "9220 delivered c2 dock"]
-
-  line.remove_overflow("fork")
-  line.add("fork", 30, "dock")
-  expect line.notable_events(300) == ["14220 delivered c3 dock"]
-  line.add("fork", 30, "far")
-  expect line.notable_events(300) == [] and line.zones_of(4) == "fork"
-  line.vanish(:admitted(1))
-  line.resume("p")
-  expect line.notable_events(300)
-    == ["22000 missing c1 p", "22000 lane_free fork p", "25020 delivered c4 far"]
-}
-
-test "a branch is full only for the divert that waited for it" {
-  var line = with_p_blocked()
-  line.overflow("side", "far", 50)
-  line.add("side", 30, "dock")
-  line.add("fork", 30, "dock")
-  expect line.notable_events(500) == ["6200 lane_full side p"] and line.zones_of(3) == "fork"
-
-  // The carton's wait began before there was an overflow.
-  line.overflow("fork", "spill", 441)
-  expect line.notable_events(0) == []
-  line.overflow("fork", "spill", 440)
-  expect line.notable_events(0) == ["14000 lane_full fork p"] and line.zones_of(3) == "fork q"
-}
-
-test "a branch that a rival takes as it clears is still freed, and the wait starts again" {
-  (ticks, is_full): (Size, Bool) = each((20, true), (50, false))
-  var line = with_p_blocked()
-  line.overflow("side", "far", ticks)
-  line.add("side", 30, "dock")
-  line.add("fork", 30, "dock")
-  expect line.notable_events(100).has("5600 lane_full side p") == is_full
-
-  line.vanish(:admitted(1))
-  expect line.notable_events(0).has("6000 lane_free side p") == is_full
-    and line.zones_of(3) == "fork p"
-  expect line.notable_events(500) == ["{6000 + ticks * 20} lane_full side p"]
-}
-
-test "a new exit starts a carton's wait again only if it changes the branch" {
-  (exit, ms): (Str?, Int) = each(("far", 6200), (none, 7000))
-  var line = with_p_blocked()
-  line.overflow("fork", "spill", 50)
-  line.add("fork", 30, exit)
-  _ = line.all_events(100)
-  line.assign(2, "dock")
-  expect line.notable_events(100) == ["{ms} lane_full fork p"]
-}
-
-test "a stray never makes a branch full, and goes straight on even if that is" {
-  var line = with_p_blocked()
-  line.overflow("fork", "spill", 1)
-  stray = line.drop("fork", 30)
-  expect line.notable_events(100) == ["4000 stray s1 fork"]
-  line.vanish(stray)
-
-  line.add("fork", 30, "dock")
-  expect line.notable_events(300).has("7220 lane_full fork p")
-  _ = line.drop("fork", 30)
-  expect line.notable_events(500) == ["12000 stray s2 fork"] and line.is_still()
-}
-
-test "a rerouted carton isn't asked for an exit, and may be assigned or rerouted again" {
-  length: CartonLength = each(30, 100)
-  var line = Rig(two_diverts)
-  line.hold("end")
-  line.add("d1", 30, "end")
-  _ = line.all_events(200)
-  line.overflow("d1", "two", 10)
-  line.overflow("d2", "two", 10)
-  line.add("d1", length)
-  expect line.notable_events(100) == ["4000 needs_exit c2 d1", "5400 rerouted c2 d1 two"]
-  line.assign(2, "end")
-  expect line.notable_events(500) == [
-    "6800 lane_full d2 end",
-    "6800 rerouted c2 d2 two was=end",
-    "{8020 + length * 20} delivered c2 two",
-  ]
-}
-
-test "a carton's wait stays at zero while a jam stops it" {
-  var line = Rig(fork)
-  line.overflow("fork", "left", 50)
-  line.add("in", 60)
-  line.advance(100)
-  line.slip(:admitted(1), 21)
-
-  // This gives its front more time, so it reaches the divert just as its tail is overdue.
-  line.vanish(line.drop("fork", 10))
-  _ = line.all_events(0)
-  expect line.all_events(400) == ["2820 reached c1 fork", "2820 jam c1 in"]
-  line.retry("in")
-  expect line.notable_events(50) == ["11000 rerouted c1 fork left"]
-}
 
 test "cartons queue behind an empty zone that is disabled" {
   var line = Rig(straight)
@@ -173,19 +35,6 @@ test "a carton that is waiting for a branch takes the next as that is disabled" 
   expect line.notable_events(300) == [] and line.zones_of(2) == "fork"
   line.disable("p")
   expect line.notable_events(300) == ["13020 delivered c2 dock"]
-}
-
-test "a carton's wait starts again if disabling a branch changes the one that it wants" {
-  (disabled, event): (Str, Str) =
-    each(("p", "7000 lane_full fork q"), ("q", "6200 lane_full fork p"))
-  var line = with_p_blocked()
-  line.hold("q")
-  _ = line.drop("q", 10)
-  line.overflow("fork", "spill", 50)
-  line.add("fork", 30, "dock")
-  _ = line.all_events(100)
-  line.disable(disabled)
-  expect line.notable_events(50) == [event]
 }
 
 test "a disabled zone beyond a branch doesn't turn a carton away" {
@@ -259,17 +108,6 @@ test "a carton that a disabled zone has already released keeps the merge" {
   expect line.notable_events(440) == [] and line.zones_of(1) == "a m" and line.is_still()
   line.enable("a")
   expect line.notable_events(300) == ["11820 delivered c1 m", "13640 delivered c2 m"]
-}
-
-test "a long carton's wait at a divert stays at zero while its tail is in a disabled zone" {
-  var line = Rig(fork)
-  line.overflow("fork", "left", 50)
-  line.add("in", 100)
-  _ = line.all_events(160)
-  line.disable("in")
-  expect line.notable_events(340) == []
-  line.enable("in")
-  expect line.notable_events(50) == ["11000 rerouted c1 fork left"]
 }
 
 test "a stray waits in front of a carton that a disabled zone has stopped" {

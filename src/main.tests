@@ -129,193 +129,6 @@ test "the line keeps real time from run to pause, and stands still otherwise" wi
   })
 }
 
-test "a divert's overflow is set, replaced and removed" with scenarios {
-  with_demo_line(() => {
-    idle = "zone divert beam=clear motor=off"
-    expect send("a", "overflow divert off\noverflow divert reject 2000\n") == "ok\nok\n"
-    expect rows_of("zones").has("{idle} overflow=reject wait=2000")
-    expect send("a", "hold divert\noverflow divert west 60000\n") == "ok\nok\n"
-    expect rows_of("zones").has("{idle} held overflow=west wait=60000")
-    expect send("a", "overflow divert off\n") == "ok\n"
-    expect rows_of("zones").has("{idle} held")
-  })
-}
-
-test "an overflow is refused for the first thing that is wrong with it" with scenarios {
-  with_demo_line(() => {
-    expect send("a", "overflow divert west 40\n") == "ok\n"
-    before = rows_of("zones")
-    for (arguments, code) in [
-      ("divert reject", "bad_arguments"),
-      ("nowhere reject", "bad_arguments"),
-      ("divert reject 20 20", "bad_arguments"),
-      ("divert nowhere 20", "no_such_zone"),
-      ("trunk nowhere 0", "no_such_zone"),
-      ("nowhere reject 0", "no_such_zone"),
-      ("nowhere off", "no_such_zone"),
-      ("divert reject 0", "bad_time"),
-      ("divert reject 30", "bad_time"),
-      ("divert reject 60020", "bad_time"),
-      ("trunk east1 -20", "bad_time"),
-      ("trunk reject 20", "not_a_divert"),
-      ("trunk east1 20", "not_a_divert"),
-      ("trunk off", "not_a_divert"),
-      ("east east 20", "not_a_divert"),
-      ("divert east1 20", "not_an_exit"),
-      ("divert trunk 20", "not_an_exit"),
-    ] {
-      expect send("a", "overflow {arguments}\n") == "error {code}\n"
-    }
-
-    expect rows_of("zones") == before
-  })
-}
-
-const three_for_east =
-  "hold east1\nadd in-a 40 east\nstep 3000\nadd in-a 40 east\nstep 3000\nadd in-a 40 east"
-
-test "cartons for a full lane go to the overflow, and only the first has to wait" with scenarios {
-  with_demo_line(() => {
-    expect routing_events_of(["overflow divert reject 2000", three_for_east, "step 14000"]) == [
-      "11400 lane_full divert east1",
-      "11400 rerouted c2 divert reject was=east",
-      "13420 delivered c2 reject",
-      "13420 rerouted c3 divert reject was=east",
-      "15440 delivered c3 reject",
-    ]
-    expect events_of(["watch 1"]).filter(event => event.ends_with(" divert"))
-      == ["6400 reached c1 divert", "9400 reached c2 divert", "13420 reached c3 divert"]
-    expect rows_of("zones")
-      .has("zone divert beam=clear motor=off overflow=reject wait=2000 full=east1")
-    expect routing_events_of(["resume east1", "step 4000"])
-      == ["20820 lane_free divert east1", "22020 delivered c1 east"]
-    expect send("a", "counts\n") == "ok admitted=3 traveling=0 delivered=3 lost=0 strays=0\n"
-  })
-}
-
-test "a branch that clears in the very tick when the wait runs out isn't full" with scenarios {
-  with_demo_line(() => {
-    expect routing_events_of(["overflow divert reject 2000", three_for_east, "step 4580"]) == []
-    expect routing_events_of(["resume east1", "step 10000"])
-      == ["12600 delivered c1 east", "14620 delivered c2 east", "16640 delivered c3 east"]
-  })
-}
-
-test "a branch that clears a tick after the wait runs out is full for that tick" with scenarios {
-  with_demo_line(() => {
-    expect routing_events_of(["overflow divert reject 2000", three_for_east, "step 4600"]) == []
-    expect routing_events_of(["resume east1", "step 10000"]) == [
-      "11400 lane_full divert east1",
-      "11400 rerouted c2 divert reject was=east",
-      "11420 lane_free divert east1",
-      "12620 delivered c1 east",
-      "13420 delivered c2 reject",
-      "16640 delivered c3 east",
-    ]
-  })
-}
-
-// Runs a scenario from 8000 ms, when a carton has waited 1600 of its 2000 ms for an exit.
-fn with_carton_needing_exit(scenario: fn()) {
-  with_demo_line(() => {
-    expect routing_events_of(["overflow divert reject 2000", "add in-a 40", "step 8000"])
-      == ["5200 needs_exit c1 divert"]
-    expect events_of(["watch 1"]).last() == "6400 reached c1 divert"
-    scenario()
-  })
-}
-
-test "a carton that isn't given an exit in time goes to the overflow" with scenarios {
-  with_carton_needing_exit(() => {
-    expect routing_events_of(["step 400"]) == ["8400 rerouted c1 divert reject"]
-    expect rows_of("cartons").has("carton c1 length=40 zones=divert,reject exit=reject")
-    expect send("a", "assign c1 east\n") == "error unreachable\n"
-  })
-}
-
-test "a carton that is given an exit just in time goes there" with scenarios {
-  with_carton_needing_exit(() => {
-    expect routing_events_of(["step 380", "assign c1 east", "step 5000"])
-      == ["11600 delivered c1 east"]
-  })
-}
-
-test "a carton's wait stays at zero while its divert is held" with scenarios {
-  with_carton_needing_exit(() => {
-    expect routing_events_of(["hold divert", "step 5000", "resume divert", "step 5000"])
-      == ["15000 rerouted c1 divert reject", "17020 delivered c1 reject"]
-  })
-}
-
-test "a carton that has already waited is rerouted as the overflow is set" with scenarios {
-  with_demo_line(() => {
-    expect routing_events_of(["add in-a 40", "step 20000"]) == []
-    expect send("a", "overflow divert reject 2000\n")
-      == "event 7 20000 rerouted c1 divert reject\nok\n"
-  })
-}
-
-// Runs a scenario from 20000 ms, when c3's lane is full and the way to the overflow is blocked too.
-fn with_blocked_overflow(scenario: fn()) {
-  with_demo_line(() => {
-    expect routing_events_of(["overflow divert west 2000", "hold west1", "add in-b 40 west"]) == []
-    expect routing_events_of(["step 3000", three_for_east, "step 11000"])
-      == ["14400 lane_full divert east1"]
-    expect rows_of("cartons").has("carton c3 length=40 zones=divert exit=east")
-    scenario()
-  })
-}
-
-test "a carton that is due to overflow goes its own way if that opens first" with scenarios {
-  with_blocked_overflow(() => {
-    expect routing_events_of(["resume east1", "step 10000"]) == [
-      "20820 lane_free divert east1",
-      "22020 delivered c2 east",
-      "24040 delivered c3 east",
-      "26060 delivered c4 east",
-    ]
-  })
-}
-
-test "a carton that is due to overflow is rerouted only as it's released" with scenarios {
-  with_blocked_overflow(() => {
-    expect routing_events_of(["resume west1", "step 10000"]) == [
-      "20820 rerouted c3 divert west was=east",
-      "22020 delivered c1 west",
-      "22840 rerouted c4 divert west was=east",
-      "24040 delivered c3 west",
-      "26060 delivered c4 west",
-    ]
-  })
-}
-
-test "a carton overflows only once every branch to its exit is full" with scenarios {
-  with_server("fork 60 p q spill\np 60 dock\nq 60 dock\ndock 60\nspill 60", () => {
-    add = "add fork 40 dock"
-    expect routing_events_of(["overflow fork spill 1000", "hold p", "hold q"]) == []
-    expect routing_events_of([add, "step 3000", add, "step 4000", add, "step 6000"]) == [
-      "5200 lane_full fork p",
-      "9200 lane_full fork q",
-      "9200 rerouted c3 fork spill was=dock",
-      "11220 delivered c3 spill",
-    ]
-    expect rows_of("cartons").has("carton c2 length=40 zones=q exit=dock")
-    expect send("a", "overflow fork off\n") == "ok\n"
-    expect rows_of("zones").has("zone fork beam=clear motor=off full=p,q")
-  })
-}
-
-test "a carton that shares its full branch with the overflow keeps its exit" with scenarios {
-  with_server("d1 60 d2 one\nd2 60 end two\none 60\ntwo 60\nend 60", () => {
-    expect routing_events_of(["overflow d1 end 1000", "hold d2", "add d1 40 two", "step 3000"])
-      == []
-    expect routing_events_of(["add d1 40 two", "step 5000"]) == ["5200 lane_full d1 d2"]
-    expect routing_events_of(["resume d2", "step 8000"])
-      == ["8820 lane_free d1 d2", "10020 delivered c1 two", "12040 delivered c2 two"]
-    expect send("a", "overflow d2 one 20\n") == "error unreachable\n"
-  })
-}
-
 test "a carton stays where it is in a disabled zone, and goes on from there" with scenarios {
   with_demo_line(() => {
     _ = events_of(["add in-a 40 east", "step 2600", "disable a1"])
@@ -360,16 +173,6 @@ test "a disabled branch becomes full, and is free as it's enabled" with scenario
       "10420 delivered c1 reject",
     ]
     expect send("a", "enable east1\n") == "event 12 12000 lane_free divert east1\nok\n"
-  })
-}
-
-test "a carton's wait stays at zero while its divert is disabled" with scenarios {
-  with_carton_needing_exit(() => {
-    expect events_of(["disable divert", "step 5000"]) == []
-    expect rows_of("zones")
-      .has("zone divert beam=blocked motor=off holds=c1 disabled overflow=reject wait=2000")
-    expect routing_events_of(["enable divert", "step 5000"])
-      == ["15000 rerouted c1 divert reject", "17020 delivered c1 reject"]
   })
 }
 

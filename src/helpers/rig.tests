@@ -71,3 +71,21 @@ pub fn Rig.zones_of(self, number: Int) -> Text {
 pub fn Rig.is_still(self) -> Bool {
   @conveyor.controller.drives.all(drive => not drive.is_running)
 }
+
+// Returns a rig at 4000 ms, with c1 held in p. Both p and q lead from `fork` to `dock`, and p
+// also leads to `far`. The entry `side` is another divert that feeds p.
+pub fn with_p_blocked() -> Rig {
+  var line = Rig("""
+    fork 60 p q spill
+    side 60 p spill
+    p 60 dock far
+    q 60 dock
+    dock 60
+    far 60
+    spill 60
+    """)
+  line.hold("p")
+  line.add("fork", 30, "dock")
+  _ = line.all_events(200)
+  line
+}
