@@ -2,16 +2,19 @@
 // its motors and its callers to go by. It uses none of the server's code that can see both sides,
 // so anything that leaks from the plant there shows up as a difference.
 import random { Rng }
+import server/scenarios
 import ./control/controller { Controller, Report }
 import ./control/divert { Overflow }
 import ./control/ledger { Ticket }
 import ./control/status
+import ./helpers/caller { send }
 import ./helpers/events { unnumbered }
 import ./line/layout { Layout, ZoneId }
+import ./main { with_server }
 import ./plant { Label, Plant }
 import ./shifts { carton_lengths, exits_from, pick, random_layout }
 
-pub data Session { layout_text: Text, commands: Text = "", answers: Text = "" }
+data Session { layout_text: Text, commands: Text = "", answers: Text = "" }
 
 type Bench {
   rng: Rng,
@@ -22,7 +25,7 @@ type Bench {
   session: Session,
 }
 
-pub fn random_session(seed: u64) -> Session {
+fn random_session(seed: u64) -> Session {
   var rng = random.new(seed)
   layout_text = random_layout(edit rng)
   line = Frozen.of(layout.parse(layout_text))
@@ -44,7 +47,7 @@ pub fn random_session(seed: u64) -> Session {
 }
 
 // Leaves out the truth's events, and the events' numbers, which count those too.
-pub fn without_truth(output: Str) -> List<Text> {
+fn without_truth(output: Str) -> List<Text> {
   output.lines().filter(line => not line.contains(" truth ")).map(line => {
     if line.starts_with("event ") { unnumbered(line) } else { "{line}" }
   })
@@ -182,4 +185,16 @@ fn Bench.step(edit self, ticks: Int) {
   }
 
   @note("step {ticks * 20}", "ok {@controller.now * 20}")
+}
+
+test "whatever is really on the line, callers are told just what a controller alone would say" (
+  seed: u64,
+) with scenarios {
+  set_time_limit(120s)
+  session = random_session(seed)
+  with_server(session.layout_text, () => {
+    expect send("a", "watch\n") == "ok\n"
+    expect without_truth(send("a", session.commands))
+      == session.answers.lines().map(line => copy line)
+  })
 }

@@ -1,8 +1,8 @@
-// These tests run the real main on a simulated network and clock.
+// Tests of the protocol, and of starting and stopping. They run the real main on a simulated
+// network and clock. What happens on the line is tested in behavior/.
 import tasks
 import server/scenarios { checkpoint, send_sigterm, wait, write_bytes }
-import ./bench
-import ./helpers/caller { events_of, receive, routing_events_of, rows_of, send }
+import ./helpers/caller { receive, send }
 import ./helpers/layouts { fork }
 
 pub fn with_server(layout_text: Str, scenario: fn()) {
@@ -126,163 +126,6 @@ test "the line keeps real time from run to pause, and stands still otherwise" wi
     expect elapsed_ms - 40 <= played_ms <= elapsed_ms
     wait(1m)
     expect send("a", "step 0\n") == paused
-  })
-}
-
-test "a carton stays where it is in a disabled zone, and goes on from there" with scenarios {
-  with_demo_line(() => {
-    _ = events_of(["add in-a 40 east", "step 2600", "disable a1"])
-    expect events_of(["step 60000"]) == []
-    expect rows_of("zones").has("zone a1 beam=clear motor=off holds=c1 disabled")
-    expect rows_of("truth").has("carton c1 length=40 zones=a1 front=50 slip=0")
-
-    events = events_of(["enable a1", "step 10000"])
-    expect events.first() == "62800 reached c1 a1" and events.last() == "69620 delivered c1 east"
-  })
-}
-
-test "cartons queue behind a disabled zone until it's enabled" with scenarios {
-  with_demo_line(() => {
-    _ = events_of(["disable trunk", "add in-a 40 east", "add in-b 40 west", "step 10000"])
-    expect rows_of("cartons") == [
-      "carton c1 length=40 zones=merge exit=east",
-      "carton c2 length=40 zones=b1 exit=west",
-      "ok",
-    ]
-    expect rows_of("zones").has("zone trunk beam=clear motor=off disabled")
-    expect routing_events_of(["enable trunk", "step 10000"])
-      == ["15620 delivered c1 east", "17640 delivered c2 west"]
-  })
-}
-
-test "a disabled entry is occupied, and is ready once as it's enabled" with scenarios {
-  with_demo_line(() => {
-    expect send("a", "watch\ndisable in-a\ndisable in-a\n") == "ok\nok\nok\n"
-    expect send("a", "add in-a 40 east\n") == "error occupied\n"
-    expect send("a", "enable in-a\n") == "event 1 0 ready in-a\nok\n"
-    expect send("a", "enable in-a\nadd in-a 40 east\n") == "ok\nok c1\n"
-  })
-}
-
-test "a disabled branch becomes full, and is free as it's enabled" with scenarios {
-  with_demo_line(() => {
-    _ = events_of(["overflow divert reject 2000", "disable east1", "add in-a 40 east"])
-    expect routing_events_of(["step 12000"]) == [
-      "8400 lane_full divert east1",
-      "8400 rerouted c1 divert reject was=east",
-      "10420 delivered c1 reject",
-    ]
-    expect send("a", "enable east1\n") == "event 12 12000 lane_free divert east1\nok\n"
-  })
-}
-
-// Runs a scenario from 3000 ms, when a carton is on the beam of a zone that is held and disabled.
-fn with_held_and_disabled_zone(scenario: fn()) {
-  with_demo_line(() => {
-    _ = events_of(["hold a1", "add in-a 40 east", "step 3000", "disable a1"])
-    expect rows_of("zones").has("zone a1 beam=blocked motor=off holds=c1 held disabled")
-    scenario()
-  })
-}
-
-test "resume doesn't enable a zone, and cartons that don't need it carry on" with scenarios {
-  with_held_and_disabled_zone(() => {
-    expect routing_events_of(["resume a1", "add in-b 40 west", "step 10000"])
-      == ["12620 delivered c2 west"]
-    expect rows_of("cartons") == ["carton c1 length=40 zones=a1 exit=east", "ok"]
-    expect routing_events_of(["enable a1", "step 10000"]) == ["19820 delivered c1 east"]
-  })
-}
-
-test "enable doesn't lift a hold" with scenarios {
-  with_held_and_disabled_zone(() => {
-    expect events_of(["enable a1", "step 10000"]) == []
-    expect rows_of("zones").has("zone a1 beam=blocked motor=off holds=c1 held")
-  })
-}
-
-test "a retry in a disabled zone is accepted, and runs once that is enabled" with scenarios {
-  with_demo_line(() => {
-    _ = events_of(["add in-a 40 east", "step 9300"])
-    expect events_of(["slip c1 30", "step 1700"]) == ["10020 jam c1 east"]
-    expect send("a", "disable east\nretry east\nstep 5000\n") == "ok\nok\nok 16000\n"
-    expect rows_of("zones").has("zone east beam=blocked motor=off holds=c1 jam=retrying disabled")
-    expect events_of(["enable east", "step 1000"])
-      == ["16200 truth left c1 east", "16200 jam_cleared east", "16200 delivered c1 east"]
-  })
-}
-
-test "a disabled zone's beam still works" with scenarios {
-  with_demo_line(() => {
-    expect events_of(["disable trunk", "drop trunk 20"]) == ["0 stray s1 trunk"]
-    expect events_of(["step 5000"]) == []
-    expect events_of(["vanish d1"]) == ["5000 missing s1 trunk"]
-  })
-}
-
-test "disable and enable take just the name of a zone" with scenarios {
-  verb: Str = each("disable", "enable")
-  with_demo_line(() => {
-    expect send("a", "{verb}\n{verb} a1 now\n{verb} nowhere\n")
-      == "error bad_arguments\nerror bad_arguments\nerror no_such_zone\n"
-  })
-}
-
-test "if several callers enable an entry at once, it's ready once" with scenarios {
-  with_demo_line(() => {
-    expect send("a", "watch\ndisable in-a\n") == "ok\nok\n"
-    replies = simulate(only: [], () => tasks.map_index(3, i => send("b{i}", "enable in-a\n")))
-    expect replies == ["ok\n", "ok\n", "ok\n"]
-    expect receive("a") == "event 1 0 ready in-a\n"
-  })
-}
-
-const bypass = "f 60 p q o\np 60 dock\nq 60 dock\ndock 60\no 60"
-
-test "a carton goes round a disabled branch" with scenarios {
-  with_server(bypass, () => {
-    events = events_of(["disable p", "add f 10 dock", "step 60000"])
-    expect events.has("2400 reached c1 q") and events.last() == "3820 delivered c1 dock"
-  })
-}
-
-test "a carton goes round a disabled branch on its way to an overflow" with scenarios {
-  with_server(bypass, () => {
-    events = events_of(["overflow f dock 20", "disable p", "add f 10", "step 60000"])
-    expect events.has("1220 rerouted c1 f dock") and events.has("2420 reached c1 q")
-    expect events.last() == "3840 delivered c1 dock"
-  })
-}
-
-test "a carton whose branches are all disabled takes the one that is enabled" with scenarios {
-  with_server(bypass, () => {
-    _ = events_of(["disable p", "disable q", "add f 10 dock", "step 5000"])
-    expect rows_of("cartons") == ["carton c1 length=10 zones=f exit=dock", "ok"]
-    expect routing_events_of(["enable q", "step 5000"]) == ["7620 delivered c1 dock"]
-  })
-}
-
-test "branches that are all disabled become full in turn" with scenarios {
-  with_server(bypass, () => {
-    _ = events_of(["overflow f o 1000", "disable p", "disable q", "add f 10 dock"])
-    expect routing_events_of(["step 60000"]) == [
-      "2200 lane_full f p",
-      "3200 lane_full f q",
-      "3200 rerouted c1 f o was=dock",
-      "4620 delivered c1 o",
-    ]
-  })
-}
-
-test "whatever is really on the line, callers are told just what a controller alone would say" (
-  seed: u64,
-) with scenarios {
-  set_time_limit(120s)
-  session = bench.random_session(seed)
-  with_server(session.layout_text, () => {
-    expect send("a", "watch\n") == "ok\n"
-    expect bench.without_truth(send("a", session.commands))
-      == session.answers.lines().map(line => copy line)
   })
 }
 
