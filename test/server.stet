@@ -34,9 +34,14 @@ pub fn Caller.check(edit self, request: Str, wanted: Str) {
   if not reply.starts_with(wanted) { panic("{request}: wanted {wanted}, and got {reply}") }
 }
 
-pub fn event_number(line: Str) -> Int {
-  line.words().get(1)?.to_int() else panic("no event: {line}")
+pub fn check_none_skipped(events: [Text]) {
+  first = event_number(events[0])
+  for at, line in events {
+    if event_number(line) != first + at { panic("event {first + at} was skipped") }
+  }
 }
+
+fn event_number(line: Str) -> Int { line.words().get(1)?.to_int() else panic("no event: {line}") }
 
 pub fn with_server<E>(
   port: net.Port,

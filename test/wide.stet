@@ -1,7 +1,7 @@
 // Tries the longest step on lines of very wide diverts, where it takes the most time and memory.
 import net
 import settings
-import ./server { Caller, event_number, with_server }
+import ./server { Caller, check_none_skipped, with_server }
 
 // Each of 499 diverts finds 499 branches full, which makes more events than are usually kept.
 fn try_widest_diverts(port: net.Port) {
@@ -55,10 +55,7 @@ fn check_step(lines: [Text], events: Size, reply: Str) {
     panic("a step brought {lines.size - 1} events, and then {lines.last() else "nothing"}")
   }
 
-  first = event_number(lines[0])
-  for at, line in lines[..events] {
-    if event_number(line) != first + at { panic("event {first + at} was skipped") }
-  }
+  check_none_skipped(lines[..events])
 }
 
 fn try_full_branches_clearing(port: net.Port) {

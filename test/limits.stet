@@ -1,10 +1,10 @@
-// Tries the built server on real sockets, at the largest sizes that it allows. It's run in an empty
-// folder, with the program's path in PROGRAM and a free port in PORT.
+// Tries the built server with the most zones, events, cartons and callers that it allows. It's run
+// in an empty folder, with the program's path in PROGRAM and a free port in PORT.
 import exec
 import net
 import settings
 import tasks
-import ./server { Caller, event_number, with_server }
+import ./server { Caller, check_none_skipped, with_server }
 
 const zone_count = 1000
 
@@ -26,10 +26,7 @@ fn try_busiest_line(port: net.Port) {
       for id in 0..zone_count by 2 { _ = watcher.ask("drop {name(id)} 10") }
       lines = watcher.ask("step 60000")
       if lines.size < 50_000 { panic("the step made only {lines.size} lines") }
-      first = event_number(lines[0])
-      for at, line in lines[..lines.size - 1] {
-        if event_number(line) != first + at { panic("event {first + at} was skipped") }
-      }
+      check_none_skipped(lines[..lines.size - 1])
     }
 
     watcher.check("watch 1", "error no_such_event")
