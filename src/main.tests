@@ -138,6 +138,16 @@ test "a line that isn't a command, or is too long, closes the connection" with s
   })
 }
 
+test "a line may have tabs, end in CRLF, and have 256 bytes but no more" with scenarios {
+  with_demo_line(() => {
+    expect send("a", "watch\nadd\tin-a\t40\teast\r\n") == "ok\nok c1\n"
+    expect send("a", "{"counts".pad_end(256)}\n")
+      == "ok admitted=1 traveling=1 delivered=0 lost=0 strays=0\n"
+    long = write_bytes("a", "{"counts".pad_end(257)}\n", 1s)
+    expect long.bytes() == "error line_too_long\n" and long.is_closed()
+  })
+}
+
 test "a caller is dropped once it has been silent for a minute, and a watcher isn't"
     with scenarios {
   with_server(fork, () => {
@@ -174,6 +184,30 @@ test "the server doesn't start on a layout file that is too large or invalid" wi
     refused = scenarios.run_command("--listen 127.0.0.1:8090 --layout line.txt")
     expect refused.exit_code == 1 and refused.stdout == ""
     expect refused.stderr.contains(message)
+  })
+}
+
+test "the server says why it doesn't start on a bad option or a missing file" with scenarios {
+  (arguments, exit_code, named): (Str, Int, Str) = each(
+    ("", 2, "--listen"),
+    ("--listen 127.0.0.1:8090 --dance", 2, "--dance"),
+    ("--listen 127.0.0.1:8090 --layout absent.txt", 1, "absent.txt"),
+  )
+  scenarios.run(main, autostart: false, () => {
+    refused = scenarios.run_command(arguments)
+    expect refused.exit_code == exit_code and refused.stdout == ""
+    expect refused.stderr.contains(named)
+  })
+}
+
+test "event numbers and carton names start again when the server restarts" with scenarios {
+  with_demo_line(() => {
+    session = "watch\nadd in-a 40 east\nstep 1600\n"
+    answers = "ok\nok c1\nevent 1 1600 reached c1 in-a\nok 1600\n"
+    expect send("before", session) == answers
+    scenarios.kill()
+    scenarios.start([])
+    expect send("after", session) == answers
   })
 }
 

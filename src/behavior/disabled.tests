@@ -239,6 +239,18 @@ test "a carton whose branches are all disabled takes the one that is enabled" wi
   })
 }
 
+test "a waiting carton goes back to the first branch when that is enabled" with scenarios {
+  with_server(bypass, () => {
+    add = "add f 10 dock"
+    _ = events_of(["disable p", "hold q", add, "step 3000", add, "step 3000"])
+    expect rows_of("cartons")
+      == ["carton c1 length=10 zones=q exit=dock", "carton c2 length=10 zones=f exit=dock", "ok"]
+
+    events = events_of(["enable p", "step 5000"])
+    expect events.has("7200 reached c2 p") and events.last() == "8620 delivered c2 dock"
+  })
+}
+
 test "a carton that is waiting for a branch takes the next as that is disabled" {
   var line = with_p_blocked()
   line.add("fork", 30, "dock")

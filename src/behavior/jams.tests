@@ -1,10 +1,11 @@
 // Cartons that slip on a beam: how a jam stops them, and how `retry` or lifting them off ends it.
 import server/scenarios
-import ../helpers/caller { send }
+import ../helpers/caller { events_of, rows_of, send }
+import ../helpers/events { only }
 import ../helpers/layouts { straight }
 import ../helpers/rig { Rig }
 import ../line/wiring { CartonLength }
-import ../main { with_server }
+import ../main { with_demo_line, with_server }
 
 test "a jam shows in its zone until a retry gets the carton off the beam" with scenarios {
   with_server("only 60", () => {
@@ -37,6 +38,17 @@ test "a slip of up to 20 cm only makes a carton late, wherever it happens" {
     line.slip(:admitted(1), 20)
     expect line.notable_events(400) == ["{(240 + length + 1 + 20) * 20} delivered c1 d"]
   }
+}
+
+test "a slip is used up only by running rollers, and a new one replaces it" with scenarios {
+  with_demo_line(() => {
+    _ = events_of(["hold in-a", "add in-a 40 east", "step 1600"])
+    expect events_of(["slip c1 500", "step 5000"]) == []
+    expect rows_of("truth") == ["carton c1 length=40 zones=in-a front=80 slip=500", "ok"]
+    expect events_of(["slip c1 15", "resume in-a", "step 200"]) == []
+    expect rows_of("truth") == ["carton c1 length=40 zones=in-a front=80 slip=5", "ok"]
+    expect only(["jam", "delivered"], events_of(["step 20000"])) == ["14920 delivered c1 east"]
+  })
 }
 
 test "a slip of 21 cm on a beam is a jam, which holds back the cartons behind" {

@@ -74,6 +74,17 @@ test "an overflow is refused for the first thing that is wrong with it" with sce
   })
 }
 
+test "an overflow exit may be called off" with scenarios {
+  with_server("d 60 on off\non 60\noff 60", () => {
+    expect send("a", "overflow d off 20\n") == "ok\n"
+    expect rows_of("zones").has("zone d beam=clear motor=off overflow=off wait=20")
+    expect routing_events_of(["add d 10", "step 5000"])
+      == ["0 needs_exit c1 d", "1220 rerouted c1 d off", "2640 delivered c1 off"]
+    expect send("a", "overflow d off\n") == "ok\n"
+    expect rows_of("zones").has("zone d beam=clear motor=off")
+  })
+}
+
 test "cartons for a full lane go to the overflow, and only the first has to wait" with scenarios {
   with_demo_line(() => {
     expect routing_events_of(["overflow divert reject 2000", three_for_east, "step 14000"]) == [

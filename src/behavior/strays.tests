@@ -1,6 +1,6 @@
 // Loads that nobody announced: where they go, and what they do to the cartons around them.
 import server/scenarios
-import ../helpers/caller { events_of, send }
+import ../helpers/caller { events_of, rows_of, send }
 import ../helpers/events { only, without }
 import ../helpers/layouts { fork, merge, straight }
 import ../helpers/rig { Rig }
@@ -73,6 +73,15 @@ test "a stray that has to wait stops the carton behind it in its zone" {
   expect line.notable_events(500) == ["1600 stray s1 b"] and line.is_still()
   line.resume("b")
   expect line.notable_events(500) == ["14520 ejected s1 d", "16340 delivered c1 d"]
+}
+
+test "two loads in one zone are listed from the front" with scenarios {
+  with_demo_line(() => {
+    _ = events_of(["hold a1", "add in-a 20 east", "step 2100", "drop a1 10"])
+    expect rows_of("zones").has("zone a1 beam=blocked motor=off holds=s1,c1 held")
+    expect only(["ejected", "delivered"], events_of(["resume a1", "step 12000"]))
+      == ["7120 ejected s1 reject", "9940 delivered c1 east"]
+  })
 }
 
 test "a stray keeps cartons out of its zone until it's lifted off" {

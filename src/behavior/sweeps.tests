@@ -1,6 +1,6 @@
 // Cartons that slip between beams, and the sweep that looks for one once it's reported missing.
 import server/scenarios
-import ../helpers/caller { events_of, rows_of, send }
+import ../helpers/caller { events_of, routing_events_of, rows_of, send }
 import ../helpers/events { without }
 import ../helpers/layouts { fork, straight }
 import ../helpers/rig { Rig }
@@ -38,6 +38,30 @@ test "an entry where a carton has slipped is ready only once it can take another
       "10040 ejected s1 reject",
     ]
     expect send("a", "add in-a 40 east\n") == "ok c2\n"
+  })
+}
+
+test "a carton that a sweep finds at an exit is ejected as a stray, and stays lost" with scenarios {
+  with_demo_line(() => {
+    _ = events_of(["add in-a 40 east", "step 8500"])
+    expect events_of(["slip c1 30", "step 5000"]) == [
+      "9200 missing c1 east",
+      "9400 stray s1 east",
+      "10220 truth left c1 east",
+      "10220 ejected s1 east",
+    ]
+    expect send("a", "counts\n") == "ok admitted=1 traveling=0 delivered=0 lost=1 strays=1\n"
+  })
+}
+
+test "a sweep at a merge keeps the other line waiting" with scenarios {
+  with_demo_line(() => {
+    _ = events_of(["add in-a 20 east", "add in-b 20 west", "step 3400"])
+    expect events_of(["vanish c1", "step 4980"]) == ["4400 missing c1 merge"]
+    expect rows_of("cartons") == ["carton c2 length=20 zones=b1 exit=west", "ok"]
+    expect events_of(["step 20"]) == []
+    expect rows_of("cartons") == ["carton c2 length=20 zones=b1,merge exit=west", "ok"]
+    expect routing_events_of(["step 10000"]) == ["14820 delivered c2 west"]
   })
 }
 
