@@ -26,7 +26,7 @@ fn Scan.found_clear(self, id: ZoneId) -> Bool {
 // A load is stopped by its own jam, a disabled zone, or a stopped load that shares a zone behind
 // it.
 pub fn is_stopped(load: Load, zones: [Belief], disabled: [ZoneId]) -> Bool {
-  disabled.any(id => zones[id].holds(load)) or zones.any(zone => {
+  disabled.any(id => zones[id].is_occupied_by(load)) or zones.any(zone => {
     zone.passage?.load == load
       and (zone.jam() == :stopped
         or (zone.approach is some(behind) and is_stopped(behind.load, zones, disabled)))

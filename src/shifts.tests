@@ -183,7 +183,9 @@ fn Shift.check(edit self) {
   expect Set.of(ledger.traveling.keys()) == @open
   expect ledger.traveling.all((number, ticket) => ticket.exit == @routing.exits.get(number))
   expect (ledger.delivered, ledger.lost) == (@delivered, @lost)
-  expect @open.all(number => @conveyor.controller.zones.any(zone => zone.holds(:carton(number))))
+  expect @open.all(
+    number => @conveyor.controller.zones.any(zone => zone.is_occupied_by(:carton(number)))
+  )
 }
 
 fn Shift.check_events(edit self) {
@@ -355,12 +357,12 @@ fn Shift.check_zones(edit self) {
 
     passage = zone.passage else continue
     if passage.jam == :stopped {
-      expect controller.zones_held_by(passage.load)
-        .all(held => not controller.drives[held].is_running)
+      expect controller.zones_occupied_by(passage.load)
+        .all(occupied => not controller.drives[occupied].is_running)
     }
 
     :into(next) = passage.release else continue
-    expect controller.zones[next].holds(passage.load)
+    expect controller.zones[next].is_occupied_by(passage.load)
     expect controller.drives[id].is_running == controller.drives[next].is_running
     if @zones_before[id].passage?.release != passage.release {
       expect controller.zones[next].loads() == [passage.load] and not beams[next]
@@ -387,7 +389,7 @@ fn Shift.turn_of(self, id: ZoneId) -> (Int, ZoneId) {
   (@blocked_at.get(id) else panic("no load was reported on this beam"), id)
 }
 
-// Each carton holds the zones that it's really on, and has them to itself.
+// Each carton occupies the zones that it's really on, and has them to itself.
 fn Shift.check_against_plant(self) {
   expect @conveyor.plant.cartons.size == @open.size
   for carton in @conveyor.plant.cartons {
@@ -408,7 +410,8 @@ fn Shift.finish(edit self) {
   }
 
   for number in @open.keys() {
-    front = @conveyor.controller.zones_held_by(:carton(number)).last() else panic("it has no zone")
+    front =
+      @conveyor.controller.zones_occupied_by(:carton(number)).last() else panic("it has no zone")
     if not @routing.exits.has(number) { @assign(number, front) }
     @check()
   }

@@ -41,7 +41,7 @@ test "a carton stays where it is in a disabled zone, and goes on from there" wit
   })
 }
 
-test "whenever a zone that a carton holds is disabled, it stands still and is only delayed" {
+test "whenever a zone that a carton occupies is disabled, it stands still and is only delayed" {
   (length, zone): (CartonLength, Str) = (each(10, 20, 50), each("a", "b", "c"))
   for start in 0..=60 + length {
     var line = Rig("a 20 b\nb 20 c\nc 20")

@@ -45,7 +45,7 @@ test "a hold doesn't stop a carton that the zone has released" {
   expect line.notable_events(500) == ["5420 delivered c1 d"]
 }
 
-test "a long carton holds every zone it covers" {
+test "a long carton occupies every zone it covers" {
   (length, zones, behind): (CartonLength, Str, Str) =
     each((59, "d", "c"), (60, "c d", "b"), (150, "b c d", "a"))
   var line = Rig(straight)

@@ -1,8 +1,9 @@
 // What the controller believes about one zone.
 //
-// A load holds a zone from the moment that it's released into it until its tail has passed the
+// A load occupies a zone from the moment that it's released into it until its tail has passed the
 // zone's beam. First it's the zone's approach, and from when its front blocks the beam, its
-// passage.
+// passage. The protocol lists such loads after `holds=`, but in the code a zone is *held* only by a
+// caller's `hold`.
 //
 // Beams can't tell a load that slips from one that has gone. So a zone whose approach is given up
 // for being late is swept: it runs on, to bring anything that is still there to the beam.
@@ -41,10 +42,10 @@ pub type Belief {
   pub readonly is_held: Bool = false,      // Whether a caller has asked that nothing be released.
   pub readonly is_disabled: Bool = false,  // Whether a caller has switched its motor off.
 }
-  // Two cartons never hold one zone. Only a stray can be found in front of another load.
+  // Two cartons never occupy one zone. Only a stray can be found in front of another load.
   claim if @approach is not none and @passage is some(passage) { passage.load is :stray(_) }
 
-  // No load holds a zone that is being swept.
+  // No load occupies a zone that is being swept.
   claim @swept is none or (@approach is none and @passage is none)
 
   // Nothing unlatches a jam but its beam clearing.
@@ -61,9 +62,11 @@ pub fn Belief.is_sweeping(self) -> Bool { @swept is not none }
 // Returns whether the zone may be given to a load.
 pub fn Belief.is_clear(self) -> Bool { @is_empty() and not @is_sweeping() and not @is_disabled }
 
-pub fn Belief.holds(self, load: Load) -> Bool { @approach?.load == load or @passage?.load == load }
+pub fn Belief.is_occupied_by(self, load: Load) -> Bool {
+  @approach?.load == load or @passage?.load == load
+}
 
-// Returns the loads that hold the zone, from the front.
+// Returns the loads that occupy the zone, from the front.
 pub fn Belief.loads(self) -> List<Load> {
   [@passage?.load, @approach?.load].filter_map(load => load)
 }
@@ -105,7 +108,7 @@ pub fn Belief.find_stray(edit self, stray: Load, timing: Timing, now: Int) {
   @swept = none
 }
 
-// Lets the load on the beam go on into `next`, which it then holds. This is the only way onward.
+// Lets the load on the beam go on into `next`, which it then occupies. This is the only way onward.
 pub fn Belief.release_into(
   edit self,
   id: ZoneId,

@@ -4,7 +4,7 @@
 // a slip in one of the helpers can't change a rule too.
 pub module
 
-part rules/holding
+part rules/occupying
 part rules/counting
 part rules/routing
 part rules/overflowing
@@ -85,7 +85,7 @@ pub type Controller {
   // A load is released only into a zone that its own feeds, and off the line only from an exit.
   claim every id in 0..@zones.size { follows_layout(@line.zones[id], @zones[id]) }
 
-  // A carton is never steered away from its exit: every zone that it holds leads there.
+  // A carton is never steered away from its exit: every zone that it occupies leads there.
   claim every number, ticket in @ledger.traveling {
     if ticket.exit is some(exit) {
       every id, zone in @zones {
@@ -210,19 +210,19 @@ pub fn Controller.new(line: Frozen<Layout>) -> Controller {
 }
 
 // Returns a load's zones, from its tail to its front.
-pub fn Controller.zones_held_by(self, load: Load) -> List<ZoneId> {
+pub fn Controller.zones_occupied_by(self, load: Load) -> List<ZoneId> {
   claim every id: ZoneId {
     result.has(id) == (id < @zones.size and link_of(@zones[id], load) is not none)
   }
 
   claim result.is_sorted()
 
-  var held = List<ZoneId>()
+  var occupied = List<ZoneId>()
   for id, zone in @zones {
-    if zone.holds(load) { held.push(id) }
+    if zone.is_occupied_by(load) { occupied.push(id) }
   }
 
-  held
+  occupied
 }
 
 pub fn Controller.check_admission(self, entry: ZoneId, ticket: Ticket) {
@@ -274,7 +274,7 @@ fn Controller.ask_for_exit(self, id: ZoneId, edit reports: List<Report>) {
   }
 }
 
-// Sets or changes a carton's exit, which has to be ahead of every zone that it holds.
+// Sets or changes a carton's exit, which has to be ahead of every zone that it occupies.
 pub fn Controller.assign(edit self, number: Int, exit: ZoneId) {
   proved require tracks_every_carton(self)
   claim every other, ticket in (old @ledger).traveling {
@@ -282,7 +282,7 @@ pub fn Controller.assign(edit self, number: Int, exit: ZoneId) {
       == if succeeds and other == number { Ticket { ..ticket, exit } } else { ticket }
   }
 
-  front = @zones_held_by(:carton(number)).last() else fail Refusal.no_such_carton
+  front = @zones_occupied_by(:carton(number)).last() else fail Refusal.no_such_carton
   @check_route(front, exit)
   prove every id, zone in @zones {
     if link_of(zone, :carton(number)) is not none { @line.leads_to(id, exit) }
@@ -671,10 +671,10 @@ fn Controller.write_off(edit self, load: Load, at: ZoneId, edit reports: List<Re
 
   if load is :carton(number) { @ledger.settle(number, :lost) }
   reports.push(:missing(load, at))
-  held = @zones_held_by(load)
-  for done, id in held {
+  occupied = @zones_occupied_by(load)
+  for done, id in occupied {
     invariant every other, was in old @zones {
-      if held[..done].has(other) {
+      if occupied[..done].has(other) {
         is_rid_of(was, @zones[other], load, old @strays)
       } else {
         @zones[other] == was

@@ -37,6 +37,7 @@ test "beams that change at random are never more than the controller can account
       controller.count_tick()
     }
 
-    expect controller.ledger.traveling.has(1) == not controller.zones_held_by(:carton(1)).is_empty()
+    expect controller.ledger.traveling.has(1)
+      == not controller.zones_occupied_by(:carton(1)).is_empty()
   }
 }

@@ -40,7 +40,7 @@ pub fn Ledger.admit(edit self, ticket: Ticket) -> Int {
 }
 
 pub fn Ledger.ticket(self, number: Int) -> Ticket {
-  @traveling.get(number) else panic("a carton that holds a zone is traveling")
+  @traveling.get(number) else panic("a carton that occupies a zone is traveling")
 }
 
 pub fn Ledger.assign(edit self, number: Int, exit: ZoneId) {

@@ -249,7 +249,7 @@ spec fn is_from_release(before: Controller, after: Controller, report: Report) -
     and is_vacant(ahead)
 }
 
-// A carton that hasn't been released from a beam holds no zone beyond it.
+// A carton that hasn't been released from a beam occupies no zone beyond it.
 proof fn waits_at_front(controller: Controller, number: Int, front: ZoneId) {
   require tracks_every_carton(controller)
   require controller.zones.get(front)?.passage is some(passage)

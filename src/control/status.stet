@@ -34,7 +34,7 @@ pub fn carton_rows(line: Layout, controller: Controller) -> Text {
   var rows = ""
   for number in controller.ledger.traveling.keys().sorted() {
     ticket = controller.ledger.ticket(number)
-    zones = line.names(controller.zones_held_by(:carton(number)))
+    zones = line.names(controller.zones_occupied_by(:carton(number)))
     rows.add("carton c{number} length={ticket.length} zones={zones}")
     if ticket.exit is some(exit) { rows.add(" exit={line.name(exit)}") }
     rows.add("\n")

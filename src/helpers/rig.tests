@@ -63,9 +63,11 @@ pub fn Rig.notable_events(edit self, ticks: Size) -> List<Text> {
   without(["reached", "ready", "truth left"], @all_events(ticks))
 }
 
-// Returns the names of the zones that a carton holds.
+// Returns the names of the zones that a carton occupies.
 pub fn Rig.zones_of(self, number: Int) -> Text {
-  @conveyor.controller.zones_held_by(:carton(number)).map(id => @conveyor.line.name(id)).join(" ")
+  @conveyor.controller.zones_occupied_by(:carton(number))
+    .map(id => @conveyor.line.name(id))
+    .join(" ")
 }
 
 pub fn Rig.is_still(self) -> Bool {

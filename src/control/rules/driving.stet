@@ -27,13 +27,13 @@ spec fn is_driven_safely(controller: Controller, id: Int) -> Bool {
   }
 }
 
-// If a jam has stopped the load on this beam, no motor runs in any zone that the load holds.
+// If a jam has stopped the load on this beam, no motor runs in any zone that the load occupies.
 spec fn is_still_if_jammed(controller: Controller, id: Int) -> Bool {
   passage = controller.zones[id].passage else return true
   passage.jam != :stopped or is_still(controller, passage.load)
 }
 
-// If this zone is disabled, its motor isn't running, and nor is any under a load that holds it.
+// If this zone is disabled, its motor isn't running, and nor is any under a load that occupies it.
 spec fn is_still_if_disabled(controller: Controller, id: Int) -> Bool {
   zone = controller.zones[id]
   if not zone.is_disabled { return true }

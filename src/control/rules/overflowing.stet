@@ -90,7 +90,7 @@ spec fn is_rerouted_rightly(before: Controller, after: Controller, report: Repor
 }
 
 // Each branch to a rerouted carton's old exit is disabled, is being swept, has its beam blocked,
-// or is still held by a load that was on its way there before. So none was clear, even until
+// or is still occupied by a load that was on its way there before. So none was clear, even until
 // another load was released into it.
 spec fn had_no_clear_branch(before: Controller, after: Controller, report: Report) -> Bool {
   :rerouted(_, id, _, some(was)) = report else return true

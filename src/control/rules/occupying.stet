@@ -1,8 +1,8 @@
-// Which zones a carton holds.
+// Which zones a carton occupies.
 part of controller
 
-// Each traveling carton holds an unbroken run of zones, and no other carton holds any. This is
-// false partway through a scan, so it's a claim of the Conveyor and not of the Controller.
+// Each traveling carton occupies an unbroken run of zones, and no other carton occupies any. This
+// is false partway through a scan, so it's a claim of the Conveyor and not of the Controller.
 pub spec fn tracks_every_carton(controller: Controller) -> Bool {
   every number: Int { is_tracked(controller, number) }
 }
@@ -12,7 +12,7 @@ spec fn is_tracked(controller: Controller, number: Int) -> Bool {
   if controller.ledger.traveling.has(number) { is_unbroken(trail) } else { is_nowhere(trail) }
 }
 
-// A load's hold on a zone: where it came from, and where it has been released into.
+// How a load occupies a zone: where it came from, and where it has been released into.
 spec data Link { from: ZoneId?, into: ZoneId? }
 
 spec fn link_of(zone: Belief, load: Load) -> Link? {
@@ -25,7 +25,7 @@ spec fn link_of(zone: Belief, load: Load) -> Link? {
   }
 }
 
-// A carton's trail has an item for each zone, which is none unless the carton holds that zone.
+// A carton's trail has an item for each zone, which is none unless the carton occupies that zone.
 spec fn trail_of(zones: [Belief], number: Int) -> [Link?] {
   zones.map(zone => link_of(zone, :carton(number)))
 }
@@ -34,13 +34,13 @@ spec fn is_nowhere(trail: [Link?]) -> Bool {
   every id in 0..trail.size { trail[id] is none }
 }
 
-// The carton holds some zone, and its zones are joined from its tail to its front with no gap.
+// The carton occupies some zone, and its zones are joined from its tail to its front with no gap.
 spec fn is_unbroken(trail: [Link?]) -> Bool {
   not is_nowhere(trail) and every id in 0..trail.size { is_joined(trail, id) }
 }
 
-// The carton holds the zone that it was released into from here, and none in between. Unless this
-// is the zone under its tail, the same goes for the one that it came from.
+// The carton occupies the zone that it was released into from here, and none in between. Unless
+// this is the zone under its tail, the same goes for the one that it came from.
 spec fn is_joined(trail: [Link?], id: Int) -> Bool {
   link = trail[id] else return true
   if link.into is some(next) and not (id < next < trail.size and trail[next] is not none) {
@@ -58,7 +58,7 @@ spec fn is_joined(trail: [Link?], id: Int) -> Bool {
   }
 }
 
-// A carton that is still traveling holds each zone that it did.
+// A carton that is still traveling occupies each zone that it did.
 spec fn keeps_zone(before: Controller, after: Controller, id: Int) -> Bool {
   every number, _ in after.ledger.traveling {
     if link_of(before.zones[id], :carton(number)) is not none {
