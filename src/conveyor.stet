@@ -65,8 +65,12 @@ pub fn Conveyor.take_events(edit self) -> List<Event> { replace(edit @events, []
 
 // Returns the new carton's number.
 pub fn Conveyor.add(edit self, entry: ZoneId, ticket: Ticket) -> Int {
+  // Each side refuses by itself too, but by then the other might have taken the carton. So both are
+  // asked before either changes. The controller goes first, so its refusal never depends on the
+  // plant.
   @controller.check_admission(entry, ticket)
   @plant.check_room_to_feed(entry)
+
   var reports = List<Report>()
   number = @controller.admit(entry, ticket, edit reports)
   @record([], reports)

@@ -45,6 +45,7 @@ pub fn Plant.beams(self) -> List<Bool> {
   beams
 }
 
+// Fails just as `feed` would, but changes nothing.
 pub fn Plant.check_room_to_feed(self, entry: ZoneId) {
   if @cartons.size >= max_cartons { fail Refusal.too_many_cartons }
   if @cartons.any(other => other.zones[0] == entry and other.tail <= 0) { fail Refusal.no_room }

@@ -225,6 +225,7 @@ pub fn Controller.zones_occupied_by(self, load: Load) -> List<ZoneId> {
   occupied
 }
 
+// Fails just as `admit` would, but changes nothing.
 pub fn Controller.check_admission(self, entry: ZoneId, ticket: Ticket) {
   if not @line.is_entry(entry) { fail Refusal.not_an_entry }
   if ticket.exit is some(exit) { @check_route(entry, exit) }

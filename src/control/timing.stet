@@ -3,7 +3,7 @@
 pub module
 
 // How far a load may fall behind before it's overdue, in centimeters.
-pub const tolerance = 20
+const tolerance = 20
 
 // All in centimeters, since the timing began.
 pub type Timing { earliest: Size, allowance: Size, deadline: Size, driven: Size = 0 }

@@ -1,8 +1,8 @@
 // The shape of the line: its zones, and which feed which.
 pub module
 
-pub const max_zones = 1000
-pub const max_name_size = 32
+const max_zones = 1000
+const max_name_size = 32
 
 // A zone's position in its layout. Zones are in order of flow, so each feeds only later ones.
 pub type ZoneId = Size
