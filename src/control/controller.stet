@@ -7,6 +7,7 @@ pub module
 part rules/occupying
 part rules/counting
 part rules/routing
+part rules/branching
 part rules/overflowing
 part rules/driving
 part rules/deadlines
@@ -16,7 +17,7 @@ part lemmas
 import ../line/layout { Layout, ZoneId }
 import ../line/wiring { Drive, max_carton_length, min_carton_length }
 import ./belief { Approach, Belief, Load, Passage }
-import ./divert { Divert, Overflow, branch_of, first_way, has_right_branches }
+import ./divert { Divert, Overflow }
 import ./ledger { Ledger, Ticket }
 import ./timing { Timing }
 

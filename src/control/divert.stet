@@ -3,11 +3,12 @@
 //
 // A divert may have hundreds of branches, which are too many to search in every tick. So it keeps
 // the ones that it has chosen, and chooses again when an exit changes, or a branch is full, free,
-// disabled or enabled.
+// disabled or enabled. rules/branching.stet says which it has to choose.
 pub module
 
 import ../line/layout { Layout, ZoneId }
 import ./belief { Belief }
+import ./controller { chosen_branch, has_right_branches }  // for claims alone
 
 // Where a divert sends a carton that can't go its own way, and how many ticks it lets one wait.
 pub data Overflow { exit: ZoneId, wait: Size }
@@ -22,30 +23,6 @@ pub type Divert {
   pub readonly overflow_branch: ZoneId? = none,
   pub readonly full: Set<ZoneId> = Set(),
   pub readonly wait: Wait? = none,  // This is kept even with no overflow, as one may be set later.
-}
-
-// The first of a divert's branches that leads to an exit and isn't full.
-pub spec fn first_way(line: Layout, state: Divert, exit: ZoneId?) -> ZoneId? {
-  goal = try exit
-  next = (try line.zones.get(state.id)).next
-  next.first_where(fed => not state.full.has(fed) and line.leads_to(fed, goal))
-}
-
-// Of those branches, the first that isn't disabled, or else the first.
-pub spec fn branch_of(line: Layout, zones: [Belief], state: Divert, exit: ZoneId?) -> ZoneId? {
-  goal = try exit
-  next = (try line.zones.get(state.id)).next
-  next.first_where(
-    fed => zones.get(fed)?.is_disabled == false
-      and not state.full.has(fed)
-      and line.leads_to(fed, goal)
-  ) else first_way(line, state, exit)
-}
-
-// The branches that a divert has kept are those that it would choose now.
-pub spec fn has_right_branches(line: Layout, zones: [Belief], state: Divert) -> Bool {
-  state.overflow_branch == branch_of(line, zones, state, state.overflow?.exit)
-    and (state.wait is not some(wait) or wait.branch == branch_of(line, zones, state, wait.exit))
 }
 
 pub fn Divert.new(id: ZoneId) -> Divert { Divert { id } }
@@ -110,12 +87,30 @@ fn Divert.choose_branch(edit self, line: Layout, zones: [Belief], exit: ZoneId?,
 // Of the branches that lead to an exit and aren't full, returns the first that isn't disabled, or
 // the first of all if they all are.
 fn Divert.branch_toward(self, line: Layout, zones: [Belief], exit: ZoneId?) -> ZoneId? {
-  claim result == branch_of(line, zones, self, exit)
+  claim result == chosen_branch(line, zones, self, exit)
+  claim if exit is some(wanted) and result is some(fed) {
+    line.zones[@id].next.has(fed) and line.leads_to(fed, wanted) and not @full.has(fed)
+  }
+
+  claim if exit is some(wanted) and @full.is_empty() {
+    (result is not none) == (line.leads_to(@id, wanted) and not line.is_exit(@id))
+  }
 
   goal = try exit
-  first = try line.next_toward(@id, goal, @full)
-  if not zones[first].is_disabled { return first }
-  line.zones[@id].next.first_where(
-    fed => not zones[fed].is_disabled and not @full.has(fed) and line.leads_to(fed, goal)
-  ) else first
+  branches = line.zones[@id].next
+  var first_disabled: ZoneId? = none
+  for at, fed in branches {
+    invariant first_disabled
+      == branches[..at].first_where(done => not @full.has(done) and line.leads_to(done, goal))
+    invariant every done in branches[..at] {
+      zones.get(done)?.is_disabled != false or @full.has(done) or not line.leads_to(done, goal)
+    }
+
+    if first_disabled is not none and zones[fed].is_disabled { continue }  // Only the first counts.
+    if @full.has(fed) or not line.leads_to(fed, goal) { continue }
+    if not zones[fed].is_disabled { return fed }
+    first_disabled = fed
+  }
+
+  first_disabled
 }

@@ -243,7 +243,7 @@ spec fn is_from_release(before: Controller, after: Controller, report: Report) -
   :rerouted(_, id, _, was) = report else return report is :needs_exit(_, _)
   is_rerouted_rightly(before, after, report)
     and before.diverts.get(id) is some(state)
-    and first_way(before.line, state, was) is none
+    and first_branch_not_full(before.line, state, was) is none
     and after.zones.get(id)?.passage?.release is some(:into(next))
     and before.zones.get(next) is some(ahead)
     and is_vacant(ahead)

@@ -96,20 +96,6 @@ pub fn Layout.leads_to(self, id: ZoneId, exit: ZoneId) -> Bool {
   @exits_from[id].has(exit)
 }
 
-// Returns the first of the zones that `id` feeds from which a carton can get to `exit`, leaving out
-// those in `skipped`.
-pub fn Layout.next_toward(self, id: ZoneId, exit: ZoneId, skipped: Set<ZoneId>) -> ZoneId? {
-  claim if result is some(fed) {
-    @zones[id].next.has(fed) and @leads_to(fed, exit) and not skipped.has(fed)
-  }
-
-  claim if skipped.is_empty() {
-    (result is not none) == (@leads_to(id, exit) and not @is_exit(id))
-  }
-
-  @zones[id].next.first_where(fed => not skipped.has(fed) and @leads_to(fed, exit))
-}
-
 pub table Problem | message: Literal {
   no_zones        | "the layout has no zones"
   too_many_zones  | "a layout may have up to 1000 zones"

@@ -25,9 +25,8 @@ test "a layout may have 1000 zones and no more" {
   expect parse("{text}extra 60") fails InvalidLayout { line_number: 1001, problem: :too_many_zones }
 }
 
-test "a route takes the first branch that leads to the exit" {
+test "a zone leads only to the exits that a carton can get to from it" {
   line = parse("fork 60 out bypass main\nbypass 60 join\nmain 60 join\njoin 60\nout 60")
-  expect line.next_toward(0, 3, Set()) == 1 and line.next_toward(0, 4, Set()) == 4
-  expect line.next_toward(2, 4, Set()) is none
+  expect line.leads_to(0, 3) and line.leads_to(0, 4) and not line.leads_to(2, 4)
   expect line.leads_to(3, 3) and not line.leads_to(0, 1)
 }

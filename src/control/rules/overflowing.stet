@@ -5,39 +5,7 @@ part of controller
 spec fn overflow_for(line: Layout, state: Divert, exit: ZoneId?, now: Int) -> ZoneId? {
   overflow = try state.overflow
   if exit is none and now - (try state.wait).since < overflow.wait { return none }
-  if first_way(line, state, exit) is none { overflow.exit } else { none }
-}
-
-// A carton that is free to go never waits for a disabled branch while another is neither disabled
-// nor full: if there's such a way to where it's going, then one of those ways is busy.
-pub proof fn waits_only_for_a_working_branch(
-  controller: Controller,
-  id: ZoneId,
-  number: Int,
-  goal: ZoneId,
-) {
-  spec line = controller.line
-  spec zones = controller.zones
-  spec state = controller.diverts[id]
-
-  require id < zones.size and line.is_divert(id) and has_reacted(controller)
-  require zones[id].passage is some(passage)
-    and passage.load == :carton(number)
-    and passage.release is :waiting
-  require not zones[id].is_held and is_free(zones, :carton(number))
-  require controller.ledger.traveling.get(number) is some(ticket)
-    and (overflow_for(line, state, ticket.exit, controller.now) else ticket.exit) == goal
-  require any fed in line.zones[id].next { is_working_way(controller, id, fed, goal) }
-
-  claim any fed in line.zones[id].next {
-    is_working_way(controller, id, fed, goal) and not is_vacant(zones[fed])
-  }
-}
-
-spec fn is_working_way(controller: Controller, id: Int, fed: ZoneId, exit: ZoneId) -> Bool {
-  controller.zones.get(fed)?.is_disabled == false
-    and not controller.diverts[id].full.has(fed)
-    and controller.line.leads_to(fed, exit)
+  if first_branch_not_full(line, state, exit) is none { overflow.exit } else { none }
 }
 
 // No branch that is full at this divert is believed clear.

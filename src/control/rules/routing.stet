@@ -17,7 +17,7 @@ spec fn route_of(controller: Controller, load: Load, id: Int) -> ZoneId? {
   if next.size > 1 and load is :carton(number) {
     exit = (try controller.ledger.traveling.get(number)).exit
     state = controller.diverts[id]
-    branch_of(
+    chosen_branch(
       line,
       controller.zones,
       state,
