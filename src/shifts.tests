@@ -5,8 +5,8 @@ import ./control/belief { Approach, Belief, Load }
 import ./control/divert { Overflow }
 import ./control/ledger { Ticket }
 import ./conveyor { Conveyor, News }
+import ./divert_model { Routing, Scan, is_about_overflow, is_stopped }
 import ./line/layout { Layout, ZoneId }
-import ./overflows { Routing, Scan, is_about_overflow, is_stopped }
 import ./plant { Carton, Label }
 
 // Few lengths, and close to each other, so that fronts and tails often meet beams in the same tick.
@@ -289,7 +289,7 @@ fn Shift.check_stops(self, scan: Scan) {
   }
 }
 
-// This leaves out a carton at a divert, which the model of overflows checks.
+// This leaves out a carton at a divert, which the model of diverts checks.
 fn Shift.has_way_on(self, id: ZoneId) -> Bool {
   next = @conveyor.line.zones[id].next
   if next.size > 1 and @conveyor.controller.zones[id].passage?.load is some(:carton(_)) {

@@ -1,5 +1,6 @@
-// A plain model of README.md's rules for overflows. The random shifts show it the zones before and
-// after each scan, and it checks what each divert has released and reported.
+// A plain model of README.md's rules for diverts: which branch each load takes, with an overflow or
+// without. The random shifts show it the zones before and after each scan, and it checks what each
+// divert has released and reported.
 import ./control/belief { Belief, Load }
 import ./control/controller { Report }
 import ./control/divert { Overflow }
