@@ -21,8 +21,10 @@ pub const options: listener.Options = listener.Options {
   files_per_connection: 0,
 }
 
-// A caller's place in the event log. It has none until it asks to watch.
-type Session { next_event: Int? = none }
+type Session {
+  next_event: Int? = none,   // The caller's place in the event log, once it has asked to watch.
+  copied: List<Event> = [],  // Events from that place on, which are about to be sent.
+}
 
 // The log has dropped events that a watcher hadn't been sent.
 data FellBehind {}
@@ -65,16 +67,25 @@ fn Session.next_request(edit self, edit connection: listener.Connection, line: L
   }
 }
 
-// Sends a watcher the events that have happened by now, and not those that happen as it waits.
+// Sends a watcher the events that have happened by now, and not those that happen as it waits. Any
+// that it hasn't copied are read from the log a batch at a time, since there may be very many.
 fn Session.send_events(edit self, edit connection: listener.Connection, line: Layout) {
   first = @next_event else return
   end = log_end()
   for start in first..end by events_per_send {
-    events = events_between(start, min(start + events_per_send, end))
+    stop = min(start + events_per_send, end)
+    events = @copied.slice(start - first, stop - first) else events_between(start, stop)
     connection.send(report.event_lines(line, start, events))
   }
 
   @next_event = end
+  @copied = []
+}
+
+// Copies the events that a watcher is owed, so that it no longer matters if the log drops them.
+fn Session.copy_events(edit self) {
+  first = @next_event else return
+  @copied.append(events_between(first + @copied.size, log_end()))
 }
 
 fn log_end() -> Int { shared_state.read(Shared, state => state.log.end()) }
@@ -92,7 +103,7 @@ fn Session.run(
 ) -> Text {
   reply = match parsed {
     :query(query) => shared_state.read(Shared, state => report.answer(state.conveyor, query))
-    :act(action) => return @act_and_send_events(edit connection, line, action)
+    :act(action) => @act_and_copy_events(action)
     :watch(from) => @watch(from else @next_event else log_end())
   }
 
@@ -100,24 +111,13 @@ fn Session.run(
   reply
 }
 
-// The action may push earlier events out of the log, and other callers may push out its own while
-// they're being sent. So a watcher copies them all before it waits, and can't then lose the reply.
-fn Session.act_and_send_events(
-  edit self,
-  edit connection: listener.Connection,
-  line: Layout,
-  action: Action,
-) -> Text {
-  first = @next_event else return act(action)
-  var events = events_between(first, log_end())
+// A command that has acted mustn't lose its reply to `fell_behind`. But it may push earlier events
+// out of the log, and other callers may push out its own while they're being sent. So a watcher
+// copies both before it waits. If it has already fallen behind, the command doesn't act.
+fn Session.act_and_copy_events(edit self, action: Action) -> Text {
+  @copy_events()
   reply = act(action)
-  events.append(events_between(first + events.size, log_end()))
-  for at in 0..events.size by events_per_send {
-    batch = events[at..].first_items(events_per_send)
-    connection.send(report.event_lines(line, first + at, batch))
-  }
-
-  @next_event = first + events.size
+  @copy_events()
   reply
 }
 
