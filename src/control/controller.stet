@@ -5,6 +5,10 @@
 pub module
 
 part commands
+part steps/clearings
+part steps/arrivals
+part steps/deadlines
+part steps/losses
 part rules/occupying
 part rules/counting
 part rules/routing
@@ -356,339 +360,15 @@ pub fn Controller.scan(edit self, beams: [Bool]) -> List<Report> {
   reports
 }
 
-// Handles each beam that has just cleared. A long carton that vanishes clears several at once, so
-// they're all judged before anything is changed.
-fn Controller.end_passages(edit self, beams: [Bool], edit reports: List<Report>) {
-  proved require beams.size == @zones.size
-  claim every id in 0..@zones.size { reports_jam(old @zones, @zones, [], id) }
-  claim every report in reports {
-    (old reports).has(report) or is_delivered_rightly(old self, beams, report)
-  }
-
-  claim every report in reports {
-    (old reports).has(report) or misses_only_vanished(old self, beams, report)
-  }
-
-  claim every report in reports {
-    (old reports).has(report) or report is not :rerouted(_, _, _, _)
-  }
-
-  claim every id, was in old @zones { has_no_new_overdue(was, @zones[id]) }
-
-  claim accounts_for(old @ledger, @ledger, old reports, reports)
-  claim every id, is_blocked in beams {
-    if is_blocked { stays_on_beam(old self, self, id) } else { @zones[id].passage is none }
-  }
-
-  claim every id, zone in old @zones {
-    if zone.approach is not none or beams[id] { keeps_zone(old self, self, id) }
-  }
-
-  claim every number: Int {
-    if is_untroubled(old @zones, old reports, number)
-        and clears_only_when_due(old self, beams, :carton(number)) {
-      is_untroubled(@zones, reports, number)
-    }
-  }
-
-  Clearings { departed, vanished } = @judge_clearings(beams)
-  prove every (load, exit) in departed {
-    if is_traveling(self, load) { is_delivered_rightly(self, beams, :delivered(load, exit)) }
-  } by {
-    prove follows_layout(@line.zones[exit], @zones[exit])
-      and link_of(@zones[exit], load) is not none
-  }
-
-  for id, is_blocked in beams {
-    invariant every other, zone in @zones {
-      was = (old @zones)[other]
-      if other < id and not beams[other] { is_cleared(was, zone) } else { zone == was }
-    }
-
-    invariant every report in reports { (old reports).has(report) or report is :jam_cleared(_) }
-
-    if is_blocked or @zones[id].passage is none { continue }
-    if @zones[id].jam() is not none { reports.push(:jam_cleared(id)) }
-    @zones[id].end_passage()
-  }
-
-  prove every number: Int {
-    if is_tracked(old self, number) and not vanished.has(:carton(number)) {
-      if departed.any(gone => gone.0 == :carton(number)) {
-        is_nowhere(trail_of(@zones, number))
-      } else {
-        is_tracked(self, number)
-      }
-    }
-  } by {
-    only_tail_is_freed(old self, self, beams, number)
-  }
-
-  for done, (load, exit) in departed {
-    invariant every number: Int {
-      @ledger.traveling.has(number)
-        == ((old @ledger).traveling.has(number)
-          and not departed[..done].any(gone => gone.0 == :carton(number)))
-    }
-
-    invariant every report in reports {
-      (old reports).has(report) or is_from_clearing(old self, beams, report)
-    }
-
-    prove if is_traveling(self, load) {
-      is_delivered_rightly(old self, beams, :delivered(load, exit))
-    }
-
-    @see_off(load, exit, edit reports)
-  }
-
-  for load, id in vanished {
-    invariant every number: Int {
-      if is_tracked(old self, number) and not _rest.has(:carton(number)) {
-        is_tracked(self, number)
-      }
-    }
-
-    invariant every number: Int {
-      if is_untroubled(old @zones, old reports, number) and not vanished.has(:carton(number)) {
-        is_untroubled(@zones, reports, number)
-      }
-    }
-
-    invariant every report in reports {
-      (old reports).has(report) or is_from_clearing(old self, beams, report)
-    }
-
-    @write_off(load, id, edit reports)
-  }
-}
-
-// The loads that have just left by an exit, and those that have vanished from a beam.
-data Clearings { departed: List<(Load, ZoneId)>, vanished: Map<Load, ZoneId> }
-
-fn Controller.judge_clearings(self, beams: [Bool]) -> Clearings {
-  proved require beams.size == @zones.size
-  claim every id, zone in @zones {
-    if not beams[id] and zone.passage is some(passage) {
-      if not is_due_to_clear(self, id) {
-        result.vanished.has(passage.load)
-      } else if passage.release is :out {
-        result.departed.has((passage.load, id))
-      }
-    }
-  }
-
-  claim every (load, id) in result.departed {
-    id < beams.size
-      and not beams[id]
-      and is_due_to_clear(self, id)
-      and @zones[id].passage is some(passage)
-      and passage.load == load
-      and passage.release is :out
-  }
-
-  claim every load, _ in result.vanished { not clears_only_when_due(self, beams, load) }
-
-  var departed = List<(Load, ZoneId)>(), vanished = Map<Load, ZoneId>()
-  for id, is_blocked in beams {
-    passage = @zones[id].passage else continue
-    if is_blocked { continue }
-    if not @could_have_passed(id, passage) {
-      vanished[passage.load] = id
-    } else if passage.release is :out {
-      departed.push((passage.load, id))
-    }
-  }
-
-  Clearings { departed, vanished }
-}
-
-// Returns whether the rollers explain why a beam has cleared. A tail passes beams in order, so they
-// don't if the load is still on the beam behind, or hasn't been released.
-fn Controller.could_have_passed(self, id: ZoneId, passage: Passage) -> Bool {
-  if passage.from is some(behind) and @is_on_beam(passage.load, behind) { return false }
-  passage.release is not :waiting and @has_turned(id) and not passage.timing.is_early()
-}
-
 // Returns whether a zone's rollers have turned since its beam was last read.
 fn Controller.has_turned(self, id: ZoneId) -> Bool { @has_ticked and @drives[id].is_running }
 
 fn Controller.is_on_beam(self, load: Load, id: ZoneId) -> Bool { @zones[id].passage?.load == load }
 
-fn Controller.see_off(edit self, load: Load, exit: ZoneId, edit reports: List<Report>) {
-  claim every report in reports {
-    (old reports).has(report)
-      or report is :ejected(_, _)
-      or (report == :delivered(load, exit) and is_traveling(old self, load))
-  }
-
-  claim accounts_for(old @ledger, @ledger, old reports, reports)
-
-  match load {
-    :carton(number) => {
-      @ledger.settle(number, :delivered)
-      reports.push(:delivered(load, exit))
-    }
-    :stray(_) => reports.push(:ejected(load, exit))
-  }
-}
-
-// Stops following a load that went missing at a zone, and frees the zone that it was heading for.
-// If it was thought to be on a beam that is still blocked, then what's there is a stray.
-fn Controller.write_off(edit self, load: Load, at: ZoneId, edit reports: List<Report>) {
-  claim every report in reports {
-    (old reports).has(report) or report == :missing(load, at) or report is :stray(_, _)
-  }
-
-  claim every report in old reports { reports.has(report) }
-  claim reports.has(:missing(load, at))
-  claim every id, was in old @zones { is_rid_of(was, @zones[id], load, old @strays) }
-  claim adds_no_delivery_or_rerouting(old reports, reports)
-  claim accounts_for(old @ledger, @ledger, old reports, reports)
-  claim every number: Int {
-    if load == :carton(number) or is_tracked(old self, number) { is_tracked(self, number) }
-  }
-
-  if load is :carton(number) { @ledger.settle(number, :lost) }
-  reports.push(:missing(load, at))
-  occupied = @zones_occupied_by(load)
-  for done, id in occupied {
-    invariant every other, was in old @zones {
-      if occupied[..done].has(other) {
-        is_rid_of(was, @zones[other], load, old @strays)
-      } else {
-        @zones[other] == was
-      }
-    }
-
-    if @zones[id].approach?.load == load { @zones[id].end_approach() }
-    if @zones[id].passage?.load == load { @find_stray(id, edit reports) }
-  }
-
-  prove every number: Int {
-    if load != :carton(number) { trail_of(@zones, number) == trail_of(old @zones, number) }
-  }
-}
-
-// Handles each beam that has just been blocked.
-fn Controller.begin_passages(edit self, beams: [Bool], edit reports: List<Report>) {
-  proved require beams.size == @zones.size
-  claim every id in 0..@zones.size { is_recognized(old self, self, id) }
-  claim every id, was in old @zones { beams[id] or @zones[id].swept == was.swept }
-  claim every id, was in old @zones { has_no_new_overdue(was, @zones[id]) }
-  claim every report in reports { (old reports).has(report) or report is not :missing(_, _) }
-  claim troubles_nobody(old @zones, @zones, old reports, reports)
-  claim every id in 0..@zones.size { reports_jam(old @zones, @zones, [], id) }
-  claim adds_no_delivery_or_rerouting(old reports, reports)
-  claim accounts_for(old @ledger, @ledger, old reports, reports)
-  claim every id, is_blocked in beams {
-    (@zones[id].passage is not none) == (is_blocked or (old @zones)[id].passage is not none)
-  }
-
-  for id, is_blocked in beams {
-    if not is_blocked or @zones[id].passage is not none { continue }
-    if @load_due_at(id) is some(load) {
-      @zones[id].arrive(@passage_timing(load), @now)
-      reports.push(:reached(load, id))
-    } else {
-      @find_stray(id, edit reports)
-    }
-  }
-}
-
-// Returns the load that the rollers could have brought to a zone's beam by now.
-fn Controller.load_due_at(self, id: ZoneId) -> Load? {
-  approach = try @zones[id].approach
-  if @has_turned(id) and not approach.timing.is_early() { approach.load } else { none }
-}
-
-fn Controller.find_stray(edit self, id: ZoneId, edit reports: List<Report>) {
-  proved require id < @zones.size
-  proved require if @zones[id].passage is some(passage) { not is_traveling(self, passage.load) }
-
-  @strays += 1
-  stray = Load.stray(@strays)
-  @zones[id].find_stray(stray, @passage_timing(stray), @now)
-  reports.push(:stray(stray, id))
-}
-
 // A load is released with its front on one beam, a whole zone away from the next.
 fn Controller.approach_timing(self, id: ZoneId) -> Timing {
   length = @line.zones[id].length
   Timing(length, length)
-}
-
-// A beam clears when the tail is one centimeter past it. A stray may be of any length.
-fn Controller.passage_timing(self, load: Load) -> Timing {
-  :carton(number) = load else return Timing(min_carton_length + 1, max_carton_length + 1)
-  length = @ledger.ticket(number).length
-  Timing(length + 1, length + 1)
-}
-
-// This comes after the beams are read, since a stray may come in a sweep's last tick.
-fn Controller.end_sweeps(edit self) {
-  claim every id, was in old @zones {
-    zone = @zones[id]
-    zone.approach == was.approach
-      and zone.passage == was.passage
-      and zone.swept == if was.swept is some(swept) and swept < 200 { swept } else { none }
-  }
-
-  for edit zone in @zones { zone.end_sweep_if_done() }
-}
-
-fn Controller.start_sweep(edit self, id: ZoneId) {
-  proved require id < @zones.size and @zones[id].approach is none and @zones[id].passage is none
-
-  @zones[id].start_sweep()
-  prove every number: Int { trail_of(@zones, number) == trail_of(old @zones, number) }
-}
-
-// An overdue load is jammed if a beam shows that it's still there. If none does, it's missing, and
-// its zone is swept. But a beam that a stray blocks can't show it, so there it's waited for.
-fn Controller.check_deadlines(edit self, edit reports: List<Report>) {
-  claim troubles_nobody(old @zones, @zones, old reports, reports)
-  claim every id in 0..@zones.size { is_jammed_if_overdue(@zones, id) }
-  claim misses_only_overdue(old @zones, old reports, reports)
-  claim sweeps_where_missing(@zones, old reports, reports)
-  claim every id in 0..@zones.size { sweeps_only_if_missing(old @zones, @zones, reports, id) }
-  claim every id in 0..@zones.size { reports_jam(old @zones, @zones, reports, id) }
-  claim adds_no_delivery_or_rerouting(old reports, reports)
-  claim accounts_for(old @ledger, @ledger, old reports, reports)
-
-  for id in 0..@zones.size {
-    invariant accounts_for(old @ledger, @ledger, old reports, reports)
-    invariant if tracks_every_carton(old self) { tracks_every_carton(self) }
-    invariant troubles_nobody(old @zones, @zones, old reports, reports)
-    invariant every other, was in old @zones { has_no_new_overdue(was, @zones[other]) }
-    invariant misses_only_overdue(old @zones, old reports, reports)
-    invariant sweeps_where_missing(@zones, old reports, reports)
-    invariant every other in 0..@zones.size {
-      sweeps_only_if_missing(old @zones, @zones, reports, other)
-    }
-
-    invariant every other in 0..@zones.size { stays_on_beam(old self, self, other) }
-    invariant every done in 0..id { is_jammed_if_overdue(@zones, done) }
-    invariant every other in 0..@zones.size { reports_jam(old @zones, @zones, reports, other) }
-
-    if @zones[id].passage is some(passage) and passage.timing.is_overdue() {
-      @stop_for_jam(id, passage.load, edit reports)
-    }
-
-    approach = @zones[id].approach else continue
-    if not approach.timing.is_overdue() { continue }
-    if approach.from is some(behind) and @is_on_beam(approach.load, behind) {
-      @stop_for_jam(behind, approach.load, edit reports)
-    } else if @zones[id].passage is none {
-      @write_off(approach.load, id, edit reports)
-      @start_sweep(id)
-    }
-  }
-}
-
-fn Controller.stop_for_jam(edit self, id: ZoneId, load: Load, edit reports: List<Report>) {
-  if @zones[id].jam() != :stopped { reports.push(:jam(load, id)) }
-  @zones[id].stop_for_jam()
 }
 
 // A jam or a disabled zone stops every motor under its load, and so also a stray that's in front of
