@@ -4,7 +4,8 @@
 // The state changes only in commands.stet, and in scan.stet and its steps.
 //
 // Its claims are stated in the terms that rules/ defines. Those don't call the code's helpers, so
-// a slip in one of the helpers can't change a rule too.
+// a slip in one of the helpers can't change a rule too. lemmas/ has what only the proofs need,
+// in a file named for each step, and no rule depends on what it says.
 pub module
 
 part commands
@@ -25,7 +26,14 @@ part rules/overflowing
 part rules/driving
 part rules/deadlines
 part rules/sweeping
-part lemmas
+part lemmas/shared
+part lemmas/scan
+part lemmas/clearings
+part lemmas/deadlines
+part lemmas/losses
+part lemmas/stops
+part lemmas/diverts
+part lemmas/releases
 
 import ../line/layout { Layout, ZoneId }
 import ../line/wiring { Drive, max_carton_length, min_carton_length }
