@@ -188,17 +188,17 @@ pub type Controller {
   claim every method { succeeds or identical(self, old self) }
 
   // The exceptions are steps of a scan, which has made this true again by the time that it ends.
-  claim every method except [see_off, write_off, find_stray] {
+  claim every method except [clear_beams, see_off, write_off, find_stray] {
     if tracks_every_carton(old self) { tracks_every_carton(self) }
   }
 
   // Only a beam that clears takes a zone from a traveling carton.
-  claim every method except [scan, end_passages] {
+  claim every method except [scan, end_passages, clear_beams] {
     every id in 0..@zones.size { keeps_zone(old self, self, id) }
   }
 
   // Only a beam that clears ends a load's stay on it, or unlatches a jam.
-  claim every method except [scan, end_passages] {
+  claim every method except [scan, end_passages, clear_beams] {
     every id in 0..@zones.size { stays_on_beam(old self, self, id) }
   }
 

@@ -15,6 +15,13 @@ spec fn is_cleared(before: Belief, after: Belief) -> Bool {
     and now.timing.until_overdue() == was.timing.whole()
 }
 
+// The load has just cleared the beam of an exit that had released it.
+spec fn leaves_by_exit(before: Controller, beams: [Bool], load: Load) -> Bool {
+  any id, zone in before.zones {
+    beams.get(id) == false and zone.passage?.load == load and zone.passage?.release == :out
+  }
+}
+
 // If the rollers explain each beam that a carton has cleared, it has cleared only its rearmost.
 proof fn only_tail_is_freed(before: Controller, after: Controller, beams: [Bool], number: Int) {
   spec load = Load.carton(number)
@@ -29,9 +36,7 @@ proof fn only_tail_is_freed(before: Controller, after: Controller, beams: [Bool]
     if not beams[id] and zone.passage?.load == load { is_due_to_clear(before, id) }
   }
 
-  claim if any id, zone in before.zones {
-    not beams[id] and zone.passage?.load == load and zone.passage?.release == :out
-  } {
+  claim if leaves_by_exit(before, beams, load) {
     is_nowhere(trail_of(after.zones, number))
   } else {
     is_tracked(after, number)
@@ -57,10 +62,27 @@ spec fn misses_only_vanished(before: Controller, beams: [Bool], report: Report) 
   report is not :missing(load, _) or not clears_only_when_due(before, beams, load)
 }
 
-// What the scan needs of each report that a cleared beam causes: a delivery is right, a missing
-// load has vanished, and nothing is rerouted.
-spec fn is_from_clearing(before: Controller, beams: [Bool], report: Report) -> Bool {
-  is_delivered_rightly(before, beams, report)
-    and misses_only_vanished(before, beams, report)
-    and report is not :rerouted(_, _, _, _)
+// Each new report is an `ejected`, or a `delivered` for one of these cartons, which was traveling.
+spec fn adds_only_departures(
+  before: Controller,
+  departed: [(Load, ZoneId)],
+  earlier: [Report],
+  later: [Report],
+) -> Bool {
+  every report in later {
+    earlier.has(report)
+      or report is :ejected(_, _)
+      or (report is :delivered(load, exit)
+        and departed.has((load, exit))
+        and is_traveling(before, load))
+  }
+}
+
+// Each new report is a `missing` for one of these loads, or a `stray` for what is in its place.
+spec fn adds_only_losses(lost: Map<Load, ZoneId>, earlier: [Report], later: [Report]) -> Bool {
+  every report in later {
+    earlier.has(report)
+      or report is :stray(_, _)
+      or (report is :missing(load, _) and lost.has(load))
+  }
 }

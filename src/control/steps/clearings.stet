@@ -37,75 +37,9 @@ fn Controller.end_passages(edit self, beams: [Bool], edit reports: List<Report>)
   }
 
   Clearings { departed, vanished } = @judge_clearings(beams)
-  prove every (load, exit) in departed {
-    if is_traveling(self, load) { is_delivered_rightly(self, beams, :delivered(load, exit)) }
-  } by {
-    prove follows_layout(@line.zones[exit], @zones[exit])
-      and link_of(@zones[exit], load) is not none
-  }
-
-  for id, is_blocked in beams {
-    invariant every other, zone in @zones {
-      was = (old @zones)[other]
-      if other < id and not beams[other] { is_cleared(was, zone) } else { zone == was }
-    }
-
-    invariant every report in reports { (old reports).has(report) or report is :jam_cleared(_) }
-
-    if is_blocked or @zones[id].passage is none { continue }
-    if @zones[id].jam() is not none { reports.push(:jam_cleared(id)) }
-    @zones[id].end_passage()
-  }
-
-  prove every number: Int {
-    if is_tracked(old self, number) and not vanished.has(:carton(number)) {
-      if departed.any(gone => gone.0 == :carton(number)) {
-        is_nowhere(trail_of(@zones, number))
-      } else {
-        is_tracked(self, number)
-      }
-    }
-  } by {
-    only_tail_is_freed(old self, self, beams, number)
-  }
-
-  for done, (load, exit) in departed {
-    invariant every number: Int {
-      @ledger.traveling.has(number)
-        == ((old @ledger).traveling.has(number)
-          and not departed[..done].any(gone => gone.0 == :carton(number)))
-    }
-
-    invariant every report in reports {
-      (old reports).has(report) or is_from_clearing(old self, beams, report)
-    }
-
-    prove if is_traveling(self, load) {
-      is_delivered_rightly(old self, beams, :delivered(load, exit))
-    }
-
-    @see_off(load, exit, edit reports)
-  }
-
-  for load, id in vanished {
-    invariant every number: Int {
-      if is_tracked(old self, number) and not _rest.has(:carton(number)) {
-        is_tracked(self, number)
-      }
-    }
-
-    invariant every number: Int {
-      if is_untroubled(old @zones, old reports, number) and not vanished.has(:carton(number)) {
-        is_untroubled(@zones, reports, number)
-      }
-    }
-
-    invariant every report in reports {
-      (old reports).has(report) or is_from_clearing(old self, beams, report)
-    }
-
-    @write_off(load, id, edit reports)
-  }
+  @clear_beams(beams, edit reports)
+  @see_off(departed, edit reports)
+  @write_off_vanished(vanished, edit reports)
 }
 
 // The loads that have just left by an exit, and those that have vanished from a beam.
@@ -132,6 +66,13 @@ fn Controller.judge_clearings(self, beams: [Bool]) -> Clearings {
       and passage.release is :out
   }
 
+  claim every (load, exit) in result.departed {
+    if is_traveling(self, load) { is_delivered_rightly(self, beams, :delivered(load, exit)) }
+  } by {
+    prove follows_layout(@line.zones[exit], @zones[exit])
+      and link_of(@zones[exit], load) is not none
+  }
+
   claim every load, _ in result.vanished { not clears_only_when_due(self, beams, load) }
 
   var departed = List<(Load, ZoneId)>(), vanished = Map<Load, ZoneId>()
@@ -155,20 +96,97 @@ fn Controller.could_have_passed(self, id: ZoneId, passage: Passage) -> Bool {
   passage.release is not :waiting and @has_turned(id) and not passage.timing.is_early()
 }
 
-fn Controller.see_off(edit self, load: Load, exit: ZoneId, edit reports: List<Report>) {
-  claim every report in reports {
-    (old reports).has(report)
-      or report is :ejected(_, _)
-      or (report == :delivered(load, exit) and is_traveling(old self, load))
+// Ends the passage at each beam that has cleared, and with it any jam there.
+fn Controller.clear_beams(edit self, beams: [Bool], edit reports: List<Report>) {
+  proved require beams.size == @zones.size
+  claim every id, was in old @zones {
+    if beams[id] { @zones[id] == was } else { is_cleared(was, @zones[id]) }
   }
 
+  claim every report in reports { (old reports).has(report) or report is :jam_cleared(_) }
+  claim accounts_for(old @ledger, @ledger, old reports, reports)
+  claim every number: Int {
+    if is_tracked(old self, number) and clears_only_when_due(old self, beams, :carton(number)) {
+      if leaves_by_exit(old self, beams, :carton(number)) {
+        is_nowhere(trail_of(@zones, number))
+      } else {
+        is_tracked(self, number)
+      }
+    }
+  } by {
+    only_tail_is_freed(old self, self, beams, number)
+  }
+
+  for id, is_blocked in beams {
+    invariant every other, zone in @zones {
+      was = (old @zones)[other]
+      if other < id and not beams[other] { is_cleared(was, zone) } else { zone == was }
+    }
+
+    invariant every report in reports { (old reports).has(report) or report is :jam_cleared(_) }
+
+    if is_blocked or @zones[id].passage is none { continue }
+    if @zones[id].jam() is not none { reports.push(:jam_cleared(id)) }
+    @zones[id].end_passage()
+  }
+}
+
+// Reports each load that has left by an exit, and counts it as delivered if it's a carton.
+fn Controller.see_off(edit self, departed: [(Load, ZoneId)], edit reports: List<Report>) {
+  claim every number: Int {
+    @ledger.traveling.has(number)
+      == ((old @ledger).traveling.has(number)
+        and not departed.any(gone => gone.0 == :carton(number)))
+  }
+
+  claim adds_only_departures(old self, departed, old reports, reports)
   claim accounts_for(old @ledger, @ledger, old reports, reports)
 
-  match load {
-    :carton(number) => {
-      @ledger.settle(number, :delivered)
-      reports.push(:delivered(load, exit))
+  for done, (load, exit) in departed {
+    invariant every number: Int {
+      @ledger.traveling.has(number)
+        == ((old @ledger).traveling.has(number)
+          and not departed[..done].any(gone => gone.0 == :carton(number)))
     }
-    :stray(_) => reports.push(:ejected(load, exit))
+
+    match load {
+      :carton(number) => {
+        @ledger.settle(number, :delivered)
+        reports.push(:delivered(load, exit))
+      }
+      :stray(_) => reports.push(:ejected(load, exit))
+    }
+  }
+}
+
+fn Controller.write_off_vanished(
+  edit self,
+  vanished: Map<Load, ZoneId>,
+  edit reports: List<Report>,
+) {
+  claim every number: Int {
+    if vanished.has(:carton(number)) or is_tracked(old self, number) { is_tracked(self, number) }
+  }
+
+  claim every number: Int {
+    if is_untroubled(old @zones, old reports, number) and not vanished.has(:carton(number)) {
+      is_untroubled(@zones, reports, number)
+    }
+  }
+
+  claim adds_only_losses(vanished, old reports, reports)
+  claim every id in 0..@zones.size { reports_jam(old @zones, @zones, [], id) }
+  claim every id, was in old @zones { has_no_new_overdue(was, @zones[id]) }
+  claim accounts_for(old @ledger, @ledger, old reports, reports)
+
+  for load, id in vanished {
+    invariant every number: Int {
+      if (vanished.has(:carton(number)) or is_tracked(old self, number))
+          and not _rest.has(:carton(number)) {
+        is_tracked(self, number)
+      }
+    }
+
+    @write_off(load, id, edit reports)
   }
 }
