@@ -176,7 +176,14 @@ pub type Controller {
   }
 
   // Only a caller changes a carton's exit, or a scan that reroutes it. `scan` claims when it may.
-  claim every method except [assign, scan, release_waiting_loads, grant, reroute_if_due] {
+  claim every method except [
+    assign,
+    scan,
+    release_waiting_loads,
+    grant_in_turn,
+    grant,
+    reroute_if_due,
+  ] {
     every number, ticket in @ledger.traveling {
       ((old @ledger).traveling.get(number) else ticket) == ticket
     }
@@ -208,7 +215,7 @@ pub type Controller {
   }
 
   // A zone is given to a load only when that's admitted or released.
-  claim every method except [admit, scan, release_waiting_loads, grant, release] {
+  claim every method except [admit, scan, release_waiting_loads, grant_in_turn, grant, release] {
     every id, zone in @zones {
       zone.approach is none or zone.approach?.load == (old @zones)[id].approach?.load
     }

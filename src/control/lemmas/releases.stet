@@ -1,6 +1,15 @@
 // What the proofs of steps/releases.stet need.
 part of controller
 
+// This is an exit that may release the load on its beam.
+spec fn may_leave(controller: Controller, id: ZoneId) -> Bool {
+  controller.zones.get(id) is some(zone)
+    and controller.line.zones[id].next.is_empty()
+    and zone.passage is not none
+    and not zone.is_held
+    and not zone.is_disabled
+}
+
 // The wish's load is waiting at a zone that may release it, and wants to go the right way.
 spec fn is_open(controller: Controller, wish: Wish) -> Bool {
   wish.from < wish.next < controller.zones.size

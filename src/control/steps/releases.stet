@@ -4,7 +4,6 @@ part of controller
 // A load at `from` that wants to go on into `next`, and has waited since a tick.
 data Wish { from: ZoneId, next: ZoneId, since: Int }
 
-// Where two loads want the same zone, the one that reached its beam first goes first.
 fn Controller.release_waiting_loads(edit self, stopped: Set<Load>, edit reports: List<Report>) {
   proved require are_the_stopped_loads(stopped, @zones)
   proved require tracks_every_carton(self)
@@ -20,26 +19,114 @@ fn Controller.release_waiting_loads(edit self, stopped: Set<Load>, edit reports:
     (old reports).has(report) or is_from_release(old self, self, report)
   }
 
-  var wishes = List<Wish>()
-  for id in 0..@zones.size {
+  Waiting { at_exits, wishes } = @find_waiting_loads(stopped)
+  @release_out(at_exits)
+  @grant_in_turn(wishes, edit reports)
+}
+
+// The loads that are free to go: the exits where one may leave, and the others' wishes.
+data Waiting { at_exits: List<ZoneId>, wishes: List<Wish> }
+
+fn Controller.find_waiting_loads(self, stopped: Set<Load>) -> Waiting {
+  proved require are_the_stopped_loads(stopped, @zones)
+  proved require every id in 0..@zones.size { is_watched(self, stopped, id) }
+  claim every id in result.at_exits { may_leave(self, id) }
+  claim every wish in result.wishes { is_open(self, wish) and knows_exit(self, wish.from) }
+  claim are_apart(result.wishes)
+  claim every id in 0..@zones.size {
+    waits_for_a_reason(self, id)
+      or result.at_exits.has(id)
+      or result.wishes.any(wish => wish.from == id)
+  }
+
+  var at_exits = List<ZoneId>(), wishes = List<Wish>()
+  for id, zone in @zones {
     invariant every wish in wishes { wish.from < id and is_open(self, wish) }
     invariant every wish in wishes { knows_exit(self, wish.from) }
-    invariant every other in id..@zones.size { @zones[other] == (old @zones)[other] }
     invariant are_apart(wishes)
-    invariant has_only_released(old self, self)
     invariant every other in 0..id {
-      waits_for_a_reason(self, other) or wishes.any(wish => wish.from == other)
+      waits_for_a_reason(self, other)
+        or at_exits.has(other)
+        or wishes.any(wish => wish.from == other)
+    }
+
+    passage = zone.passage else continue
+    if not @may_release(id, passage, stopped) { continue }
+    if @line.is_exit(id) {
+      at_exits.push(id)
+    } else if @way_on(passage.load, id) is some(next) and @zones[next].is_clear() {
+      wishes.push(Wish { from: id, next, since: passage.since })
+    }
+  }
+
+  Waiting { at_exits, wishes }
+}
+
+// Returns whether the load on a beam is waiting, and only for a way to go.
+fn Controller.may_release(self, id: ZoneId, passage: Passage, stopped: Set<Load>) -> Bool {
+  passage.release is :waiting and not @zones[id].is_held and not stopped.has(passage.load)
+}
+
+// Returns the zone that a load should take next, or none if it's at a divert and has no way to go.
+// A stray goes straight on.
+fn Controller.way_on(self, load: Load, id: ZoneId) -> ZoneId? {
+  proved require @zones.get(id)?.passage?.load == load
+    and not @line.is_exit(id)
+    and knows_exit(self, id)
+  claim result == route_of(self, load, id)
+
+  next = @line.zones[id].next
+  if next.size == 1 or load is :stray(_) { next[0] } else { @diverts[id].wanted_branch(@now) }
+}
+
+fn Controller.release_out(edit self, exits: [ZoneId]) {
+  proved require every id in exits { may_leave(self, id) }
+  claim has_only_released(old self, self)
+  claim every id, was in old @zones {
+    if exits.has(id) {
+      @zones[id].passage?.release == :out and @zones[id].approach == was.approach
+    } else {
+      @zones[id] == was
+    }
+  }
+
+  claim every id in 0..@zones.size {
+    if exits.has(id) or waits_for_a_reason(old self, id) { waits_for_a_reason(self, id) }
+  }
+
+  for done, id in exits {
+    invariant has_only_released(old self, self)
+    invariant every other in exits { may_leave(self, other) }
+    invariant every other, was in old @zones {
+      if exits[..done].has(other) {
+        @zones[other].passage?.release == :out and @zones[other].approach == was.approach
+      } else {
+        @zones[other] == was
+      }
     }
 
     invariant every number: Int { trail_of(@zones, number) == trail_of(old @zones, number) }
 
-    passage = @zones[id].passage else continue
-    if not @may_release(id, passage, stopped) { continue }
-    if @line.is_exit(id) {
-      @zones[id].release_out()
-    } else if @way_on(passage.load, id) is some(next) and @zones[next].is_clear() {
-      wishes.push(Wish { from: id, next, since: passage.since })
-    }
+    @zones[id].release_out()
+  }
+}
+
+// Where two loads want the same zone, the one that reached its beam first goes first.
+fn Controller.grant_in_turn(edit self, take wishes: List<Wish>, edit reports: List<Report>) {
+  proved require tracks_every_carton(self) and are_apart(wishes)
+  proved require every wish in wishes { is_open(self, wish) and knows_exit(self, wish.from) }
+  proved require every id in 0..@zones.size { has_freed_branches(self, id) }
+  proved require every id in 0..@zones.size {
+    waits_for_a_reason(self, id) or wishes.any(wish => wish.from == id)
+  }
+
+  claim has_only_released(old self, self) and has_same_cartons(old @ledger, @ledger)
+  claim every id in 0..@zones.size { waits_for_a_reason(self, id) }
+  claim accounts_for(old @ledger, @ledger, old reports, reports)
+  claim reports_new_exits(old @ledger, @ledger, old reports, reports)
+  claim keeps_reports(old reports, reports)
+  claim every report in reports {
+    (old reports).has(report) or is_from_release(old self, self, report)
   }
 
   wishes.sort_by(wish => wish.since)
@@ -83,23 +170,7 @@ fn Controller.release_waiting_loads(edit self, stopped: Set<Load>, edit reports:
   }
 }
 
-// Returns whether the load on a beam is waiting, and only for a way to go.
-fn Controller.may_release(self, id: ZoneId, passage: Passage, stopped: Set<Load>) -> Bool {
-  passage.release is :waiting and not @zones[id].is_held and not stopped.has(passage.load)
-}
-
-// Returns the zone that a load should take next, or none if it's at a divert and has no way to go.
-// A stray goes straight on.
-fn Controller.way_on(self, load: Load, id: ZoneId) -> ZoneId? {
-  proved require @zones.get(id)?.passage?.load == load
-    and not @line.is_exit(id)
-    and knows_exit(self, id)
-  claim result == route_of(self, load, id)
-
-  next = @line.zones[id].next
-  if next.size == 1 or load is :stray(_) { next[0] } else { @diverts[id].wanted_branch(@now) }
-}
-
+// Releases a load into the zone that it wished for, which is clear.
 fn Controller.grant(edit self, wish: Wish, edit reports: List<Report>) {
   proved require is_open(self, wish) and is_vacant(@zones[wish.next])
   proved require tracks_every_carton(self)
