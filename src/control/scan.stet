@@ -68,55 +68,35 @@ pub fn Controller.scan(edit self, beams: [Bool]) -> List<Report> {
 
   var reports = List<Report>()
   busy_entries = @line.entries.filter(id => not @zones[id].is_clear())
+
+  // Take in what the beams show, and then what has run out of time.
   @end_passages(beams, edit reports)
   @begin_passages(beams, edit reports)
-  prove every id, zone in @zones {
-    if zone.passage is some(passage) and passage.load is :carton(_) and passage.jam == :stopped {
-      is_stopped_at(old @zones, passage.load, id)
-    }
-  }
-
   @end_sweeps()
   @check_deadlines(edit reports)
-  prove every id in 0..@zones.size { reports_jam(old @zones, @zones, reports, id) }
-  prove every report in reports { starts_sweep(old self, self, beams, report) }
-  prove every id in 0..@zones.size { times_sweep(old @zones, @zones, reports, id) }
   stopped = @stopped_loads()
   @watch_diverts(stopped, edit reports)
-  spec checked = self
-  prove every id in 0..@zones.size { has_freed_branches(self, id) } by {
-    prove is_watched(self, stopped, id)
-  }
+  spec observed = self
+  prove has_only_observed(old self, observed, beams, reports)
 
-  prove every number, ticket in @ledger.traveling { (old @ledger).traveling.get(number) == ticket }
-  prove every id in 0..@zones.size { times_approach(old self, self, id) }
-  prove every id, zone in old @zones { zone.approach is none or keeps_zone(old self, self, id) }
-  prove every id, zone in @zones {
-    zone.approach is none or zone.approach?.load == (old @zones)[id].approach?.load
-  }
-
-  prove every report in reports { report is not :rerouted(_, _, _, _) }
-  prove every number: Int { times_rerouted(reports, number) == 0 }
+  // Act on it.
   @release_waiting_loads(stopped, edit reports)
-  prove reports_new_exits(old @ledger, @ledger, [], reports)
-  prove every report in reports {
-    is_rerouted_rightly(old self, self, report) and had_no_clear_branch(old self, self, report)
-  } by {
-    rerouting_spans_scan(old self, checked, self, report)
-  }
-
-  prove every id in 0..@zones.size { times_approach(old self, self, id) } by {
-    is_not_released_twice(old self, checked, self, id)
-  }
-
-  prove every id in 0..@zones.size { reports_jam(old @zones, @zones, reports, id) }
+  proof releases_span_scan(old self, observed, self, reports)
   @set_drives(stopped)
-  for id in busy_entries {
-    invariant every other in 0..@zones.size { reports_jam(old @zones, @zones, reports, other) }
-
-    if @zones[id].is_clear() { reports.push(:ready(id)) }
-  }
+  @report_ready(busy_entries, edit reports)
 
   @has_ticked = false
   reports
+}
+
+// Reports each of these entries that has become clear.
+fn Controller.report_ready(self, entries: [ZoneId], edit reports: List<Report>) {
+  claim keeps_reports(old reports, reports)
+  claim every report in reports { (old reports).has(report) or report is :ready(_) }
+  claim accounts_for(@ledger, @ledger, old reports, reports)
+  claim reports_new_exits(@ledger, @ledger, old reports, reports)
+
+  for id in entries {
+    if @zones[id].is_clear() { reports.push(:ready(id)) }
+  }
 }
