@@ -68,9 +68,6 @@ fn Controller.judge_clearings(self, beams: [Bool]) -> Clearings {
 
   claim every (load, exit) in result.departed {
     if is_traveling(self, load) { is_delivered_rightly(self, beams, :delivered(load, exit)) }
-  } by {
-    prove follows_layout(@line.zones[exit], @zones[exit])
-      and link_of(@zones[exit], load) is not none
   }
 
   claim every load, _ in result.vanished { not clears_only_when_due(self, beams, load) }

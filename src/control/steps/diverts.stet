@@ -4,10 +4,7 @@ part of controller
 // This comes before the releases, so that it sees a branch that is clear only until one of them.
 fn Controller.watch_diverts(edit self, stopped: Set<Load>, edit reports: List<Report>) {
   claim every id in 0..@zones.size { is_watched(self, stopped, id) }
-  claim every id in 0..@zones.size { has_freed_branches(self, id) } by {
-    prove is_watched(self, stopped, id)
-  }
-
+  claim every id in 0..@zones.size { has_freed_branches(self, id) }
   claim adds_only_lanes(old reports, reports)
   claim accounts_for(old @ledger, @ledger, old reports, reports)
 
