@@ -98,19 +98,13 @@ fn Divert.branch_toward(self, line: Layout, zones: [Belief], exit: ZoneId?) -> Z
 
   goal = try exit
   branches = line.zones[@id].next
-  var first_disabled: ZoneId? = none
-  for at, fed in branches {
-    invariant first_disabled
-      == branches[..at].first_where(done => not @full.has(done) and line.leads_to(done, goal))
-    invariant every done in branches[..at] {
-      zones.get(done)?.is_disabled != false or @full.has(done) or not line.leads_to(done, goal)
-    }
+  first = try branches.find_where(fed => @offers(line, fed, goal))
+  branches[first..].first_where(fed => not zones[fed].is_disabled and @offers(line, fed, goal))
+    else branches[first]
+}
 
-    if first_disabled is not none and zones[fed].is_disabled { continue }  // Only the first counts.
-    if @full.has(fed) or not line.leads_to(fed, goal) { continue }
-    if not zones[fed].is_disabled { return fed }
-    first_disabled = fed
-  }
-
-  first_disabled
+// Returns whether a branch leads to an exit and isn't full. It's inline since a wide divert asks
+// this of hundreds.
+inline fn Divert.offers(self, line: Layout, branch: ZoneId, exit: ZoneId) -> Bool {
+  not @full.has(branch) and line.leads_to(branch, exit)
 }
