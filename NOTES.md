@@ -16,9 +16,9 @@ A *load* is a carton or a stray.
 5. Unless a caller causes a fault, cartons never touch and no fault is reported. Disabling a zone
    isn't a fault. Where the only fault is one slip of up to 220 cm, and jams are retried, still no
    cartons touch and no other carton is lost.
-6. A carton is never steered away from its exit. That changes only by `assign`, or with exactly one
-   `rerouted` event as a divert releases the carton toward its overflow exit, and never so while a
-   branch to the carton's own exit is believed clear.
+6. A carton is never steered away from its exit. Its exit changes only by `assign`, or with exactly
+   one `rerouted` event as a divert releases it toward that divert's overflow exit. It's never
+   rerouted while a branch to its own exit is believed clear.
 7. The controller knows only its beams, its motors and what callers told it, never where the cartons
    really are. `zones`, `cartons`, `counts`, its events and the replies to `assign`, `hold`,
    `resume`, `disable`, `enable`, `retry` and `overflow` depend on nothing else.
@@ -85,11 +85,11 @@ The rest are our own choices.
 - A long carton with only its tail in a disabled zone takes no merge from the others.
 - A load's time stands still while a disabled zone stops it, and `enable` gives it no more.
 
-**Connections**
+**Input and connections**
 
-- A command may have 256 bytes, and a layout file 1 MiB. A blank line is an unknown command.
-- A caller that is silent for a minute is disconnected, unless it's watching.
-- One that reads nothing for a minute while output is waiting is reset, even if it's watching.
+- A layout file may have 1 MiB.
+- Tabs may separate a command's words, and CRLF may end it. A blank line is an unknown command, and a
+  last line with no newline is ignored.
 - If commands are sent without waiting, their replies and events may be held back until they've all run.
 - If overflows make over 200,000 events in one step, they're all kept until the next event.
 - A command that gets `fell_behind` in place of its reply has changed nothing. One that has acted on the
