@@ -45,6 +45,7 @@ fn Controller.end_passages(edit self, beams: [Bool], edit reports: List<Report>)
 // The loads that have just left by an exit, and those that have vanished from a beam.
 data Clearings { departed: List<(Load, ZoneId)>, vanished: Map<Load, ZoneId> }
 
+// Tells the loads that the rollers have carried past a beam from those that have vanished.
 fn Controller.judge_clearings(self, beams: [Bool]) -> Clearings {
   proved require beams.size == @zones.size
   claim every id, zone in @zones {
@@ -156,6 +157,7 @@ fn Controller.see_off(edit self, departed: [(Load, ZoneId)], edit reports: List<
   }
 }
 
+// Gives up on each of these loads, at the beam that it vanished from.
 fn Controller.write_off_vanished(
   edit self,
   vanished: Map<Load, ZoneId>,

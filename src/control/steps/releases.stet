@@ -4,6 +4,7 @@ part of controller
 // A load at `from` that wants to go on into `next`, and has waited since a tick.
 data Wish { from: ZoneId, next: ZoneId, since: Int }
 
+// Releases each load that is free to go, off the line or into a zone that is clear.
 fn Controller.release_waiting_loads(edit self, stopped: Set<Load>, edit reports: List<Report>) {
   proved require are_the_stopped_loads(stopped, @zones)
   proved require tracks_every_carton(self)
@@ -79,6 +80,7 @@ fn Controller.way_on(self, load: Load, id: ZoneId) -> ZoneId? {
   if next.size == 1 or load is :stray(_) { next[0] } else { @diverts[id].wanted_branch(@now) }
 }
 
+// Lets the load at each of these exits leave the line.
 fn Controller.release_out(edit self, exits: [ZoneId]) {
   proved require every id in exits { may_leave(self, id) }
   claim has_only_released(old self, self)
